@@ -1,0 +1,126 @@
+// The word lists, and what they say about a name: what its abbreviations stand for, and how each
+// of its words may be shortened.
+import ./layout { Field }
+import ./words { Words, is_label, is_letter }
+
+// An approved way to shorten a word. `text` is empty if it removes the word. Of two changes, the
+// one with the lower `rank` is tried first.
+pub data Change { text: Text, rank: Int }
+
+type FieldWords {
+  markers: Set<Text> = Set(),  // Words that show which field a name belongs in, such as ROAD.
+  changes: Map<Text, List<Change>> = Map(),
+  full_words: Map<Text, Words> = Map(),  // What each abbreviation can stand for.
+}
+
+pub type Lexicon { fields: List<FieldWords>, next_rank: Int = 0 }
+  where fields.size == Field.all.size
+
+pub fn Lexicon.new() -> Lexicon { Lexicon { fields: Field.all.map(_ => FieldWords {}) } }
+
+pub fn Lexicon.add_marker(edit self, field: Field, word: Str) {
+  @fields[Int(field)].markers.add(word)
+}
+
+pub fn Lexicon.add_optional(edit self, field: Field, word: Str) { @add_change(field, word, "") }
+
+pub fn Lexicon.add_abbreviation(edit self, field: Field, word: Str, short: Str) {
+  @add_change(field, word, short)
+  @fields[Int(field)].full_words.get_or_insert(short, []).push_unique(word)
+}
+
+fn Lexicon.add_change(edit self, field: Field, word: Str, text: Str) {
+  @fields[Int(field)].changes.get_or_insert(word, []).push(Change { text, rank: @next_rank })
+  @next_rank += 1
+}
+
+pub fn Lexicon.is_abbreviation(self, field: Field, word: Str) -> Bool {
+  @fields[Int(field)].full_words.has(word)
+}
+
+pub fn Lexicon.has_abbreviation(self, field: Field, word: Str) -> Bool {
+  @fields[Int(field)].changes.get(word) is some(changes)
+    and changes.any(change => not change.text.is_empty())
+}
+
+// Whether any of the field's lists has this word.
+pub fn Lexicon.knows(self, field: Field, word: Str) -> Bool {
+  lists = @fields[Int(field)]
+  lists.markers.has(word) or lists.changes.has(word) or lists.full_words.has(word)
+}
+
+// Whether the word is one of the field's markers, or can be short for one.
+pub fn Lexicon.marks(self, field: Field, word: Str) -> Bool {
+  lists = @fields[Int(field)]
+  if lists.markers.has(word) { return true }
+  lists.full_words.get(word) is some(full_words)
+    and not is_label(word)
+    and full_words.any(full => lists.markers.has(full))
+}
+
+// Whether the word has to be kept as it is. All of a unit but its unit words is its number, so
+// that covers the TWO of FLAT TWO.
+pub fn Lexicon.is_fixed(self, field: Field, word: Str) -> Bool {
+  is_label(word) or (field == :unit and not @marks(:unit, word))
+}
+
+// The ways to shorten a word that was written as `word`, and stands for `full`.
+pub fn Lexicon.changes(self, field: Field, word: Str, full: Str) -> List<Change> {
+  if @is_fixed(field, word) { return [] }
+  changes = @fields[Int(field)].changes.get(full) else return []
+  changes.filter(change => change.text.char_count() < word.char_count())
+}
+
+// Spells out each abbreviation whose meaning is clear. Two names are the same name if they have
+// the same reading. A reading is only for comparing, and is never written out.
+pub fn Lexicon.reading(self, field: Field, name: [Text]) -> Words {
+  var reading = Words()
+  for at, word in name {
+    reading.push(if @meanings(field, name, at) is [only] { only } else { word })
+  }
+
+  reading
+}
+
+// Returns an abbreviation in the name that could stand for several words, and those words.
+pub fn Lexicon.unclear_word(self, field: Field, name: [Text]) -> (Text, Words)? {
+  for at, word in name {
+    meanings = @meanings(field, name, at)
+    if meanings.size > 1 { return (word, meanings) }
+  }
+
+  none
+}
+
+// What the word at this position may be short for. It's empty if the word stands for itself.
+fn Lexicon.meanings(self, field: Field, name: [Text], at: Int) -> Words {
+  word = name[at]
+  full_words = @fields[Int(field)].full_words.get(word) else return []
+  match field {
+    :recipient => []  // J SMITH needn't be JOHN SMITH.
+    :unit => if @is_fixed(field, word) {
+      []
+    } else {
+      full_words.filter(full => @marks(field, full))
+    }
+    :building | :town => if is_label(word) { [] } else { @by_position(field, name, at, full_words) }
+    :street => if @is_lettered(name, at) { [] } else { @by_position(field, name, at, full_words) }
+  }
+}
+
+// A letter is the street's own name in E STREET and AVENUE N, but not in N MAIN STREET.
+fn Lexicon.is_lettered(self, street: [Text], at: Int) -> Bool {
+  if not is_letter(street[at]) { return false }
+  marker = street.find_last_where(word => @marks(:street, word)) else return street.size == 1
+  at == marker - 1 or (marker == 0 and at == 1)
+}
+
+// ST is SAINT at the start of a name. It's STREET at the end, or if the street has no other marker.
+fn Lexicon.by_position(self, field: Field, name: [Text], at: Int, full_words: [Text]) -> Words {
+  if full_words.size == 1 or name.size == 1 { return full_words.list() }
+  is_only_marker = field == :street and name.count(word => @marks(field, word)) == 1
+  if 0 < at < name.size - 1 and not is_only_marker { return full_words.list() }
+
+  likely = full_words.filter(full => (@marks(:street, full) or @marks(field, full)) == (at > 0))
+  if likely.is_empty() { full_words.list() } else { likely }
+}

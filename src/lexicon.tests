@@ -1,0 +1,63 @@
+fn sample() -> Lexicon {
+  var lexicon = Lexicon.new()
+  for word in ["STREET", "ROAD", "AVENUE", "COURT", "CRESCENT"] {
+    lexicon.add_marker(:street, word)
+  }
+
+  lexicon.add_marker(:unit, "FLAT")
+  abbreviations = [
+    ("STREET", "STR"),
+    ("STREET", "ST"),
+    ("SAINT", "ST"),
+    ("COURT", "CT"),
+    ("CRESCENT", "CT"),
+    ("NORTH", "N"),
+    ("EAST", "E"),
+    ("FIRST", "1ST"),
+    ("FLAT", "FL"),
+    ("UPPER", "UP"),
+  ]
+
+  for field in Field.all {
+    for (word, short) in abbreviations { lexicon.add_abbreviation(field, word, short) }
+    lexicon.add_optional(field, "UPPER")
+  }
+
+  lexicon
+}
+
+fn read(field: Field, name: Str) -> Text { sample().reading(field, words.words_of(name)).join(" ") }
+
+test "an abbreviation with two meanings is read by its position" {
+  expect read(:street, "St John's St") == "SAINT JOHNS STREET"
+  expect read(:street, "High St N") == "HIGH STREET NORTH"
+  expect read(:building, "St Mary's") == "SAINT MARYS"
+  expect read(:town, "St Albans") == "SAINT ALBANS"
+}
+
+test "an abbreviation that's still in doubt is left alone, and reported" {
+  expect read(:street, "Rose Ct") == "ROSE CT"
+  expect sample().unclear_word(:street, ["ROSE", "CT"]) == ("CT", ["COURT", "CRESCENT"])
+  expect sample().unclear_word(:street, ["OLD", "ST", "MARY", "ROAD"]) is some(("ST", _))
+  expect sample().unclear_word(:street, ["ST", "MARY", "ROAD"]) is none
+}
+
+test "a letter that names a street, a block or a flat isn't an abbreviation" {
+  expect read(:street, "N Main St") == "NORTH MAIN STREET"
+  expect read(:street, "1st Avenue") == "FIRST AVENUE"
+  expect read(:street, "N E Street") == "NORTH E STREET"
+  expect read(:street, "Avenue N") == "AVENUE N"
+  expect read(:building, "Block E") == "BLOCK E"
+  expect read(:unit, "Fl E") == "FLAT E"
+  expect read(:unit, "Flat Up") == "FLAT UP"
+}
+
+test "a recipient is taken as written" { expect read(:recipient, "St John") == "ST JOHN" }
+
+test "a word may be changed to what's approved and shorter, unless it's a unit's number" {
+  lexicon = sample()
+  expect lexicon.changes(:street, "UPPER", "UPPER").map(change => change.text) == ["UP", ""]
+  expect lexicon.changes(:street, "STR", "STREET").map(change => change.text) == ["ST"]
+  expect lexicon.changes(:unit, "UPPER", "UPPER").is_empty()
+  expect lexicon.changes(:street, "1ST", "FIRST").is_empty()
+}
