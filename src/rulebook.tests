@@ -1,0 +1,63 @@
+const lengths = "[fields]\nrecipient=1\nbuilding=2\nunit=3\nstreet=4\ntown=5\n"
+
+// The line numbers in `extra` start at 9.
+fn with_lines(extra: Str) -> Rulebook { parse("{lengths}[towns]\nHam\n{extra}") }
+
+fn complaint(extra: Str) -> Text {
+  _ = with_lines(extra) catch e { return "{e.line else 0}: {e.message}" }
+  "accepted"
+}
+
+test "the lengths are read, and there are no spare fields unless they're given" {
+  plain = Layout { recipient: 1, building: 2, unit: 3, street: 4, town: 5 }
+  expect with_lines("").layout == plain
+  expect with_lines("[Fields]\nSpare = 9 // one").layout
+    == Layout { ..plain, spare: 9, spare_count: 1 }
+  expect with_lines("[fields]\nspare = 9\nspare count = 3").layout.spare_count == 3
+}
+
+test "a list applies to the fields that its heading names, or else to all" {
+  lexicon =
+    with_lines("[abbreviations in street, town]\nRoad = Rd.\n[optional words]\nThe,").lexicon
+  expect Field.all.filter(field => lexicon.knows(field, "RD")) == [:street, :town]
+  expect Field.all.all(field => lexicon.knows(field, "THE"))
+}
+
+test "a town is found by any of its names, even if its abbreviations come later" {
+  towns = with_lines("St Ives = St Ives, Cornwall\nHam\n[abbreviations]\nSaint = St").towns
+  expect towns.get(["SAINT", "IVES", "CORNWALL"]) == ["ST", "IVES"]
+  expect towns.size == 3
+}
+
+test "a mistake is reported with its line" {
+  expect complaint("[streets]") == "9: there's no section called [streets]"
+  expect complaint("[abbreviations in city]") == "9: there's no field called \"city\""
+  expect complaint("[fields]\ntown = 9") == "10: town is given twice"
+  expect complaint("[fields]\nspare = 0") == "10: spare has to be at least 1"
+  expect complaint("[fields]\nspare = x") == "10: spare needs a whole number"
+  expect complaint("[fields]\nspare count = 256") == "10: spare count has to be from 0 to 255"
+  expect complaint("[fields]\nspare count = 2") == "0: [fields] doesn't give spare"
+  expect complaint("[abbreviations]\nRd = Road") == "10: ROAD isn't shorter than RD"
+  expect complaint("[abbreviations]\nPost Box = PB")
+    == "10: expected one word, but found \"Post Box\""
+  expect complaint("[abbreviations]\nStreet = Str\nStr = St")
+    .starts_with("11: an abbreviation can't")
+  expect complaint("[abbreviations]\nStr = St\nStreet = Str")
+    .starts_with("11: an abbreviation can't")
+  expect complaint("[abbreviations]\n100 = C").starts_with("10: 100 is a number or a letter")
+  expect complaint("[optional words]\nA").starts_with("10: A is a number or a letter")
+  expect complaint("West Ham = Ham") == "9: HAM is already a name of HAM"
+  expect complaint("Rye =") == "9: a name is missing"
+  expect parse("Ham") fails InvalidRules { line: 1, .. }
+  expect parse(lengths) fails InvalidRules { line: none, message: "[towns] lists no town" }
+}
+
+test "damaged rules are read or refused, and never crash" (position: u16, byte: u8) {
+  var text = copy example.bytes
+  text[Int(position) % text.size] = byte
+  _ = parse(text.utf8_lossy()) catch _ { return }
+}
+
+const example: Str = embed "../example/rules.txt"
+
+test "the example is valid" { expect parse(example).towns.size == 8 }
