@@ -9,6 +9,7 @@ pub data Rulebook {
   lexicon: Lexicon,
   postal_patterns: List<Words>,
   towns: Map<Words, Words>,  // From the reading of each of a town's names to its official name.
+  longest_town: Int,         // In words.
   numbered_street_words: Set<Text>,
 }
 
@@ -46,9 +47,12 @@ pub fn parse(text: Str) -> Rulebook {
     }
   }
 
+  layout = parser.layout()
+  towns = parser.towns()
   Rulebook {
-    layout: parser.layout(),
-    towns: parser.towns(),
+    layout,
+    longest_town: towns.map((name, _) => name.size).max() else panic("there's at least one town"),
+    towns,
     lexicon: parser.lexicon,
     postal_patterns: parser.postal_patterns,
     numbered_street_words: parser.numbered_street_words,

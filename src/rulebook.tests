@@ -1,3 +1,5 @@
+import ./samples { example_rules }
+
 const lengths = "[fields]\nrecipient=1\nbuilding=2\nunit=3\nstreet=4\ntown=5\n"
 
 // The line numbers in `extra` start at 9.
@@ -53,11 +55,9 @@ test "a mistake is reported with its line" {
 }
 
 test "damaged rules are read or refused, and never crash" (position: u16, byte: u8) {
-  var text = copy example.bytes
+  var text = copy example_rules.bytes
   text[Int(position) % text.size] = byte
   _ = parse(text.utf8_lossy()) catch _ { return }
 }
 
-const example: Str = embed "../example/rules.txt"
-
-test "the example is valid" { expect parse(example).towns.size == 8 }
+test "the example is valid" { expect parse(example_rules).towns.size == 8 }

@@ -1,0 +1,73 @@
+// Takes the postal code and the town off the end of an address.
+import ./problem { Problem }
+import ./rulebook { Rulebook }
+import ./words { Words }
+
+// Returns the code, spaced as its pattern is. It's empty if the rules have no patterns.
+pub fn take_postal_code(rules: Rulebook, edit lines: List<Words>) -> Text {
+  if rules.postal_patterns.is_empty() { return "" }
+
+  line = lines.last() else []
+  for pattern in rules.postal_patterns {
+    for count in [pattern.size, 1] {
+      code = as_postal_code(line.last_items(count).join(""), pattern) else continue
+      remove_last_words(edit lines, min(count, line.size))
+      return code
+    }
+  }
+
+  fail Problem { reason: :no_postal_code, detail: "the address doesn't end in a postal code" }
+}
+
+fn as_postal_code(typed: Str, pattern: [Text]) -> Text? {
+  var rest = typed, code = ""
+  for wanted in pattern.join(" ").chars {
+    found = if wanted == ' ' { ' ' } else { try rest.next_char() }
+    is_match = match wanted {
+      '9' => found is '0'..='9'
+      'A' => found is 'A'..='Z'
+      else => found == wanted
+    }
+
+    if not is_match { return none }
+    code.push_char(found)
+  }
+
+  if rest.is_empty() { code } else { none }
+}
+
+// Returns the official name of the longest listed town that the address ends with.
+pub fn take_town(rules: Rulebook, edit lines: List<Words>) -> Words {
+  all_words = lines.flatten()
+  for count in town_sizes(lines, rules.longest_town) {
+    town = rules.towns.get(rules.lexicon.reading(:town, all_words.last_items(count))) else continue
+    remove_last_words(edit lines, count)
+    return town
+  }
+
+  ending = (lines.last() else []).join(" ")
+  fail Problem { reason: :unknown_town, detail: "\"{ending}\" doesn't end in a listed town" }
+}
+
+// How many words the town may have, most first. A town that crosses a comma has to take whole
+// lines, or "High Street West, Ham" would be in West Ham.
+fn town_sizes(lines: [Words], longest: Int) -> List<Int> {
+  var sizes = List<Int>(), count = 0
+  for at, line in reverse lines {
+    if at == lines.size - 1 {
+      for partial in 1..line.size { sizes.push(partial) }
+    }
+
+    count += line.size
+    sizes.push(count)
+  }
+
+  sizes.filter(size => size <= longest).reversed()
+}
+
+fn remove_last_words(edit lines: List<Words>, count: Int) {
+  for _ in 0..count {
+    _ = lines[lines.size - 1].pop()
+    if lines[lines.size - 1].is_empty() { _ = lines.pop() }
+  }
+}

@@ -1,0 +1,3 @@
+// What several modules' tests share.
+
+pub const example_rules: Str = embed "../example/rules.txt"
