@@ -28,7 +28,7 @@ Springfield IL = Springfield, Illinois
 
 // These four lists show which field a part of an address belongs in.
 [recipient words]
-Mr, Mrs, Ms, Miss, Doctor, Professor, Limited, Company, Department
+Mr, Mrs, Ms, Miss, Doctor, Professor, Limited, Company, Department, c/o
 
 [building words]
 House, Cottage, Farm, Court, Mansions, Tower, Building, Block, Centre

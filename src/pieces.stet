@@ -1,0 +1,136 @@
+// Cuts an address into pieces at its units and its house number, which needn't have commas around
+// them.
+import ./lexicon { Lexicon }
+import ./problem { unclear }
+import ./rulebook { Rulebook }
+import ./words { Words, is_label, is_letter }
+
+pub data Piece { words: Words, is_unit: Bool, starts_line: Bool }
+
+// Where a run of words starts and ends.
+pub data Span { start: Int, end: Int }
+
+pub fn cut_at_units(lexicon: Lexicon, lines: [Words]) -> List<Piece> {
+  var pieces = List<Piece>()
+  for line in join_lone_numbers(lines) {
+    var start = 0, at = 0
+    while at < line.size {
+      end = unit_end(lexicon, line, at) else {
+        at += 1
+        continue
+      }
+
+      if start < at {
+        pieces.push(other_piece(lexicon, line[start..at], start == 0))
+      }
+
+      pieces.push(Piece { words: line[at..end].list(), is_unit: true, starts_line: at == 0 })
+      start = end
+      at = end
+    }
+
+    if start < line.size { pieces.push(other_piece(lexicon, line[start..], start == 0)) }
+  }
+
+  pieces
+}
+
+// The comma in "12, High Street" doesn't end a line.
+fn join_lone_numbers(lines: [Words]) -> List<Words> {
+  var joined = List<Words>()
+  for line in lines {
+    if joined.last() is some([only]) and is_number(only) {
+      joined[joined.size - 1].extend(line)
+    } else {
+      joined.push(line)
+    }
+  }
+
+  joined
+}
+
+// Where the unit that starts here ends, as with FLAT 2, APT # 4, 2ND FLOOR or BASEMENT FLAT.
+fn unit_end(lexicon: Lexicon, line: [Text], start: Int) -> Int? {
+  if is_ordinal(line[start]) {
+    return if lexicon.marks(:unit, try line.get(start + 1)) { start + 2 } else { none }
+  }
+
+  var at = start
+  while at < line.size and lexicon.marks(:unit, line[at]) { at += 1 }
+  if at == start { return none }
+  if at == line.size {
+    // Without a number it's only a unit after a whole name, unlike in 12 RECREATION GROUND.
+    return if start == 0 or ends_place(lexicon, line[start - 1]) { at } else { none }
+  }
+
+  if not is_label(line[at]) or is_ordinal(line[at]) { return none }
+  if at + 2 == line.size and is_letter(line[at + 1]) { at + 2 } else { at + 1 }
+}
+
+// A piece such as FLAT TWO or TOP FLOOR is a unit, unless it has another field's word in it.
+fn other_piece(lexicon: Lexicon, words: [Text], starts_line: Bool) -> Piece {
+  is_unit = (lexicon.marks(:unit, words[0]) or lexicon.marks(:unit, words[words.size - 1]))
+    and not is_number(words[0])
+    and not words.any(word => ends_place(lexicon, word) or lexicon.marks(:recipient, word))
+  Piece { words: words.list(), is_unit, starts_line }
+}
+
+fn ends_place(lexicon: Lexicon, word: Str) -> Bool {
+  lexicon.marks(:street, word) or lexicon.marks(:building, word)
+}
+
+// Finds the house number in the piece that has the street.
+pub fn find_house_number(rules: Rulebook, piece: [Text]) -> Span? {
+  marker = piece.find_last_where(word => rules.lexicon.marks(:street, word))
+  var numbers = List<Span>(), at = 0
+  while at < piece.size {
+    if not is_number(piece[at]) {
+      at += 1
+      continue
+    }
+
+    end = number_end(rules.lexicon, piece, at, marker)
+    if end < piece.size { numbers.push(Span { start: at, end }) }
+    at = end
+  }
+
+  // The best sign is a name and a street word after it, which the 42 of 100 WEST 42 STREET lacks.
+  match numbers.filter(number => marker is some(position) and number.end < position) {
+    [only] => only
+    [] => {
+      first = try numbers.first()
+      if is_numbered_street(rules, piece[..first.start]) { none } else { first }
+    }
+    else => fail unclear("\"{piece.join(" ")}\" has more than one house number")
+  }
+}
+
+// A house number can be several words, as in 12 1/2, 12 & 14 or 12 A.
+fn number_end(lexicon: Lexicon, piece: [Text], start: Int, marker: Int?) -> Int {
+  var end = start + 1
+  loop {
+    match piece[end..] {
+      [fraction, ..] if is_number(fraction) and fraction.has('/') => end += 1
+      ["&" | "/" | "AND" | "TO", other, ..] if is_number(other) => end += 2
+      [letter, _, ..] if is_letter(letter) => {
+        is_in_name = marker == end + 1 or lexicon.is_abbreviation(:street, letter)
+        return if is_in_name { end } else { end + 1 }
+      }
+      else => return end
+    }
+  }
+}
+
+pub fn is_numbered_street(rules: Rulebook, street: [Text]) -> Bool {
+  rules.lexicon.reading(:street, street).any(word => rules.numbered_street_words.has(word))
+}
+
+// True of 12 and 12B, but not of 12TH.
+pub fn is_number(word: Str) -> Bool { word[0].is_digit() and not is_ordinal(word) }
+
+fn is_ordinal(word: Str) -> Bool {
+  suffix = word.trim_start_chars(digits)
+  suffix.size < word.size and suffix is "ST" | "ND" | "RD" | "TH"
+}
+
+const digits = ascii_set("0123456789")
