@@ -1,0 +1,148 @@
+// Splits a free-form address into its parts. Where that would take a guess about the street, it
+// fails with a Problem, since a wrong street sends mail to the wrong place.
+import ./layout { Field }
+import ./lexicon { Lexicon }
+import ./locality
+import ./pieces { Piece, is_number, is_numbered_street }
+import ./problem { Problem, unclear }
+import ./rulebook { Rulebook }
+import ./words { Words, is_label }
+
+// The parts are as they were written, apart from the town, which has its official name.
+pub data Address {
+  recipient: Words = [],
+  building: Words = [],
+  unit: Words = [],
+  house_number: Text = "",
+  street: Words = [],
+  town: Words,
+  postal_code: Text,
+}
+
+pub fn Address.name(self, field: Field) -> [Text] {
+  match field {
+    :recipient => @recipient
+    :building => @building
+    :unit => @unit
+    :street => @street
+    :town => @town
+  }
+}
+
+pub fn split(rules: Rulebook, text: Str) -> Address {
+  var lines = words.lines_of(text)
+  postal_code = locality.take_postal_code(rules, edit lines)
+  town = locality.take_town(rules, edit lines)
+  all_pieces = pieces.cut_at_units(rules.lexicon, lines)
+  street_at = all_pieces.find_last_where(piece => not piece.is_unit)
+    else fail Problem { reason: :no_street, detail: "there's no street before the town" }
+
+  var address = Address { town, postal_code }
+  before_street = address.take_street(rules, all_pieces[street_at])
+  for at, piece in all_pieces {
+    name = if at == street_at { before_street } else { piece.words }
+    if piece.is_unit {
+      address.unit.extend(name)
+    } else if not name.is_empty() {
+      address.add_name(rules.lexicon, name, is_first: at == 0)
+    }
+  }
+
+  address.check(rules)
+  address
+}
+
+// Takes the house number and the street from the piece, and returns the words before them.
+fn Address.take_street(edit self, rules: Rulebook, piece: Piece) -> Words {
+  number = pieces.find_house_number(rules, piece.words) else {
+    check_street_without_number(rules.lexicon, piece)
+    @street = piece.words
+    return []
+  }
+
+  before = piece.words[..number.start]
+  if before is [word] and rules.lexicon.marks(:building, word) {
+    fail unclear("\"{word} {piece.words[1]}\" may have the house number in it")
+  }
+
+  @house_number = piece.words[number.start..number.end].join(" ")
+  @street = piece.words[number.end..].list()
+  before.list()
+}
+
+// Without a house number, only a comma shows where the street begins.
+fn check_street_without_number(lexicon: Lexicon, piece: Piece) {
+  text = piece.words.join(" ")
+  marker = piece.words.find_last_where(word => lexicon.marks(:street, word)) else fail Problem {
+    reason: :no_street,
+    detail: "\"{text}\" has no house number or street word",
+  }
+
+  if not piece.starts_line {
+    fail unclear("the unit before \"{text}\" may have the house number")
+  }
+
+  if piece.words[..max(marker - 1, 0)].any(word => is_only_building_word(lexicon, word)) {
+    fail unclear("\"{text}\" may be a building and a street")
+  }
+}
+
+// Adds what stands before the street. A name that no list explains is the recipient if it comes
+// first, and otherwise a building, so that it counts as part of the delivery point.
+fn Address.add_name(edit self, lexicon: Lexicon, name: [Text], is_first: Bool) {
+  is_building = match name {
+    [.., word, label] if is_label(label) => lexicon.marks(:building, word)
+    else => lexicon.marks(:building, name[name.size - 1])
+  }
+
+  if name.any(word => lexicon.marks(:recipient, word)) {
+    // DR GREGORY HOUSE is too short to hold both.
+    if is_building and name.size > 3 {
+      fail unclear("\"{name.join(" ")}\" may be a recipient and a building")
+    }
+
+    @recipient.extend(name)
+  } else if is_first and not is_building and not is_number(name[0]) {
+    @recipient.extend(name)
+  } else if not is_building and looks_like_street(lexicon, name) {
+    fail unclear("\"{name.join(" ")}\" may be a second street")
+  } else {
+    @building.extend(name)
+  }
+}
+
+fn looks_like_street(lexicon: Lexicon, name: [Text]) -> Bool {
+  lexicon.marks(:street, name[name.size - 1])
+    or (is_number(name[0]) and name.any(word => lexicon.marks(:street, word)))
+}
+
+fn is_only_building_word(lexicon: Lexicon, word: Str) -> Bool {
+  lexicon.marks(:building, word) and not lexicon.marks(:street, word)
+}
+
+fn Address.check(self, rules: Rulebook) {
+  if not is_numbered_street(rules, @street) {
+    check_street_ending(rules.lexicon, @street)
+    if @house_number.is_empty()
+        and @recipient.is_empty()
+        and @building.is_empty()
+        and @unit.is_empty() {
+      fail unclear("no house number, building or recipient was found in \"{@street.join(" ")}\"")
+    }
+  }
+
+  for field in [Field.building, Field.unit, Field.street] {
+    if rules.lexicon.unclear_word(field, @name(field)) is some((word, meanings)) {
+      fail unclear("{word} may be {meanings.join(" or ")}")
+    }
+  }
+}
+
+// A district or a unit that was taken for part of a street would make it look like another street.
+fn check_street_ending(lexicon: Lexicon, street: [Text]) {
+  marker = street.find_last_where(word => lexicon.marks(:street, word)) else return
+  ending = street[marker + 1..]
+  if marker > 0 and not ending.all(word => lexicon.knows(:street, word)) {
+    fail unclear("\"{ending.join(" ")}\" may not be part of the street")
+  }
+}

@@ -1,0 +1,84 @@
+import ./samples { example_rules }
+
+// Shows the recipient, building, unit, house number and street of an address in Ham.
+fn parts(start: Str) -> Text {
+  address = split(rulebook.parse(example_rules), "{start} Ham 12345") catch Problem(e) {
+    return "{e.reason.name}: {e.detail}"
+  }
+
+  names = [
+    address.recipient,
+    address.building,
+    address.unit,
+    [address.house_number],
+    address.street,
+  ]
+  names.map(name => name.join(" ")).join("|")
+}
+
+test "an address is split the same way however it's laid out" {
+  typed = each(
+    "Ann Lee, Rose House, Flat 2, 12 High Street,",
+    "Ann Lee\nFlat 2, Rose House\n12, High Street\n",
+    "ann lee flat 2 rose house 12 high street",
+    "Ann Lee; Rose House 12 High Street Flat 2",
+  )
+  expect parts(typed) == "ANN LEE|ROSE HOUSE|FLAT 2|12|HIGH STREET"
+}
+
+test "the word lists tell a recipient from a building" {
+  expect parts("Rose Court, 1 High St") == "|ROSE COURT||1|HIGH ST"
+  expect parts("Block C, Acme Ltd, 1 High St") == "ACME LTD|BLOCK C||1|HIGH ST"
+  expect parts("Dr Gregory House, 1 High St") == "DR GREGORY HOUSE|||1|HIGH ST"
+  expect parts("Ann Lane, c/o Bo Ray, Dunroamin, High St")
+    == "ANN LANE C/O BO RAY|DUNROAMIN|||HIGH ST"
+  expect parts("3 Rose Court, 1 High St") == "|3 ROSE COURT||1|HIGH ST"
+}
+
+test "streets of other shapes" {
+  expect parts("1 Avenue of the Americas") == "|||1|AVENUE OF THE AMERICAS"
+  expect parts("1 Main St N") == "|||1|MAIN ST N"
+  expect parts("1 County Rd 12") == "|||1|COUNTY RD 12"
+  expect parts("P.O. Box 12,") == "||||PO BOX 12"
+  expect parts("Ann, Manor House Lane") == "ANN||||MANOR HOUSE LANE"
+}
+
+test "an address without a street is refused" {
+  expect parts("Flat 2,") == "no_street: there's no street before the town"
+  expect parts("1 High St, Petersham,")
+    == "no_street: \"PETERSHAM\" has no house number or street word"
+}
+
+test "the street is never guessed" {
+  expect parts("1 High St, Rose Hill,") == "unclear: \"1 HIGH ST\" may be a second street"
+  expect parts("1 High St Petersham") == "unclear: \"PETERSHAM\" may not be part of the street"
+  expect parts("1 High St 4B") == "unclear: \"4B\" may not be part of the street"
+  expect parts("Flat 2 High St") == "unclear: the unit before \"HIGH ST\" may have the house number"
+  expect parts("Block 4 High St") == "unclear: \"BLOCK 4\" may have the house number in it"
+  expect parts("Ann, Rose House High St").ends_with("may be a building and a street")
+  expect parts("Ann Lee High St").starts_with("unclear: no house number, building or recipient")
+  expect parts("Mr Lee Rose House 1 High St").ends_with("may be a recipient and a building")
+  expect parts("1 Old St Mary Road") == "unclear: ST may be STREET or SAINT"
+}
+
+const vocabulary: List<Text> = [
+  ",", ",", "1", "2b", "1/2", "3rd", "&", "a", "n", "Ann", "Ltd", "Rose", "House", "Court", "Flat",
+  "Floor", "#", "St", "Road", "Highway",
+]
+
+test "a split keeps every word, once" (picks: List<u8>) {
+  start = picks.first_items(9).map(pick => vocabulary[Int(pick) % vocabulary.size]).join(" ")
+  address = split(rulebook.parse(example_rules), "{start}, Ham 12345") catch _ { return }
+  kept = address.recipient
+    + address.building
+    + address.unit
+    + address.street
+    + words.words_of(address.house_number)
+  expect kept.sorted() == words.lines_of(start).flatten().sorted()
+  expect not address.street.is_empty()
+}
+
+test "any text is split or refused, and never crashes" (text: Text) {
+  _ = parts(text)
+  _ = split(rulebook.parse(example_rules), text) catch _ { return }
+}
