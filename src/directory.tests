@@ -1,0 +1,94 @@
+const lengths = Layout {
+  recipient: 3,
+  building: 4,
+  unit: 5,
+  street: 11,
+  town: 9,
+  spare: 6,
+  spare_count: 1,
+}
+
+// Each of its fields is full.
+fn ann() -> Entry {
+  Entry {
+    id: "ann",
+    recipient: "ANN",
+    point: Point {
+      building: "ROSÉ HOUSE",
+      unit: "APARTMENT 2",
+      house_number: "12",
+      street: "HIGH STREET",
+      town: "HAM",
+      postal_code: "12345",
+    },
+    unit_numbers: ["2"],
+    row: Row {
+      recipient: "ANN",
+      building: "ROSÉ",
+      unit: "APT 2",
+      street: "12 HIGH STR",
+      town: "HAM 12345",
+      spares: [],
+    },
+  }
+}
+
+// What becomes of a changed copy of Ann's entry, in a directory that has hers.
+fn refusal(change: fn(edit Entry)) -> Refusal? {
+  var directory = Directory.new(lengths), entry = ann()
+  directory.admit(entry) catch _ { panic("Ann's own entry is valid") }
+  change(edit entry)
+  directory.admit(entry) catch e { return e }
+  none
+}
+
+test "a duplicate, another recipient and a neighbor are admitted" {
+  expect refusal((edit entry) => entry.id = "again") is none
+  expect refusal((edit entry) => {
+    entry.recipient = "ANN LEE"
+    entry.row.spares = ["R:LEE"]
+  }) is none
+
+  expect refusal((edit entry) => {
+    entry.point.house_number = "1"
+    entry.row.street = "1 HIGH STR"
+  }) is none
+
+  expect refusal((edit entry) => {
+    entry.row.unit = "APT"
+    entry.row.spares = ["U:2"]
+  }) is none
+}
+
+test "one character or one spare field too many is refused" {
+  expect refusal((edit entry) => entry.row.recipient += "X") == :too_long
+  expect refusal((edit entry) => entry.row.building += "X") == :too_long
+  expect refusal((edit entry) => entry.row.unit += "X") == :too_long
+  expect refusal((edit entry) => entry.row.street += "X") == :too_long
+  expect refusal((edit entry) => entry.row.town += "X") == :too_long
+  expect refusal((edit entry) => entry.row.spares = ["B:HOUSE"]) == :too_long
+  expect refusal((edit entry) => entry.row.spares = ["B:HO", "R:LEE"]) == :too_long
+}
+
+test "a number that isn't whole is refused" {
+  expect refusal((edit entry) => entry.point.house_number = each("1", "2", "123"))
+    == :number_shortened
+  expect refusal((edit entry) => entry.point.postal_code = each("2345", "123456"))
+    == :number_shortened
+  expect refusal((edit entry) => entry.unit_numbers = ["22"]) == :number_shortened
+  expect refusal((edit entry) => entry.unit_numbers = ["2", "2"]) == :number_shortened
+}
+
+test "a second spelling of a street is refused" {
+  expect refusal((edit entry) => entry.row.street = "12 HIGH ST") == :street_respelled
+  expect refusal((edit entry) => entry.row.spares = ["S:N"]) == :street_respelled
+}
+
+test "a row that stands for something else already is refused" {
+  expect refusal((edit entry) => entry.recipient = "ANNE") == :same_as("ann")
+  expect refusal((edit entry) => {
+    entry.point.building = "ROSÉ COURT"
+    entry.row.recipient = "BO"
+    entry.row.spares = ["R:RAY"]
+  }) == :same_as("ann")
+}
