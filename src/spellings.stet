@@ -1,0 +1,105 @@
+// Lists the ways in which one name can be written in its field and the spare fields.
+import ./layout { Field, Layout }
+import ./lexicon { Change, Lexicon }
+import ./words { Words, spaced }
+
+// `text` goes in the name's own field. Each of `spares` begins with that field's tag.
+pub data Spelling { text: Text = "", spares: List<Text> = [] }
+
+// What was done to a name's words. `rank` adds up the ranks of those changes.
+pub data Cost { removed: Int = 0, abbreviated: Int = 0, rank: Int = 0 }
+
+// `reading` is the name that someone who saw this spelling would take it for.
+pub data Candidate { spelling: Spelling, reading: Text, cost: Cost = Cost {} }
+
+type Draft { text: Text, cost: Cost }
+
+// A name with n words that can change has 2^n drafts or more, so only the best of each length are
+// kept. The shortest is always among them, so this can't make a name too long. At worst it leaves
+// fewer ways around a clash.
+const drafts_per_length = 16
+
+// Sorts by the spec's stages: abbreviations come before a spare field, and a spare field before the
+// removal of a word. Each stage does no more than it has to.
+pub fn Candidate.stage_order(self) -> (Int, Int, Int, Int, Int) {
+  (@cost.removed, @spelling.spares.size, @cost.abbreviated, @cost.rank, -@spelling.text.size)
+}
+
+pub fn candidates(lexicon: Lexicon, layout: Layout, field: Field, name: [Text]) -> List<Candidate> {
+  var found = List<Candidate>()
+  for draft in drafts(lexicon, layout, field, name) {
+    kept: Words = draft.text.words().map(word => copy word)
+    if draft.cost.removed > 0 and not is_still_a_name(lexicon, field, kept) { continue }
+
+    reading = lexicon.reading(field, kept).join(" ")
+    for count in 0..=kept.size {
+      text = kept[..count].join(" ")
+      if text.char_count() > layout.length(field) { break }
+      spares = fill_spares(layout, field, kept[count..]) else continue
+      found.push(Candidate { spelling: Spelling { text, spares }, reading, cost: draft.cost })
+    }
+  }
+
+  found
+}
+
+// NEW ROAD can't be just ROAD, even if NEW is optional.
+fn is_still_a_name(lexicon: Lexicon, field: Field, kept: [Text]) -> Bool {
+  kept.any(word => field == :unit or not lexicon.marks(field, word))
+}
+
+fn drafts(lexicon: Lexicon, layout: Layout, field: Field, name: [Text]) -> List<Draft> {
+  room = i128(layout.length(field)) + i128(layout.spare) * i128(layout.spare_count)
+  reading = lexicon.reading(field, name)
+  var so_far: List<Draft> = [Draft { text: "", cost: Cost {} }]
+  for at, word in name {
+    changes = lexicon.changes(field, word, reading[at])
+    var next = List<Draft>()
+    for draft in so_far {
+      next.push(Draft { text: spaced(draft.text, word), cost: draft.cost })
+      for change in changes { next.push(draft.with_change(change)) }
+    }
+
+    next.retain(draft => draft.text.char_count() <= room)
+    so_far = best_of_each_length(next)
+  }
+
+  so_far
+}
+
+fn Draft.with_change(self, change: Change) -> Draft {
+  var cost = Cost { ..@cost, rank: @cost.rank + change.rank }
+  if change.text.is_empty() { cost.removed += 1 } else { cost.abbreviated += 1 }
+  Draft { text: spaced(@text, change.text), cost }
+}
+
+fn best_of_each_length(take all: List<Draft>) -> List<Draft> {
+  all.sort_by(draft => (draft.cost.removed, draft.cost.abbreviated, draft.cost.rank))
+  var best = List<Draft>(), seen = Set<Text>(), counts = Map<Int, Int>()
+  for draft in take all {
+    edit count = counts.get_or_insert(draft.text.char_count(), 0)
+    if count < drafts_per_length and seen.add(draft.text) {
+      count += 1
+      best.push(draft)
+    }
+  }
+
+  best
+}
+
+// Returns none if the words don't fit. A word is never cut in two.
+fn fill_spares(layout: Layout, field: Field, rest: [Text]) -> List<Text>? {
+  var spares = List<Text>()
+  for word in rest {
+    if spares.last() is some(last) and last.char_count() + 1 + word.char_count() <= layout.spare {
+      spares[spares.size - 1].add(" {word}")
+      continue
+    }
+
+    spare = "{field.tag}{word}"
+    if spares.size == layout.spare_count or spare.char_count() > layout.spare { return none }
+    spares.push(spare)
+  }
+
+  spares
+}

@@ -1,0 +1,49 @@
+import ./rulebook
+import ./samples { example_rules }
+
+// Every candidate, best first, when each field has this length and a spare field holds 10.
+fn ranked(field: Field, name: Str, length: Int, spare_count: u8 = 0) -> List<Text> {
+  layout = Layout {
+    recipient: length,
+    building: length,
+    unit: length,
+    street: length,
+    town: length,
+    spare: 10,
+    spare_count,
+  }
+
+  candidates(rulebook.parse(example_rules).lexicon, layout, field, words.words_of(name))
+    .sorted_by(candidate => candidate.stage_order())
+    .map(candidate => ([candidate.spelling.text].list() + candidate.spelling.spares).join("|"))
+}
+
+test "abbreviations are tried in the order of the list, and as few as will do" {
+  expect ranked(:street, "North Mill Road", 15)
+    == ["NORTH MILL ROAD", "NORTH MILL RD", "N MILL ROAD", "N MILL RD"]
+  expect ranked(:street, "North Mill Road", 9) == ["N MILL RD"]
+  expect ranked(:street, "North Mill Road", 8).is_empty()
+}
+
+test "abbreviations come first, then a spare field, then the removal of a word" {
+  expect ranked(:street, "Old Mill Road", 11, 1)[0] == "OLD MILL RD"
+  expect ranked(:street, "Old Mill Road", 10, 1)[0] == "OLD MILL|S:ROAD"
+  expect ranked(:street, "Old Mill Road", 10, 0) == ["MILL ROAD", "MILL RD"]
+}
+
+test "a name can take several spare fields, but a word isn't cut" {
+  expect ranked(:recipient, "Anna Bo Cy Dorothea", 4, 2) == ["ANNA|R:BO CY|R:DOROTHEA"]
+  expect ranked(:recipient, "Anna Dorotheas", 4, 2).is_empty()
+  expect ranked(:recipient, "Dorothée", 4, 1) == ["|R:DOROTHÉE"]
+}
+
+test "a removal has to leave a name" {
+  expect ranked(:street, "New Road", 6) == ["NEW RD"]
+  expect ranked(:building, "The Old", 3) == ["OLD", "THE"]
+  expect ranked(:unit, "Flat 12b", 3) == ["12B"]
+  expect ranked(:unit, "Flat 12b", 2).is_empty()
+}
+
+test "the shortest spelling of a very long name is found" {
+  expect ranked(:street, "The North ".repeat(40) + "Mill", 84) == ["N ".repeat(40) + "MILL"]
+}
