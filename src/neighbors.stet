@@ -1,0 +1,136 @@
+// Chooses spellings for names that have to be told apart, such as the streets of one town or the
+// recipients at one door. Each name gets one spelling, for all the addresses that have it.
+import ./layout { Field, Layout }
+import ./lexicon { Lexicon }
+import ./matching
+import ./problem { Problem }
+import ./spellings { Candidate, Spelling }
+import ./words { Words }
+
+// What one address has left for a name. `number_length` is that of the house number or postal code
+// that shares the field, or 0.
+pub data Room { length: Int, number_length: Int = 0, spares: Int = 0 }
+
+// `rooms` has an item for each address with this name.
+pub data Name { written: Words, reading: Text, rooms: List<Room> }
+
+pub type Outcome = spelled(Spelling) | queued(Problem)
+
+pub type Preference = by_stage | fewest_spares
+
+// `served` is the number of the name's addresses that have room for the candidate.
+type Option { candidate: Candidate, served: Int }
+
+// Returns an outcome for each room of each name.
+pub fn spell(
+  lexicon: Lexicon,
+  layout: Layout,
+  field: Field,
+  names: [Name],
+  preference: Preference,
+) -> List<List<Outcome>> {
+  options = names.map(name => ranked_options(lexicon, layout, field, name, preference))
+  holders = share_readings(names, options)
+  List.filled_by(names.size, at => {
+    chosen = options[at].first_where(option => holders.get(option.candidate.reading) == at)
+    names[at].rooms.map(room => {
+      if chosen is some(option) and room.holds(option.candidate.spelling) {
+        Outcome.spelled(option.candidate.spelling)
+      } else {
+        Outcome.queued(explain(field, names, at, options[at], holders, room))
+      }
+    })
+  })
+}
+
+fn Room.holds(self, spelling: Spelling) -> Bool {
+  gap = if @number_length > 0 and not spelling.text.is_empty() { 1 } else { 0 }
+  @number_length + gap + spelling.text.char_count() <= @length and spelling.spares.size <= @spares
+}
+
+// Returns the options that serve any address, best first. Serving more addresses comes before the
+// stages, so one long house number can shorten a street for everyone on it.
+fn ranked_options(
+  lexicon: Lexicon,
+  layout: Layout,
+  field: Field,
+  name: Name,
+  preference: Preference,
+) -> List<Option> {
+  as_written = Spelling { text: name.written.join(" ") }
+  if name.rooms.all(room => room.holds(as_written)) {
+    candidate = Candidate { spelling: as_written, reading: name.reading }
+    return [Option { candidate, served: name.rooms.size }]
+  }
+
+  var options = List<Option>()
+  for candidate in take spellings.candidates(lexicon, layout, field, name.written) {
+    served = name.rooms.count(room => room.holds(candidate.spelling))
+    if served > 0 { options.push(Option { candidate, served }) }
+  }
+
+  options.sort_by(option => {
+    spares = if preference == :fewest_spares { option.candidate.spelling.spares.size } else { 0 }
+    (-option.served, spares, option.candidate.stage_order())
+  })
+
+  options
+}
+
+// Decides which name may use which reading. It shares out readings and not spellings, because
+// MILL ROAD and MILL RD are different texts, but anyone would take them for one street.
+fn share_readings(names: [Name], options: [List<Option>]) -> Map<Text, Size> {
+  // A name's own reading is kept for it, even if it turns out not to fit.
+  var holders = Map<Text, Size>()
+  for at, name in names { holders[name.reading] = at }
+
+  // Where some have to lose, it should be those with the fewest addresses.
+  order = List
+    .filled_by(names.size, at => at)
+    .filter(at => not options[at].is_empty())
+    .sorted_by(at => -options[at][0].served)
+  wishes = order.map(at => {
+    open = options[at].filter(option => (holders.get(option.candidate.reading) else at) == at)
+    open.filter(option => option.served == open[0].served).map(option => option.candidate.reading)
+  })
+
+  var is_served = List.filled(names.size, false)
+  for reading, turn in matching.share_out(wishes) {
+    holders[reading] = order[turn]
+    is_served[order[turn]] = true
+  }
+
+  // A name that lost may still have a spelling that suits some of its addresses.
+  for at in order.filter(at => not is_served[at]) {
+    free = options[at].first_where(option => (holders.get(option.candidate.reading) else at) == at)
+    if free is some(option) { holders[option.candidate.reading] = at }
+  }
+
+  holders
+}
+
+fn explain(
+  field: Field,
+  names: [Name],
+  at: Int,
+  options: [Option],
+  holders: Map<Text, Size>,
+  room: Room,
+) -> Problem {
+  subject = "the {field.name} \"{names[at].written.join(" ")}\""
+  best = options.first_where(option => room.holds(option.candidate.spelling))
+    else return Problem { reason: :too_long, detail: "{subject} doesn't fit" }
+
+  if holders.get(best.candidate.reading) is some(holder) and holder != at {
+    rival = names[holder].written.join(" ")
+    Problem {
+      reason: :clash,
+      detail: "{subject} would be taken for \"{rival}\" once it's shortened",
+    }
+  } else {
+    Problem {
+      reason: :too_long,
+      detail: "{subject} doesn't fit as it's spelled in other addresses",
+    }
+  }
+}

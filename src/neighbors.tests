@@ -1,0 +1,54 @@
+import ./rulebook
+import ./samples { example_rules }
+
+// Each name comes with the lengths that its addresses have for it. Shows each address's outcome.
+fn outcomes(field: Field, typed: [(Str, List<Int>)]) -> List<Text> {
+  rules = rulebook.parse(example_rules)
+  names = typed.map(((text, lengths)) => {
+    written = words.words_of(text)
+    reading = rules.lexicon.reading(field, written).join(" ")
+    Name { written, reading, rooms: lengths.map(length => Room { length }) }
+  })
+
+  spell(rules.lexicon, rules.layout, field, names, :by_stage).flatten().map(outcome => {
+    match outcome {
+      :spelled(spelling) => spelling.text
+      :queued(problem) => "{problem.reason.name}: {problem.detail}"
+    }
+  })
+}
+
+test "a name is spelled to suit its tightest address, but not one that nothing suits" {
+  expect outcomes(:street, [("North Mill Road", [15, 13, 8])])
+    == ["NORTH MILL RD", "NORTH MILL RD", "too_long: the street \"NORTH MILL ROAD\" doesn't fit"]
+}
+
+test "two names that would shrink to the same text are shortened differently" {
+  expect outcomes(:recipient, [("Mr Engineering Co", [14])]) == ["MR ENG CO"]
+  expect outcomes(:recipient, [("Mr Engineering Co", [9]), ("Mr England Co", [9])])
+    == ["MR ENG CO", "ENG CO"]
+}
+
+test "a name backs up when another has no other choice" {
+  expect outcomes(:building, [("Old Royal Mill", [10])]) == ["ROYAL MILL"]
+  expect outcomes(:building, [
+    ("Old Royal Mill", [10]),
+    ("Royal Mill Of", [10]),
+    ("Mill Of", [7]),
+    ("Mill", [4]),
+  ]) == ["OLD MILL", "ROYAL MILL", "MILL OF", "MILL"]
+}
+
+test "a name isn't shortened into a neighbor's, however that one is spelled" {
+  expect outcomes(:street, [("Old Mill Road", [7])]) == ["MILL RD"]
+  expect outcomes(:street, [("Old Mill Road", [7]), ("Mill Road", [9])]) == [
+    "clash: the street \"OLD MILL ROAD\" would be taken for \"MILL ROAD\" once it's shortened",
+    "MILL ROAD",
+  ]
+}
+
+test "the name with more addresses wins, and the loser keeps those that it can" {
+  found = outcomes(:street, [("New Mill Road", [7, 11]), ("Old Mill Road", [7, 7, 7])])
+  expect found[0].starts_with("clash")
+  expect found[1..] == ["NEW MILL RD", "MILL RD", "MILL RD", "MILL RD"]
+}
