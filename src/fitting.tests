@@ -1,0 +1,90 @@
+import ./layout { Layout }
+import ./samples { example_rules }
+
+const roomy = Layout { recipient: 30, building: 30, unit: 30, street: 30, town: 30, spare: 12 }
+
+// Shows each address's fields that aren't empty, or why it's queued.
+fn fitted(layout: Layout, addresses: [Str]) -> List<Text> {
+  rules = Rulebook { ..rulebook.parse(example_rules), layout }
+  records = List.filled_by(addresses.size, at => Record { id: "{at}", address: addresses[at] })
+  output = fit(rules, records)
+  records.map(record => {
+    if output.directory.entries.first_where(entry => entry.id == record.id) is some(entry) {
+      Row { recipient, building, unit, street, town, spares } = entry.row
+      fields: List<Text> = [recipient, building, unit, street, town]
+      return (fields + spares).filter(field => not field.is_empty()).join("|")
+    }
+
+    queued = output.queue.first_where(other => other.record == record) else panic("it's lost")
+    "{queued.problem.reason.name}: {queued.problem.detail}"
+  })
+}
+
+test "a street has one spelling in its town, however it's typed" {
+  addresses = ["1 High St Ham 11111", "2 High Street Ham 22222", "3 High St Ashford 33333"]
+  expect fitted(roomy, addresses)
+    == ["1 HIGH STREET|HAM 11111", "2 HIGH STREET|HAM 22222", "3 HIGH ST|ASHFORD 33333"]
+}
+
+test "a long house number shortens its street for everyone, and is itself kept" {
+  addresses = [
+    "1 High Street Ham 11111",
+    "100-102 High Street Ham 11111",
+    "123456789 High St Ham 11111",
+  ]
+  expect fitted(Layout { ..roomy, street: 15 }, addresses) == [
+    "1 HIGH ST|HAM 11111",
+    "100-102 HIGH ST|HAM 11111",
+    "too_long: the street \"HIGH STREET\" doesn't fit",
+  ]
+}
+
+test "the town gives way to the postal code" {
+  address = "1 High St, Kingston-upon-Thames 12345-6789"
+  expect fitted(Layout { ..roomy, town: 26 }, [address]) == ["1 HIGH ST|KINGSTON THAMES 12345-6789"]
+  expect fitted(Layout { ..roomy, town: 26, spare_count: 1 }, [address])
+    == ["1 HIGH ST|KINGSTON UPON 12345-6789|T:THAMES"]
+  expect fitted(Layout { ..roomy, town: 9, spare_count: 9 }, [address])[0].starts_with("too_long")
+}
+
+test "a name loses a word if another field has more need of the spare one" {
+  layout = Layout { ..roomy, recipient: 8, street: 10, spare_count: 1 }
+  expect fitted(layout, ["Ann, 1 Old Mill Rd, Ham 11111"]) == ["ANN|1 OLD MILL|HAM 11111|S:RD"]
+  expect fitted(layout, ["Ann, 1 Old Mill Rd, Ham 11111", "Ann Dorothea, 2 Old Mill Rd, Ham 11111"])
+    == ["ANN|1 MILL RD|HAM 11111", "ANN|2 MILL RD|HAM 11111|R:DOROTHEA"]
+}
+
+test "the street gives up the spare field to keep two recipients apart" {
+  layout = Layout { ..roomy, recipient: 7, street: 10, spare_count: 1 }
+  expect fitted(layout, [
+    "Mr Al Ray, 1 Old Mill Rd, Ham 11111",
+    "Ms Al Ray, 1 Old Mill Rd, Ham 11111",
+  ]) == ["MR AL|1 MILL RD|HAM 11111|R:RAY", "MS AL|1 MILL RD|HAM 11111|R:RAY"]
+}
+
+test "different recipients don't excuse two buildings that look the same" {
+  addresses = [
+    "Al, Old Mill House, 1 High St, Ham 11111",
+    "Bo, New Mill House, 1 High St, Ham 11111",
+  ]
+  expect fitted(Layout { ..roomy, building: 10 }, addresses) == [
+    "clash: the building \"OLD MILL HOUSE\" would be taken for \"NEW MILL HOUSE\" once it's shortened",
+    "BO|MILL HOUSE|1 HIGH ST|HAM 11111",
+  ]
+}
+
+test "a name that runs into its house number is caught" {
+  expect fitted(Layout { ..roomy, street: 11 }, [
+    "7 B Mill Rd Ham 11111",
+    "7 The B Mill Rd Ham 11111",
+  ]) == ["7 B MILL RD|HAM 11111", "clash: it would look the same as 0"]
+}
+
+test "a duplicate is accepted, and an address that can't be split keeps its place" {
+  expect fitted(roomy, ["1 High St Ham 11111", "?", "1 high st., ham, 11111"]) == [
+    "1 HIGH ST|HAM 11111",
+    "no_postal_code: the address doesn't end in a postal code",
+    "1 HIGH ST|HAM 11111",
+  ]
+  expect fitted(roomy, []).is_empty()
+}

@@ -1,0 +1,130 @@
+// Spells all five names of every address.
+//
+// The addresses form a tree: towns, their streets, the buildings at each house number, their units
+// and the recipients there. Two different addresses part at some branch, so they come out different
+// if the names at every branch do. And a street is one node of the tree, so it has one spelling.
+import arrays
+import ./address { Address }
+import ./layout { Field, Layout }
+import ./lexicon { Lexicon }
+import ./neighbors { Name, Preference, Room }
+import ./problem { Problem }
+import ./spellings { Spelling }
+
+// An address, and how it's to be written. The arrays have an item for each Field.
+pub type Plan {
+  pub readonly address: Address,
+  readings: [Text; 5],
+  spellings: [Spelling; 5],
+  pub readonly problem: Problem? = none,
+}
+
+pub const outermost_first: [Field; 5] = [:town, :street, :building, :unit, :recipient]
+
+pub fn Plan.new(lexicon: Lexicon, take address: Address) -> Plan {
+  Plan {
+    readings: arrays.map(Field.all, field => lexicon.reading(field, address.name(field)).join(" ")),
+    spellings: arrays.map(Field.all, _ => Spelling {}),
+    address,
+  }
+}
+
+pub fn Plan.reading(self, field: Field) -> Str { @readings[Int(field)] }
+
+pub fn Plan.spelling(self, field: Field) -> read Spelling { @spellings[Int(field)] }
+
+// Gives each plan its spellings, or else a problem.
+//
+// The five names share the spare fields, so it takes two rounds. The first uses as few as it can,
+// and so finds which addresses fit. The second follows the stages with the spare fields that are
+// left. It can't lose an address, since what the first round chose is still open to it.
+pub fn spell_all(lexicon: Lexicon, layout: Layout, edit plans: [Plan]) {
+  order = plans.sorted_indexes((a, b) => a.path() < b.path())
+  for field in reverse outermost_first {
+    spell_field(lexicon, layout, edit plans, order, field, :fewest_spares)
+  }
+
+  for field in outermost_first {
+    spell_field(lexicon, layout, edit plans, order, field, :by_stage)
+  }
+}
+
+fn Plan.path(self) -> [Str; 6] {
+  [
+    @reading(:town),
+    @reading(:street),
+    @address.house_number,
+    @reading(:building),
+    @reading(:unit),
+    @reading(:recipient),
+  ]
+}
+
+// The part of the path that's above this field's name.
+fn Plan.branch(self, field: Field) -> [Str; 6] {
+  depth = match field {
+    :town => 0
+    :street => 1
+    :building => 3
+    :unit => 4
+    :recipient => 5
+  }
+
+  var path = @path()
+  for at in depth..path.size { path[at] = "" }
+  path
+}
+
+fn spell_field(
+  lexicon: Lexicon,
+  layout: Layout,
+  edit plans: [Plan],
+  order: [Int],
+  field: Field,
+  preference: Preference,
+) {
+  for branch in order.chunks_by(at => plans[at].branch(field)) {
+    groups = branch.chunks_by(at => plans[at].reading(field))
+    active = groups.map(group => group.filter(at => plans[at].problem is none))
+    names = List.filled_by(groups.size, at => Name {
+      written: fullest(plans, groups[at], field),
+      reading: plans[groups[at][0]].reading(field),
+      rooms: active[at].map(member => plans[member].room(layout, field)),
+    })
+
+    for at, outcomes in neighbors.spell(lexicon, layout, field, names, preference) {
+      for member, outcome in outcomes {
+        edit plan = plans[active[at][member]]
+        match outcome {
+          :spelled(spelling) => plan.spellings[Int(field)] = spelling
+          :queued(problem) => plan.problem = problem
+        }
+      }
+    }
+  }
+}
+
+// Shortening starts from the longest way in which any of the addresses writes the name.
+fn fullest(plans: [Plan], group: [Int], field: Field) -> List<Text> {
+  best = group.max_by(at => {
+    name = plans[at].address.name(field)
+    (name.sum(word => word.char_count()), name)
+  }) else panic("a group isn't empty")
+
+  plans[best].address.name(field).list()
+}
+
+fn Plan.room(self, layout: Layout, field: Field) -> Room {
+  number = match field {
+    :street => @address.house_number[..]
+    :town => @address.postal_code[..]
+    :recipient | :building | :unit => ""
+  }
+
+  used_by_others = @spellings.sum(each_one => each_one.spares.size) - @spelling(field).spares.size
+  Room {
+    length: layout.length(field),
+    number_length: number.char_count(),
+    spares: layout.spare_count - used_by_others,
+  }
+}
