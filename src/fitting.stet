@@ -1,6 +1,6 @@
 // Fits a whole directory: splits each address, plans the spellings, and admits the rows.
 import ./address
-import ./directory { Directory, Entry, Point, Row }
+import ./directory { Directory, Entry, Point, Refusal, Row }
 import ./lexicon { Lexicon }
 import ./plan { Plan }
 import ./problem { Problem }
@@ -25,6 +25,33 @@ pub fn fit(rules: Rulebook, records: [Record]) -> Fitted {
 
   claim result.directory.layout == rules.layout
 
+  var directory = Directory.new(rules.layout), queue = List<Queued>()
+  proposals = propose(rules, records)
+  for at, record in records {
+    invariant directory.layout == rules.layout
+    invariant every id: Text {
+      directory.entries.count(entry => entry.id == id)
+          + queue.count(queued => queued.record.id == id)
+        == records[..at].count(done => done.id == id)
+    }
+
+    match proposals[at] {
+      :queued(problem) => queue.push(Queued { record, problem })
+      :planned(planned) => directory.admit(
+        entry_for(rules.lexicon, record.id, planned)
+      ) catch refusal {
+        queue.push(Queued { record, problem: problem_for(refusal) })
+      }
+    }
+  }
+
+  Fitted { directory, queue }
+}
+
+type Proposal = planned(Plan) | queued(Problem)
+
+// Returns a proposal for each record.
+fn propose(rules: Rulebook, records: [Record]) -> List<Proposal> {
   var plans = List<Plan>(), unsplit = Map<Int, Problem>()
   for at, record in records {
     parts = address.split(rules, record.address) catch problem {
@@ -37,31 +64,25 @@ pub fn fit(rules: Rulebook, records: [Record]) -> Fitted {
 
   plan.spell_all(rules.lexicon, rules.layout, edit plans)
 
-  var directory = Directory.new(rules.layout), queue = List<Queued>()
   plans.reverse()
-  for at, record in records {
-    problem: Problem? = unsplit.get(at) else {
-      planned = plans.pop() else panic("each address that was split has a plan")
-      planned.problem else admit(edit directory, entry_for(rules.lexicon, record.id, planned))
+  List.filled_by(records.size, at => {
+    if unsplit.get(at) is some(problem) { return Proposal.queued(problem) }
+    planned = plans.pop() else panic("each address that was split has a plan")
+    if planned.problem is some(problem) {
+      Proposal.queued(problem)
+    } else {
+      Proposal.planned(planned)
     }
-
-    if problem is some(found) { queue.push(Queued { record, problem: found }) }
-  }
-
-  Fitted { directory, queue }
+  })
 }
 
-fn admit(edit directory: Directory, entry: Entry) -> Problem? {
-  directory.admit(entry) catch refusal {
-    match refusal {
-      // The plan keeps names apart, but a name can still run into its number. Number 7 on THE B
-      // MILL ROAD, without THE, looks like number 7 B on MILL ROAD.
-      :same_as(id) => return Problem { reason: :clash, detail: "it would look the same as {id}" }
-      :too_long | :number_shortened | :street_respelled => panic("a plan broke a rule: {refusal}")
-    }
+fn problem_for(refusal: Refusal) -> Problem {
+  match refusal {
+    // The plan keeps names apart, but a name can still run into its number. Number 7 on THE B MILL
+    // ROAD, without THE, looks like number 7 B on MILL ROAD.
+    :same_as(id) => Problem { reason: :clash, detail: "it would look the same as {id}" }
+    :too_long | :number_shortened | :street_respelled => panic("a plan broke a rule: {refusal}")
   }
-
-  none
 }
 
 fn entry_for(lexicon: Lexicon, id: Str, planned: Plan) -> Entry {
