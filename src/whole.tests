@@ -1,0 +1,236 @@
+// Generated directories, judged by the rules in NOTES.md. The judge has its own word list, and uses
+// none of the program's helpers.
+import random
+import ./directory { Row }
+import ./fitting { Fitted, Record }
+import ./rulebook
+
+const lists = """
+  [postal codes]
+  999
+  [towns]
+  Ham
+  Old Ham
+  North Ham
+  [building words]
+  House
+  [unit words]
+  Flat
+  [street words]
+  Road
+  [abbreviations]
+  Road = Rd
+  House = Ho
+  Flat = Fl
+  North = Nth
+  Mill = Ml
+  Mall = Ml
+  [optional words]
+  Old, New, Flat
+  """
+
+// Everything that a word may become. An empty text is its removal.
+table allowed(word: Str) -> List<Text> {
+  "ROAD"  => ["ROAD", "RD"]
+  "HOUSE" => ["HOUSE", "HO"]
+  "FLAT"  => ["FLAT", "FL", ""]
+  "NORTH" => ["NORTH", "NTH"]
+  "MILL"  => ["MILL", "ML"]
+  "MALL"  => ["MALL", "ML"]
+  "OLD"   => ["OLD", ""]
+  "NEW"   => ["NEW", ""]
+  else    => [word]
+}
+
+// The names are the recipient, building, unit, street and town.
+data Sample { names: [Text; 5], number: Text, code: Text }
+
+// The lengths are of the same five fields.
+data World { lengths: [Int; 5], spare: Int, spare_count: Int, samples: List<Sample> }
+
+const tags: [Str; 5] = ["R:", "B:", "U:", "S:", "T:"]
+
+fn pick(edit rng: random.Rng, choices: Str) -> Text {
+  all = choices.split('|').list()
+  all[rng.below(all.size)]
+}
+
+// Most of the addresses are at a few doors, so that names at every level meet their rivals.
+fn world(seed: u64, size: Int) -> World {
+  var rng = random.new(seed)
+  samples = List.filled_by(size, _ => {
+    names: [Text; 5] = [
+      pick(edit rng, "AL MILL|AL MALL|OLD AL MILL|NEW AL MILL"),
+      pick(edit rng, "||||MILL HOUSE|MALL HOUSE|OLD MILL HOUSE"),
+      pick(edit rng, "||||FLAT 1|FLAT 11"),
+      pick(edit rng, "MILL ROAD|MALL ROAD|OLD MILL ROAD|NEW OLD MILL ROAD|NORTH MILL ROAD"),
+      pick(edit rng, "HAM|HAM|HAM|HAM|OLD HAM|NORTH HAM"),
+    ]
+    Sample { names, number: pick(edit rng, "1|1|1|11|1-111"), code: pick(edit rng, "123|123|124") }
+  })
+
+  lengths = [
+    4 + rng.below(7),
+    4 + rng.below(9),
+    1 + rng.below(6),
+    6 + rng.below(9),
+    6 + rng.below(7),
+  ]
+  World { lengths, spare: 4 + rng.below(6), spare_count: rng.below(3), samples }
+}
+
+fn World.fit(self) -> Fitted {
+  var rules = "{lists}\n[fields]\nspare = {@spare}\nspare count = {@spare_count}\n"
+  for at, name in ["recipient", "building", "unit", "street", "town"] {
+    rules.add("{name} = {@lengths[at]}\n")
+  }
+
+  records = List.filled_by(@samples.size, at => {
+    Sample { names, number, code } = @samples[at]
+    address = "{names[0]}, {names[1]}, {names[2]}, {number} {names[3]}, {names[4]} {code}"
+    Record { id: "{at}", address }
+  })
+
+  fitting.fit(rulebook.parse(rules), records)
+}
+
+fn cells(row: Row) -> [Text; 5] {
+  [row.recipient, row.building, row.unit, row.street, row.town]
+}
+
+// Reads the five names back from a row, and checks that the numbers are whole.
+fn names_in(row: Row, sample: Sample) -> [Text; 5] {
+  var names = cells(row)
+  names[3] = "{row.street} ".strip_prefix("{sample.number} ") else panic("no house number")
+  names[4] = " {row.town}".strip_suffix(" {sample.code}") else panic("no postal code")
+  for at, edit name in names {
+    for spare in row.spares {
+      if spare.strip_prefix(tags[at]) is some(rest) { name.add(" {rest}") }
+    }
+
+    name = name.words().list().join(" ")
+  }
+
+  names
+}
+
+fn shortenings(name: Str) -> List<Text> {
+  var all: List<Text> = [""]
+  for word in name.words() {
+    all = all.flat_map(start => allowed(word).map(form => copy "{start} {form}".trim()))
+  }
+
+  all
+}
+
+fn spelled_out(name: Str) -> Text {
+  name.replace("RD", "ROAD").replace("NTH", "NORTH").replace("HOUSE", "HO").replace("HO", "HOUSE")
+}
+
+test "every rule holds of a crowded directory" (seed: u64) {
+  given = world(seed, 25)
+  fitted = given.fit()
+  accepted = fitted.directory.entries.map(entry => {
+    sample = given.samples[entry.id.to_int() else panic("an id is a position")]
+    (sample, entry.row, names_in(entry.row, sample))
+  })
+
+  expect accepted.size + fitted.queue.size == 25
+
+  for (sample, row, names) in accepted {
+    expect row.spares.size <= given.spare_count
+      and row.spares.all(spare => spare.size <= given.spare)
+    for at in 0..5 {
+      expect cells(row)[at].size <= given.lengths[at]
+      expect shortenings(sample.names[at]).has(names[at])
+    }
+
+    for other in given.samples {
+      if spelled_out(names[4]) == other.names[4] { expect sample.names[4] == other.names[4] }
+      if sample.names[4] == other.names[4] and spelled_out(names[3]) == other.names[3] {
+        expect sample.names[3] == other.names[3]
+      }
+    }
+
+    for (other, other_row, other_names) in accepted {
+      expect (row == other_row) == (sample == other)
+      if sample.number == other.number and sample.code == other.code {
+        expect (names[1..] == other_names[1..]) == (sample.names[1..] == other.names[1..])
+      }
+
+      if sample.names[4] == other.names[4] {
+        expect (names[3] == other_names[3]) == (sample.names[3] == other.names[3])
+      }
+    }
+  }
+}
+
+test "the order of the input doesn't change any row" (seed: u64) {
+  given = world(seed, 25)
+  reversed = World { ..given, samples: given.samples.reversed() }
+  expect given.fit().directory.entries.map(entry => entry.row)
+    == reversed.fit().directory.entries.map(entry => entry.row).reversed()
+}
+
+// How many spare fields these words need, or 9 if they can't be made to fit. Filling each field in
+// turn is the best that can be done.
+fn spares_needed(name: Str, number_size: Int, length: Int, spare: Int) -> Int {
+  if number_size > length { return 9 }
+  var count = 0, left = if number_size > 0 { length - number_size } else { length + 1 }
+  for word in name.words() {
+    if word.size + 1 > left {
+      count += 1
+      left = spare - 1
+    }
+
+    left -= word.size + 1
+    if left < 0 { return 9 }
+  }
+
+  count
+}
+
+// Whether the sample fits, if each name may take any of the forms that `is_open` accepts.
+fn World.can_fit(self, sample: Sample, is_open: fn(Str, Str) -> Bool) -> Bool {
+  number_sizes = [0, 0, 0, sample.number.size, sample.code.size]
+  var total = 0
+  for at, name in sample.names {
+    forms = shortenings(name).filter(form => is_open(name, form))
+    total += forms.map(form => spares_needed(form, number_sizes[at], @lengths[at], @spare)).min()
+      else panic("a name is one of its own forms")
+  }
+
+  total <= @spare_count
+}
+
+test "a lone address is accepted if it can be, and at the first stage that will do" (seed: u64) {
+  given = world(seed, 1)
+  sample = given.samples[0]
+  entries = given.fit().directory.entries
+  expect (entries.size == 1) == given.can_fit(sample, (_, _) => true)
+
+  row = entries.first()?.row else return
+  names = names_in(row, sample)
+  keeps_words = [0, 1, 2, 3, 4].all(at => names[at].count(" ") == sample.names[at].count(" "))
+  if given.can_fit(sample, (name, form) => form.count(" ") == name.count(" ")) {
+    expect keeps_words
+  }
+
+  without_spares = World { ..given, spare_count: 0 }
+  if without_spares.can_fit(sample, (name, form) => form.count(" ") == name.count(" ")) {
+    expect row.spares.is_empty()
+  }
+
+  if without_spares.can_fit(sample, (name, form) => form == name) { expect names == sample.names }
+}
+
+test "the generated directories have every kind of outcome" {
+  outcomes = List.filled_by(40, seed => world(u64(seed), 25).fit())
+  expect outcomes.sum(fitted => fitted.directory.entries.size) > 300
+  expect outcomes.sum(fitted => fitted.directory.entries.count(entry => entry.row.spares.size > 0))
+    > 50
+  expect outcomes.sum(fitted => fitted.queue.count(queued => queued.problem.reason == :clash)) > 50
+  expect outcomes.all(
+    fitted => fitted.queue.all(queued => queued.problem.reason is :clash | :too_long)
+  )
+}
