@@ -62,7 +62,7 @@ fn propose(rules: Rulebook, records: [Record]) -> List<Proposal> {
     plans.push(Plan.new(rules.lexicon, parts))
   }
 
-  plan.spell_all(rules.lexicon, rules.layout, edit plans)
+  plan.spell_all(rules, edit plans)
 
   plans.reverse()
   List.filled_by(records.size, at => {

@@ -9,6 +9,7 @@ import ./layout { Field, Layout }
 import ./lexicon { Lexicon }
 import ./neighbors { Name, Preference, Room }
 import ./problem { Problem }
+import ./rulebook { Rulebook }
 import ./spellings { Spelling }
 
 // An address, and how it's to be written. The arrays have an item for each Field.
@@ -38,15 +39,13 @@ pub fn Plan.spelling(self, field: Field) -> read Spelling { @spellings[Int(field
 // The five names share the spare fields, so it takes two rounds. The first uses as few as it can,
 // and so finds which addresses fit. The second follows the stages with the spare fields that are
 // left. It can't lose an address, since what the first round chose is still open to it.
-pub fn spell_all(lexicon: Lexicon, layout: Layout, edit plans: [Plan]) {
+pub fn spell_all(rules: Rulebook, edit plans: [Plan]) {
   order = plans.sorted_indexes((a, b) => a.path() < b.path())
   for field in reverse outermost_first {
-    spell_field(lexicon, layout, edit plans, order, field, :fewest_spares)
+    spell_field(rules, edit plans, order, field, :fewest_spares)
   }
 
-  for field in outermost_first {
-    spell_field(lexicon, layout, edit plans, order, field, :by_stage)
-  }
+  for field in outermost_first { spell_field(rules, edit plans, order, field, :by_stage) }
 }
 
 fn Plan.path(self) -> [Str; 6] {
@@ -76,8 +75,7 @@ fn Plan.branch(self, field: Field) -> [Str; 6] {
 }
 
 fn spell_field(
-  lexicon: Lexicon,
-  layout: Layout,
+  rules: Rulebook,
   edit plans: [Plan],
   order: [Int],
   field: Field,
@@ -86,13 +84,15 @@ fn spell_field(
   for branch in order.chunks_by(at => plans[at].branch(field)) {
     groups = branch.chunks_by(at => plans[at].reading(field))
     active = groups.map(group => group.filter(at => plans[at].problem is none))
-    names = List.filled_by(groups.size, at => Name {
+    var names = List.filled_by(groups.size, at => Name {
       written: fullest(plans, groups[at], field),
       reading: plans[groups[at][0]].reading(field),
-      rooms: active[at].map(member => plans[member].room(layout, field)),
+      rooms: active[at].map(member => plans[member].room(rules.layout, field)),
     })
 
-    for at, outcomes in neighbors.spell(lexicon, layout, field, names, preference) {
+    if field == :town { names.append(other_towns(rules, names)) }
+
+    for at, outcomes in neighbors.spell(rules.lexicon, rules.layout, field, names, preference) {
       for member, outcome in outcomes {
         edit plan = plans[active[at][member]]
         match outcome {
@@ -102,6 +102,15 @@ fn spell_field(
       }
     }
   }
+}
+
+// A listed town keeps its name from the others even if it has no address.
+fn other_towns(rules: Rulebook, present: [Name]) -> List<Name> {
+  var seen = Set.of(present.map(name => name.reading))
+  rules.towns.filter_map((_, town) => {
+    reading = rules.lexicon.reading(:town, town).join(" ")
+    if seen.add(reading) { Name { written: town, reading, rooms: [] } } else { none }
+  })
 }
 
 // Shortening starts from the longest way in which any of the addresses writes the name.
