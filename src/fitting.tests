@@ -54,6 +54,12 @@ test "a name loses a word if another field has more need of the spare one" {
     == ["ANN|1 MILL RD|HAM 11111", "ANN|2 MILL RD|HAM 11111|R:DOROTHEA"]
 }
 
+test "the queue says when two parts need the one spare field" {
+  layout = Layout { ..roomy, recipient: 8, street: 6, spare_count: 1 }
+  expect fitted(layout, ["Ann Dorothea, 2 Mill Rd, Ham 11111"])
+    == ["too_long: the street \"MILL RD\" doesn't fit, and another part needs a spare field"]
+}
+
 test "the street gives up the spare field to keep two recipients apart" {
   layout = Layout { ..roomy, recipient: 7, street: 10, spare_count: 1 }
   expect fitted(layout, [

@@ -37,7 +37,7 @@ pub fn spell(
       if chosen is some(option) and room.holds(option.candidate.spelling) {
         Outcome.spelled(option.candidate.spelling)
       } else {
-        Outcome.queued(explain(field, names, at, options[at], holders, room))
+        Outcome.queued(explain(layout, field, names, at, options[at], holders, room))
       }
     })
   })
@@ -110,6 +110,7 @@ fn share_readings(names: [Name], options: [List<Option>]) -> Map<Text, Size> {
 }
 
 fn explain(
+  layout: Layout,
   field: Field,
   names: [Name],
   at: Int,
@@ -118,8 +119,15 @@ fn explain(
   room: Room,
 ) -> Problem {
   subject = "the {field.name} \"{names[at].written.join(" ")}\""
-  best = options.first_where(option => room.holds(option.candidate.spelling))
-    else return Problem { reason: :too_long, detail: "{subject} doesn't fit" }
+  best = options.first_where(option => room.holds(option.candidate.spelling)) else {
+    note = if room.spares < layout.spare_count {
+      ", and another part needs a spare field"
+    } else {
+      ""
+    }
+
+    return Problem { reason: :too_long, detail: "{subject} doesn't fit{note}" }
+  }
 
   if holders.get(best.candidate.reading) is some(holder) and holder != at {
     rival = names[holder].written.join(" ")
