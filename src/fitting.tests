@@ -60,6 +60,16 @@ test "the queue says when two parts need the one spare field" {
     == ["too_long: the street \"MILL RD\" doesn't fit, and another part needs a spare field"]
 }
 
+test "a street doesn't take the spare field that its town needs, for the sake of one address" {
+  layout = Layout { ..roomy, street: 10, town: 14, spare_count: 1 }
+  found = fitted(layout, [
+    "1 Mill Rd, Kingston upon Thames 11111",
+    "100 Mill Rd, Kingston upon Thames 11111",
+  ])
+  expect found[0] == "1 MILL RD|KINGSTON 11111|T:THAMES"
+  expect found[1].starts_with("too_long")
+}
+
 test "the street gives up the spare field to keep two recipients apart" {
   layout = Layout { ..roomy, recipient: 7, street: 10, spare_count: 1 }
   expect fitted(layout, [

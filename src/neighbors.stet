@@ -16,7 +16,10 @@ pub data Name { written: Words, reading: Text, rooms: List<Room> }
 
 pub type Outcome = spelled(Spelling) | queued(Problem)
 
-pub type Preference = by_stage | fewest_spares
+pub type Round =
+  | each_alone     // Each address takes as few spare fields as it can, with no need to agree.
+  | fewest_spares  // Each name gets one spelling of its own, with as few spare fields as it can.
+  | by_stage       // The same, but a spare field is better than the removal of a word.
 
 // `served` is the number of the name's addresses that have room for the candidate.
 type Option { candidate: Candidate, served: Int }
@@ -27,20 +30,48 @@ pub fn spell(
   layout: Layout,
   field: Field,
   names: [Name],
-  preference: Preference,
+  round: Round,
 ) -> List<List<Outcome>> {
-  options = names.map(name => ranked_options(lexicon, layout, field, name, preference))
-  holders = share_readings(names, options)
+  options = names.map(name => ranked_options(lexicon, layout, field, name, round))
+
+  // A name's own reading is kept for it, even if it turns out not to fit.
+  var holders = Map<Text, Size>()
+  for at, name in names { holders[name.reading] = at }
+  if round != :each_alone { share_readings(options, edit holders) }
+
   List.filled_by(names.size, at => {
-    chosen = options[at].first_where(option => holders.get(option.candidate.reading) == at)
+    usable = usable_options(options[at], at, holders, round)
     names[at].rooms.map(room => {
-      if chosen is some(option) and room.holds(option.candidate.spelling) {
+      if usable.first_where(option => room.holds(option.candidate.spelling)) is some(option) {
         Outcome.spelled(option.candidate.spelling)
       } else {
         Outcome.queued(explain(layout, field, names, at, options[at], holders, room))
       }
     })
   })
+}
+
+// The options that this name's addresses may choose among, best first.
+fn usable_options(
+  options: [Option],
+  name: Int,
+  holders: Map<Text, Size>,
+  round: Round,
+) -> List<Option> {
+  match round {
+    :each_alone => options
+      .filter(option => option.is_open_to(name, holders))
+      .sorted_by(option => option.candidate.spelling.spares.size)
+    :fewest_spares | :by_stage => {
+      held =
+        options.first_where(option => holders.get(option.candidate.reading) == name) else return []
+      [held]
+    }
+  }
+}
+
+fn Option.is_open_to(self, name: Int, holders: Map<Text, Size>) -> Bool {
+  (holders.get(@candidate.reading) else name) == name
 }
 
 fn Room.holds(self, spelling: Spelling) -> Bool {
@@ -55,7 +86,7 @@ fn ranked_options(
   layout: Layout,
   field: Field,
   name: Name,
-  preference: Preference,
+  round: Round,
 ) -> List<Option> {
   as_written = Spelling { text: name.written.join(" ") }
   if name.rooms.all(room => room.holds(as_written)) {
@@ -70,7 +101,7 @@ fn ranked_options(
   }
 
   options.sort_by(option => {
-    spares = if preference == :fewest_spares { option.candidate.spelling.spares.size } else { 0 }
+    spares = if round == :fewest_spares { option.candidate.spelling.spares.size } else { 0 }
     (-option.served, spares, option.candidate.stage_order())
   })
 
@@ -79,22 +110,18 @@ fn ranked_options(
 
 // Decides which name may use which reading. It shares out readings and not spellings, because
 // MILL ROAD and MILL RD are different texts, but anyone would take them for one street.
-fn share_readings(names: [Name], options: [List<Option>]) -> Map<Text, Size> {
-  // A name's own reading is kept for it, even if it turns out not to fit.
-  var holders = Map<Text, Size>()
-  for at, name in names { holders[name.reading] = at }
-
+fn share_readings(options: [List<Option>], edit holders: Map<Text, Size>) {
   // Where some have to lose, it should be those with the fewest addresses.
   order = List
-    .filled_by(names.size, at => at)
+    .filled_by(options.size, at => at)
     .filter(at => not options[at].is_empty())
     .sorted_by(at => -options[at][0].served)
   wishes = order.map(at => {
-    open = options[at].filter(option => (holders.get(option.candidate.reading) else at) == at)
+    open = options[at].filter(option => option.is_open_to(at, holders))
     open.filter(option => option.served == open[0].served).map(option => option.candidate.reading)
   })
 
-  var is_served = List.filled(names.size, false)
+  var is_served = List.filled(options.size, false)
   for reading, turn in matching.share_out(wishes) {
     holders[reading] = order[turn]
     is_served[order[turn]] = true
@@ -102,11 +129,9 @@ fn share_readings(names: [Name], options: [List<Option>]) -> Map<Text, Size> {
 
   // A name that lost may still have a spelling that suits some of its addresses.
   for at in order.filter(at => not is_served[at]) {
-    free = options[at].first_where(option => (holders.get(option.candidate.reading) else at) == at)
+    free = options[at].first_where(option => option.is_open_to(at, holders))
     if free is some(option) { holders[option.candidate.reading] = at }
   }
-
-  holders
 }
 
 fn explain(

@@ -7,7 +7,7 @@ import arrays
 import ./address { Address }
 import ./layout { Field, Layout }
 import ./lexicon { Lexicon }
-import ./neighbors { Name, Preference, Room }
+import ./neighbors { Name, Room, Round }
 import ./problem { Problem }
 import ./rulebook { Rulebook }
 import ./spellings { Spelling }
@@ -36,13 +36,14 @@ pub fn Plan.spelling(self, field: Field) -> read Spelling { @spellings[Int(field
 
 // Gives each plan its spellings, or else a problem.
 //
-// The five names share the spare fields, so it takes two rounds. The first uses as few as it can,
-// and so finds which addresses fit. The second follows the stages with the spare fields that are
-// left. It can't lose an address, since what the first round chose is still open to it.
+// The five names share the spare fields, so it takes three rounds. The first sets aside what each
+// name can't do without. The second settles the clashes with as few more as it can, and so finds
+// which addresses fit. The third follows the stages with the spare fields that are left. It can't
+// lose an address, since what the second chose is still open to it.
 pub fn spell_all(rules: Rulebook, edit plans: [Plan]) {
   order = plans.sorted_indexes((a, b) => a.path() < b.path())
-  for field in reverse outermost_first {
-    spell_field(rules, edit plans, order, field, :fewest_spares)
+  for round in [Round.each_alone, Round.fewest_spares] {
+    for field in reverse outermost_first { spell_field(rules, edit plans, order, field, round) }
   }
 
   for field in outermost_first { spell_field(rules, edit plans, order, field, :by_stage) }
@@ -74,13 +75,7 @@ fn Plan.branch(self, field: Field) -> [Str; 6] {
   path
 }
 
-fn spell_field(
-  rules: Rulebook,
-  edit plans: [Plan],
-  order: [Int],
-  field: Field,
-  preference: Preference,
-) {
+fn spell_field(rules: Rulebook, edit plans: [Plan], order: [Int], field: Field, round: Round) {
   for branch in order.chunks_by(at => plans[at].branch(field)) {
     groups = branch.chunks_by(at => plans[at].reading(field))
     active = groups.map(group => group.filter(at => plans[at].problem is none))
@@ -92,7 +87,7 @@ fn spell_field(
 
     if field == :town { names.append(other_towns(rules, names)) }
 
-    for at, outcomes in neighbors.spell(rules.lexicon, rules.layout, field, names, preference) {
+    for at, outcomes in neighbors.spell(rules.lexicon, rules.layout, field, names, round) {
       for member, outcome in outcomes {
         edit plan = plans[active[at][member]]
         match outcome {
