@@ -1,3 +1,4 @@
+import random
 import ./layout { Layout }
 import ./samples { example_rules }
 
@@ -103,4 +104,30 @@ test "a duplicate is accepted, and an address that can't be split keeps its plac
     "1 HIGH ST|HAM 11111",
   ]
   expect fitted(roomy, []).is_empty()
+}
+
+const jumble: List<Text> = [
+  "", "", ",", "1", "2b", "1/2", "1st", "First", "&", "b", "N", "North", "The", "Old", "Mill", "Mé",
+  "Ho", "Ct", "Flat", "Apt", "No", "#", "St", "Saint", "Rd", "Hwy", "S:", "U:1",
+]
+
+// The directory refuses a row that breaks a rule, and that's a panic.
+test "jumbled addresses are fitted or queued, and never crash" (seed: u64) {
+  var rng = random.new(seed)
+  layout = Layout {
+    recipient: 1 + rng.below(9),
+    building: 1 + rng.below(9),
+    unit: 1 + rng.below(9),
+    street: 1 + rng.below(14),
+    town: 9,
+    spare: 1 + rng.below(9),
+    spare_count: u8(rng.below(4)),
+  }
+
+  addresses = List.filled_by(40, _ => {
+    picks = List.filled_by(6, _ => jumble[rng.below(jumble.size)])
+    "{picks[..3].join(" ")}, {rng.below(2)} {picks[3..].join(" ")} Rd, Ham 11111"
+  })
+
+  expect fitted(layout, addresses.map(text => text[..])).size == 40
 }
