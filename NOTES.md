@@ -21,3 +21,47 @@ The spec is a brief, so these were decided here. The owner may want them otherwi
 5. No address is lost: each is either in the fitted directory or in the queue, once.
 6. A word is only ever changed to an approved abbreviation, and only an optional word is removed.
 7. A name is never shortened into the name of its neighbor, as Old Mill Road into Mill Road.
+
+## Other rules
+Reading an address:
+- It has to end with a listed town, and then a postal code if the rules have patterns for one. A
+  district, county or state has to be part of one of the town's listed names.
+- Commas, semicolons and line breaks separate parts. Without them, only a unit or a house number
+  does, so `Ann Lee Rose House 12 High St` is for a building called ANN LEE ROSE HOUSE.
+- The street is the last part before the town, apart from units. It needs a house number, or else a
+  street word and a line of its own. Unlisted words after its street word send it to the queue.
+- A part that ends in a building word is a building, unless it has a recipient word. A part that no
+  list explains is the recipient if it comes first and doesn't begin with a number, and otherwise a
+  building.
+- Full stops, apostrophes, brackets and hyphens between words are dropped. Punctuation inside a
+  number is kept.
+- A missing or repeated id, or broken CSV, refuses the whole file. The same address under two ids is
+  accepted twice, with the same fields.
+
+When two names are the same:
+- They're the same if they differ only in case, punctuation and approved abbreviations. Optional
+  words count, so The Avenue isn't Avenue. Recipients' abbreviations count too.
+- An abbreviation with several meanings is read by its position: ST is Saint at the start of a name,
+  and Street at its end or where the street has no other street word. So Mount St John and Mount
+  Saint John are taken for two streets. If the position doesn't settle it, the address is queued.
+- A letter next to the street word is the street's name, so E Street isn't East Street, and
+  N Broadway isn't North Broadway if Broadway is a street word.
+- A town is known by its name alone, whatever its postal codes.
+
+Shortening:
+- It starts from the longest way in which the directory writes a name, and from a town's first
+  listed name. An abbreviation that every address uses isn't spelled out.
+- A word with a digit, a single letter, and any word of a unit that isn't a unit word are never
+  changed. No word is cut in two, and a removal never leaves just ROAD or HOUSE.
+- A town is spelled one way everywhere, and a building one way at its house number. A street even
+  breaks into a spare field at the same word in every address.
+- The spelling that suits the most of a name's addresses wins, even if it comes from a later stage.
+  The addresses that it doesn't suit are queued.
+- If two names can't be told apart, the one with more addresses is accepted, and at a tie the first
+  in alphabetical order. The other is queued.
+- A spare field that isn't needed elsewhere goes to the town first, and then to the street, building,
+  unit and recipient.
+- Clashes are settled one field at a time, among the 16 best spellings of each length. So in a
+  crowded directory a person may find a fit that the program missed.
+- Spellings depend on the whole directory, so adding an address can change its neighbors' rows.
+  Load the whole of fitted.csv each time.
