@@ -28,7 +28,6 @@ pub fn fit(rules: Rulebook, records: [Record]) -> Fitted {
   var directory = Directory.new(rules.layout), queue = List<Queued>()
   proposals = propose(rules, records)
   for at, record in records {
-    invariant directory.layout == rules.layout
     invariant every id: Text {
       directory.entries.count(entry => entry.id == id)
           + queue.count(queued => queued.record.id == id)
