@@ -57,8 +57,8 @@ Shortening:
   breaks into a spare field at the same word in every address.
 - The spelling that suits the most of a name's addresses wins, even if it comes from a later stage.
   The addresses that it doesn't suit are queued.
-- If two names can't be told apart, the one with more addresses is accepted, and at a tie the first
-  in alphabetical order. The other is queued.
+- If two names can only be shortened to the same text, the one with more addresses is accepted, and
+  at a tie the first in alphabetical order. The other is queued.
 - A spare field that isn't needed elsewhere goes to the town first, and then to the street, building,
   unit and recipient.
 - Clashes are settled one field at a time, among the 16 best spellings of each length. So in a

@@ -66,8 +66,8 @@ bug, and would stop the run before anything is written.
 - Splitting an address, and deciding when two names are the same name. The checks above take those
   results as given.
 - That only approved changes are made, that the stages come in order, that a name is never shortened
-  into its neighbor's, and that an address that can fit is accepted. These are tested on generated
-  directories and against brute force.
+  into its neighbor's, and that an address with no rivals is accepted if it can fit. These are
+  tested on generated directories and against brute force.
 - Reading and writing the files, including crashes and a failing disk.
 
 [NOTES.md](NOTES.md) has the open questions and the finer rules.
