@@ -3,7 +3,6 @@
 // The addresses form a tree: towns, their streets, the buildings at each house number, their units
 // and the recipients there. Two different addresses part at some branch, so they come out different
 // if the names at every branch do. And a street is one node of the tree, so it has one spelling.
-import arrays
 import ./address { Address }
 import ./layout { Field, Layout }
 import ./lexicon { Lexicon }
@@ -12,11 +11,11 @@ import ./problem { Problem }
 import ./rulebook { Rulebook }
 import ./spellings { Spelling }
 
-// An address, and how it's to be written. The arrays have an item for each Field.
+// An address, and how it's to be written. The lists have an item for each Field.
 pub type Plan {
   pub readonly address: Address,
-  readings: [Text; 5],
-  spellings: [Spelling; 5],
+  readings: List<Text>,
+  spellings: List<Spelling>,
   pub readonly problem: Problem? = none,
 }
 
@@ -24,8 +23,8 @@ pub const outermost_first: [Field; 5] = [:town, :street, :building, :unit, :reci
 
 pub fn Plan.new(lexicon: Lexicon, take address: Address) -> Plan {
   Plan {
-    readings: arrays.map(Field.all, field => lexicon.reading(field, address.name(field)).join(" ")),
-    spellings: arrays.map(Field.all, _ => Spelling {}),
+    readings: Field.all.map(field => lexicon.reading(field, address.name(field)).join(" ")),
+    spellings: Field.all.map(_ => Spelling {}),
     address,
   }
 }
