@@ -29,7 +29,9 @@ Reading an address:
 - Commas, semicolons and line breaks separate parts. Without them, only a unit or a house number
   does, so `Ann Lee Rose House 12 High St` is for a building called ANN LEE ROSE HOUSE.
 - The street is the last part before the town, apart from units. It needs a house number, or else a
-  street word and a line of its own. Unlisted words after its street word send it to the queue.
+  street word and a line of its own. Unlisted words after its street word send it to the queue,
+  apart from a numbered street's number or letter. If the street word comes first, as in Avenue of
+  the Americas, the rest is its name, which only a numbered street's number can end.
 - A part that ends in a building word is a building, unless it has a recipient word. A part that no
   list explains is the recipient if it comes first and doesn't begin with a number, and otherwise a
   building.

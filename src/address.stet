@@ -121,14 +121,14 @@ fn is_only_building_word(lexicon: Lexicon, word: Str) -> Bool {
 }
 
 fn Address.check(self, rules: Rulebook) {
-  if not is_numbered_street(rules, @street) {
-    check_street_ending(rules.lexicon, @street)
-    if @house_number.is_empty()
-        and @recipient.is_empty()
-        and @building.is_empty()
-        and @unit.is_empty() {
-      fail unclear("no house number, building or recipient was found in \"{@street.join(" ")}\"")
-    }
+  is_numbered = is_numbered_street(rules, @street) and @street.any(word => is_label(word))
+  check_street_ending(rules.lexicon, @street, is_numbered)
+  if not is_numbered
+      and @house_number.is_empty()
+      and @recipient.is_empty()
+      and @building.is_empty()
+      and @unit.is_empty() {
+    fail unclear("no house number, building or recipient was found in \"{@street.join(" ")}\"")
   }
 
   for field in [Field.building, Field.unit, Field.street] {
@@ -139,10 +139,15 @@ fn Address.check(self, rules: Rulebook) {
 }
 
 // A district or a unit that was taken for part of a street would make it look like another street.
-fn check_street_ending(lexicon: Lexicon, street: [Text]) {
-  marker = street.find_last_where(word => lexicon.marks(:street, word)) else return
-  ending = street[marker + 1..]
-  if marker > 0 and not ending.all(word => lexicon.knows(:street, word)) {
+fn check_street_ending(lexicon: Lexicon, street: [Text], is_numbered: Bool) {
+  last_of_name = match street.find_last_where(word => lexicon.marks(:street, word)) {
+    some(marker) if marker > 0 => marker
+    // The name follows the street word, as in AVENUE OF THE AMERICAS, so only a number can end it.
+    else => street.find_where(word => is_numbered and is_label(word)) else return
+  }
+
+  ending = street[last_of_name + 1..]
+  if not ending.all(word => lexicon.knows(:street, word) or (is_numbered and is_label(word))) {
     fail unclear("\"{ending.join(" ")}\" may not be part of the street")
   }
 }

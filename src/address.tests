@@ -61,6 +61,18 @@ test "the street is never guessed" {
   expect parts("1 Old St Mary Road") == "unclear: ST may be STREET or SAINT"
 }
 
+test "a street that may end in a number can't end in just anything" {
+  expect parts(each("12 Box Lane Petersham", "12 Highway 61 Petersham", "Box 12 Petersham"))
+    == "unclear: \"PETERSHAM\" may not be part of the street"
+  expect parts("PO Box 12 Petersham") == "unclear: \"12 PETERSHAM\" may not be part of the street"
+  expect parts("Box Cottage 12 Broadway") == "unclear: \"BROADWAY\" may not be part of the street"
+  expect parts("Ann Lee Box Lane").starts_with("unclear: no house number, building or recipient")
+
+  expect parts("12 Box Lane") == "|||12|BOX LANE"
+  expect parts("12 Highway 61 North") == "|||12|HIGHWAY 61 NORTH"
+  expect parts("12 County Road B") == "|||12|COUNTY ROAD B"
+}
+
 const vocabulary: List<Text> = [
   ",", ",", "1", "2b", "1/2", "3rd", "&", "a", "n", "Ann", "Ltd", "Rose", "House", "Court", "Flat",
   "Floor", "#", "St", "Road", "Highway",
