@@ -32,6 +32,8 @@ Reading an address:
   street word and a line of its own. Unlisted words after its street word send it to the queue,
   apart from a numbered street's number or letter. If the street word comes first, as in Avenue of
   the Americas, the rest is its name, which only a numbered street's number can end.
+- If the street has no house number and the part before it ends in a number, as in `Rose House 12,
+  High St`, the address is queued. A unit, or just a building word and a number (`Block 12`), is fine.
 - A part that ends in a building word is a building, unless it has a recipient word. A part that no
   list explains is the recipient if it comes first and doesn't begin with a number, and otherwise a
   building.

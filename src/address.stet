@@ -6,7 +6,7 @@ import ./locality
 import ./pieces { Piece, is_number, is_numbered_street }
 import ./problem { Problem, unclear }
 import ./rulebook { Rulebook }
-import ./words { Words, is_label }
+import ./words { Words, is_label, is_letter }
 
 // The parts are as they were written, apart from the town, which has its official name.
 pub data Address {
@@ -39,6 +39,10 @@ pub fn split(rules: Rulebook, text: Str) -> Address {
 
   var address = Address { town, postal_code }
   before_street = address.take_street(rules, all_pieces[street_at])
+  if address.house_number.is_empty() and street_at > 0 {
+    check_piece_before_street(rules.lexicon, all_pieces[street_at - 1])
+  }
+
   for at, piece in all_pieces {
     name = if at == street_at { before_street } else { piece.words }
     if piece.is_unit {
@@ -84,6 +88,19 @@ fn check_street_without_number(lexicon: Lexicon, piece: Piece) {
 
   if piece.words[..max(marker - 1, 0)].any(word => is_only_building_word(lexicon, word)) {
     fail unclear("\"{text}\" may be a building and a street")
+  }
+}
+
+// The 12 of "Rose House 12, High Street" may be the house number, unlike that of "Block 12".
+fn check_piece_before_street(lexicon: Lexicon, piece: Piece) {
+  may_be_house_number = match piece.words {
+    [word, _] if lexicon.marks(:building, word) => false
+    [.., number, letter] if is_letter(letter) => is_number(number)
+    else => is_number(piece.words[piece.words.size - 1])
+  }
+
+  if may_be_house_number and not piece.is_unit {
+    fail unclear("\"{piece.words.join(" ")}\" may have the house number in it")
   }
 }
 

@@ -61,6 +61,17 @@ test "the street is never guessed" {
   expect parts("1 Old St Mary Road") == "unclear: ST may be STREET or SAINT"
 }
 
+test "a house number before a comma isn't taken for part of another name" {
+  before = each("ANN LEE 12", "ROSE HOUSE 12", "12 A", "12 & 14")
+  expect parts("{before}, High St") == "unclear: \"{before}\" may have the house number in it"
+  expect parts("Flat 2 12, High St") == "unclear: \"12\" may have the house number in it"
+
+  expect parts("Block 12, High St") == "|BLOCK 12|||HIGH ST"
+  expect parts("Flat 12, High St") == "||FLAT 12||HIGH ST"
+  expect parts("4 Rose Court, Mill Road") == "|4 ROSE COURT|||MILL ROAD"
+  expect parts("Studio 54, 1 High St") == "STUDIO 54|||1|HIGH ST"
+}
+
 test "a street that may end in a number can't end in just anything" {
   expect parts(each("12 Box Lane Petersham", "12 Highway 61 Petersham", "Box 12 Petersham"))
     == "unclear: \"PETERSHAM\" may not be part of the street"

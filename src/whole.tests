@@ -1,15 +1,17 @@
 // Generated directories, judged by the rules in NOTES.md. The judge has its own word list, and uses
 // none of the program's helpers.
+import csv
 import random
 import ./directory { Row }
 import ./fitting { Fitted, Record }
 import ./rulebook
+import ./sheets
 
 const lists = """
   [postal codes]
   999
   [towns]
-  Ham
+  Ham = Ham, Surrey
   Old Ham
   North Ham
   [building words]
@@ -45,8 +47,14 @@ table allowed(word: Str) -> List<Text> {
 // The names are the recipient, building, unit, street and town.
 data Sample { names: [Text; 5], number: Text, code: Text }
 
-// The lengths are of the same five fields.
-data World { lengths: [Int; 5], spare: Int, spare_count: Int, samples: List<Sample> }
+// The lengths are of the same five fields. `typed` has each sample as it stands in the input.
+data World {
+  lengths: [Int; 5],
+  spare: Int,
+  spare_count: Int,
+  samples: List<Sample>,
+  typed: List<Text>,
+}
 
 const tags: [Str; 5] = ["R:", "B:", "U:", "S:", "T:"]
 
@@ -76,7 +84,66 @@ fn world(seed: u64, size: Int) -> World {
     6 + rng.below(9),
     6 + rng.below(7),
   ]
-  World { lengths, spare: 4 + rng.below(6), spare_count: rng.below(3), samples }
+  typed = samples.map(sample => {
+    Sample { names, number, code } = sample
+    "{names[0]}, {names[1]}, {names[2]}, {number} {names[3]}, {names[4]} {code}"
+  })
+
+  World { lengths, spare: 4 + rng.below(6), spare_count: rng.below(3), samples, typed }
+}
+
+// The same addresses, as many different people might type them.
+fn World.retyped(self, seed: u64) -> World {
+  var rng = random.new(~seed)
+  World { ..self, typed: @samples.map(sample => typed_somehow(edit rng, sample)) }
+}
+
+fn typed_somehow(edit rng: random.Rng, sample: Sample) -> Text {
+  // A recipient's abbreviation would make it another recipient, and these have none to use.
+  names = sample.names.map(name => name_somehow(edit rng, name))
+  number = sample.number.replace("-", pick(edit rng, "-| - |–"))
+
+  // A comma can follow the house number if one comes before it too. Otherwise it's queued.
+  street = pick(edit rng, "{number} {names[3]}|{number} {names[3]}|, {number}, {names[3]}")
+  middle: [Text; 3] = match rng.below(3) {
+    0 => [names[1], names[2], street]
+    1 => [names[2], names[1], street]
+    else => [names[1], street, names[2]]
+  }
+
+  county = if sample.names[4] == "HAM" { pick(edit rng, "|Surrey") } else { "" }
+  var typed = names[0]
+  for part in middle.list() + [names[4], county, sample.code] {
+    if part.is_empty() { continue }
+
+    // Nothing but punctuation parts a recipient from a building.
+    if typed == names[0] and part == names[1] { typed.add(",") }
+
+    // A town's name can only cross a comma if it starts a line.
+    if part == names[4] and not county.is_empty() { typed.add(",") }
+    typed.add("{pick(edit rng, " | |  |, |,|; |\n")}{part}")
+  }
+
+  typed
+}
+
+fn name_somehow(edit rng: random.Rng, name: Str) -> Text {
+  var typed = ""
+  for word in name.words() {
+    if not typed.is_empty() {
+      typed.add(pick(edit rng, if word[0].is_digit() { " " } else { " | | |\u{a0}|-" }))
+    }
+
+    typed.add(pick(edit rng, match word {
+      "ROAD" => "Road|road|RD|Rd."
+      "HOUSE" => "House|Ho|ho."
+      "FLAT" => "Flat|fl|Fl."
+      "NORTH" => "North|NTH"
+      else => "{word}|{word.lower_ascii()}"
+    }))
+  }
+
+  typed
 }
 
 fn World.fit(self) -> Fitted {
@@ -85,13 +152,24 @@ fn World.fit(self) -> Fitted {
     rules.add("{name} = {@lengths[at]}\n")
   }
 
-  records = List.filled_by(@samples.size, at => {
-    Sample { names, number, code } = @samples[at]
-    address = "{names[0]}, {names[1]}, {names[2]}, {number} {names[3]}, {names[4]} {code}"
-    Record { id: "{at}", address }
-  })
-
+  records = List.filled_by(@typed.size, at => Record { id: "{at}", address: @typed[at] })
   fitting.fit(rulebook.parse(rules), records)
+}
+
+// Each row with its sample's position, as the equipment would read them from fitted.csv.
+fn rows_in(fitted: Fitted) -> List<(Int, Row)> {
+  csv.rows(sheets.fitted_sheet(fitted.directory), ',')[1..].map(line => {
+    row = Row {
+      recipient: line[1],
+      building: line[2],
+      unit: line[3],
+      street: line[4],
+      town: line[5],
+      spares: line[6..].filter(spare => not spare.is_empty()),
+    }
+
+    (line[0].to_int() else panic("an id is a position"), row)
+  })
 }
 
 fn cells(row: Row) -> [Text; 5] {
@@ -129,15 +207,19 @@ fn spelled_out(name: Str) -> Text {
 
 fn is_another_town(name: Str, form: Str) -> Bool { form == "HAM" and name != "HAM" }
 
-test "every rule holds of a crowded directory" (seed: u64) {
-  given = world(seed, 25)
-  fitted = given.fit()
-  accepted = fitted.directory.entries.map(entry => {
-    sample = given.samples[entry.id.to_int() else panic("an id is a position")]
-    (sample, entry.row, names_in(entry.row, sample))
-  })
+test "every rule holds of a crowded directory" (seed: u64) { judge(world(seed, 25)) }
 
-  expect accepted.size + fitted.queue.size == 25
+test "every rule holds when each name is typed in several ways" (seed: u64) {
+  judge(world(seed, 25).retyped(seed))
+}
+
+fn judge(given: World) {
+  fitted = given.fit()
+  accepted = rows_in(fitted)
+    .map(((at, row)) => { (given.samples[at], row, names_in(row, given.samples[at])) })
+
+  expect accepted.size + fitted.queue.size == given.samples.size
+  expect fitted.queue.all(queued => queued.problem.reason is :clash | :too_long)
 
   for (sample, row, names) in accepted {
     expect row.spares.size <= given.spare_count
@@ -168,10 +250,22 @@ test "every rule holds of a crowded directory" (seed: u64) {
 }
 
 test "the order of the input doesn't change any row" (seed: u64) {
-  given = world(seed, 25)
-  reversed = World { ..given, samples: given.samples.reversed() }
+  given = each(world(seed, 25), world(seed, 25).retyped(seed))
+  reversed = World { ..given, samples: given.samples.reversed(), typed: given.typed.reversed() }
   expect given.fit().directory.entries.map(entry => entry.row)
     == reversed.fit().directory.entries.map(entry => entry.row).reversed()
+}
+
+test "it makes no difference how a name is typed, if it's also typed in full" (seed: u64) {
+  given = world(seed, 15)
+  twice = World {
+    ..given,
+    samples: given.samples + given.samples,
+    typed: given.typed + given.typed,
+  }
+
+  mixed = World { ..twice, typed: given.retyped(seed).typed + given.typed }
+  expect rows_in(mixed.fit()) == rows_in(twice.fit())
 }
 
 // How many spare fields these words need, or 9 if they can't be made to fit. Filling each field in
