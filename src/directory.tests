@@ -1,3 +1,6 @@
+import ./rulebook
+import ./samples { example_rules }
+
 const lengths = Layout {
   recipient: 3,
   building: 4,
@@ -12,16 +15,15 @@ const lengths = Layout {
 fn ann() -> Entry {
   Entry {
     id: "ann",
-    recipient: "ANN",
-    point: Point {
-      building: "ROSÉ HOUSE",
-      unit: "APARTMENT 2",
+    address: Address {
+      recipient: ["ANN"],
+      building: ["ROSÉ", "HOUSE"],
+      unit: ["APARTMENT", "2"],
       house_number: "12",
-      street: "HIGH STREET",
-      town: "HAM",
+      street: ["HIGH", "STREET"],
+      town: ["HAM"],
       postal_code: "12345",
     },
-    unit_numbers: ["2"],
     row: Row {
       recipient: "ANN",
       building: "ROSÉ",
@@ -35,7 +37,7 @@ fn ann() -> Entry {
 
 // What becomes of a changed copy of Ann's entry, in a directory that has hers.
 fn refusal(change: fn(edit Entry)) -> Refusal? {
-  var directory = Directory.new(lengths), entry = ann()
+  var directory = Directory.new(lengths, rulebook.parse(example_rules).lexicon), entry = ann()
   directory.admit(entry) catch _ { panic("Ann's own entry is valid") }
   change(edit entry)
   directory.admit(entry) catch e { return e }
@@ -45,18 +47,26 @@ fn refusal(change: fn(edit Entry)) -> Refusal? {
 test "a duplicate, another recipient and a neighbor are admitted" {
   expect refusal((edit entry) => entry.id = "again") is none
   expect refusal((edit entry) => {
-    entry.recipient = "ANN LEE"
+    entry.address.recipient = ["ANN", "LEE"]
     entry.row.spares = ["R:LEE"]
   }) is none
 
   expect refusal((edit entry) => {
-    entry.point.house_number = "1"
+    entry.address.house_number = "1"
     entry.row.street = "1 HIGH STR"
   }) is none
 
   expect refusal((edit entry) => {
     entry.row.unit = "APT"
     entry.row.spares = ["U:2"]
+  }) is none
+}
+
+test "the same address is admitted again when it's typed with abbreviations" {
+  expect refusal((edit entry) => {
+    entry.address.building = ["ROSÉ", "HO"]
+    entry.address.unit = ["APT", "2"]
+    entry.address.street = ["HIGH", "ST"]
   }) is none
 }
 
@@ -71,23 +81,28 @@ test "one character or one spare field too many is refused" {
 }
 
 test "a number that isn't whole is refused" {
-  expect refusal((edit entry) => entry.point.house_number = each("1", "2", "123"))
+  expect refusal((edit entry) => entry.address.house_number = each("1", "2", "123"))
     == :number_shortened
-  expect refusal((edit entry) => entry.point.postal_code = each("2345", "123456"))
+  expect refusal((edit entry) => entry.address.postal_code = each("2345", "123456"))
     == :number_shortened
-  expect refusal((edit entry) => entry.unit_numbers = ["22"]) == :number_shortened
-  expect refusal((edit entry) => entry.unit_numbers = ["2", "2"]) == :number_shortened
+  expect refusal((edit entry) => entry.address.unit = ["APT", each("22", "B", "TWO")])
+    == :number_shortened
+  expect refusal((edit entry) => entry.address.unit = ["APT", "2", "2"]) == :number_shortened
 }
 
 test "a second spelling of a street is refused" {
   expect refusal((edit entry) => entry.row.street = "12 HIGH ST") == :street_respelled
   expect refusal((edit entry) => entry.row.spares = ["S:N"]) == :street_respelled
+  expect refusal((edit entry) => {
+    entry.address.street = ["HIGH", "ST"]
+    entry.row.street = "12 HIGH ST"
+  }) == :street_respelled
 }
 
 test "a row that stands for something else already is refused" {
-  expect refusal((edit entry) => entry.recipient = "ANNE") == :same_as("ann")
+  expect refusal((edit entry) => entry.address.recipient = ["ANNE"]) == :same_as("ann")
   expect refusal((edit entry) => {
-    entry.point.building = "ROSÉ COURT"
+    entry.address.building = ["ROSÉ", "COURT"]
     entry.row.recipient = "BO"
     entry.row.spares = ["R:RAY"]
   }) == :same_as("ann")

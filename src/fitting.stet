@@ -1,11 +1,9 @@
 // Fits a whole directory: splits each address, plans the spellings, and admits the rows.
-import ./address
-import ./directory { Directory, Entry, Point, Refusal, Row }
-import ./lexicon { Lexicon }
+import ./address { Address }
+import ./directory { Directory, Entry, Refusal, Row }
 import ./plan { Plan }
 import ./problem { Problem }
 import ./rulebook { Rulebook }
-import ./words { spaced }
 
 // An address as it was supplied.
 pub data Record { id: Text, address: Text }
@@ -23,10 +21,17 @@ pub fn fit(rules: Rulebook, records: [Record]) -> Fitted {
       == records.count(record => record.id == id)
   }
 
-  claim result.directory.layout == rules.layout
+  // The address that a row is checked against is the one that was supplied under its id.
+  claim every entry in result.directory.entries { is_supplied(rules, records, entry) }
+  claim every queued in result.queue { records.has(queued.record) }
 
-  var directory = Directory.new(rules.layout), queue = List<Queued>()
-  proposals = propose(rules, records)
+  // And it's checked by the supplied rules.
+  claim result.directory.layout == rules.layout
+  claim identical(result.directory.lexicon, rules.lexicon)
+
+  splits = split_all(rules, records)
+  proposals = propose(rules, splits)
+  var directory = Directory.new(rules.layout, rules.lexicon), queue = List<Queued>()
   for at, record in records {
     invariant every id: Text {
       directory.entries.count(entry => entry.id == id)
@@ -34,11 +39,16 @@ pub fn fit(rules: Rulebook, records: [Record]) -> Fitted {
         == records[..at].count(done => done.id == id)
     }
 
-    match proposals[at] {
-      :queued(problem) => queue.push(Queued { record, problem })
-      :planned(planned) => directory.admit(
-        entry_for(rules.lexicon, record.id, planned)
-      ) catch refusal {
+    invariant every entry in directory.entries { is_supplied(rules, records, entry) }
+    invariant every queued in queue { records.has(queued.record) }
+
+    match (splits[at], proposals[at]) {
+      (:unsplit(problem), _) | (_, :queued(problem)) => queue.push(Queued { record, problem })
+      (:parts(parts), :planned(row)) => directory.admit(Entry {
+        id: record.id,
+        address: parts,
+        row,
+      }) catch refusal {
         queue.push(Queued { record, problem: problem_for(refusal) })
       }
     }
@@ -47,30 +57,63 @@ pub fn fit(rules: Rulebook, records: [Record]) -> Fitted {
   Fitted { directory, queue }
 }
 
-type Proposal = planned(Plan) | queued(Problem)
+spec fn is_supplied(rules: Rulebook, records: [Record], entry: Entry) -> Bool {
+  any record in records {
+    record.id == entry.id and splits_into(rules, record, entry.address)
+  }
+}
 
-// Returns a proposal for each record.
-fn propose(rules: Rulebook, records: [Record]) -> List<Proposal> {
-  var plans = List<Plan>(), unsplit = Map<Int, Problem>()
+spec fn splits_into(rules: Rulebook, record: Record, parts: Address) -> Bool {
+  opaque
+  address.split(rules, record.address) returns found and found == parts
+}
+
+type Split = parts(Address) | unsplit(Problem)
+
+fn split_all(rules: Rulebook, records: [Record]) -> List<Split> {
+  claim result.size == records.size
+  claim every at, split in result {
+    if split is :parts(parts) { splits_into(rules, records[at], parts) }
+  }
+
+  var splits = List<Split>()
   for at, record in records {
+    invariant splits.size == at
+    invariant every done, split in splits {
+      if split is :parts(parts) { splits_into(rules, records[done], parts) }
+    }
+
     parts = address.split(rules, record.address) catch problem {
-      unsplit[at] = problem
+      splits.push(:unsplit(problem))
       continue
     }
 
-    plans.push(Plan.new(rules.lexicon, parts))
+    prove splits_into(rules, record, parts)
+    splits.push(:parts(parts))
+  }
+
+  splits
+}
+
+type Proposal = planned(Row) | queued(Problem)
+
+// Returns a proposal for each address. Nothing here is proved, since each row is checked.
+fn propose(rules: Rulebook, splits: [Split]) -> List<Proposal> {
+  var plans = List<Plan>()
+  for split in splits {
+    if split is :parts(parts) { plans.push(Plan.new(rules.lexicon, parts)) }
   }
 
   plan.spell_all(rules, edit plans)
 
   plans.reverse()
-  List.filled_by(records.size, at => {
-    if unsplit.get(at) is some(problem) { return Proposal.queued(problem) }
+  splits.map(split => {
+    if split is :unsplit(problem) { return Proposal.queued(problem) }
     planned = plans.pop() else panic("each address that was split has a plan")
     if planned.problem is some(problem) {
       Proposal.queued(problem)
     } else {
-      Proposal.planned(planned)
+      Proposal.planned(planned.row())
     }
   })
 }
@@ -81,30 +124,5 @@ fn problem_for(refusal: Refusal) -> Problem {
     // ROAD, without THE, looks like number 7 B on MILL ROAD.
     :same_as(id) => Problem { reason: :clash, detail: "it would look the same as {id}" }
     :too_long | :number_shortened | :street_respelled => panic("a plan broke a rule: {refusal}")
-  }
-}
-
-fn entry_for(lexicon: Lexicon, id: Str, planned: Plan) -> Entry {
-  parts = planned.address
-  Entry {
-    id,
-    recipient: planned.reading(:recipient),
-    point: Point {
-      building: planned.reading(:building),
-      unit: planned.reading(:unit),
-      house_number: parts.house_number,
-      street: planned.reading(:street),
-      town: planned.reading(:town),
-      postal_code: parts.postal_code,
-    },
-    unit_numbers: parts.unit.filter(word => lexicon.is_fixed(:unit, word)),
-    row: Row {
-      recipient: planned.spelling(:recipient).text,
-      building: planned.spelling(:building).text,
-      unit: planned.spelling(:unit).text,
-      street: spaced(parts.house_number, planned.spelling(:street).text),
-      town: spaced(planned.spelling(:town).text, parts.postal_code),
-      spares: plan.outermost_first.flat_map(field => planned.spelling(field).spares),
-    },
   }
 }

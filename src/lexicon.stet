@@ -34,6 +34,16 @@ fn Lexicon.add_change(edit self, field: Field, word: Str, text: Str) {
   @next_rank += 1
 }
 
+// Whether the word itself is listed as one of the field's markers.
+pub fn Lexicon.is_marker(self, field: Field, word: Str) -> Bool {
+  @fields[Int(field)].markers.has(word)
+}
+
+// The words that have this one listed as an abbreviation.
+pub fn Lexicon.full_words(self, field: Field, word: Str) -> [Text] {
+  @fields[Int(field)].full_words.get(word) else []
+}
+
 pub fn Lexicon.is_abbreviation(self, field: Field, word: Str) -> Bool {
   @fields[Int(field)].full_words.has(word)
 }

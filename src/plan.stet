@@ -4,24 +4,26 @@
 // and the recipients there. Two different addresses part at some branch, so they come out different
 // if the names at every branch do. And a street is one node of the tree, so it has one spelling.
 import ./address { Address }
+import ./directory { Row }
 import ./layout { Field, Layout }
 import ./lexicon { Lexicon }
 import ./neighbors { Name, Room, Round }
 import ./problem { Problem }
 import ./rulebook { Rulebook }
 import ./spellings { Spelling }
+import ./words { spaced }
 
 // An address, and how it's to be written. The lists have an item for each Field.
 pub type Plan {
-  pub readonly address: Address,
+  address: read Address,
   readings: List<Text>,
   spellings: List<Spelling>,
   pub readonly problem: Problem? = none,
 }
 
-pub const outermost_first: [Field; 5] = [:town, :street, :building, :unit, :recipient]
+const outermost_first: [Field; 5] = [:town, :street, :building, :unit, :recipient]
 
-pub fn Plan.new(lexicon: Lexicon, take address: Address) -> Plan {
+pub fn Plan.new(lexicon: Lexicon, address: Address) -> Plan {
   Plan {
     readings: Field.all.map(field => lexicon.reading(field, address.name(field)).join(" ")),
     spellings: Field.all.map(_ => Spelling {}),
@@ -29,9 +31,20 @@ pub fn Plan.new(lexicon: Lexicon, take address: Address) -> Plan {
   }
 }
 
-pub fn Plan.reading(self, field: Field) -> Str { @readings[Int(field)] }
+fn Plan.reading(self, field: Field) -> Str { @readings[Int(field)] }
 
-pub fn Plan.spelling(self, field: Field) -> read Spelling { @spellings[Int(field)] }
+fn Plan.spelling(self, field: Field) -> read Spelling { @spellings[Int(field)] }
+
+pub fn Plan.row(self) -> Row {
+  Row {
+    recipient: @spelling(:recipient).text,
+    building: @spelling(:building).text,
+    unit: @spelling(:unit).text,
+    street: spaced(@address.house_number, @spelling(:street).text),
+    town: spaced(@spelling(:town).text, @address.postal_code),
+    spares: outermost_first.flat_map(field => @spelling(field).spares),
+  }
+}
 
 // Gives each plan its spellings, or else a problem.
 //
