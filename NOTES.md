@@ -15,7 +15,8 @@ The spec is a brief, so these were decided here. The owner may want them otherwi
 
 ## Rules that must always hold
 1. No field is longer than the equipment allows.
-2. A house number, a unit number or a postal code is never shortened.
+2. A house number, a unit number or a postal code is never shortened. Nor is a number in a name, as
+   in 4 Rose Court or PO Box 123.
 3. Two different delivery points never come out identical, and nor do two recipients at one point.
 4. A street is spelled the same way in every accepted address within its town.
 5. No address is lost: each is either in the fitted directory or in the queue, once.
@@ -56,7 +57,8 @@ Shortening:
 - It starts from the longest way in which the directory writes a name, and from a town's first
   listed name. An abbreviation that every address uses isn't spelled out.
 - A word with a digit, a single letter, and any word of a unit that isn't a unit word are never
-  changed. No word is cut in two, and a removal never leaves just ROAD or HOUSE.
+  changed, except that a street's 1ST or N may be spelled out if it's a listed abbreviation.
+  No word is cut in two, and a removal never leaves just ROAD or HOUSE.
 - A town is spelled one way everywhere, and a building one way at its house number. A street even
   breaks into a spare field at the same word in every address.
 - The spelling that suits the most of a name's addresses wins, even if it comes from a later stage.

@@ -1,20 +1,10 @@
 // The fitted directory. Whatever proposes a row, it only gets in through `admit`, so the rules that
 // the equipment depends on are all here, as claims on Directory.
-import unicode
 import ./address { Address }
 import ./layout { Field, Layout }
 import ./lexicon { Lexicon }
+import ./row { Row }
 import ./words { Words }
-
-// What the equipment is given. `spares` has only the spare fields that are in use.
-pub data Row {
-  recipient: Text,
-  building: Text,
-  unit: Text,
-  street: Text,
-  town: Text,
-  spares: List<Text>,
-}
 
 // A delivery point, with each name in full.
 data Point {
@@ -41,7 +31,9 @@ pub type Directory {
   by_street: Map<(Words, Words), Size> = Map(),
 }
   // No field is too long, and no number is shortened.
-  claim every entry in @entries { fits(@layout, entry.row) and keeps_numbers(@lexicon, entry) }
+  claim every entry in @entries {
+    entry.row.fits(@layout) and entry.row.keeps_numbers(@lexicon, entry.address)
+  }
 
   // Two delivery points never come out identical, even if their recipients are ignored.
   claim every a in @entries, b in @entries {
@@ -83,8 +75,8 @@ pub fn Directory.admit(edit self, take entry: Entry) {
   claim @entries == if succeeds { old @entries + [entry] } else { old @entries }
   claim @layout == old @layout and identical(@lexicon, old @lexicon)
 
-  if not fits(@layout, entry.row) { fail Refusal.too_long }
-  if not keeps_numbers(@lexicon, entry) { fail Refusal.number_shortened }
+  if not entry.row.fits(@layout) { fail Refusal.too_long }
+  if not entry.row.keeps_numbers(@lexicon, entry.address) { fail Refusal.number_shortened }
 
   street = street_of(@lexicon, entry.address)
   if @by_street.get(street) is some(at)
@@ -108,56 +100,6 @@ pub fn Directory.admit(edit self, take entry: Entry) {
   _ = @by_place.get_or_insert(entry_place, position)
   _ = @by_row.get_or_insert(entry.row, position)
   @entries.push(entry)
-}
-
-fn fits(layout: Layout, row: Row) -> Bool {
-  row.recipient.char_count() <= layout.recipient
-    and row.building.char_count() <= layout.building
-    and row.unit.char_count() <= layout.unit
-    and row.street.char_count() <= layout.street
-    and row.town.char_count() <= layout.town
-    and row.spares.size <= layout.spare_count
-    and row.spares.all(spare => spare.char_count() <= layout.spare)
-}
-
-// Each number has to be there as whole words, so 12 doesn't pass for 1, nor 112 for 12.
-fn keeps_numbers(lexicon: Lexicon, entry: Entry) -> Bool {
-  Entry { address, row, .. } = entry
-  unit_numbers = address.unit.filter(word => is_unit_number(lexicon, word))
-  (address.house_number.is_empty() or "{row.street} ".starts_with("{address.house_number} "))
-    and (address.postal_code.is_empty() or " {row.town}".ends_with(" {address.postal_code}"))
-    and has_in_order(unit_words(row), unit_numbers)
-}
-
-// All of a unit but its unit words is its number. This doesn't ask Lexicon.is_fixed or its helpers,
-// which tell the shortener what to leave alone, since one slip would then change both.
-fn is_unit_number(lexicon: Lexicon, word: Str) -> Bool {
-  is_unit_word = lexicon.is_marker(:unit, word)
-    or lexicon.full_words(:unit, word).any(full => lexicon.is_marker(:unit, full))
-  is_digits_or_letter(word) or not is_unit_word
-}
-
-fn is_digits_or_letter(word: Str) -> Bool {
-  word.chars.any(c => unicode.is_digit(c))
-    or (word.char_count() == 1 and word.chars.any(c => unicode.is_letter(c)))
-}
-
-fn unit_words(row: Row) -> List<Text> {
-  var unit = row.unit
-  for spare in row.spares {
-    if spare.strip_prefix(Field.unit.tag) is some(rest) { unit.add(" {rest}") }
-  }
-
-  unit.words().map(word => copy word)
-}
-
-fn has_in_order(words: [Text], wanted: [Text]) -> Bool {
-  var found = 0
-  for word in words {
-    if wanted.get(found) == word { found += 1 }
-  }
-
-  found == wanted.size
 }
 
 // The row without its recipient.

@@ -1,8 +1,9 @@
 // Fits a whole directory: splits each address, plans the spellings, and admits the rows.
 import ./address { Address }
-import ./directory { Directory, Entry, Refusal, Row }
+import ./directory { Directory, Entry, Refusal }
 import ./plan { Plan }
 import ./problem { Problem }
+import ./row { Row }
 import ./rulebook { Rulebook }
 
 // An address as it was supplied.

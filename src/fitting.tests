@@ -90,6 +90,14 @@ test "different recipients don't excuse two buildings that look the same" {
   ]
 }
 
+test "a number in a building or a street is kept, or else the address is queued" {
+  addresses = ["4 The Rose Court, Mill Road, Ham 11111", "PO Box 123, Ham 11111"]
+  expect fitted(Layout { ..roomy, building: 9, street: 9, spare_count: 0 }, addresses)
+    == ["4 ROSE CT|MILL ROAD|HAM 11111", "too_long: the street \"PO BOX 123\" doesn't fit"]
+  expect fitted(Layout { ..roomy, street: 9, spare_count: 1 }, addresses)[1]
+    == "PO BOX|HAM 11111|S:123"
+}
+
 test "a name that runs into its house number is caught" {
   expect fitted(Layout { ..roomy, street: 11 }, [
     "7 B Mill Rd Ham 11111",

@@ -4,11 +4,11 @@
 // and the recipients there. Two different addresses part at some branch, so they come out different
 // if the names at every branch do. And a street is one node of the tree, so it has one spelling.
 import ./address { Address }
-import ./directory { Row }
 import ./layout { Field, Layout }
 import ./lexicon { Lexicon }
 import ./neighbors { Name, Room, Round }
 import ./problem { Problem }
+import ./row { Row }
 import ./rulebook { Rulebook }
 import ./spellings { Spelling }
 import ./words { spaced }

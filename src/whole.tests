@@ -2,8 +2,8 @@
 // none of the program's helpers.
 import csv
 import random
-import ./directory { Row }
 import ./fitting { Fitted, Record }
+import ./row { Row }
 import ./rulebook
 import ./sheets
 
@@ -15,7 +15,7 @@ const lists = """
   Old Ham
   North Ham
   [building words]
-  House
+  House, Block
   [unit words]
   Flat
   [street words]
@@ -69,7 +69,7 @@ fn world(seed: u64, size: Int) -> World {
   samples = List.filled_by(size, _ => {
     names: [Text; 5] = [
       pick(edit rng, "AL MILL|AL MALL|OLD AL MILL|NEW AL MILL"),
-      pick(edit rng, "||||MILL HOUSE|MALL HOUSE|OLD MILL HOUSE"),
+      pick(edit rng, "|||||MILL HOUSE|MALL HOUSE|OLD MILL HOUSE|BLOCK 4"),
       pick(edit rng, "||||FLAT 1|FLAT 11"),
       pick(edit rng, "MILL ROAD|MALL ROAD|OLD MILL ROAD|NEW OLD MILL ROAD|NORTH MILL ROAD"),
       pick(edit rng, "HAM|HAM|HAM|HAM|OLD HAM|NORTH HAM"),
@@ -118,6 +118,9 @@ fn typed_somehow(edit rng: random.Rng, sample: Sample) -> Text {
 
     // Nothing but punctuation parts a recipient from a building.
     if typed == names[0] and part == names[1] { typed.add(",") }
+
+    // Nor does anything else tell a block's number from the house number, so it would be queued.
+    if typed.ends_with(" 4") { typed.add(",") }
 
     // A town's name can only cross a comma if it starts a line.
     if part == names[4] and not county.is_empty() { typed.add(",") }

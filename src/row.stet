@@ -1,0 +1,95 @@
+// What the equipment is given for one address, and the rules that such a row has to keep by itself.
+//
+// These checks only look up the word lists. They don't call the helpers that tell the shortener
+// what it may do, since one slip would then change both.
+import unicode
+import ./address { Address }
+import ./layout { Field, Layout }
+import ./lexicon { Lexicon }
+import ./words { Words }
+
+// `spares` has only the spare fields that are in use.
+pub data Row {
+  recipient: Text,
+  building: Text,
+  unit: Text,
+  street: Text,
+  town: Text,
+  spares: List<Text>,
+}
+
+pub fn Row.fits(self, layout: Layout) -> Bool {
+  @recipient.char_count() <= layout.recipient
+    and @building.char_count() <= layout.building
+    and @unit.char_count() <= layout.unit
+    and @street.char_count() <= layout.street
+    and @town.char_count() <= layout.town
+    and @spares.size <= layout.spare_count
+    and @spares.all(spare => spare.char_count() <= layout.spare)
+}
+
+// Reads a name back from its field and its spare fields, without the house number or postal code.
+pub fn Row.name(self, address: Address, field: Field) -> Words {
+  text = match field {
+    :recipient => @recipient[..]
+    :building => @building[..]
+    :unit => @unit[..]
+    :street => @street.trim_prefix(address.house_number)
+    :town => @town.trim_suffix(address.postal_code)
+  }
+
+  var name = Words()
+  for word in text.words() { name.push(word) }
+  for spare in @spares {
+    rest = spare.strip_prefix(field.tag) else continue
+    for word in rest.words() { name.push(word) }
+  }
+
+  name
+}
+
+// Each number has to be there as whole words, so 12 doesn't pass for 1, nor 112 for 12. That goes
+// for the numbers inside names too, since a carrier goes by those of 4 ROSE COURT and PO BOX 123.
+pub fn Row.keeps_numbers(self, lexicon: Lexicon, address: Address) -> Bool {
+  (address.house_number.is_empty() or "{@street} ".starts_with("{address.house_number} "))
+    and (address.postal_code.is_empty() or " {@town}".ends_with(" {address.postal_code}"))
+    and Field.all.all(field => {
+      numbers = address.name(field).filter(word => is_number(lexicon, field, word))
+      numbers.is_empty() or has_in_order(@name(address, field), numbers)
+    })
+}
+
+fn is_number(lexicon: Lexicon, field: Field, word: Str) -> Bool {
+  is_label = word.chars.any(c => unicode.is_digit(c))
+    or (word.char_count() == 1 and word.chars.any(c => unicode.is_letter(c)))
+  match field {
+    :recipient | :building | :town => is_label
+    // All of a unit but its unit words is its number, as in FLAT TWO.
+    :unit => is_label or not is_unit_word(lexicon, word)
+    // 1ST AVENUE may be spelled out, to agree with an address that has FIRST AVENUE.
+    :street => is_label and lexicon.full_words(field, word).is_empty()
+  }
+}
+
+fn is_unit_word(lexicon: Lexicon, word: Str) -> Bool {
+  lexicon.is_marker(:unit, word)
+    or lexicon.full_words(:unit, word).any(full => lexicon.is_marker(:unit, full))
+}
+
+fn has_in_order(words: [Text], wanted: [Text]) -> Bool {
+  claim if result {
+    every number: Text { wanted.count_of(number) <= words.count_of(number) }
+  }
+
+  var found = 0
+  for at, word in words {
+    invariant 0 <= found <= wanted.size
+    invariant every number: Text {
+      wanted[..found].count_of(number) <= words[..at].count_of(number)
+    }
+
+    if wanted.get(found) == word { found += 1 }
+  }
+
+  found == wanted.size
+}

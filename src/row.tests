@@ -1,0 +1,61 @@
+import ./rulebook
+import ./samples { example_rules }
+
+// An address in Ham, and a row for it. `fields` has the recipient, building, unit and street, and
+// then any spare fields.
+fn pair(rules: rulebook.Rulebook, typed: Str, fields: Str) -> (Address, Row) {
+  parts = address.split(rules, "{typed}, Ham 12345") catch e { panic("{e.detail}") }
+  cells: List<Text> = fields.split('|').map(cell => copy cell)
+  row = Row {
+    recipient: cells[0],
+    building: cells[1],
+    unit: cells[2],
+    street: cells[3],
+    town: "HAM 12345",
+    spares: cells[4..].list(),
+  }
+
+  (parts, row)
+}
+
+fn keeps_numbers(typed: Str, fields: Str) -> Bool {
+  rules = rulebook.parse(example_rules)
+  (parts, row) = pair(rules, typed, fields)
+  row.keeps_numbers(rules.lexicon, parts)
+}
+
+test "a building's number has to be whole, and in the building" {
+  typed = "14 Rose Court, Mill Road"
+  expect keeps_numbers(typed, each("|14 ROSE CT||MILL RD", "|||MILL RD|B:14 ROSE CT"))
+  expect not keeps_numbers(
+    typed,
+    each(
+      "|ROSE CT||MILL RD",
+      "|4 ROSE CT||MILL RD",
+      "|114 ROSE CT||MILL RD",
+      "|ROSE CT||14 MILL RD",
+      "|ROSE CT||MILL RD|U:14",
+    ),
+  )
+  expect not keeps_numbers("Block C, 1 Mill Road", "|BLOCK||1 MILL RD")
+}
+
+test "a street's number has to be whole, and the house number doesn't pass for it" {
+  expect keeps_numbers("PO Box 123", each("|||PO BOX 123", "|||PO BOX|S:123"))
+  expect not keeps_numbers("PO Box 123", each("|||PO BOX", "|||PO BOX 12", "|||PO BOX 1|S:23"))
+  expect not keeps_numbers("12 County Road 12", "|||12 COUNTY RD")
+  expect keeps_numbers("1 1st Avenue", "|||1 FIRST AVE")
+  expect not keeps_numbers("1 5th Avenue", "|||1 5 AVE")
+}
+
+test "a recipient's number has to be whole" {
+  expect keeps_numbers("Department 42, 1 Mill Road", "DEPT 42|||1 MILL RD")
+  expect not keeps_numbers("Department 42, 1 Mill Road", "DEPT|||1 MILL RD")
+}
+
+test "a unit's numbers have to be in order, but its unit words may change" {
+  typed = "Apt 2, Floor 3, 1 Mill Road"
+  expect keeps_numbers(typed, each("||APARTMENT 2 FLR 3|1 MILL RD", "||2|1 MILL RD|U:3"))
+  expect not keeps_numbers(typed, each("||APT 3 FLR 2|1 MILL RD", "||APT 23|1 MILL RD"))
+  expect not keeps_numbers("Flat Old, 1 Mill Road", "||FLAT|1 MILL RD")
+}
