@@ -19,7 +19,12 @@ data Point {
 // An address, and the row that stands for it. The checks work out all that they need from these.
 pub data Entry { id: Text, address: Address, row: Row }
 
-pub type Refusal = too_long | number_shortened | street_respelled | same_as(id: Text)
+pub type Refusal =
+  | too_long
+  | number_shortened
+  | street_respelled
+  | unapproved_change
+  | same_as(id: Text)
 
 // Each Map gives the position of the first entry that has that key.
 pub type Directory {
@@ -34,6 +39,9 @@ pub type Directory {
   claim every entry in @entries {
     entry.row.fits(@layout) and entry.row.keeps_numbers(@lexicon, entry.address)
   }
+
+  // A word is only changed to an approved abbreviation, and only an optional word is removed.
+  claim every entry in @entries { entry.row.has_approved_words(@lexicon, entry.address) }
 
   // Two delivery points never come out identical, even if their recipients are ignored.
   claim every a in @entries, b in @entries {
@@ -94,6 +102,8 @@ pub fn Directory.admit(edit self, take entry: Entry) {
       and @entries[at].address.recipient != entry.address.recipient {
     fail Refusal.same_as(@entries[at].id)
   }
+
+  if not entry.row.has_approved_words(@lexicon, entry.address) { fail Refusal.unapproved_change }
 
   position = @entries.size
   _ = @by_street.get_or_insert(street, position)

@@ -1,6 +1,8 @@
 import ./rulebook
 import ./samples { example_rules }
 
+const more_words = "[abbreviations]\nStreet = Str\n[optional words]\nHouse"
+
 const lengths = Layout {
   recipient: 3,
   building: 4,
@@ -37,7 +39,8 @@ fn ann() -> Entry {
 
 // What becomes of a changed copy of Ann's entry, in a directory that has hers.
 fn refusal(change: fn(edit Entry)) -> Refusal? {
-  var directory = Directory.new(lengths, rulebook.parse(example_rules).lexicon), entry = ann()
+  var directory = Directory.new(lengths, rulebook.parse(example_rules + more_words).lexicon)
+  var entry = ann()
   directory.admit(entry) catch _ { panic("Ann's own entry is valid") }
   change(edit entry)
   directory.admit(entry) catch e { return e }
@@ -97,6 +100,11 @@ test "a second spelling of a street is refused" {
     entry.address.street = ["HIGH", "ST"]
     entry.row.street = "12 HIGH ST"
   }) == :street_respelled
+}
+
+test "a row with a change that isn't approved is refused" {
+  expect refusal((edit entry) => entry.row.building = "ROS") == :unapproved_change
+  expect refusal((edit entry) => entry.row.town = "RYE 12345") == :unapproved_change
 }
 
 test "a row that stands for something else already is refused" {

@@ -124,6 +124,7 @@ fn problem_for(refusal: Refusal) -> Problem {
     // The plan keeps names apart, but a name can still run into its number. Number 7 on THE B MILL
     // ROAD, without THE, looks like number 7 B on MILL ROAD.
     :same_as(id) => Problem { reason: :clash, detail: "it would look the same as {id}" }
-    :too_long | :number_shortened | :street_respelled => panic("a plan broke a rule: {refusal}")
+    :too_long | :number_shortened | :street_respelled | :unapproved_change =>
+      panic("a plan broke a rule: {refusal}")
   }
 }

@@ -44,6 +44,16 @@ pub fn Lexicon.full_words(self, field: Field, word: Str) -> [Text] {
   @fields[Int(field)].full_words.get(word) else []
 }
 
+// Whether `form` is the word itself, or is listed as its abbreviation.
+pub fn Lexicon.stands_for(self, field: Field, form: Text, word: Text) -> Bool {
+  form == word or @full_words(field, form).has(word)
+}
+
+pub fn Lexicon.is_optional(self, field: Field, word: Str) -> Bool {
+  @fields[Int(field)].changes.get(word) is some(changes)
+    and changes.any(change => change.text.is_empty())
+}
+
 pub fn Lexicon.is_abbreviation(self, field: Field, word: Str) -> Bool {
   @fields[Int(field)].full_words.has(word)
 }
@@ -84,8 +94,15 @@ pub fn Lexicon.changes(self, field: Field, word: Str, full: Str) -> List<Change>
 // Spells out each abbreviation whose meaning is clear. Two names are the same name if they have
 // the same reading. A reading is only for comparing, and is never written out.
 pub fn Lexicon.reading(self, field: Field, name: [Text]) -> Words {
+  // No word is added, dropped or moved, and only a listed abbreviation is spelled out.
+  claim result.size == name.size
+  claim every at, word in name { @stands_for(field, word, result[at]) }
+
   var reading = Words()
   for at, word in name {
+    invariant reading.size == at
+    invariant every done in 0..at { @stands_for(field, name[done], reading[done]) }
+
     reading.push(if @meanings(field, name, at) is [only] { only } else { word })
   }
 
@@ -104,6 +121,8 @@ pub fn Lexicon.unclear_word(self, field: Field, name: [Text]) -> (Text, Words)? 
 
 // What the word at this position may be short for. It's empty if the word stands for itself.
 fn Lexicon.meanings(self, field: Field, name: [Text], at: Int) -> Words {
+  claim every meaning in result { @full_words(field, name[at]).has(meaning) }
+
   word = name[at]
   full_words = @fields[Int(field)].full_words.get(word) else return []
   match field {
@@ -127,6 +146,8 @@ fn Lexicon.is_lettered(self, street: [Text], at: Int) -> Bool {
 
 // ST is SAINT at the start of a name. It's STREET at the end, or if the street has no other marker.
 fn Lexicon.by_position(self, field: Field, name: [Text], at: Int, full_words: [Text]) -> Words {
+  claim every meaning in result { full_words.has(meaning) }
+
   if full_words.size == 1 or name.size == 1 { return full_words.list() }
   is_only_marker = field == :street and name.count(word => @marks(field, word)) == 1
   if 0 < at < name.size - 1 and not is_only_marker { return full_words.list() }

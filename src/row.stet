@@ -93,3 +93,50 @@ fn has_in_order(words: [Text], wanted: [Text]) -> Bool {
 
   found == wanted.size
 }
+
+// The row says what the address does, with nothing added, and only the changes that are approved.
+// It's compared with each name's reading, since an address may have RD where its row has ROAD.
+pub fn Row.has_approved_words(self, lexicon: Lexicon, address: Address) -> Bool {
+  @spares.all(spare => Field.all.any(field => spare.starts_with(field.tag)))
+    and Field.all.all(field => {
+      name = lexicon.reading(field, address.name(field))
+      can_shorten(lexicon, field, name, @name(address, field))
+    })
+}
+
+// Each word of the name is kept, abbreviated as the lists allow, or removed because it's optional.
+spec fn is_shortening(lexicon: Lexicon, field: Field, name: [Text], written: [Text]) -> Bool {
+  word = name.last() else return written.is_empty()
+  before = name[..name.size - 1]
+  if lexicon.is_optional(field, word) and is_shortening(lexicon, field, before, written) {
+    return true
+  }
+
+  form = written.last() else return false
+  lexicon.stands_for(field, form, word)
+    and is_shortening(lexicon, field, before, written[..written.size - 1])
+}
+
+// Pairing the words off from the left isn't enough, since two words can share an abbreviation.
+fn can_shorten(lexicon: Lexicon, field: Field, name: [Text], written: [Text]) -> Bool {
+  claim result == is_shortening(lexicon, field, name, written)
+
+  // Whether the words so far can account for the first 0, 1, 2 and so on of the written ones.
+  var reached = List.filled_by(written.size + 1, count => count == 0)
+  for at, word in name {
+    invariant reached.size == written.size + 1
+    invariant every count in 0..=written.size {
+      reached[count] == is_shortening(lexicon, field, name[..at], written[..count])
+    }
+
+    is_optional = lexicon.is_optional(field, word)
+    reached = List.filled_by(reached.size, count => {
+      (is_optional and reached[count])
+        or (count > 0
+          and reached[count - 1]
+          and lexicon.stands_for(field, written[count - 1], word))
+    })
+  }
+
+  reached[written.size]
+}

@@ -59,3 +59,48 @@ test "a unit's numbers have to be in order, but its unit words may change" {
   expect not keeps_numbers(typed, each("||APT 3 FLR 2|1 MILL RD", "||APT 23|1 MILL RD"))
   expect not keeps_numbers("Flat Old, 1 Mill Road", "||FLAT|1 MILL RD")
 }
+
+fn is_approved(typed: Str, fields: Str) -> Bool {
+  rules = rulebook.parse(example_rules + "[optional words]\nEngland")
+  (parts, row) = pair(rules, typed, fields)
+  row.has_approved_words(rules.lexicon, parts)
+}
+
+test "a word may be abbreviated, spelled out or moved to a spare field, or removed if it's optional" {
+  expect is_approved(
+    "Mr Al Ray, 1 Old Mill Ave",
+    each("MR AL RAY|||1 OLD MILL AVE", "AL RAY|||1 MILL AV", "MR AL|||1|S:OLD MILL|S:AVENUE|R:RAY"),
+  )
+}
+
+test "nothing else may be done to a name" {
+  expect not is_approved(
+    "Mr Al Ray, 1 Old Mill Ave",
+    each(
+      "MR AL RAY|||1 OLD MIL AVE",
+      "MR AL RAY|||1 OLD MILL RD",
+      "MR AL RAY|||1 OLD AVE",
+      "MR AL RAY|||1 OLD MILL",
+      "MR AL RAY|||1 NEW MILL AVE",
+      "MR AL RAY|||1 MILL OLD AVE",
+      "MR AL RAY|||1 OLD MILL AVE N",
+      "MR AL|||1 OLD MILL AVE|B:RAY",
+      "MR AL RAY|||1 OLD MILL AVE|RAY",
+      "MR AL RAY|||1 OLD MILL AVE|",
+    ),
+  )
+}
+
+test "a change has to be approved for the field that it's made in, and for the word's meaning" {
+  expect not is_approved("Old Al Ray, 1 Mill Rd", "AL RAY|||1 MILL RD")
+  expect not is_approved("Al North, 1 Mill Rd", "AL N|||1 MILL RD")
+  expect not is_approved("1 St Johns Rd", "|||1 STREET JOHNS RD")
+  expect not is_approved("1 E Street", "|||1 EAST STREET")
+}
+
+test "an abbreviation that two words share can stand for either" {
+  expect is_approved(
+    "England Engineering, 1 Mill Rd",
+    each("ENG|||1 MILL RD", "ENG ENG|||1 MILL RD"),
+  )
+}
