@@ -11,6 +11,9 @@ The spec is a brief, so these were decided here. The owner may want them otherwi
   Unicode characters, accents are kept, and everything is written in capitals.
 - **What is a delivery point?** The building, unit, house number, street, town and postal code.
   The recipient isn't part of it, so two points have to differ even without their recipients.
+- **Does a queued address keep its names?** Yes, so Old Mill Road isn't shortened to Mill Road while
+  an address on Mill Road waits for its postal code. But one that names no listed town keeps
+  nothing, even if its postal code is used in one.
 - **Which country?** One where the house number comes before the street's name.
 
 ## Rules that must always hold
@@ -21,7 +24,8 @@ The spec is a brief, so these were decided here. The owner may want them otherwi
 4. A street is spelled the same way in every accepted address within its town.
 5. No address is lost: each is either in the fitted directory or in the queue, once.
 6. A word is only ever changed to an approved abbreviation, and only an optional word is removed.
-7. A name is never shortened into the name of its neighbor, as Old Mill Road into Mill Road.
+7. A name is never shortened into the name of its neighbor, as Old Mill Road into Mill Road, even if
+   that neighbor is in the queue.
 
 ## Other rules
 Reading an address:
@@ -65,6 +69,10 @@ Shortening:
   The addresses that it doesn't suit are queued.
 - If two names can only be shortened to the same text, the one with more addresses is accepted, and
   at a tie the first in alphabetical order. The other is queued.
+- An address that can't be split is taken to be in the last listed town that it names. If what comes
+  before that is clear, it keeps all its names from its neighbors. Otherwise it keeps only streets:
+  each run of up to 8 words that follows a number or has a street word, unless it follows an
+  optional word.
 - A spare field that isn't needed elsewhere goes to the town first, and then to the street, building,
   unit and recipient.
 - Clashes are settled one field at a time, among the 16 best spellings of each length. So in a

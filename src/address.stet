@@ -33,6 +33,11 @@ pub fn split(rules: Rulebook, text: Str) -> Address {
   var lines = words.lines_of(text)
   postal_code = locality.take_postal_code(rules, edit lines)
   town = locality.take_town(rules, edit lines)
+  split_lines(rules, lines, town, postal_code)
+}
+
+// Splits the lines that stand before the town.
+pub fn split_lines(rules: Rulebook, lines: [Words], town: Words, postal_code: Str) -> Address {
   all_pieces = pieces.cut_at_units(rules.lexicon, lines)
   street_at = all_pieces.find_last_where(piece => not piece.is_unit)
     else fail Problem { reason: :no_street, detail: "there's no street before the town" }

@@ -1,8 +1,9 @@
 // Fits a whole directory: splits each address, plans the spellings, and admits the rows.
 import ./address { Address }
 import ./directory { Directory, Entry, Refusal }
+import ./guesses
 import ./plan { Plan }
-import ./problem { Problem }
+import ./problem { Problem, unclear }
 import ./row { Row }
 import ./rulebook { Rulebook }
 
@@ -31,7 +32,7 @@ pub fn fit(rules: Rulebook, records: [Record]) -> Fitted {
   claim identical(result.directory.lexicon, rules.lexicon)
 
   splits = split_all(rules, records)
-  proposals = propose(rules, splits)
+  proposals = propose(rules, splits, guess_all(rules, records, splits))
   var directory = Directory.new(rules.layout, rules.lexicon), queue = List<Queued>()
   for at, record in records {
     invariant every id: Text {
@@ -96,13 +97,27 @@ fn split_all(rules: Rulebook, records: [Record]) -> List<Split> {
   splits
 }
 
+// What the addresses that couldn't be split may stand for.
+fn guess_all(rules: Rulebook, records: [Record], splits: [Split]) -> Set<Address> {
+  var guessed = Set<Address>()
+  for at, record in records {
+    if splits[at] is :unsplit(_) { guessed.extend(guesses.of(rules, record.address)) }
+  }
+
+  guessed
+}
+
 type Proposal = planned(Row) | queued(Problem)
 
 // Returns a proposal for each address. Nothing here is proved, since each row is checked.
-fn propose(rules: Rulebook, splits: [Split]) -> List<Proposal> {
+fn propose(rules: Rulebook, splits: [Split], guessed: Set<Address>) -> List<Proposal> {
   var plans = List<Plan>()
   for split in splits {
     if split is :parts(parts) { plans.push(Plan.new(rules.lexicon, parts)) }
+  }
+
+  for guess in guessed {
+    plans.push(Plan.new(rules.lexicon, guess, unclear("it's only a guess")))
   }
 
   plan.spell_all(rules, edit plans)

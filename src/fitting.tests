@@ -98,6 +98,33 @@ test "a number in a building or a street is kept, or else the address is queued"
     == "PO BOX|HAM 11111|S:123"
 }
 
+test "a street isn't shortened into one whose only address can't be split" {
+  neighbor = each(
+    "2 Gloucester Road, Ham",
+    "2 Gloucester Rd, Ham TW10 6F",
+    "2 Gloucester Road Petersham, Ham TW10 6FF",
+    "2 Gloucester Road, Petersham, Ham TW10 6FF",
+    "Flat 2 Gloucester Road, Ham TW10 6FF",
+  )
+  found = fitted(Layout { ..roomy, street: 18 }, ["5 Old Gloucester Road, Ham TW10 6FF", neighbor])
+  expect found[0].starts_with("clash: the street \"OLD GLOUCESTER ROAD\" would be taken for")
+}
+
+test "an address that can't be split doesn't hold back its own street, or another town's" {
+  other = each(
+    "2 Old Gloucester Road, Ham",
+    "Flat 2 Old Gloucester Road, Ham TW10 6FF",
+    "2 Gloucester Road, Ashford",
+  )
+  expect fitted(Layout { ..roomy, street: 18 }, ["5 Old Gloucester Road, Ham TW10 6FF", other])[0]
+    == "5 GLOUCESTER ROAD|HAM TW10 6FF"
+}
+
+test "a building isn't shortened into one whose address has no postal code" {
+  addresses = ["Old Mill House, 1 High St, Ham 11111", "Mill House, 1 High St, Ham"]
+  expect fitted(Layout { ..roomy, building: 10 }, addresses)[0].starts_with("clash")
+}
+
 test "a name that runs into its house number is caught" {
   expect fitted(Layout { ..roomy, street: 11 }, [
     "7 B Mill Rd Ham 11111",

@@ -49,6 +49,21 @@ pub fn take_town(rules: Rulebook, edit lines: List<Words>) -> Words {
   fail Problem { reason: :unknown_town, detail: "\"{ending}\" doesn't end in a listed town" }
 }
 
+// Takes the last listed town and whatever follows it, such as a mistyped postal code.
+pub fn take_town_and_rest(rules: Rulebook, edit lines: List<Words>) -> Words? {
+  all_words = lines.flatten()
+  for end in reverse 1..=all_words.size {
+    for start in max(end - rules.longest_town, 0)..end {
+      if rules.towns.has(rules.lexicon.reading(:town, all_words[start..end])) {
+        remove_last_words(edit lines, all_words.size - end)
+        return take_town(rules, edit lines) catch _ { none }
+      }
+    }
+  }
+
+  none
+}
+
 // How many words the town may have, most first. A town that crosses a comma has to take whole
 // lines, or "High Street West, Ham" would be in West Ham.
 fn town_sizes(lines: [Words], longest: Int) -> List<Int> {

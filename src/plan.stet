@@ -18,16 +18,18 @@ pub type Plan {
   address: read Address,
   readings: List<Text>,
   spellings: List<Spelling>,
-  pub readonly problem: Problem? = none,
+  pub readonly problem: Problem?,
 }
 
 const outermost_first: [Field; 5] = [:town, :street, :building, :unit, :recipient]
 
-pub fn Plan.new(lexicon: Lexicon, address: Address) -> Plan {
+// A plan that starts with a problem is never spelled, but its names are kept from its neighbors.
+pub fn Plan.new(lexicon: Lexicon, address: Address, take problem: Problem? = none) -> Plan {
   Plan {
     readings: Field.all.map(field => lexicon.reading(field, address.name(field)).join(" ")),
     spellings: Field.all.map(_ => Spelling {}),
     address,
+    problem,
   }
 }
 

@@ -1,0 +1,45 @@
+// Works out what an address that can't be split may stand for. It will be back once it's mended,
+// and meanwhile its mail mustn't go to a neighbor that was shortened into its name. A guess is
+// never written out, so a wrong one can only hold back a shortening.
+import ./address { Address }
+import ./lexicon { Lexicon }
+import ./locality
+import ./pieces { is_number }
+import ./rulebook { Rulebook }
+import ./words { Words }
+
+// In words. Without a limit, the guesses for one long line would take cubic space.
+const longest_guessed_street = 8
+
+// Returns none at all if the address names no listed town, since it then has no neighbors.
+pub fn of(rules: Rulebook, text: Str) -> List<Address> {
+  var lines = words.lines_of(text)
+  town = locality.take_town_and_rest(rules, edit lines) else return []
+  whole = address.split_lines(rules, lines, town, postal_code: "") catch _ {
+    streets = lines.flat_map(line => possible_streets(rules.lexicon, line))
+    return streets.map(street => Address { street, town, postal_code: "" })
+  }
+
+  [whole]
+}
+
+// Any run of words may be the street, if it follows a number or has a street word. But one that
+// follows an optional word is left out, or OLD MILL ROAD would keep MILL ROAD from itself.
+fn possible_streets(lexicon: Lexicon, line: [Text]) -> List<Words> {
+  var streets = List<Words>()
+  for start, first in line {
+    if is_number(first) or (start > 0 and lexicon.is_optional(:street, line[start - 1])) {
+      continue
+    }
+
+    follows_number = start > 0 and is_number(line[start - 1])
+    for end in start + 1..=min(start + longest_guessed_street, line.size) {
+      run = line[start..end]
+      if follows_number or run.any(word => lexicon.marks(:street, word)) {
+        streets.push(run.list())
+      }
+    }
+  }
+
+  streets
+}

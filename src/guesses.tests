@@ -1,0 +1,38 @@
+import ./rulebook
+import ./samples { example_rules }
+
+// Shows the parts of each guess that aren't empty.
+fn guessed(text: Str) -> List<Text> {
+  of(rulebook.parse(example_rules), text).map(guess => {
+    Address { recipient, building, unit, house_number, street, town, .. } = guess
+    names = [recipient, building, unit, [house_number], street, town]
+    names.map(name => name.join(" ")).filter(name => not name.is_empty()).join("|")
+  })
+}
+
+test "an address that only lacks a good postal code is known in full" {
+  ending = each("", " TW10 6F", ", TW10 6FF, England")
+  expect guessed("Al, Rose House, Flat 1, 2 Mill Road, West Ham{ending}")
+    == ["AL|ROSE HOUSE|FLAT 1|2|MILL ROAD|WEST HAM"]
+}
+
+test "an address with an unclear street stands for each street that it may be on" {
+  expect guessed("Al, 2 Mill Road Petersham, Ham 12345")
+    == ["MILL|HAM", "MILL ROAD|HAM", "MILL ROAD PETERSHAM|HAM", "ROAD|HAM", "ROAD PETERSHAM|HAM"]
+  expect guessed("Al Ray Mill Road, Ham").has("MILL ROAD|HAM")
+  expect guessed("Flat 2 Broadway, Ham 12345") == ["BROADWAY|HAM"]
+}
+
+test "a street isn't guessed without its optional words" {
+  expect guessed("Flat 2 Old Mill Road, Ham").filter(guess => guess.starts_with("MILL")).is_empty()
+}
+
+test "an address with no listed town stands for nothing" {
+  expect guessed(each("2 Mill Road, Petersham 12345", "2 Mill Road", "")).is_empty()
+}
+
+test "a very long line gives a few guesses for each word" {
+  expect guessed("St ".repeat(500) + ", Ham" + " x".repeat(500)).size <= 500 * 8
+}
+
+test "guessing never crashes" (before: Text, after: Text) { _ = guessed("{before} Ham {after}") }
