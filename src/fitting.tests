@@ -5,8 +5,8 @@ import ./samples { example_rules }
 const roomy = Layout { recipient: 30, building: 30, unit: 30, street: 30, town: 30, spare: 12 }
 
 // Shows each address's fields that aren't empty, or why it's queued.
-fn fitted(layout: Layout, addresses: [Str]) -> List<Text> {
-  rules = Rulebook { ..rulebook.parse(example_rules), layout }
+fn fitted(layout: Layout, addresses: [Str], more_rules: Str = "") -> List<Text> {
+  rules = Rulebook { ..rulebook.parse(example_rules + more_rules), layout }
   records = List.filled_by(addresses.size, at => Record { id: "{at}", address: addresses[at] })
   output = fit(rules, records)
   records.map(record => {
@@ -123,6 +123,15 @@ test "an address that can't be split doesn't hold back its own street, or anothe
 test "a building isn't shortened into one whose address has no postal code" {
   addresses = ["Old Mill House, 1 High St, Ham 11111", "Mill House, 1 High St, Ham"]
   expect fitted(Layout { ..roomy, building: 10 }, addresses)[0].starts_with("clash")
+}
+
+test "a town may be shortened into one of its own names, but not into another town's" {
+  layout = Layout { ..roomy, town: 21 }
+  address = "1 High St, Kingston upon Thames 11111"
+  expect fitted(layout, [address], "[towns]\nKingston upon Thames = Kingston Thames")
+    == ["1 HIGH ST|KINGSTON THAMES 11111"]
+  expect fitted(layout, [address], "[towns]\nHam = Kingston Thames")
+    == ["clash: the town \"KINGSTON UPON THAMES\" would be taken for \"HAM\" once it's shortened"]
 }
 
 test "a name that runs into its house number is caught" {

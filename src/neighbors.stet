@@ -11,8 +11,9 @@ import ./words { Words }
 // that shares the field, or 0.
 pub data Room { length: Int, number_length: Int = 0, spares: Int = 0 }
 
-// `rooms` has an item for each address with this name.
-pub data Name { written: Words, reading: Text, rooms: List<Room> }
+// `rooms` has an item for each address with this name. `aliases` has the readings of a town's
+// listed names.
+pub data Name { written: Words, reading: Text, rooms: List<Room>, aliases: List<Text> = [] }
 
 pub type Outcome = spelled(Spelling) | queued(Problem)
 
@@ -36,7 +37,11 @@ pub fn spell(
 
   // A name's own reading is kept for it, even if it turns out not to fit.
   var holders = Map<Text, Size>()
-  for at, name in names { holders[name.reading] = at }
+  for at, name in names {
+    holders[name.reading] = at
+    for alias in name.aliases { holders[alias] = at }
+  }
+
   if round != :each_alone { share_readings(options, edit holders) }
 
   List.filled_by(names.size, at => {

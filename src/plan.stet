@@ -99,7 +99,7 @@ fn spell_field(rules: Rulebook, edit plans: [Plan], order: [Int], field: Field, 
       rooms: active[at].map(member => plans[member].room(rules.layout, field)),
     })
 
-    if field == :town { names.append(other_towns(rules, names)) }
+    if field == :town { add_listed_towns(rules, edit names) }
 
     for at, outcomes in neighbors.spell(rules.lexicon, rules.layout, field, names, round) {
       for member, outcome in outcomes {
@@ -113,13 +113,16 @@ fn spell_field(rules: Rulebook, edit plans: [Plan], order: [Int], field: Field, 
   }
 }
 
-// A listed town keeps its name from the others even if it has no address.
-fn other_towns(rules: Rulebook, present: [Name]) -> List<Name> {
-  var seen = Set.of(present.map(name => name.reading))
-  rules.towns.filter_map((_, town) => {
+// A listed town keeps all of its names from the others, even if it has no address.
+fn add_listed_towns(rules: Rulebook, edit names: List<Name>) {
+  var positions = Map<Text, Int>()
+  for at, name in names { positions[name.reading] = at }
+  for alias, town in rules.towns {
     reading = rules.lexicon.reading(:town, town).join(" ")
-    if seen.add(reading) { Name { written: town, reading, rooms: [] } } else { none }
-  })
+    at = positions.get_or_insert(reading, names.size)
+    if at == names.size { names.push(Name { written: town, reading, rooms: [] }) }
+    names[at].aliases.push(alias.join(" "))
+  }
 }
 
 // Shortening starts from the longest way in which any of the addresses writes the name.
