@@ -63,6 +63,8 @@ Shortening:
 - A word with a digit, a single letter, and any word of a unit that isn't a unit word are never
   changed, except that a street's 1ST or N may be spelled out if it's a listed abbreviation.
   No word is cut in two, and a removal never leaves just ROAD or HOUSE.
+- A street is never shortened so that its start looks like part of a house number, as 7 The B Mill
+  Rd would as 7 B MILL RD.
 - A town is never shortened into any listed name of another town.
 - A town is spelled one way everywhere, and a building one way at its house number. A street even
   breaks into a spare field at the same word in every address.

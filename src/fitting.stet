@@ -136,8 +136,7 @@ fn propose(rules: Rulebook, splits: [Split], guessed: Set<Address>) -> List<Prop
 
 fn problem_for(refusal: Refusal) -> Problem {
   match refusal {
-    // The plan keeps names apart, but a name can still run into its number. Number 7 on THE B MILL
-    // ROAD, without THE, looks like number 7 B on MILL ROAD.
+    // The plan keeps names apart, but a name that was typed oddly might still run into its number.
     :same_as(id) => Problem { reason: :clash, detail: "it would look the same as {id}" }
     :too_long | :number_shortened | :street_respelled | :unapproved_change =>
       panic("a plan broke a rule: {refusal}")

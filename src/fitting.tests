@@ -134,11 +134,26 @@ test "a town may be shortened into one of its own names, but not into another to
     == ["clash: the town \"KINGSTON UPON THAMES\" would be taken for \"HAM\" once it's shortened"]
 }
 
-test "a name that runs into its house number is caught" {
-  expect fitted(Layout { ..roomy, street: 11 }, [
-    "7 B Mill Rd Ham 11111",
-    "7 The B Mill Rd Ham 11111",
-  ]) == ["7 B MILL RD|HAM 11111", "clash: it would look the same as 0"]
+test "a street isn't shortened so that it runs into its house number" {
+  layout = Layout { ..roomy, street: 11 }
+  (lettered, plain) = ("7 The B Mill Rd Ham 11111", "7 B Mill Rd Ham 11111")
+  queued = "too_long: the street \"THE B MILL RD\" doesn't fit"
+  expect fitted(layout, [plain, lettered]) == ["7 B MILL RD|HAM 11111", queued]
+  expect fitted(layout, [lettered, plain]) == [queued, "7 B MILL RD|HAM 11111"]
+  expect fitted(layout, ["Al, One Tree Hill, Ham 11111"], "[abbreviations]\nOne = 1")
+    == ["too_long: the street \"ONE TREE HILL\" doesn't fit"]
+
+  expect fitted(layout, ["7 The K Street Ham 11111", "7 North Mill Rd Ham 11111"])
+    == ["7 THE K ST|HAM 11111", "7 N MILL RD|HAM 11111"]
+  expect fitted(Layout { ..roomy, street: 7 }, [
+    "7 The K Street Ham 11111",
+    "7 42 Street Ham 11111",
+  ]) == ["7 K ST|HAM 11111", "7 42 ST|HAM 11111"]
+}
+
+test "a row that would look like another is queued" {
+  expect problem_for(:same_as("0"))
+    == Problem { reason: :clash, detail: "it would look the same as 0" }
 }
 
 test "a duplicate is accepted, and an address that can't be split keeps its place" {

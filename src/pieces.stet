@@ -121,6 +121,16 @@ fn number_end(lexicon: Lexicon, piece: [Text], start: Int, marker: Int?) -> Int 
   }
 }
 
+// Whether the start of this street would be taken for a house number, or for the end of one.
+pub fn runs_into_number(lexicon: Lexicon, street: [Text]) -> Bool {
+  first = street.first() else return false
+  if is_number(first) { return true }
+
+  numbered: Words = ["1"] + street.list()
+  marker = numbered.find_last_where(word => lexicon.marks(:street, word))
+  number_end(lexicon, numbered, 0, marker) > 1
+}
+
 pub fn is_numbered_street(rules: Rulebook, street: [Text]) -> Bool {
   rules.lexicon.reading(:street, street).any(word => rules.numbered_street_words.has(word))
 }

@@ -1,6 +1,7 @@
 // Lists the ways in which one name can be written in its field and the spare fields.
 import ./layout { Field, Layout }
 import ./lexicon { Change, Lexicon }
+import ./pieces { runs_into_number }
 import ./words { Words, spaced }
 
 // `text` goes in the name's own field. Each of `spares` begins with that field's tag.
@@ -30,6 +31,13 @@ pub fn candidates(lexicon: Lexicon, layout: Layout, field: Field, name: [Text]) 
   for draft in drafts(lexicon, layout, field, name) {
     kept: Words = draft.text.words().map(word => copy word)
     if draft.cost.removed > 0 and not is_still_a_name(lexicon, field, kept) { continue }
+
+    // Number 7 on THE B MILL ROAD, without THE, would look like number 7 B on MILL ROAD.
+    if field == :street
+        and runs_into_number(lexicon, kept)
+        and not runs_into_number(lexicon, name) {
+      continue
+    }
 
     reading = lexicon.reading(field, kept).join(" ")
     for count in 0..=kept.size {
