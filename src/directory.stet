@@ -1,9 +1,11 @@
 // The fitted directory. Whatever proposes a row, it only gets in through `admit`, so the rules that
 // the equipment depends on are all here, as claims on Directory.
 import ./address { Address }
-import ./layout { Field, Layout }
+import ./gazetteer { Gazetteer, Path, is_taken_for, path_of, path_shown }
+import ./layout { Field }
 import ./lexicon { Lexicon }
 import ./row { Row }
+import ./rulebook { Rulebook }
 import ./words { Words }
 
 // A delivery point, with each name in full.
@@ -24,12 +26,13 @@ pub type Refusal =
   | number_shortened
   | street_respelled
   | unapproved_change
+  | neighbors_name
   | same_as(id: Text)
 
 // Each Map gives the position of the first entry that has that key.
 pub type Directory {
-  pub readonly layout: Layout,
-  pub readonly lexicon: Lexicon,
+  pub readonly rules: Rulebook,
+  pub readonly gazetteer: Gazetteer,
   pub readonly entries: List<Entry> = [],
   by_place: Map<Row, Size> = Map(),
   by_row: Map<Row, Size> = Map(),
@@ -37,15 +40,23 @@ pub type Directory {
 }
   // No field is too long, and no number is shortened.
   claim every entry in @entries {
-    entry.row.fits(@layout) and entry.row.keeps_numbers(@lexicon, entry.address)
+    entry.row.fits(@rules.layout) and entry.row.keeps_numbers(@rules.lexicon, entry.address)
   }
 
   // A word is only changed to an approved abbreviation, and only an optional word is removed.
-  claim every entry in @entries { entry.row.has_approved_words(@lexicon, entry.address) }
+  claim every entry in @entries { entry.row.has_approved_words(@rules.lexicon, entry.address) }
+
+  // A name is never shortened into a neighbor's, nor a town's into another listed town's.
+  claim every entry in @entries, other: Path {
+    if @gazetteer.lists(other) { not passes_for(@rules.lexicon, entry, other) }
+  }
+  claim every entry in @entries {
+    not is_other_town(@rules, entry.address, path_shown(@rules.lexicon, entry.address, entry.row))
+  }
 
   // Two delivery points never come out identical, even if their recipients are ignored.
   claim every a in @entries, b in @entries {
-    if point_of(@lexicon, a.address) != point_of(@lexicon, b.address) {
+    if point_of(@rules.lexicon, a.address) != point_of(@rules.lexicon, b.address) {
       place(a.row) != place(b.row)
     }
   }
@@ -57,7 +68,7 @@ pub type Directory {
 
   // A street is spelled one way within its town.
   claim every a in @entries, b in @entries {
-    if street_of(@lexicon, a.address) == street_of(@lexicon, b.address) {
+    if street_of(@rules.lexicon, a.address) == street_of(@rules.lexicon, b.address) {
       street_spelling(a) == street_spelling(b)
     }
   }
@@ -66,27 +77,35 @@ pub type Directory {
   claim every entry in @entries {
     @by_place.has(place(entry.row))
       and @by_row.has(entry.row)
-      and @by_street.has(street_of(@lexicon, entry.address))
+      and @by_street.has(street_of(@rules.lexicon, entry.address))
   }
   claim every key, at in @by_place { at < @entries.size and place(@entries[at].row) == key }
   claim every key, at in @by_row { at < @entries.size and @entries[at].row == key }
   claim every key, at in @by_street {
-    at < @entries.size and street_of(@lexicon, @entries[at].address) == key
+    at < @entries.size and street_of(@rules.lexicon, @entries[at].address) == key
   }
 
-pub fn Directory.new(layout: Layout, lexicon: Lexicon) -> Directory {
-  Directory { layout, lexicon }
+pub fn Directory.new(take rules: Rulebook, take gazetteer: Gazetteer) -> Directory {
+  Directory { rules, gazetteer }
+}
+
+pub spec fn passes_for(lexicon: Lexicon, entry: Entry, other: Path) -> Bool {
+  is_taken_for(
+    path_of(lexicon, entry.address),
+    path_shown(lexicon, entry.address, entry.row),
+    other,
+  )
 }
 
 // Adds the entry, or fails with the rule that it would break.
 pub fn Directory.admit(edit self, take entry: Entry) {
   claim @entries == if succeeds { old @entries + [entry] } else { old @entries }
-  claim @layout == old @layout and identical(@lexicon, old @lexicon)
+  claim identical(@rules, old @rules) and identical(@gazetteer, old @gazetteer)
 
-  if not entry.row.fits(@layout) { fail Refusal.too_long }
-  if not entry.row.keeps_numbers(@lexicon, entry.address) { fail Refusal.number_shortened }
+  if not entry.row.fits(@rules.layout) { fail Refusal.too_long }
+  if not entry.row.keeps_numbers(@rules.lexicon, entry.address) { fail Refusal.number_shortened }
 
-  street = street_of(@lexicon, entry.address)
+  street = street_of(@rules.lexicon, entry.address)
   if @by_street.get(street) is some(at)
       and street_spelling(@entries[at]) != street_spelling(entry) {
     fail Refusal.street_respelled
@@ -94,7 +113,8 @@ pub fn Directory.admit(edit self, take entry: Entry) {
 
   entry_place = place(entry.row)
   if @by_place.get(entry_place) is some(at)
-      and point_of(@lexicon, @entries[at].address) != point_of(@lexicon, entry.address) {
+      and point_of(@rules.lexicon, @entries[at].address)
+        != point_of(@rules.lexicon, entry.address) {
     fail Refusal.same_as(@entries[at].id)
   }
 
@@ -103,13 +123,25 @@ pub fn Directory.admit(edit self, take entry: Entry) {
     fail Refusal.same_as(@entries[at].id)
   }
 
-  if not entry.row.has_approved_words(@lexicon, entry.address) { fail Refusal.unapproved_change }
+  if not entry.row.has_approved_words(@rules.lexicon, entry.address) {
+    fail Refusal.unapproved_change
+  }
+
+  shown = path_shown(@rules.lexicon, entry.address, entry.row)
+  if @gazetteer.is_misleading(path_of(@rules.lexicon, entry.address), shown)
+      or is_other_town(@rules, entry.address, shown) {
+    fail Refusal.neighbors_name
+  }
 
   position = @entries.size
   _ = @by_street.get_or_insert(street, position)
   _ = @by_place.get_or_insert(entry_place, position)
   _ = @by_row.get_or_insert(entry.row, position)
   @entries.push(entry)
+}
+
+fn is_other_town(rules: Rulebook, address: Address, shown: Path) -> Bool {
+  rules.towns.get(shown.town) is some(town) and town != address.town
 }
 
 // The row without its recipient.

@@ -1,3 +1,4 @@
+import ./layout { Layout }
 import ./rulebook
 import ./samples { example_rules }
 
@@ -37,10 +38,12 @@ fn ann() -> Entry {
   }
 }
 
-// What becomes of a changed copy of Ann's entry, in a directory that has hers.
+// What becomes of a changed copy of Ann's entry, in a directory that has hers and knows Mill Road.
 fn refusal(change: fn(edit Entry)) -> Refusal? {
-  var directory = Directory.new(lengths, rulebook.parse(example_rules + more_words).lexicon)
-  var entry = ann()
+  rules = Rulebook { ..rulebook.parse(example_rules + more_words), layout: lengths }
+  var names = Gazetteer.new(), entry = ann()
+  names.add(path_of(rules.lexicon, Address { ..entry.address, street: ["MILL", "ROAD"] }))
+  var directory = Directory.new(rules, names)
   directory.admit(entry) catch _ { panic("Ann's own entry is valid") }
   change(edit entry)
   directory.admit(entry) catch e { return e }
@@ -105,6 +108,19 @@ test "a second spelling of a street is refused" {
 test "a row with a change that isn't approved is refused" {
   expect refusal((edit entry) => entry.row.building = "ROS") == :unapproved_change
   expect refusal((edit entry) => entry.row.town = "RYE 12345") == :unapproved_change
+}
+
+test "a row with the name of a neighbor is refused, though that one has no row" {
+  expect refusal((edit entry) => {
+    entry.address.street = ["OLD", "MILL", "ROAD"]
+    entry.row.street = "12 MILL RD"
+  }) == :neighbors_name
+
+  expect refusal((edit entry) => {
+    entry.address.town = ["THE", "HAM"]
+    entry.address.postal_code = "12346"
+    entry.row.town = "HAM 12346"
+  }) == :neighbors_name
 }
 
 test "a row that stands for something else already is refused" {

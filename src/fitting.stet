@@ -1,6 +1,7 @@
 // Fits a whole directory: splits each address, plans the spellings, and admits the rows.
 import ./address { Address }
-import ./directory { Directory, Entry, Refusal }
+import ./directory { Directory, Entry, Refusal, passes_for }
+import ./gazetteer { Gazetteer, path_of }
 import ./guesses
 import ./plan { Plan }
 import ./problem { Problem, unclear }
@@ -28,12 +29,28 @@ pub fn fit(rules: Rulebook, records: [Record]) -> Fitted {
   claim every queued in result.queue { records.has(queued.record) }
 
   // And it's checked by the supplied rules.
-  claim result.directory.layout == rules.layout
-  claim identical(result.directory.lexicon, rules.lexicon)
+  claim identical(result.directory.rules, rules)
+
+  // No name is shortened into that of any other address, even one that's queued.
+  claim every entry in result.directory.entries, record in records, other: Address {
+    if may_stand_for(rules, record, other) {
+      not passes_for(rules.lexicon, entry, path_of(rules.lexicon, other))
+    }
+  }
 
   splits = split_all(rules, records)
-  proposals = propose(rules, splits, guess_all(rules, records, splits))
-  var directory = Directory.new(rules.layout, rules.lexicon), queue = List<Queued>()
+  guessed = guess_all(rules, records, splits)
+  proposals = propose(rules, splits, guessed)
+  names = list_names(rules, splits, guessed)
+  prove every at, record in records, other: Address {
+    if may_stand_for(rules, record, other) { names.lists(path_of(rules.lexicon, other)) }
+  } by {
+    prove if splits[at] is :parts(parts) { parts == other }
+    prove if splits[at] is :unsplit(_) { guessed.has(other) }
+  }
+
+  spec listed = names
+  var directory = Directory.new(rules, names), queue = List<Queued>()
   for at, record in records {
     invariant every id: Text {
       directory.entries.count(entry => entry.id == id)
@@ -43,6 +60,7 @@ pub fn fit(rules: Rulebook, records: [Record]) -> Fitted {
 
     invariant every entry in directory.entries { is_supplied(rules, records, entry) }
     invariant every queued in queue { records.has(queued.record) }
+    invariant identical(directory.gazetteer, listed)
 
     match (splits[at], proposals[at]) {
       (:unsplit(problem), _) | (_, :queued(problem)) => queue.push(Queued { record, problem })
@@ -70,10 +88,29 @@ spec fn splits_into(rules: Rulebook, record: Record, parts: Address) -> Bool {
   address.split(rules, record.address) returns found and found == parts
 }
 
+// If the record can't be split, it may stand for any of its guesses.
+spec fn may_stand_for(rules: Rulebook, record: Record, other: Address) -> Bool {
+  if can_split(rules, record) {
+    splits_into(rules, record, other)
+  } else {
+    is_guess(rules, record, other)
+  }
+}
+
+spec fn can_split(rules: Rulebook, record: Record) -> Bool {
+  opaque
+  not (address.split(rules, record.address) fails _)
+}
+
+spec fn is_guess(rules: Rulebook, record: Record, other: Address) -> Bool {
+  guesses.of(rules, record.address).has(other)
+}
+
 type Split = parts(Address) | unsplit(Problem)
 
 fn split_all(rules: Rulebook, records: [Record]) -> List<Split> {
   claim result.size == records.size
+  claim every at, split in result { (split is :parts(_)) == can_split(rules, records[at]) }
   claim every at, split in result {
     if split is :parts(parts) { splits_into(rules, records[at], parts) }
   }
@@ -81,6 +118,10 @@ fn split_all(rules: Rulebook, records: [Record]) -> List<Split> {
   var splits = List<Split>()
   for at, record in records {
     invariant splits.size == at
+    invariant every done, split in splits {
+      (split is :parts(_)) == can_split(rules, records[done])
+    }
+
     invariant every done, split in splits {
       if split is :parts(parts) { splits_into(rules, records[done], parts) }
     }
@@ -99,12 +140,52 @@ fn split_all(rules: Rulebook, records: [Record]) -> List<Split> {
 
 // What the addresses that couldn't be split may stand for.
 fn guess_all(rules: Rulebook, records: [Record], splits: [Split]) -> Set<Address> {
+  proved require splits.size == records.size
+  claim every at, record in records, other: Address {
+    if splits[at] is :unsplit(_) and is_guess(rules, record, other) { result.has(other) }
+  }
+
   var guessed = Set<Address>()
   for at, record in records {
+    invariant every done in 0..at, other: Address {
+      if splits[done] is :unsplit(_) and is_guess(rules, records[done], other) {
+        guessed.has(other)
+      }
+    }
+
     if splits[at] is :unsplit(_) { guessed.extend(guesses.of(rules, record.address)) }
   }
 
   guessed
+}
+
+fn list_names(rules: Rulebook, splits: [Split], guessed: Set<Address>) -> Gazetteer {
+  claim every split in splits {
+    if split is :parts(parts) { result.lists(path_of(rules.lexicon, parts)) }
+  }
+
+  claim every guess in guessed { result.lists(path_of(rules.lexicon, guess)) }
+
+  var names = Gazetteer.new()
+  for at, split in splits {
+    invariant every done in splits[..at] {
+      if done is :parts(parts) { names.lists(path_of(rules.lexicon, parts)) }
+    }
+
+    if split is :parts(parts) { names.add(path_of(rules.lexicon, parts)) }
+  }
+
+  for guess in guessed {
+    invariant every split in splits {
+      if split is :parts(parts) { names.lists(path_of(rules.lexicon, parts)) }
+    }
+
+    invariant every done in guessed { _rest.has(done) or names.lists(path_of(rules.lexicon, done)) }
+
+    names.add(path_of(rules.lexicon, guess))
+  }
+
+  names
 }
 
 type Proposal = planned(Row) | queued(Problem)
@@ -138,7 +219,6 @@ fn problem_for(refusal: Refusal) -> Problem {
   match refusal {
     // The plan keeps names apart, but a name that was typed oddly might still run into its number.
     :same_as(id) => Problem { reason: :clash, detail: "it would look the same as {id}" }
-    :too_long | :number_shortened | :street_respelled | :unapproved_change =>
-      panic("a plan broke a rule: {refusal}")
+    else => panic("a plan broke a rule: {refusal}")
   }
 }

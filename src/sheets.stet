@@ -41,7 +41,7 @@ fn read_rows(text: Str) -> List<Record> {
 // This is for the equipment, so nothing is added to a cell to protect a spreadsheet.
 pub fn fitted_sheet(directory: Directory) -> Text {
   var sheet = csv.Writer.for_programs(',', line_ending: :lf)
-  spare_count = directory.layout.spare_count
+  spare_count = directory.rules.layout.spare_count
   sheet.write_cell("id")
   for field in Field.all { sheet.write_cell(field.name) }
   for at in 0..Int(spare_count) { sheet.write_cell("spare{at + 1}") }
