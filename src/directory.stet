@@ -102,6 +102,12 @@ pub fn Directory.admit(edit self, take entry: Entry) {
   claim @entries == if succeeds { old @entries + [entry] } else { old @entries }
   claim identical(@rules, old @rules) and identical(@gazetteer, old @gazetteer)
 
+  // An entry is only refused for a rule that it would break.
+  claim if (old self).is_sound(entry)
+      and every other in old @entries { are_compatible(@rules.lexicon, other, entry) } {
+    succeeds
+  }
+
   if not entry.row.fits(@rules.layout) { fail Refusal.too_long }
   if not entry.row.keeps_numbers(@rules.lexicon, entry.address) { fail Refusal.number_shortened }
 
@@ -138,6 +144,23 @@ pub fn Directory.admit(edit self, take entry: Entry) {
   _ = @by_place.get_or_insert(entry_place, position)
   _ = @by_row.get_or_insert(entry.row, position)
   @entries.push(entry)
+}
+
+spec fn Directory.is_sound(self, entry: Entry) -> Bool {
+  Entry { address, row, .. } = entry
+  shown = path_shown(@rules.lexicon, address, row)
+  row.fits(@rules.layout)
+    and row.keeps_numbers(@rules.lexicon, address)
+    and row.has_approved_words(@rules.lexicon, address)
+    and not @gazetteer.is_misleading(path_of(@rules.lexicon, address), shown)
+    and not is_other_town(@rules, address, shown)
+}
+
+spec fn are_compatible(lexicon: Lexicon, a: Entry, b: Entry) -> Bool {
+  (place(a.row) != place(b.row) or point_of(lexicon, a.address) == point_of(lexicon, b.address))
+    and (a.row != b.row or a.address.recipient == b.address.recipient)
+    and (street_of(lexicon, a.address) != street_of(lexicon, b.address)
+      or street_spelling(a) == street_spelling(b))
 }
 
 fn is_other_town(rules: Rulebook, address: Address, shown: Path) -> Bool {
