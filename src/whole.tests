@@ -47,13 +47,15 @@ table allowed(word: Str) -> List<Text> {
 // The names are the recipient, building, unit, street and town.
 data Sample { names: [Text; 5], number: Text, code: Text }
 
-// The lengths are of the same five fields. `typed` has each sample as it stands in the input.
+// The lengths are of the same five fields. `typed` has each sample as it stands in the input, and
+// `damaged` has the ids of those that can't be split.
 data World {
   lengths: [Int; 5],
   spare: Int,
   spare_count: Int,
   samples: List<Sample>,
   typed: List<Text>,
+  damaged: Set<Text> = Set(),
 }
 
 const tags: [Str; 5] = ["R:", "B:", "U:", "S:", "T:"]
@@ -96,6 +98,31 @@ fn world(seed: u64, size: Int) -> World {
 fn World.retyped(self, seed: u64) -> World {
   var rng = random.new(~seed)
   World { ..self, typed: @samples.map(sample => typed_somehow(edit rng, sample)) }
+}
+
+// Damages every address that has one of the names that others may shrink into, so that only the
+// queue has it.
+fn World.with_damage(self, seed: u64) -> World {
+  var rng = random.new(seed +% 1), given = copy self
+  name = pick(edit rng, "AL MILL|MILL HOUSE|MILL ROAD|OLD MILL ROAD")
+  for at, sample in @samples {
+    if not sample.names.has(name) { continue }
+
+    Sample { names, number, code } = sample
+    start = "{names[0]}, {names[1]}, {names[2]}, {number} {names[3]}"
+    ways = [
+      "{start}, {names[4]}",
+      "{start}, {names[4]} {code}9",
+      "{start}, {names[4]} {code}, England",
+      // These two hide the door, so they only keep a street's name.
+      "{start} Petersham, {names[4]} {code}",
+      "{start}, Petersham, {names[4]} {code}",
+    ]
+    given.typed[at] = ways[rng.below(if name == names[3] { 5 } else { 3 })]
+    given.damaged.add("{at}")
+  }
+
+  given
 }
 
 fn typed_somehow(edit rng: random.Rng, sample: Sample) -> Text {
@@ -216,13 +243,19 @@ test "every rule holds when each name is typed in several ways" (seed: u64) {
   judge(world(seed, 25).retyped(seed))
 }
 
+test "every rule holds when some addresses can't be split" (seed: u64) {
+  judge(world(seed, 25).retyped(seed).with_damage(seed))
+}
+
 fn judge(given: World) {
   fitted = given.fit()
   accepted = rows_in(fitted)
     .map(((at, row)) => { (given.samples[at], row, names_in(row, given.samples[at])) })
 
   expect accepted.size + fitted.queue.size == given.samples.size
-  expect fitted.queue.all(queued => queued.problem.reason is :clash | :too_long)
+  expect fitted.queue.all(queued => {
+    (queued.problem.reason is :clash | :too_long) != given.damaged.has(queued.record.id)
+  })
 
   for (sample, row, names) in accepted {
     expect row.spares.size <= given.spare_count
@@ -233,9 +266,17 @@ fn judge(given: World) {
     }
 
     expect not is_another_town(sample.names[4], names[4])
-    for other in given.samples {
+    for at, other in given.samples {
       if sample.names[4] == other.names[4] and spelled_out(names[3]) == other.names[3] {
         expect sample.names[3] == other.names[3]
+      }
+
+      if sample.number != other.number or given.typed[at].contains("Petersham") { continue }
+      for field in 0..3 {
+        is_neighbor = sample.names[field + 1..] == other.names[field + 1..]
+        if is_neighbor and spelled_out(names[field]) == other.names[field] {
+          expect sample.names[field] == other.names[field]
+        }
       }
     }
 
