@@ -1,0 +1,73 @@
+// Odd word lists and odd addresses together. The directory stops the run if a row breaks a rule, so
+// these find where the planner and the checks disagree.
+import random
+import ./fitting { Fitted, Record }
+import ./rulebook { Rulebook }
+
+const full_words: List<Text> = ["North", "Mill", "Mall", "Road", "Saint", "Flat", "Old", "Café"]
+const short_words: List<Text> = ["N", "Ml", "St", "1st", "9", "#", "&", "S:"]
+const numbers: List<Text> = ["7", "7b", "7/7", "7th", "b"]
+const fields: List<Text> = ["recipient", "building", "unit", "street", "town"]
+
+fn one_of(edit rng: random.Rng, choices: [Text]) -> Text { choices[rng.below(choices.size)] }
+
+// Returns none if the rules are refused, as when two towns have one name.
+fn odd_rules(edit rng: random.Rng) -> Rulebook? {
+  var text = "[postal codes]\n999\n[fields]\n"
+  for field in fields { text.add("{field} = {4 + rng.below(9)}\n") }
+  text.add("spare = {3 + rng.below(8)}\nspare count = {rng.below(4)}\n")
+  text.add("[towns]\nHam\nOld Ham = North Mill\nSaint Mall Ham = Mall Ham\n")
+  text.add("[numbered streets]\n{one_of(edit rng, full_words)}\n[street words]\nRoad\n")
+  for field in fields[..4] {
+    text.add("[{field} words]\n{one_of(edit rng, full_words + short_words)}\n")
+  }
+
+  for _ in 0..6 {
+    scope = if rng.below(2) == 0 { "" } else { " in {one_of(edit rng, fields)}" }
+    (word, short) = (one_of(edit rng, full_words), one_of(edit rng, short_words))
+    if short.size < word.size { text.add("[abbreviations{scope}]\n{word} = {short}\n") }
+    text.add("[optional words{scope}]\n{one_of(edit rng, full_words + ["Ml", "St"])}\n")
+  }
+
+  rulebook.parse(text) catch _ { none }
+}
+
+fn odd_records(edit rng: random.Rng) -> List<Record> {
+  // Few words and few parts, so that names meet their rivals.
+  vocabulary =
+    List.filled_by(5, _ => one_of(edit rng, full_words + full_words + short_words + numbers))
+  parts = List.filled_by(6, _ => {
+    List.filled_by(rng.below(4), _ => one_of(edit rng, vocabulary)).join(" ")
+  })
+
+  List.filled_by(40, at => {
+    picks = List.filled_by(3, _ => one_of(edit rng, parts))
+    street = "{one_of(edit rng, ["7", "7", "7 b", ""])} {picks[2]} {one_of(edit rng, ["Road", "Road", ""])}"
+    town = one_of(edit rng, ["Ham 123", "Ham 123", "Ham", "Old Ham 123", "Saint Mall Ham 123"])
+    Record { id: "{at}", address: "{picks[0]}, {picks[1]}, {street}, {town}" }
+  })
+}
+
+fn odd_directory(seed: u64) -> (List<Record>, Fitted)? {
+  var rng = random.new(seed)
+  rules = try odd_rules(edit rng)
+  records = odd_records(edit rng)
+  (records, fitting.fit(rules, records))
+}
+
+// This goes from the typed text to the row, so it covers the splitting too.
+test "whatever the word lists, no row breaks a rule or loses a digit" (seed: u64) {
+  (records, fitted) = odd_directory(seed) else return
+  for entry in fitted.directory.entries {
+    typed = records[entry.id.to_int() else panic("an id is a position")].address
+    row = entry.row
+    written = row.recipient + row.building + row.unit + row.street + row.spares.join("")
+    expect written.count("7") == typed.count("7") and row.town.ends_with("123")
+  }
+}
+
+test "the odd directories have plenty of rows, and of clashes" {
+  outcomes = List.filled_by(40, seed => odd_directory(u64(seed))).filter_map(outcome => outcome?.1)
+  expect outcomes.sum(fitted => fitted.directory.entries.size) > 200
+  expect outcomes.sum(fitted => fitted.queue.count(queued => queued.problem.reason == :clash)) > 20
+}
