@@ -54,6 +54,15 @@ with open("addresses.csv", "w", newline="") as file:
                 and len(shortest) <= 18 and town != "Kingston upon Thames"):
             easy.add(str(at))
 
+    # Each of these is queued, and may be the only address on its street.
+    waiting = {}
+    for at, (town, name, kinds) in enumerate(streets[::3]):
+        street = town, bare_name, _ = town, name.removeprefix("Old ").removeprefix("New "), kinds
+        sheet.writerow([f"waiting {at}", f"1 {bare_name} {rng.choice(kinds)}, {town}"])
+        waiting[f"waiting {at}"] = street
+
+known_streets = {point[0] for point in given.values()} | set(waiting.values())
+
 started = time.monotonic()
 command = [os.environ["PROGRAM"], "addresses.csv", "--rules", RULES, "--out", "out"]
 subprocess.run(command, check=True)
@@ -73,7 +82,13 @@ for row in csv.DictReader(open("out/fitted.csv", newline="")):
     spelling = row["street"].split()[1:], rest if tag == "S" else ""
     assert spellings.setdefault(street, spelling) == spelling, row
 
+    town, name, kinds = street
+    first, _, bare_name = name.partition(" ")
+    if first in ("Old", "New") and (town, bare_name, kinds) in known_streets:
+        assert first.upper() in spelling[0] + spelling[1].split(), row
+
 queue = list(csv.DictReader(open("out/queue.csv", encoding="utf-8-sig", newline="")))
-assert sorted(ids + [row["id"] for row in queue]) == sorted(given)
-assert {row["reason"] for row in queue} == {"too_long", "clash"}
+assert sorted(ids + [row["id"] for row in queue]) == sorted([*given, *waiting])
+assert {row["id"] for row in queue if row["reason"] == "no_postal_code"} == set(waiting)
+assert {row["reason"] for row in queue if row["id"] in given} == {"too_long", "clash"}
 assert easy and easy <= set(ids), sorted(easy - set(ids))[:5]
