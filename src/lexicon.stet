@@ -149,7 +149,9 @@ fn Lexicon.by_position(self, field: Field, name: [Text], at: Int, full_words: [T
   claim every meaning in result { full_words.has(meaning) }
 
   if full_words.size == 1 or name.size == 1 { return full_words.list() }
-  is_only_marker = field == :street and name.count(word => @marks(field, word)) == 1
+  is_only_marker = field == :street
+    and name.find_where(word => @marks(field, word)) is some(first)
+    and name.find_last_where(word => @marks(field, word)) == first
   if 0 < at < name.size - 1 and not is_only_marker { return full_words.list() }
 
   likely = full_words.filter(full => (@marks(:street, full) or @marks(field, full)) == (at > 0))
