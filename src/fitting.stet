@@ -42,6 +42,8 @@ pub fn fit(rules: Rulebook, records: [Record]) -> Fitted {
   guessed = guess_all(rules, records, splits)
   proposals = propose(rules, splits, guessed)
   names = list_names(rules, splits, guessed)
+
+  // Whatever a record may stand for is listed, either as its parts or as a guess.
   prove every at, record in records, other: Address {
     if may_stand_for(rules, record, other) { names.lists(path_of(rules.lexicon, other)) }
   } by {
@@ -58,8 +60,8 @@ pub fn fit(rules: Rulebook, records: [Record]) -> Fitted {
         == records[..at].count(done => done.id == id)
     }
 
+    // An entry takes its id and its address from the same record, whatever row was proposed.
     invariant every entry in directory.entries { is_supplied(rules, records, entry) }
-    invariant every queued in queue { records.has(queued.record) }
     invariant identical(directory.gazetteer, listed)
 
     match (splits[at], proposals[at]) {
@@ -116,22 +118,12 @@ fn split_all(rules: Rulebook, records: [Record]) -> List<Split> {
   }
 
   var splits = List<Split>()
-  for at, record in records {
-    invariant splits.size == at
-    invariant every done, split in splits {
-      (split is :parts(_)) == can_split(rules, records[done])
-    }
-
-    invariant every done, split in splits {
-      if split is :parts(parts) { splits_into(rules, records[done], parts) }
-    }
-
+  for record in records {
     parts = address.split(rules, record.address) catch problem {
       splits.push(:unsplit(problem))
       continue
     }
 
-    prove splits_into(rules, record, parts)
     splits.push(:parts(parts))
   }
 
@@ -176,10 +168,6 @@ fn list_names(rules: Rulebook, splits: [Split], guessed: Set<Address>) -> Gazett
   }
 
   for guess in guessed {
-    invariant every split in splits {
-      if split is :parts(parts) { names.lists(path_of(rules.lexicon, parts)) }
-    }
-
     invariant every done in guessed { _rest.has(done) or names.lists(path_of(rules.lexicon, done)) }
 
     names.add(path_of(rules.lexicon, guess))

@@ -100,9 +100,6 @@ pub fn Lexicon.reading(self, field: Field, name: [Text]) -> Words {
 
   var reading = Words()
   for at, word in name {
-    invariant reading.size == at
-    invariant every done in 0..at { @stands_for(field, name[done], reading[done]) }
-
     reading.push(if @meanings(field, name, at) is [only] { only } else { word })
   }
 

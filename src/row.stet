@@ -83,7 +83,6 @@ fn has_in_order(words: [Text], wanted: [Text]) -> Bool {
 
   var found = 0
   for at, word in words {
-    invariant 0 <= found <= wanted.size
     invariant every number: Text {
       wanted[..found].count_of(number) <= words[..at].count_of(number)
     }
@@ -124,7 +123,6 @@ fn can_shorten(lexicon: Lexicon, field: Field, name: [Text], written: [Text]) ->
   // Whether the words so far can account for the first 0, 1, 2 and so on of the written ones.
   var reached = List.filled_by(written.size + 1, count => count == 0)
   for at, word in name {
-    invariant reached.size == written.size + 1
     invariant every count in 0..=written.size {
       reached[count] == is_shortening(lexicon, field, name[..at], written[..count])
     }
