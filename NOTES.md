@@ -23,7 +23,8 @@ The spec is a brief, so these were decided here. The owner may want them otherwi
 3. Two different delivery points never come out identical, and nor do two recipients at one point.
 4. A street is spelled the same way in every accepted address within its town.
 5. No address is lost: each is either in the fitted directory or in the queue, once.
-6. A word is only ever changed to an approved abbreviation, and only an optional word is removed.
+6. A word is only ever changed to an approved abbreviation, or back from one, and only an optional
+   word is removed.
 7. A name is never shortened into the name of its neighbor, as Old Mill Road into Mill Road, even if
    that neighbor is in the queue.
 
@@ -38,7 +39,8 @@ Reading an address:
   apart from a numbered street's number or letter. If the street word comes first, as in Avenue of
   the Americas, the rest is its name, which only a numbered street's number can end.
 - If the street has no house number and the part before it ends in a number, as in `Rose House 12,
-  High St`, the address is queued. A unit, or just a building word and a number (`Block 12`), is fine.
+  High St`, the address is queued. A unit is fine there, and so is a building word with just a
+  number, as in `Block 12`.
 - A part that ends in a building word is a building, unless it has a recipient word. A part that no
   list explains is the recipient if it comes first and doesn't begin with a number, and otherwise a
   building.
@@ -72,6 +74,8 @@ Shortening:
   The addresses that it doesn't suit are queued.
 - If two names can only be shortened to the same text, the one with more addresses is accepted, and
   at a tie the first in alphabetical order. The other is queued.
+- Neighbors are the listed towns, the streets of a town, the buildings at a house number, the units
+  in one of those, and the recipients in a unit.
 - An address that can't be split is taken to be in the last listed town that it names. If what comes
   before that is clear, it keeps all its names from its neighbors. Otherwise it keeps only streets:
   each run of up to 8 words that follows a number or has a street word, unless it follows an

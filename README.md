@@ -30,7 +30,7 @@ empty folder, which gets both of these files or neither:
   against the rest.
 
 It exits with 0 if it wrote the files, even if some addresses are queued, with 2 for bad arguments
-or input, and with 3 if it couldn't save. A million addresses take about 40 seconds and 2 GB.
+or input, and with 3 if it couldn't save. A million addresses take under a minute and about 2 GB.
 
 ## The rules file
 
@@ -51,23 +51,38 @@ The last two can be limited to some fields, as in `[abbreviations in street, tow
 
 ## What's proved, checked and tested
 
-**Proved:** every address ends up either in the fitted directory or in the queue, once.
+**Proved:**
+- Every address ends up either in the fitted directory or in the queue, once.
+- Each row is checked against the address that was supplied under its id, by the supplied rules.
+- A row that passes the checks below, beside the rows before it, is never turned away.
+- When two names are compared, no word is added, dropped or moved, and only listed abbreviations are
+  spelled out.
 
 **Checked on every row of every run,** with a proof that no row gets into the directory otherwise:
 - No field is too long.
-- The house number, the unit numbers and the postal code are there in full.
+- The house number and the postal code are there in full, and so are the unit's numbers and the
+  numbers inside other names, as in 4 Rose Court or PO Box 123. A street's listed abbreviation, such
+  as 1ST, may be spelled out.
 - Two delivery points differ even without their recipients, and two recipients at one point differ.
 - A street has one spelling within its town.
+- Each word is kept, spelled out or abbreviated as the lists allow, or removed because it's
+  optional. Nothing is added or reordered.
+- No town is shortened into a name of another listed town. No street, building, unit or recipient is
+  shortened into that of a neighbor in the input, whether that one is accepted or queued. If it
+  can't be split, this only covers the names that were guessed for it.
 
-A row that would look like another is queued. A row that broke one of the other three would be a
-bug, and would stop the run before anything is written.
+A row that would look like another is queued. A row that broke one of the other rules would be a
+bug, and would stop the run before anything is written. The checks are in src/row.stet,
+src/gazetteer.stet and src/directory.stet, and their definitions are part of what's claimed.
 
 **Only tested:**
-- Splitting an address, and deciding when two names are the same name. The checks above take those
-  results as given.
-- That only approved changes are made, that the stages come in order, that a name is never shortened
-  into its neighbor's, and that an address with no rivals is accepted if it can fit. These are
-  tested on generated directories and against brute force.
+- Reading the rules file, splitting an address, and deciding which meaning an abbreviation has, and
+  so when two names are the same name. The checks above take those results as given.
+- Guessing the names in an address that can't be split. NOTES.md says how.
+- That a street's start never looks like part of its house number after it's shortened.
+- That the stages come in order, that an address with no rivals is accepted if it can fit, and that
+  no run is stopped by a check. These are tested against brute force, on generated directories whose
+  names are typed in many ways, and with odd word lists.
 - Reading and writing the files, including crashes and a failing disk.
 
 [NOTES.md](NOTES.md) has the open questions and the finer rules.

@@ -1,5 +1,5 @@
 // The names of all the addresses, accepted or not. It shows when a row has shortened a name into
-// its neighbor's, and shares no code with the planner, which is meant to avoid that.
+// its neighbor's. The planner is meant to avoid that, and shares only the readings with this check.
 import ./address { Address }
 import ./layout { Field }
 import ./lexicon { Lexicon }

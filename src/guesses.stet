@@ -1,6 +1,6 @@
 // Works out what an address that can't be split may stand for. It will be back once it's mended,
 // and meanwhile its mail mustn't go to a neighbor that was shortened into its name. A guess is
-// never written out, so a wrong one can only hold back a shortening.
+// never written out, so a wrong one can only keep a name longer or queue it.
 import ./address { Address }
 import ./lexicon { Lexicon }
 import ./locality

@@ -1,7 +1,7 @@
 // What the equipment is given for one address, and the rules that such a row has to keep by itself.
 //
-// These checks only look up the word lists. They don't call the helpers that tell the shortener
-// what it may do, since one slip would then change both.
+// These checks use the word lists and the names' readings. They don't call the helpers that tell
+// the shortener what it may do, since one slip would then change both.
 import unicode
 import ./address { Address }
 import ./layout { Field, Layout }
