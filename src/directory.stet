@@ -91,6 +91,7 @@ pub fn Directory.new(take rules: Rulebook, take gazetteer: Gazetteer) -> Directo
 
 pub spec fn passes_for(lexicon: Lexicon, entry: Entry, other: Path) -> Bool {
   is_taken_for(
+    lexicon,
     path_of(lexicon, entry.address),
     path_shown(lexicon, entry.address, entry.row),
     other,

@@ -42,15 +42,22 @@ pub fn path_shown(lexicon: Lexicon, address: Address, row: Row) -> Path {
 // Whether a row for `own` shows, in place of one of its names, that of a neighbor. Neighbors are
 // the streets of a town, the buildings at a house number, the units there and the recipients in
 // those.
-pub spec fn is_taken_for(own: Path, shown: Path, other: Path) -> Bool {
+pub spec fn is_taken_for(lexicon: Lexicon, own: Path, shown: Path, other: Path) -> Bool {
   same_town = own.town == other.town
   same_door = same_town and own.street == other.street and own.house_number == other.house_number
   same_building = same_door and own.building == other.building
   same_unit = same_building and own.unit == other.unit
-  (same_town and own.street != other.street and shown.street == other.street)
-    or (same_door and own.building != other.building and shown.building == other.building)
-    or (same_building and own.unit != other.unit and shown.unit == other.unit)
-    or (same_unit and own.recipient != other.recipient and shown.recipient == other.recipient)
+  (same_town and passes_as(lexicon, :street, own.street, shown.street, other.street))
+    or (same_door and passes_as(lexicon, :building, own.building, shown.building, other.building))
+    or (same_building and passes_as(lexicon, :unit, own.unit, shown.unit, other.unit))
+    or (same_unit
+      and passes_as(lexicon, :recipient, own.recipient, shown.recipient, other.recipient))
+}
+
+// Once OLD NORTH ROAD has lost a word, it passes as NORTH ROAD even if it's written N RD.
+fn passes_as(lexicon: Lexicon, field: Field, own: [Text], shown: [Text], other: [Text]) -> Bool {
+  own != other
+    and (shown == other or (shown.size < own.size and lexicon.look_alike(field, shown, other)))
 }
 
 pub type Gazetteer { keys: Set<Text> = Set() }
@@ -78,8 +85,8 @@ pub fn Gazetteer.add(edit self, path: Path) {
 }
 
 pub fn Gazetteer.is_misleading(self, own: Path, shown: Path) -> Bool {
-  claim every other: Path {
-    if @lists(other) and is_taken_for(own, shown, other) { result }
+  claim every lexicon: Lexicon, other: Path {
+    if @lists(other) and is_taken_for(lexicon, own, shown, other) { result }
   }
 
   (shown.street != own.street and @has(own, :street, shown.street))

@@ -49,6 +49,15 @@ pub fn Lexicon.stands_for(self, field: Field, form: Text, word: Text) -> Bool {
   form == word or @full_words(field, form).has(word)
 }
 
+// Whether two names can be read as one, by any meaning of their abbreviations.
+pub fn Lexicon.look_alike(self, field: Field, a: [Text], b: [Text]) -> Bool {
+  a.size == b.size and every at in 0..a.size { @share_a_meaning(field, a[at], b[at]) }
+}
+
+fn Lexicon.share_a_meaning(self, field: Field, a: Text, b: Text) -> Bool {
+  @stands_for(field, b, a) or @full_words(field, a).any(full => @stands_for(field, b, full))
+}
+
 pub fn Lexicon.is_optional(self, field: Field, word: Str) -> Bool {
   @fields[Int(field)].changes.get(word) is some(changes)
     and changes.any(change => change.text.is_empty())

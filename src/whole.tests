@@ -235,6 +235,12 @@ fn spelled_out(name: Str) -> Text {
   name.replace("RD", "ROAD").replace("NTH", "NORTH").replace("HOUSE", "HO").replace("HO", "HOUSE")
 }
 
+// Whether `written` has lost a word of `name`, and is now just what `other` may be abbreviated to.
+fn shrinks_into(name: Str, written: Str, other: Str) -> Bool {
+  size = written.words().count()
+  size < name.words().count() and size == other.words().count() and shortenings(other).has(written)
+}
+
 fn is_another_town(name: Str, form: Str) -> Bool { form == "HAM" and name != "HAM" }
 
 test "every rule holds of a crowded directory" (seed: u64) { judge(world(seed, 25)) }
@@ -271,11 +277,19 @@ fn judge(given: World) {
         expect sample.names[3] == other.names[3]
       }
 
+      if sample.names[4] == other.names[4] {
+        expect not shrinks_into(sample.names[3], names[3], other.names[3])
+      }
+
       if sample.number != other.number or given.typed[at].contains("Petersham") { continue }
       for field in 0..3 {
         is_neighbor = sample.names[field + 1..] == other.names[field + 1..]
         if is_neighbor and spelled_out(names[field]) == other.names[field] {
           expect sample.names[field] == other.names[field]
+        }
+
+        if is_neighbor {
+          expect not shrinks_into(sample.names[field], names[field], other.names[field])
         }
       }
     }
