@@ -26,7 +26,8 @@ The spec is a brief, so these were decided here. The owner may want them otherwi
 6. A word is only ever changed to an approved abbreviation, or back from one, and only an optional
    word is removed.
 7. A name is never shortened into the name of its neighbor, as Old Mill Road into Mill Road, even if
-   that neighbor is in the queue.
+   that neighbor is in the queue. Nor does it lose a word and become an abbreviation of that name,
+   as Old North Road would as N ROAD beside North Road.
 
 ## Other rules
 Reading an address:

@@ -30,7 +30,7 @@ empty folder, which gets both of these files or neither:
   against the rest.
 
 It exits with 0 if it wrote the files, even if some addresses are queued, with 2 for bad arguments
-or input, and with 3 if it couldn't save. A million addresses take under a minute and about 2 GB.
+or input, and with 3 if it couldn't save. A million addresses take under a minute and about 2.5 GB.
 
 ## The rules file
 
@@ -69,7 +69,8 @@ The last two can be limited to some fields, as in `[abbreviations in street, tow
   optional. Nothing is added or reordered.
 - No town is shortened into a name of another listed town. No street, building, unit or recipient is
   shortened into that of a neighbor in the input, whether that one is accepted or queued. If it
-  can't be split, this only covers the names that were guessed for it.
+  can't be split, this only covers the names that were guessed for it. Once one of those four has
+  lost a word, it can't be read as a neighbor's by any meaning of an abbreviation either.
 
 A row that would look like another is queued. A row that broke one of the other rules would be a
 bug, and would stop the run before anything is written. The checks are in src/row.stet,
@@ -79,6 +80,7 @@ src/gazetteer.stet and src/directory.stet, and their definitions are part of wha
 - Reading the rules file, splitting an address, and deciding which meaning an abbreviation has, and
   so when two names are the same name. The checks above take those results as given.
 - Guessing the names in an address that can't be split. NOTES.md says how.
+- That a town that has lost a word can't be read as another by an abbreviation.
 - That a street's start never looks like part of its house number after it's shortened.
 - That the stages come in order, that an address with no rivals is accepted if it can fit, and that
   no run is stopped by a check. These are tested against brute force, on generated directories whose

@@ -48,7 +48,7 @@ pub type Directory {
 
   // A name is never shortened into a neighbor's, nor a town's into another listed town's.
   claim every entry in @entries, other: Path {
-    if @gazetteer.lists(other) { not passes_for(@rules.lexicon, entry, other) }
+    if @gazetteer.lists(@rules.lexicon, other) { not passes_for(@rules.lexicon, entry, other) }
   }
   claim every entry in @entries {
     not is_other_town(@rules, entry.address, path_shown(@rules.lexicon, entry.address, entry.row))
@@ -135,7 +135,7 @@ pub fn Directory.admit(edit self, take entry: Entry) {
   }
 
   shown = path_shown(@rules.lexicon, entry.address, entry.row)
-  if @gazetteer.is_misleading(path_of(@rules.lexicon, entry.address), shown)
+  if @gazetteer.is_misleading(@rules.lexicon, path_of(@rules.lexicon, entry.address), shown)
       or is_other_town(@rules, entry.address, shown) {
     fail Refusal.neighbors_name
   }
@@ -153,7 +153,7 @@ spec fn Directory.is_sound(self, entry: Entry) -> Bool {
   row.fits(@rules.layout)
     and row.keeps_numbers(@rules.lexicon, address)
     and row.has_approved_words(@rules.lexicon, address)
-    and not @gazetteer.is_misleading(path_of(@rules.lexicon, address), shown)
+    and not @gazetteer.is_misleading(@rules.lexicon, path_of(@rules.lexicon, address), shown)
     and not is_other_town(@rules, address, shown)
 }
 

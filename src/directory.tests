@@ -42,7 +42,11 @@ fn ann() -> Entry {
 fn refusal(change: fn(edit Entry)) -> Refusal? {
   rules = Rulebook { ..rulebook.parse(example_rules + more_words), layout: lengths }
   var names = Gazetteer.new(), entry = ann()
-  names.add(path_of(rules.lexicon, Address { ..entry.address, street: ["MILL", "ROAD"] }))
+  names.add(rules.lexicon, path_of(rules.lexicon, Address {
+    ..entry.address,
+    street: ["MILL", "ROAD"],
+  }))
+
   var directory = Directory.new(rules, names)
   directory.admit(entry) catch _ { panic("Ann's own entry is valid") }
   change(edit entry)

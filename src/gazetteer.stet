@@ -1,5 +1,5 @@
 // The names of all the addresses, accepted or not. It shows when a row has shortened a name into
-// its neighbor's. The planner is meant to avoid that, and shares only the readings with this check.
+// its neighbor's. The planner is meant to avoid that, and shares only the lexicon with this check.
 import ./address { Address }
 import ./layout { Field }
 import ./lexicon { Lexicon }
@@ -60,55 +60,81 @@ fn passes_as(lexicon: Lexicon, field: Field, own: [Text], shown: [Text], other: 
     and (shown == other or (shown.size < own.size and lexicon.look_alike(field, shown, other)))
 }
 
-pub type Gazetteer { keys: Set<Text> = Set() }
+// Neighbors that may look alike are under one key.
+pub type Gazetteer { names: Map<Text, List<Words>> = Map() }
 
 pub fn Gazetteer.new() -> Gazetteer { Gazetteer {} }
 
-pub spec fn Gazetteer.lists(self, path: Path) -> Bool {
+pub spec fn Gazetteer.lists(self, lexicon: Lexicon, path: Path) -> Bool {
   opaque
-  @has(path, :street, path.street)
-    and @has(path, :building, path.building)
-    and @has(path, :unit, path.unit)
-    and @has(path, :recipient, path.recipient)
+  @has(key(lexicon, path, :street, path.street), path.street)
+    and @has(key(lexicon, path, :building, path.building), path.building)
+    and @has(key(lexicon, path, :unit, path.unit), path.unit)
+    and @has(key(lexicon, path, :recipient, path.recipient), path.recipient)
 }
 
-pub fn Gazetteer.add(edit self, path: Path) {
-  claim @lists(path)
+// A name that's missing always counts.
+spec fn Gazetteer.has(self, key: Text?, name: Words) -> Bool {
+  found = key else return true
+  @names.get(found) is some(names) and names.has(name)
+}
+
+pub fn Gazetteer.add(edit self, lexicon: Lexicon, path: Path) {
+  claim @lists(lexicon, path)
   claim every other: Path {
-    if (old self).lists(other) { @lists(other) }
+    if (old self).lists(lexicon, other) { @lists(lexicon, other) }
   }
 
-  if key(path, :street, path.street) is some(street) { @keys.add(street) }
-  if key(path, :building, path.building) is some(building) { @keys.add(building) }
-  if key(path, :unit, path.unit) is some(unit) { @keys.add(unit) }
-  if key(path, :recipient, path.recipient) is some(recipient) { @keys.add(recipient) }
+  @add_name(key(lexicon, path, :street, path.street), path.street)
+  @add_name(key(lexicon, path, :building, path.building), path.building)
+  @add_name(key(lexicon, path, :unit, path.unit), path.unit)
+  @add_name(key(lexicon, path, :recipient, path.recipient), path.recipient)
 }
 
-pub fn Gazetteer.is_misleading(self, own: Path, shown: Path) -> Bool {
-  claim every lexicon: Lexicon, other: Path {
-    if @lists(other) and is_taken_for(lexicon, own, shown, other) { result }
+fn Gazetteer.add_name(edit self, key: Text?, name: Words) {
+  claim @has(key, name)
+  claim every other_key: Text?, other: Words {
+    if (old self).has(other_key, other) { @has(other_key, other) }
   }
 
-  (shown.street != own.street and @has(own, :street, shown.street))
-    or (shown.building != own.building and @has(own, :building, shown.building))
-    or (shown.unit != own.unit and @has(own, :unit, shown.unit))
-    or (shown.recipient != own.recipient and @has(own, :recipient, shown.recipient))
+  @names.get_or_insert(key else return, []).push_unique(name)
 }
 
-// Whether the path has a neighbor of this name. A name that's missing always counts.
-fn Gazetteer.has(self, path: Path, field: Field, name: [Text]) -> Bool {
-  @keys.has(key(path, field, name) else return true)
+pub fn Gazetteer.is_misleading(self, lexicon: Lexicon, own: Path, shown: Path) -> Bool {
+  claim every other: Path {
+    if @lists(lexicon, other) and is_taken_for(lexicon, own, shown, other) { result }
+  }
+
+  @misleads(lexicon, own, :street, own.street, shown.street)
+    or @misleads(lexicon, own, :building, own.building, shown.building)
+    or @misleads(lexicon, own, :unit, own.unit, shown.unit)
+    or @misleads(lexicon, own, :recipient, own.recipient, shown.recipient)
 }
 
-// The name's key in the Set, or none if it's missing.
-fn key(path: Path, field: Field, name: [Text]) -> Text? {
+// Whether one of the path's names, when it's shown like this, vanishes or passes as a neighbor's.
+fn Gazetteer.misleads(
+  self,
+  lexicon: Lexicon,
+  path: Path,
+  field: Field,
+  own: Words,
+  shown: Words,
+) -> Bool {
+  if shown == own { return false }
+  @names.get(key(lexicon, path, field, shown) else return true) is some(others)
+    and others.any(other => passes_as(lexicon, field, own, shown, other))
+}
+
+// The name's key in the Map, or none if it's missing.
+fn key(lexicon: Lexicon, path: Path, field: Field, name: [Text]) -> Text? {
   Path { town, street, house_number, building, unit, .. } = path
+  outline = lexicon.outline(field, name)
   match field {
-    :town => joined(field, [], [], "", [], [], name)
-    :street => joined(field, town, [], "", [], [], name)
-    :building => joined(field, town, street, house_number, [], [], name)
-    :unit => joined(field, town, street, house_number, building, [], name)
-    :recipient => joined(field, town, street, house_number, building, unit, name)
+    :town => joined(field, [], [], "", [], [], outline)
+    :street => joined(field, town, [], "", [], [], outline)
+    :building => joined(field, town, street, house_number, [], [], outline)
+    :unit => joined(field, town, street, house_number, building, [], outline)
+    :recipient => joined(field, town, street, house_number, building, unit, outline)
   }
 }
 

@@ -1,3 +1,5 @@
+import ./rulebook
+import ./samples { example_rules }
 import ./words { words_of }
 
 // The parts are in Path's order, with bars between them.
@@ -15,10 +17,11 @@ fn path(text: Str) -> Path {
 
 // `own` is shown without its OLD, and `other` is the only other address.
 fn misleads(own: Str, other: Str) -> Bool {
+  lexicon = rulebook.parse(example_rules).lexicon
   var names = Gazetteer.new()
-  names.add(path(own))
-  names.add(path(other))
-  names.is_misleading(path(own), path(own.replace("Old", "")))
+  names.add(lexicon, path(own))
+  names.add(lexicon, path(other))
+  names.is_misleading(lexicon, path(own), path(own.replace("Old", "")))
 }
 
 test "a name mustn't become its neighbor's, or vanish" {
@@ -33,6 +36,15 @@ test "a name mustn't become its neighbor's, or vanish" {
     ),
     other,
   )
+}
+
+test "a name that has lost a word mustn't be read as its neighbor's, by any abbreviation" {
+  expect misleads("Ham|Old N Road|1|||", "Ham|North Road|1|||")
+  expect misleads("Ham|Old North Road|1|||", "Ham|N Road|1|||")
+  expect misleads("Ham|Mill Road|1|||Old Eng Co", "Ham|Mill Road|1|||England Company")
+
+  expect not misleads("Ham|Old N Road|1|||", "Ham|South Road|1|||")
+  expect not misleads("Ham|Mill Road|1|||Old Engineering Co", "Ham|Mill Road|1|||England Co")
 }
 
 test "a name may become one that's used somewhere else" {

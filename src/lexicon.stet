@@ -11,7 +11,11 @@ type FieldWords {
   markers: Set<Text> = Set(),  // Words that show which field a name belongs in, such as ROAD.
   changes: Map<Text, List<Change>> = Map(),
   full_words: Map<Text, Words> = Map(),  // What each abbreviation can stand for.
+  abbreviated: Set<Text> = Set(),        // The words that have an abbreviation.
 }
+  claim every _, words in @full_words {
+    every word in words { @abbreviated.has(word) }
+  }
 
 pub type Lexicon { fields: List<FieldWords>, next_rank: Int = 0 }
   where fields.size == Field.all.size
@@ -26,7 +30,12 @@ pub fn Lexicon.add_optional(edit self, field: Field, word: Str) { @add_change(fi
 
 pub fn Lexicon.add_abbreviation(edit self, field: Field, word: Str, short: Str) {
   @add_change(field, word, short)
-  @fields[Int(field)].full_words.get_or_insert(short, []).push_unique(word)
+  @fields[Int(field)].add_meaning(short, word)
+}
+
+fn FieldWords.add_meaning(edit self, short: Str, word: Str) {
+  @abbreviated.add(word)
+  @full_words.get_or_insert(short, []).push_unique(word)
 }
 
 fn Lexicon.add_change(edit self, field: Field, word: Str, text: Str) {
@@ -51,11 +60,20 @@ pub fn Lexicon.stands_for(self, field: Field, form: Text, word: Text) -> Bool {
 
 // Whether two names can be read as one, by any meaning of their abbreviations.
 pub fn Lexicon.look_alike(self, field: Field, a: [Text], b: [Text]) -> Bool {
+  claim if result { @outline(field, a) == @outline(field, b) }
+
   a.size == b.size and every at in 0..a.size { @share_a_meaning(field, a[at], b[at]) }
 }
 
 fn Lexicon.share_a_meaning(self, field: Field, a: Text, b: Text) -> Bool {
   @stands_for(field, b, a) or @full_words(field, a).any(full => @stands_for(field, b, full))
+}
+
+// A key to find the names that may look alike. It blanks each word that is or has an abbreviation.
+pub fn Lexicon.outline(self, field: Field, name: [Text]) -> Words {
+  name.map(word => {
+    if @is_abbreviation(field, word) or @has_abbreviation(field, word) { "" } else { word }
+  })
 }
 
 pub fn Lexicon.is_optional(self, field: Field, word: Str) -> Bool {
@@ -68,8 +86,7 @@ pub fn Lexicon.is_abbreviation(self, field: Field, word: Str) -> Bool {
 }
 
 pub fn Lexicon.has_abbreviation(self, field: Field, word: Str) -> Bool {
-  @fields[Int(field)].changes.get(word) is some(changes)
-    and changes.any(change => not change.text.is_empty())
+  @fields[Int(field)].abbreviated.has(word)
 }
 
 // Whether any of the field's lists has this word.

@@ -22,8 +22,9 @@ pub type Round =
   | fewest_spares  // Each name gets one spelling of its own, with as few spare fields as it can.
   | by_stage       // The same, but a spare field is better than the removal of a word.
 
-// `served` is the number of the name's addresses that have room for the candidate.
-type Option { candidate: Candidate, served: Int }
+// `served` is the number of the name's addresses that have room for the candidate. `resembles` is a
+// neighbor whose name it can be read as, now that it has lost a word.
+type Option { candidate: Candidate, served: Int, resembles: Size? = none }
 
 // Returns an outcome for each room of each name.
 pub fn spell(
@@ -33,7 +34,7 @@ pub fn spell(
   names: [Name],
   round: Round,
 ) -> List<List<Outcome>> {
-  options = names.map(name => ranked_options(lexicon, layout, field, name, round))
+  var options = names.map(name => ranked_options(lexicon, layout, field, name, round))
 
   // A name's own reading is kept for it, even if it turns out not to fit.
   var holders = Map<Text, Size>()
@@ -42,6 +43,7 @@ pub fn spell(
     for alias in name.aliases { holders[alias] = at }
   }
 
+  mark_look_alikes(lexicon, field, holders, edit options)
   if round != :each_alone { share_readings(options, edit holders) }
 
   List.filled_by(names.size, at => {
@@ -56,6 +58,36 @@ pub fn spell(
   })
 }
 
+// A reading leaves some abbreviations as they are, so N ROAD isn't kept for NORTH ROAD. But once
+// OLD NORTH ROAD is written like that, nothing tells the two apart.
+fn mark_look_alikes(
+  lexicon: Lexicon,
+  field: Field,
+  owners: Map<Text, Size>,
+  edit options: [List<Option>],
+) {
+  if options.all(own => own.all(option => option.candidate.cost.removed == 0)) { return }
+
+  var by_outline = Map<Words, List<(Words, Size)>>()
+  for reading, owner in owners {
+    name = split_words(reading)
+    by_outline.get_or_insert(lexicon.outline(field, name), []).push((name, owner))
+  }
+
+  for at, edit own in options {
+    for edit option in own {
+      if option.candidate.cost.removed == 0 or owners.has(option.candidate.reading) { continue }
+      shown = split_words(option.candidate.reading)
+      others = by_outline.get(lexicon.outline(field, shown)) else continue
+      option.resembles = others.first_where(
+        ((name, owner)) => owner != at and lexicon.look_alike(field, shown, name)
+      )?.1
+    }
+  }
+}
+
+fn split_words(text: Str) -> Words { text.words().map(word => copy word) }
+
 // The options that this name's addresses may choose among, best first.
 fn usable_options(
   options: [Option],
@@ -68,15 +100,18 @@ fn usable_options(
       .filter(option => option.is_open_to(name, holders))
       .sorted_by(option => option.candidate.spelling.spares.size)
     :fewest_spares | :by_stage => {
-      held =
-        options.first_where(option => holders.get(option.candidate.reading) == name) else return []
+      held = options.first_where(option => option.holder(holders) == name) else return []
       [held]
     }
   }
 }
 
 fn Option.is_open_to(self, name: Int, holders: Map<Text, Size>) -> Bool {
-  (holders.get(@candidate.reading) else name) == name
+  (@holder(holders) else name) == name
+}
+
+fn Option.holder(self, holders: Map<Text, Size>) -> Size? {
+  @resembles else holders.get(@candidate.reading)
 }
 
 fn Room.holds(self, spelling: Spelling) -> Bool {
@@ -159,7 +194,7 @@ fn explain(
     return Problem { reason: :too_long, detail: "{subject} doesn't fit{note}" }
   }
 
-  if holders.get(best.candidate.reading) is some(holder) and holder != at {
+  if best.holder(holders) is some(holder) and holder != at {
     rival = names[holder].written.join(" ")
     Problem {
       reason: :clash,
