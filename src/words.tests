@@ -1,3 +1,5 @@
+import random
+
 fn plain(text: Str) -> Text { words_of(text).join("|") }
 
 test "case, spacing and punctuation are evened out" {
@@ -18,6 +20,35 @@ test "a number keeps all that tells it from another" {
 
 test "commas, semicolons and line breaks end a line" {
   expect lines_of("a b,, c;d\r\n.\ne").map(line => line.join(" ")) == ["A B", "C", "D", "E"]
+}
+
+fn pick(edit rng: random.Rng, choices: Str) -> Text {
+  all = choices.split('|').list()
+  all[rng.below(all.size)]
+}
+
+// Each of these is a few words, in which a space may be typed as a hyphen and ' as any apostrophe.
+const phrases =
+  "ROAD|JOHN'S|O'HARA|MILL HILL|PEN Y BRYN|STOKE ON TRENT|P.O. BOX|12|4B|42ND|1.2|1-2|12(A)|A-B|C"
+
+fn typed_somehow(edit rng: random.Rng, phrase: Str) -> Text {
+  typed = phrase
+    .replace("'", pick(edit rng, "|'|’|`|´|ʼ"))
+    .replace(". ", pick(edit rng, ". |."))
+    .replace(" ", if phrase.has('.') { " " } else { pick(edit rng, " |-|–|\u{a0}") })
+  pick(edit rng, "|||(|[|\"|“|«|(\"") + typed + pick(edit rng, "|||)|]|\"|”|»|.|:|.)|).")
+}
+
+test "however an address is punctuated, it has the same lines and words" (seed: u64) {
+  var rng = random.new(seed), typed = "", expected = List<Text>()
+  for _ in 0..4 {
+    line = List.filled_by(3, _ => pick(edit rng, phrases))
+    expected.push(line.join(" ").replace("'", "").replace("P.O.", "PO"))
+    typed.add(line.map(phrase => typed_somehow(edit rng, phrase)).join(" "))
+    typed.add(pick(edit rng, ",|;|\n|\r\n|\u{b}|\u{c}|\u{85}|\u{2028}|\u{2029}| -,| --,"))
+  }
+
+  expect lines_of(typed).map(line => line.join(" ")) == expected
 }
 
 test "no word is empty or holds a space, and no digit is lost" (text: Text) {
