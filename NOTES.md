@@ -45,14 +45,15 @@ Reading an address:
 - A part that ends in a building word is a building, unless it has a recipient word. A part that no
   list explains is the recipient if it comes first and doesn't begin with a number, and otherwise a
   building.
-- Full stops, apostrophes, brackets and hyphens between words are dropped. Punctuation inside a
-  number is kept.
+- Full stops, colons, apostrophes, quotes, brackets and hyphens between words are dropped.
+  Punctuation inside a number is kept, and so is a hyphen after a first letter or before a last one,
+  as in A-B. Initials with no space between them are one word, so P.O. is PO, but P. O. is two.
 - A missing or repeated id, or broken CSV, refuses the whole file. The same address under two ids is
   accepted twice, with the same fields.
 
 When two names are the same:
-- They're the same if they differ only in case, punctuation and approved abbreviations. Optional
-  words count, so The Avenue isn't Avenue. Recipients' abbreviations count too.
+- They're the same if they differ only in case, dropped punctuation and approved abbreviations.
+  Optional words count, so The Avenue isn't Avenue. Recipients' abbreviations count too.
 - An abbreviation with several meanings is read by its position: ST is Saint at the start of a name,
   and Street at its end or where the street has no other street word. So Mount St John and Mount
   Saint John are taken for two streets. If the position doesn't settle it, the address is queued.

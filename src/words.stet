@@ -4,12 +4,18 @@ import unicode
 
 pub type Words = List<Text>
 
-const line_breaks = ascii_set(",;\r\n")
-const separators = ascii_set(".()\"")
+const separators = ascii_set(".:()\"")
+const openers = ascii_set("(\"'")
+const closers = ascii_set(".:)\"")
 
 // Returns the words of each line of an address. A comma or a semicolon ends a line too.
 pub fn lines_of(text: Str) -> List<Words> {
-  text.split_in(line_breaks).map(line => words_of(line)).filter(words => not words.is_empty())
+  lines = unicode.split_where(text, c => ends_line(c))
+  lines.map(line => words_of(line)).filter(words => not words.is_empty())
+}
+
+fn ends_line(c: Char) -> Bool {
+  c is ',' | ';' | '\n'..='\r' | '\u{85}' | '\u{2028}' | '\u{2029}'
 }
 
 pub fn words_of(text: Str) -> Words {
@@ -40,8 +46,10 @@ fn plain_capitals(text: Str) -> Text {
   var plain = ""
   for c in text.chars {
     match c {
-      '‘' | '’' | '`' => plain.push('\'')
-      '“' | '”' => plain.push('"')
+      '‘' | '’' | '`' | '´' | 'ʼ' | 'ʻ' => plain.push('\'')
+      '“' | '”' | '„' | '«' | '»' => plain.push('"')
+      '[' => plain.push('(')
+      ']' => plain.push(')')
       '\u{2010}'..='\u{2015}' => plain.push('-')
       '#' => plain.add(" # ")
       ' '..='~' => plain.push_char(c)
@@ -61,30 +69,44 @@ fn add_without_punctuation(edit words: Words, typed: Str) {
 
   bare = typed.replace("'", "")
   pieces = bare.split_in(separators).filter(piece => not piece.is_empty())
-  if pieces.size > 1 and pieces.all(piece => is_letter(piece)) {
-    return words.push(pieces.join(""))  // P.O. is PO.
-  }
-
-  for piece in pieces {
-    // Stoke-on-Trent is three words, but A-B may be the number of a unit.
-    halves = piece.split('-').list()
-    if halves.all(half => half.char_count() > 1) {
-      for half in halves { words.push(half) }
+  for run in pieces.chunks_by(piece => is_letter(piece)) {
+    if is_letter(run[0]) {
+      words.push(run.join(""))  // P.O. is PO.
     } else {
-      words.push(piece)
+      for piece in run { add_without_hyphens(edit words, piece) }
     }
+  }
+}
+
+// Pen-y-Bryn is three words, but A-B or PH-A may be the number of a unit.
+fn add_without_hyphens(edit words: Words, typed: Str) {
+  parts = typed.split('-').filter(part => not part.is_empty())
+  if parts.is_empty() {
+    words.push("-")
+  } else if parts[0].char_count() > 1 and parts[parts.size - 1].char_count() > 1 {
+    for part in parts { words.push(part) }
+  } else {
+    words.push(typed)
   }
 }
 
 // Punctuation inside a number stays, since 1.2, 1-2 and 12 are three different flats.
 fn add_number(edit words: Words, typed: Str) {
-  number = typed.trim_end_chars(".")
+  number = without_outer_punctuation(typed)
   if number.cut('.') is (word, some(rest)) and word.char_count() > 1 and not has_digit(word) {
     add_without_punctuation(edit words, word)  // As in APT.4.
-    words.push(rest)
+    words.push(without_outer_punctuation(rest))
   } else {
     words.push(number)
   }
+}
+
+// The last bracket of 12(A) isn't outside the number, so it stays.
+fn without_outer_punctuation(typed: Str) -> Str {
+  rest = typed.trim_start_chars(openers)
+  bare = rest.trim_end_chars(closers)
+  is_closed_next = bare.count("(") > bare.count(")") and rest.get(bare.size) == ')'
+  if is_closed_next { rest[..bare.size + 1] } else { bare }
 }
 
 // A dash between two numbers joins them, as in 12 - 14. Any other is only decoration.
