@@ -72,6 +72,31 @@ test "a house number before a comma isn't taken for part of another name" {
   expect parts("Studio 54, 1 High St") == "STUDIO 54|||1|HIGH ST"
 }
 
+test "the rest of a house number isn't taken for the start of the street" {
+  odd = each("12 ½", "12 -14", "12 A & B", "12 A and B", "12 A-B", "12, 14", "1,000", "１２")
+  expect parts("Ann, {odd} Great North Mews Road").starts_with("unclear: ")
+  expect parts("Ann, 12, 14 Great North Mews").starts_with("unclear: ")
+}
+
+test "a building after the house number isn't taken for the start of the street" {
+  expect parts(each("12 Rose House High St", "12 Block A High St"))
+    .ends_with("may be a building and a street")
+}
+
+test "a house number before a unit isn't taken for part of another name" {
+  before = each("ANN LEE 12", "12")
+  expect parts("{before}, Flat 2, High St")
+    == "unclear: \"{before}\" may have the house number in it"
+}
+
+test "the rest of a unit's number isn't taken for a building" {
+  number = each("1 & 2", "1 TO 3", "A & B")
+  expect parts("Unit {number}, 12 High St") == "||UNIT {number}|12|HIGH ST"
+
+  odd = each("Flat 4 B", "Flat 4 B Rose House,", "Apt 2 1/2,", "Unit 1, 2 & 3,")
+  expect parts("{odd} 12 High St").ends_with("may be part of the unit's number")
+}
+
 test "a street that may end in a number can't end in just anything" {
   expect parts(each("12 Box Lane Petersham", "12 Highway 61 Petersham", "Box 12 Petersham"))
     == "unclear: \"PETERSHAM\" may not be part of the street"
