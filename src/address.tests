@@ -1,3 +1,4 @@
+import random
 import ./samples { example_rules }
 
 // Shows the recipient, building, unit, house number and street of an address in Ham.
@@ -107,6 +108,61 @@ test "a street that may end in a number can't end in just anything" {
   expect parts("12 Box Lane") == "|||12|BOX LANE"
   expect parts("12 Highway 61 North") == "|||12|HIGHWAY 61 NORTH"
   expect parts("12 County Road B") == "|||12|COUNTY ROAD B"
+}
+
+fn pick(edit rng: random.Rng, choices: Str) -> Text {
+  all = choices.split('|').list()
+  all[rng.below(all.size)]
+}
+
+// Types an address from known parts, and returns it with those parts as `parts` would show them.
+fn known_address(edit rng: random.Rng) -> (Text, Text) {
+  building = pick(edit rng, "|ROSE HOUSE|BLOCK A|OLD MILL COTTAGE")
+  unit = pick(edit rng, "||FLAT 2|FLAT C|FLAT 4 B|UNIT 1 & 2|UNIT A TO C|APT 2 1/2|APT 2 ½")
+  number = pick(edit rng, "12|12|12|12B|12 A|12 1/2|12 ½|12 & 14|12 -14|12 A & B|12 A/B|１２")
+  street = pick(edit rng, "HIGH STREET|N MAIN STREET|HILL ROAD|5TH AVENUE|TOWER BRIDGE ROAD")
+  order: [Text; 4] = match rng.below(4) {
+    0 => [unit, building, number, street]
+    1 => [building, unit, number, street]
+    2 => [building, number, street, unit]
+    else => [building, number, unit, street]
+  }
+
+  var typed = "ANN LEE,"
+  for part in order {
+    if not part.is_empty() { typed.add(" {part}{pick(edit rng, "|,")}") }
+  }
+
+  (typed, "ANN LEE|{building}|{unit}|{number}|{street}")
+}
+
+test "an address is split into the parts that it was made of, or else refused" (seed: u64) {
+  var rng = random.new(seed)
+  for _ in 0..10 {
+    (typed, expected) = known_address(edit rng)
+    found = parts(typed)
+    expect (typed, found) == (typed, expected)
+      or found.starts_with("unclear: ")
+      or found.starts_with("no_street: ")
+  }
+}
+
+test "a street keeps its name, whatever is typed before it" (seed: u64) {
+  var rng = random.new(seed)
+  number = pick(edit rng, "12|12 A|12 ½|12 -14|12, 14|1,000|12 A to C|12 A-C")
+  building = pick(edit rng, "|Rose House|Block A|Old Mill Cottage")
+  street = pick(edit rng, "HIGH STREET|HILL ROAD|TOWER BRIDGE ROAD")
+  found = parts("Ann Lee, {number} {building} {street}")
+  expect found.ends_with("|{street}") or found.starts_with("unclear: ")
+}
+
+test "an address with commas and plain numbers is never refused" {
+  building = each("", "ROSE HOUSE", "BLOCK A")
+  unit = each("", "FLAT C", "FLAT 4 B", "UNIT A TO C")
+  number = each("12 A", "12 1/2", "12 & 14")
+  street = each("N MAIN STREET", "42 STREET", "TOWER BRIDGE ROAD")
+  expect parts("Ann Lee, {unit}, {building}, {number} {street},")
+    == "ANN LEE|{building}|{unit}|{number}|{street}"
 }
 
 const vocabulary: List<Text> = [
