@@ -39,9 +39,14 @@ Reading an address:
   street word and a line of its own. Unlisted words after its street word send it to the queue,
   apart from a numbered street's number or letter. If the street word comes first, as in Avenue of
   the Americas, the rest is its name, which only a numbered street's number can end.
-- If the street has no house number and the part before it ends in a number, as in `Rose House 12,
-  High St`, the address is queued. A unit is fine there, and so is a building word with just a
-  number, as in `Block 12`.
+- If the street has no house number and the part before it, apart from units, ends in a number, as
+  in `Rose House 12, High St`, the address is queued. A building word with just a number is fine
+  there, as in `Block 12`.
+- A house number may be `12 A`, `12 1/2` or `12 & 14`, and a unit's `4 B` or `1 & 2`. If what follows
+  may be more of the number, as in `12 ½ High St` or `Flat 4 B Rose House`, the address is queued.
+- So is one whose street may begin with a building, as in `12 Rose House High St`. `12 Manor House
+  Lane` and `12 Tower Bridge Road` are fine. To accept `12 Old Tower Bridge Road`, list Tower as a
+  street word too.
 - A part that ends in a building word is a building, unless it has a recipient word. A part that no
   list explains is the recipient if it comes first and doesn't begin with a number, and otherwise a
   building.

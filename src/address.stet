@@ -3,10 +3,10 @@
 import ./layout { Field }
 import ./lexicon { Lexicon }
 import ./locality
-import ./pieces { Piece, is_number, is_numbered_street }
+import ./pieces { Piece, is_number, is_number_part, is_numbered_street }
 import ./problem { Problem, unclear }
 import ./rulebook { Rulebook }
-import ./words { Words, is_label, is_letter }
+import ./words { Words, has_digit, is_label, is_letter }
 
 // The parts are as they were written, apart from the town, which has its official name.
 pub data Address {
@@ -44,11 +44,14 @@ pub fn split_lines(rules: Rulebook, lines: [Words], town: Words, postal_code: St
 
   var address = Address { town, postal_code }
   before_street = address.take_street(rules, all_pieces[street_at])
-  if address.house_number.is_empty() and street_at > 0 {
-    check_piece_before_street(rules.lexicon, all_pieces[street_at - 1])
+  if address.house_number.is_empty()
+      and all_pieces[..street_at].last_where(piece => not piece.is_unit) is some(piece) {
+    check_piece_before_street(rules.lexicon, piece)
   }
 
   for at, piece in all_pieces {
+    if at > 0 and all_pieces[at - 1].is_unit and not piece.is_unit { check_piece_after_unit(piece) }
+
     name = if at == street_at { before_street } else { piece.words }
     if piece.is_unit {
       address.unit.extend(name)
@@ -98,14 +101,21 @@ fn check_street_without_number(lexicon: Lexicon, piece: Piece) {
 
 // The 12 of "Rose House 12, High Street" may be the house number, unlike that of "Block 12".
 fn check_piece_before_street(lexicon: Lexicon, piece: Piece) {
-  may_be_house_number = match piece.words {
-    [word, _] if lexicon.marks(:building, word) => false
-    [.., number, letter] if is_letter(letter) => is_number(number)
-    else => is_number(piece.words[piece.words.size - 1])
-  }
+  if piece.words is [word, _] and lexicon.marks(:building, word) { return }
 
-  if may_be_house_number and not piece.is_unit {
+  last_of_name = piece.words.find_last_where(word => not is_number_part(word)) else -1
+  if piece.words[last_of_name + 1..].any(word => has_digit(word)) {
     fail unclear("\"{piece.words.join(" ")}\" may have the house number in it")
+  }
+}
+
+// The B of "Flat 4 B Rose House" may be the flat's, and so may the rest of "Unit 1, 2 & 3".
+fn check_piece_after_unit(piece: Piece) {
+  first = piece.words[0]
+  starts_new_number = is_number(first) and not first.has('/')
+  if piece.words.all(word => is_number_part(word))
+      or (not piece.starts_line and is_number_part(first) and not starts_new_number) {
+    fail unclear("\"{first}\" may be part of the unit's number")
   }
 }
 
@@ -144,6 +154,7 @@ fn is_only_building_word(lexicon: Lexicon, word: Str) -> Bool {
 
 fn Address.check(self, rules: Rulebook) {
   is_numbered = is_numbered_street(rules, @street) and @street.any(word => is_label(word))
+  check_street_start(rules.lexicon, @street)
   check_street_ending(rules.lexicon, @street, is_numbered)
   if not is_numbered
       and @house_number.is_empty()
@@ -156,6 +167,24 @@ fn Address.check(self, rules: Rulebook) {
   for field in [Field.building, Field.unit, Field.street] {
     if rules.lexicon.unclear_word(field, @name(field)) is some((word, meanings)) {
       fail unclear("{word} may be {meanings.join(" or ")}")
+    }
+  }
+}
+
+// The rest of a house number, or a building, would make a street look like another street.
+fn check_street_start(lexicon: Lexicon, street: [Text]) {
+  [first, second, ..] = street else return
+  marker = street.find_last_where(word => lexicon.marks(:street, word)) else 0
+
+  // Just before the street word it's the street's name, as in 42 STREET.
+  if is_number_part(first) and not is_letter(first) and marker != 1 {
+    fail unclear("\"{first}\" may be part of the house number")
+  }
+
+  // A building has a name or a letter, which the TOWER of TOWER BRIDGE ROAD lacks.
+  for at in 0..marker - 1 {
+    if is_only_building_word(lexicon, street[at]) and (at > 0 or is_label(second)) {
+      fail unclear("\"{street.join(" ")}\" may be a building and a street")
     }
   }
 }

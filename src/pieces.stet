@@ -1,5 +1,6 @@
 // Cuts an address into pieces at its units and its house number, which needn't have commas around
 // them.
+import unicode
 import ./lexicon { Lexicon }
 import ./problem { unclear }
 import ./rulebook { Rulebook }
@@ -64,7 +65,9 @@ fn unit_end(lexicon: Lexicon, line: [Text], start: Int) -> Int? {
   }
 
   if not is_label(line[at]) or is_ordinal(line[at]) { return none }
-  if at + 2 == line.size and is_letter(line[at + 1]) { at + 2 } else { at + 1 }
+  var end = at + 1
+  while line[end..] is [joiner, other, ..] and is_joiner(joiner) and is_label(other) { end += 2 }
+  if line[end..] is [letter] and is_letter(letter) { end + 1 } else { end }
 }
 
 // A piece such as FLAT TWO or TOP FLOOR is a unit, unless it has another field's word in it.
@@ -111,7 +114,7 @@ fn number_end(lexicon: Lexicon, piece: [Text], start: Int, marker: Int?) -> Int 
   loop {
     match piece[end..] {
       [fraction, ..] if is_number(fraction) and fraction.has('/') => end += 1
-      ["&" | "/" | "AND" | "TO", other, ..] if is_number(other) => end += 2
+      [joiner, other, ..] if is_joiner(joiner) and is_number(other) => end += 2
       [letter, _, ..] if is_letter(letter) => {
         is_in_name = marker == end + 1 or lexicon.is_abbreviation(:street, letter)
         return if is_in_name { end } else { end + 1 }
@@ -138,9 +141,19 @@ pub fn is_numbered_street(rules: Rulebook, street: [Text]) -> Bool {
 // True of 12 and 12B, but not of 12TH.
 pub fn is_number(word: Str) -> Bool { word[0].is_digit() and not is_ordinal(word) }
 
+// Whether the word may be part of a number of several words, as 14, ½, &, TO, B or A-B may.
+pub fn is_number_part(word: Str) -> Bool {
+  starts_with_letter = word.char_list().first() is some(first) and unicode.is_letter(first)
+  if not starts_with_letter { return not is_ordinal(word) }
+  is_joiner(word) or word.split_in(range_marks).all(part => is_letter(part))
+}
+
+fn is_joiner(word: Str) -> Bool { word is "&" | "/" | "AND" | "TO" }
+
 fn is_ordinal(word: Str) -> Bool {
   suffix = word.trim_start_chars(digits)
   suffix.size < word.size and suffix is "ST" | "ND" | "RD" | "TH"
 }
 
 const digits = ascii_set("0123456789")
+const range_marks = ascii_set("-/&")
