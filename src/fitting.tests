@@ -61,6 +61,12 @@ test "a long house number shortens its street for everyone, and is itself kept" 
   ]
 }
 
+test "a town is known by its approved abbreviation, even if that's one letter" {
+  expect fitted(roomy, ["1 High St, W. Ham 11111"]) == ["1 HIGH ST|WEST HAM 11111"]
+  expect fitted(roomy, ["1 High St W Ham 11111"])
+    == ["unclear: W may belong to the street or to the town"]
+}
+
 test "the town gives way to the postal code" {
   address = "1 High St, Kingston-upon-Thames 12345-6789"
   expect fitted(Layout { ..roomy, town: 26 }, [address]) == ["1 HIGH ST|KINGSTON THAMES 12345-6789"]
