@@ -1,4 +1,5 @@
 import ./samples { example_rules }
+import ./spellings
 
 // Shows what's left, the town and the postal code.
 fn ending(address: Str) -> Text {
@@ -28,6 +29,17 @@ test "a town gets its official name" {
   expect ending("x, Ashford, Kent, 12345") == "X|ASHFORD|12345"
   expect ending("x, St. Albans 12345") == "X|SAINT ALBANS|12345"
   expect ending(each("x, Paris 12345", "12345")) fails Problem { reason: :unknown_town, .. }
+}
+
+test "a town is known by every abbreviation that the program may write for it" {
+  rules = rulebook.parse(example_rules + "[towns]\nGreat North Saint Ham East\nHam South")
+  for _, town in rules.towns {
+    for candidate in spellings.candidates(rules.lexicon, rules.layout, :town, town) {
+      if candidate.cost.removed > 0 or not candidate.spelling.spares.is_empty() { continue }
+      var lines = words.lines_of("x, {candidate.spelling.text}")
+      expect take_town(rules, edit lines) == town and lines == [["X"]]
+    }
+  }
 }
 
 test "no postal code is needed if the rules have no pattern for one" {
