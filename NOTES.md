@@ -32,7 +32,8 @@ The spec is a brief, so these were decided here. The owner may want them otherwi
 ## Other rules
 Reading an address:
 - It has to end with a listed town, and then a postal code if the rules have patterns for one. A
-  district, county or state has to be part of one of the town's listed names.
+  district, county or state has to be part of one of the town's listed names. The longest town
+  that fits is taken, but `High St W Ham` is queued if both Ham and West Ham are listed.
 - Commas, semicolons and line breaks separate parts. Without them, only a unit or a house number
   does, so `Ann Lee Rose House 12 High St` is for a building called ANN LEE ROSE HOUSE.
 - The street is the last part before the town, apart from units. It needs a house number, or else a

@@ -32,6 +32,7 @@ pub fn Address.name(self, field: Field) -> [Text] {
 pub fn split(rules: Rulebook, text: Str) -> Address {
   var lines = words.lines_of(text)
   postal_code = locality.take_postal_code(rules, edit lines)
+  locality.check_letter_before_town(rules, lines)
   town = locality.take_town(rules, edit lines)
   split_lines(rules, lines, town, postal_code)
 }

@@ -155,7 +155,8 @@ fn Lexicon.meanings(self, field: Field, name: [Text], at: Int) -> Words {
     } else {
       full_words.filter(full => @marks(field, full))
     }
-    :building | :town => if is_label(word) { [] } else { @by_position(field, name, at, full_words) }
+    :building => if is_label(word) { [] } else { @by_position(field, name, at, full_words) }
+    :town => @by_position(field, name, at, full_words)
     :street => if @is_lettered(name, at) { [] } else { @by_position(field, name, at, full_words) }
   }
 }

@@ -1,7 +1,7 @@
 // Takes the postal code and the town off the end of an address.
-import ./problem { Problem }
+import ./problem { Problem, unclear }
 import ./rulebook { Rulebook }
-import ./words { Words }
+import ./words { Words, is_letter }
 
 // Returns the code, spaced as its pattern is. It's empty if the rules have no patterns.
 pub fn take_postal_code(rules: Rulebook, edit lines: List<Words>) -> Text {
@@ -36,6 +36,20 @@ fn as_postal_code(typed: Str, pattern: [Text]) -> Text? {
   if rest.is_empty() { code } else { none }
 }
 
+// Without a comma, the W of "High St W Ham" is as likely to be the street's as the town's.
+pub fn check_letter_before_town(rules: Rulebook, lines: [Words]) {
+  line = lines.last() else return
+  for at in max(line.size - rules.longest_town, 1)..line.size {
+    if is_letter(line[at]) and is_town(rules, line[at..]) and is_town(rules, line[at + 1..]) {
+      fail unclear("{line[at]} may belong to the street or to the town")
+    }
+  }
+}
+
+fn is_town(rules: Rulebook, name: [Text]) -> Bool {
+  rules.towns.has(rules.lexicon.reading(:town, name))
+}
+
 // Returns the official name of the longest listed town that the address ends with.
 pub fn take_town(rules: Rulebook, edit lines: List<Words>) -> Words {
   all_words = lines.flatten()
@@ -54,7 +68,7 @@ pub fn take_town_and_rest(rules: Rulebook, edit lines: List<Words>) -> Words? {
   all_words = lines.flatten()
   for end in reverse 1..=all_words.size {
     for start in max(end - rules.longest_town, 0)..end {
-      if rules.towns.has(rules.lexicon.reading(:town, all_words[start..end])) {
+      if is_town(rules, all_words[start..end]) {
         remove_last_words(edit lines, all_words.size - end)
         return take_town(rules, edit lines) catch _ { none }
       }
