@@ -137,6 +137,12 @@ test "a street isn't shortened into one whose only address can't be split" {
   expect found[0].starts_with("clash: the street \"OLD GLOUCESTER ROAD\" would be taken for")
 }
 
+test "a queued address keeps its street's name when a comma or a letter follows its number" {
+  neighbor = each("2, Broadway, Petersham, Ham 11111", "2 A Broadway, Petersham, Ham 11111")
+  expect fitted(Layout { ..roomy, street: 11 }, ["5 Old Broadway, Ham 11111", neighbor])[0]
+    .starts_with("clash")
+}
+
 test "an address that can't be split doesn't hold back its own street, or another town's" {
   other = each(
     "2 Old Gloucester Road, Ham",
