@@ -23,6 +23,13 @@ test "an address with an unclear street stands for each street that it may be on
   expect guessed("Flat 2 Broadway, Ham 12345") == ["BROADWAY|HAM"]
 }
 
+test "the street is among the guesses, whatever the shape of the number before it" {
+  start = each("", "Rose House ")
+  number = each("2", "2 A", "2 1/2", "2 ½", "2 & 4", "2 A-B") + each("", ",")
+  street = each("BROADWAY", "GREAT NORTH MEWS", "42 STREET")
+  expect guessed("{start}{number} {street}, Petersham, Ham 12345").has("{street}|HAM")
+}
+
 test "a street isn't guessed without its optional words" {
   expect guessed("Flat 2 Old Mill Road, Ham").filter(guess => guess.starts_with("MILL")).is_empty()
 }
