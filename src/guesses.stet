@@ -4,7 +4,7 @@
 import ./address { Address }
 import ./lexicon { Lexicon }
 import ./locality
-import ./pieces { is_number }
+import ./pieces { is_number, is_number_part }
 import ./rulebook { Rulebook }
 import ./words { Words }
 
@@ -16,7 +16,12 @@ pub fn of(rules: Rulebook, text: Str) -> List<Address> {
   var lines = words.lines_of(text)
   town = locality.take_town_and_rest(rules, edit lines) else return []
   whole = address.split_lines(rules, lines, town, postal_code: "") catch _ {
-    streets = lines.flat_map(line => possible_streets(rules.lexicon, line))
+    var streets = List<Words>(), after_number = false
+    for line in lines {
+      streets.append(possible_streets(rules.lexicon, line, after_number))
+      after_number = line.last() is some(word) and is_number_part(word)
+    }
+
     return streets.map(street => Address { street, town, postal_code: "" })
   }
 
@@ -25,14 +30,18 @@ pub fn of(rules: Rulebook, text: Str) -> List<Address> {
 
 // Any run of words may be the street, if it follows a number or has a street word. But one that
 // follows an optional word is left out, or OLD MILL ROAD would keep MILL ROAD from itself.
-fn possible_streets(lexicon: Lexicon, line: [Text]) -> List<Words> {
+// `after_number` says whether the line before this one ends in a number.
+fn possible_streets(lexicon: Lexicon, line: [Text], after_number: Bool) -> List<Words> {
   var streets = List<Words>()
   for start, first in line {
-    if is_number(first) or (start > 0 and lexicon.is_optional(:street, line[start - 1])) {
+    // A number only begins a street's name just before the street word, as in 42 STREET.
+    is_before_marker = line.get(start + 1) is some(next) and lexicon.marks(:street, next)
+    if (is_number(first) and not is_before_marker)
+        or (start > 0 and lexicon.is_optional(:street, line[start - 1])) {
       continue
     }
 
-    follows_number = start > 0 and is_number(line[start - 1])
+    follows_number = if start > 0 { is_number_part(line[start - 1]) } else { after_number }
     for end in start + 1..=min(start + longest_guessed_street, line.size) {
       run = line[start..end]
       if follows_number or run.any(word => lexicon.marks(:street, word)) {
