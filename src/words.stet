@@ -7,6 +7,7 @@ pub type Words = List<Text>
 const separators = ascii_set(".:()\"")
 const openers = ascii_set("(\"'")
 const closers = ascii_set(".:)\"")
+const closers_after_quote = ascii_set(".:)\"'")  // Otherwise a ' may be a prime, as in 2'.
 
 // Returns the words of each line of an address. A comma or a semicolon ends a line too.
 pub fn lines_of(text: Str) -> List<Words> {
@@ -104,7 +105,7 @@ fn add_number(edit words: Words, typed: Str) {
 // The last bracket of 12(A) isn't outside the number, so it stays.
 fn without_outer_punctuation(typed: Str) -> Str {
   rest = typed.trim_start_chars(openers)
-  bare = rest.trim_end_chars(closers)
+  bare = rest.trim_end_chars(if typed.starts_with("'") { closers_after_quote } else { closers })
   is_closed_next = bare.count("(") > bare.count(")") and rest.get(bare.size) == ')'
   if is_closed_next { rest[..bare.size + 1] } else { bare }
 }

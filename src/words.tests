@@ -15,6 +15,7 @@ test "case, spacing and punctuation are evened out" {
 test "a number keeps all that tells it from another" {
   expect plain("1.2 1-2 1/2 12(a) 007 A.1 A-B") == "1.2|1-2|1/2|12(A)|007|A.1|A-B"
   expect plain("(.5) -1 1:2 2' PH-A") == ".5|-1|1:2|2'|PH-A"
+  expect plain("Flat ‘2’") == "FLAT|2"
   expect plain("12 – 14") == "12-14"
   expect plain("Apt.4 #5 6.") == "APT|4|#|5|6"
 }
