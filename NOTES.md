@@ -13,7 +13,22 @@ The spec is a brief, so these were decided here. The owner may want them otherwi
   The recipient isn't part of it, so two points have to differ even without their recipients.
 - **Does a queued address keep its names?** Yes, so Old Mill Road isn't shortened to Mill Road while
   an address on Mill Road waits for its postal code. But one that names no listed town keeps
-  nothing, even if its postal code is used in one.
+  nothing, even if its postal code is used in one, so `2 Mill Road, Hamm` doesn't stop it. And one
+  whose street is unclear keeps no building, unit or recipient. Should such an address hold back
+  more, at the cost of a longer queue?
+- **Is N Road the same street as North Road?** Not here, since E Street needn't be East Street. Nor
+  is J. F. Kennedy Road the same as J.F. Kennedy Road, or W.42nd Street as W. 42nd Street. Each pair
+  is accepted in two spellings, which breaks rule 4 if it's one street. One of each could be queued.
+- **How different do two shortened names have to be?** Only in their text, once clear abbreviations
+  are spelled out. So Old North Road may be N ROAD while Royal North Road is NORTH RD, and WILKINSON
+  ENG CO may stand beside WILKINSON ENGLAND CO. Queuing one of each would be safer.
+- **Should more addresses without commas be queued?** These are accepted, and may be split wrongly:
+  - `1 High St West Ham` is in West Ham, and `1 High St New Ham`, if New Ham isn't listed, is on High
+    St New in Ham.
+  - `12 Rose Court High Street`, `12 High Street Mill Hill` and `Ann, A12 High Street` are each on a
+    street of their own.
+  - `12 E High St` is number 12 on East High Street, and not number 12E.
+  - In `Flat Two 12 High St` and `First Floor Flat 3, 12 High St`, FLAT TWO and FIRST are recipients.
 - **Which country?** One where the house number comes before the street's name.
 
 ## Rules that must always hold
@@ -61,8 +76,8 @@ When two names are the same:
 - They're the same if they differ only in case, dropped punctuation and approved abbreviations.
   Optional words count, so The Avenue isn't Avenue. Recipients' abbreviations count too.
 - An abbreviation with several meanings is read by its position: ST is Saint at the start of a name,
-  and Street at its end or where the street has no other street word. So Mount St John and Mount
-  Saint John are taken for two streets. If the position doesn't settle it, the address is queued.
+  and Street at its end or where the street has no other street word. So Mount St John is queued,
+  for the JOHN after its street word. If the position doesn't settle it, the address is queued.
 - A letter next to the street word is the street's name, so E Street isn't East Street, and
   N Broadway isn't North Broadway if Broadway is a street word.
 - A town is known by its name alone, whatever its postal codes.

@@ -54,7 +54,8 @@ The last two can be limited to some fields, as in `[abbreviations in street, tow
 **Proved:**
 - Every address ends up either in the fitted directory or in the queue, once.
 - Each row is checked against the address that was supplied under its id, by the supplied rules.
-- A row that passes the checks below, beside the rows before it, is never turned away.
+- The checks below only turn away a row that fails one of them. Finding a row for an address that
+  could fit is only tested.
 - When two names are compared, no word is added, dropped or moved, and only listed abbreviations are
   spelled out.
 
@@ -78,7 +79,8 @@ src/gazetteer.stet and src/directory.stet, and their definitions are part of wha
 
 **Only tested:**
 - Reading the rules file, splitting an address, and deciding which meaning an abbreviation has, and
-  so when two names are the same name. The checks above take those results as given.
+  so when two names are the same name. The checks above take those results as given, so a street
+  that's misspelled, or split wrongly, counts as another street.
 - Guessing the names in an address that can't be split. NOTES.md says how.
 - That a town that has lost a word can't be read as another by an abbreviation.
 - That a street's start never looks like part of its house number after it's shortened.
