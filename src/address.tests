@@ -98,6 +98,38 @@ test "the rest of a unit's number isn't taken for a building" {
   expect parts("{odd} 12 High St").ends_with("may be part of the unit's number")
 }
 
+test "a unit word isn't left in a recipient or a building" {
+  (typed, doubt) = each(
+    ("Flat GF 25 Mill Lane", "FLAT GF"),
+    ("Mrs Ann Lee Flat FF, 25 Mill Lane,", "MRS ANN LEE FLAT FF"),
+    ("Ann Lee, Apt PH 25 Mill Lane,", "APT PH"),
+    ("Ann Lee Flat GF Rear, Acme Ltd, 25 Mill Lane,", "ANN LEE FLAT GF REAR"),
+    ("Flat GF Block A, 25 Mill Lane,", "FLAT GF BLOCK A"),
+  )
+  expect parts(typed) == "unclear: \"{doubt}\" may have a unit in it"
+
+  expect parts("Flat GF, 25 Mill Lane,") == "||FLAT GF|25|MILL LANE"
+  expect parts("Ground Force Ltd 3 Mill Lane") == "GROUND FORCE LTD|||3|MILL LANE"
+  expect parts("Ground Force Ltd, c/o Al, 3 Mill Lane") == "GROUND FORCE LTD C/O AL|||3|MILL LANE"
+  expect parts("Pump Room Cottage, 4 Mill Lane,") == "|PUMP ROOM COTTAGE||4|MILL LANE"
+}
+
+test "one word that runs into a unit isn't taken for a recipient or a building" {
+  (typed, doubt) = each(
+    ("First Floor Flat 3, 19 Mill Lane,", "FIRST"),
+    ("Ann Lee, Second Floor Flat 3, 19 Mill Lane,", "SECOND"),
+    ("Rose House, Top Flat 3 19 Mill Lane", "TOP"),
+    ("4 Flat 3, 19 Mill Lane", "4"),
+  )
+  expect parts(typed) == "unclear: \"{doubt}\" may be part of the unit after it"
+
+  expect parts("First Floor, Flat 3, 19 Mill Lane,") == "||FIRST FLOOR FLAT 3|19|MILL LANE"
+  expect parts("Ann Lee Flat 3, 20 Mill Lane,") == "ANN LEE||FLAT 3|20|MILL LANE"
+  expect parts("Ann{each(",", ";", "\n")} Flat 3, 20 Mill Lane") == "ANN||FLAT 3|20|MILL LANE"
+  expect parts("4, Flat 3, 20 Mill Lane") == "|4|FLAT 3|20|MILL LANE"
+  expect parts("Ann 20 Mill Lane Flat 3") == "ANN||FLAT 3|20|MILL LANE"
+}
+
 test "a street that may end in a number can't end in just anything" {
   expect parts(each("12 Box Lane Petersham", "12 Highway 61 Petersham", "Box 12 Petersham"))
     == "unclear: \"PETERSHAM\" may not be part of the street"
