@@ -179,6 +179,23 @@ test "an address is split into the parts that it was made of, or else refused" (
   }
 }
 
+// Two homes would be one delivery point if what tells them apart went into another field.
+test "all of a unit is filed as the unit, or else the address is refused" (seed: u64) {
+  var rng = random.new(seed)
+  for _ in 0..10 {
+    name = pick(edit rng, "|ANN|ANN LEE|MRS LEE|ACME LTD|ROSE HOUSE|ANN LEE, DUNROAMIN")
+    floor = pick(edit rng, "|||2ND FLOOR|GROUND FLOOR|FIRST FLOOR|TOP FLR|REAR")
+    flat = pick(edit rng, "FLAT|APT|SUITE|RM") + pick(edit rng, " 3| C| GF| TWO| PH EAST| 3 & 4")
+
+    // Only a comma parts a name from the FIRST of FIRST FLOOR, as README.md says.
+    gap = if floor.is_empty() { pick(edit rng, "|,") } else { "," }
+    typed = "{name}{gap} {floor} {flat}{pick(edit rng, "|,")} 25 Mill Lane"
+    found = parts(typed)
+    expect (typed, found.split('|').get(2)) == (typed, "{floor} {flat}".trim())
+      or found.starts_with("unclear: ")
+  }
+}
+
 test "a street keeps its name, whatever is typed before it" (seed: u64) {
   var rng = random.new(seed)
   number = pick(edit rng, "12|12 A|12 ½|12 -14|12, 14|1,000|12 A to C|12 A-C")
