@@ -28,7 +28,7 @@ The spec is a brief, so these were decided here. The owner may want them otherwi
   - `12 Rose Court High Street`, `12 High Street Mill Hill` and `Ann, A12 High Street` are each on a
     street of their own.
   - `12 E High St` is number 12 on East High Street, and not number 12E.
-  - In `Flat Two 12 High St` and `First Floor Flat 3, 12 High St`, FLAT TWO and FIRST are recipients.
+  - In `Ann Lee First Floor Flat 3, 12 High St`, the recipient is ANN LEE FIRST.
 - **Which country?** One where the house number comes before the street's name.
 
 ## Rules that must always hold
@@ -66,6 +66,11 @@ Reading an address:
 - A part that ends in a building word is a building, unless it has a recipient word. A part that no
   list explains is the recipient if it comes first and doesn't begin with a number, and otherwise a
   building.
+- An address is queued if a part that would be its recipient or building has a unit word, or an
+  abbreviation of one that isn't a lone letter, as in `Flat GF 25 Mill Lane`. That's fine in a part
+  that ends in a recipient or building word, as `Ground Force Ltd` and `Pump Room Cottage` do.
+- It's also queued if a recipient or building of one word is followed by a unit in the same part,
+  as in `First Floor Flat 3`.
 - Full stops, colons, apostrophes, quotes, brackets and hyphens between words are dropped.
   Punctuation inside a number is kept, and so is a hyphen after a first letter or before a last one,
   as in A-B. Initials with no space between them are one word, so P.O. is PO, but P. O. is two.

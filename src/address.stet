@@ -52,6 +52,7 @@ pub fn split_lines(rules: Rulebook, lines: [Words], town: Words, postal_code: St
 
   for at, piece in all_pieces {
     if at > 0 and all_pieces[at - 1].is_unit and not piece.is_unit { check_piece_after_unit(piece) }
+    if at != street_at and all_pieces.get(at + 1) is some(next) { check_lone_word(piece, next) }
 
     name = if at == street_at { before_street } else { piece.words }
     if piece.is_unit {
@@ -120,9 +121,17 @@ fn check_piece_after_unit(piece: Piece) {
   }
 }
 
+// The FIRST of "First Floor Flat 3" may be the flat's, unlike the name in "Ann Lee Flat 3".
+fn check_lone_word(piece: Piece, next: Piece) {
+  if piece.words is [word] and not piece.is_unit and next.is_unit and not next.starts_line {
+    fail unclear("\"{word}\" may be part of the unit after it")
+  }
+}
+
 // Adds what stands before the street. A name that no list explains is the recipient if it comes
 // first, and otherwise a building, so that it counts as part of the delivery point.
 fn Address.add_name(edit self, lexicon: Lexicon, name: [Text], is_first: Bool) {
+  check_unit_words(lexicon, name)
   is_building = match name {
     [.., word, label] if is_label(label) => lexicon.marks(:building, word)
     else => lexicon.marks(:building, name[name.size - 1])
@@ -141,6 +150,16 @@ fn Address.add_name(edit self, lexicon: Lexicon, name: [Text], is_first: Bool) {
     fail unclear("\"{name.join(" ")}\" may be a second street")
   } else {
     @building.extend(name)
+  }
+}
+
+// FLAT GF may be a unit, but the last word shows what GROUND FORCE LTD and PUMP ROOM COTTAGE are.
+fn check_unit_words(lexicon: Lexicon, name: [Text]) {
+  last = name[name.size - 1]
+  if name.any(word => lexicon.marks(:unit, word))
+      and not lexicon.marks(:recipient, last)
+      and not lexicon.marks(:building, last) {
+    fail unclear("\"{name.join(" ")}\" may have a unit in it")
   }
 }
 

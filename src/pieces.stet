@@ -13,7 +13,7 @@ pub data Span { start: Int, end: Int }
 
 pub fn cut_at_units(lexicon: Lexicon, lines: [Words]) -> List<Piece> {
   var pieces = List<Piece>()
-  for line in join_lone_numbers(lines) {
+  for (line, after_comma) in join_lone_numbers(lines) {
     var start = 0, at = 0
     while at < line.size {
       end = unit_end(lexicon, line, at) else {
@@ -25,7 +25,8 @@ pub fn cut_at_units(lexicon: Lexicon, lines: [Words]) -> List<Piece> {
         pieces.push(other_piece(lexicon, line[start..at], start == 0))
       }
 
-      pieces.push(Piece { words: line[at..end].list(), is_unit: true, starts_line: at == 0 })
+      starts_line = at <= after_comma
+      pieces.push(Piece { words: line[at..end].list(), is_unit: true, starts_line })
       start = end
       at = end
     }
@@ -36,14 +37,15 @@ pub fn cut_at_units(lexicon: Lexicon, lines: [Words]) -> List<Piece> {
   pieces
 }
 
-// The comma in "12, High Street" doesn't end a line.
-fn join_lone_numbers(lines: [Words]) -> List<Words> {
-  var joined = List<Words>()
+// The comma in "12, High Street" doesn't end a line. Each line comes with the position of the word
+// that follows its last comma.
+fn join_lone_numbers(lines: [Words]) -> List<(Words, Int)> {
+  var joined = List<(Words, Int)>()
   for line in lines {
-    if joined.last() is some([only]) and is_number(only) {
-      joined[joined.size - 1].extend(line)
+    if joined.last() is some(([only], _)) and is_number(only) {
+      joined[joined.size - 1] = ([only] + line, 1)
     } else {
-      joined.push(line)
+      joined.push((line, 0))
     }
   }
 
