@@ -39,6 +39,48 @@ test "punctuation doesn't give a street a second spelling" {
   expect found[0] == found[1]
 }
 
+fn may_be(typed: Str, other: Str) -> Text { "unclear: the street \"{typed}\" may be \"{other}\"" }
+
+test "a street with a lone letter is queued if it may be another, spelled out" {
+  addresses = ["1 N Road, Ham 11111", "2 N. Rd, Ham 11111", "3 North Road, Ham 11111"]
+  expect fitted(roomy, addresses)
+    == [may_be("N ROAD", "NORTH ROAD"), may_be("N RD", "NORTH ROAD"), "3 NORTH ROAD|HAM 11111"]
+
+  expect fitted(roomy, ["4 N Road, Ashford 11111", "5 E Street, Ham 11111", addresses[2]])
+    == ["4 N ROAD|ASHFORD 11111", "5 E STREET|HAM 11111", "3 NORTH ROAD|HAM 11111"]
+  expect fitted(roomy, ["6 N Main St, Ham 11111", "7 North Main Street, Ham 11111"])
+    == ["6 NORTH MAIN STREET|HAM 11111", "7 NORTH MAIN STREET|HAM 11111"]
+}
+
+test "a street with lone letters is queued if it may be another, run together" {
+  expect fitted(roomy, [
+    "1 J. F. Kennedy Road, Ham 11111",
+    "2 J F Kennedy Rd, Ham 11111",
+    "3 J.F. Kennedy Road, Ham 11111",
+    "4 J. F. Kennedy Road, Ashford 11111",
+  ])
+    == [
+      may_be("J F KENNEDY ROAD", "JF KENNEDY ROAD"),
+      may_be("J F KENNEDY RD", "JF KENNEDY ROAD"),
+      "3 JF KENNEDY ROAD|HAM 11111",
+      "4 J F KENNEDY ROAD|ASHFORD 11111",
+    ]
+}
+
+test "a lone letter is queued even if the other street is queued too" {
+  other = each("6 East Street, Ham", "6 East Street Petersham, Ham 11111")
+  expect fitted(roomy, ["5 E Street, Ham 11111", other])[0] == may_be("E STREET", "EAST STREET")
+}
+
+test "an address that's queued for a lone letter keeps its street's name" {
+  addresses = ["1 JF Road, Ham 11111", "Al, J F Road, Ham 11111", "Bo, Old J F Road, Ham 11111"]
+  expect fitted(Layout { ..roomy, street: 9 }, addresses) == [
+    "1 JF ROAD|HAM 11111",
+    may_be("J F ROAD", "JF ROAD"),
+    "clash: the street \"OLD J F ROAD\" would be taken for \"J F ROAD\" once it's shortened",
+  ]
+}
+
 test "a bracket around a unit isn't part of its number" {
   expect fitted(roomy, ["12 High St (Flat 2), Ham 11111"]) == ["FLAT 2|12 HIGH ST|HAM 11111"]
 }
