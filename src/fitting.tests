@@ -81,6 +81,41 @@ test "an address that's queued for a lone letter keeps its street's name" {
   ]
 }
 
+// The ways to type each word of a street. The first has no lone letter.
+const lettered_streets: List<Text> = [
+  "North|N|N. + Road|Rd",
+  "Avenue|Av + East|E",
+  "South|S + West|W + Street|St",
+  "J.F.|JF|J F|J. F. + Kennedy + Road|Rd",
+  "RLS|R L S|R. L. S. + Way",
+  "West|W + DH|D H + Lawrence + Lane",
+  "NW|N.W.|N W + Main + Street|St",
+  "CS|C S + Road + South|S",
+]
+
+fn typed_somehow(edit rng: random.Rng, street: Str) -> Text {
+  choices = street.split_text(" + ").map(word => word.split('|').list())
+  choices.map(ways => ways[rng.below(ways.size)]).join(" ")
+}
+
+test "a street that's also typed without lone letters has one spelling in its town" (seed: u64) {
+  var rng = random.new(seed)
+  street = lettered_streets[rng.below(lettered_streets.size)]
+  plain = street.split_text(" + ").map(word => word.cut('|').0).join(" ")
+  numbers = List.filled_by(6, _ => ["", "1 ", "1 B ", "1 1/2 "][rng.below(4)])
+  addresses = numbers.map(number => "Al, {number}{typed_somehow(edit rng, street)}, Ham 11111")
+  beside = fitted(roomy, (addresses + ["Al, {plain}, Ham 11111"]).map(text => text[..]))
+
+  spelling = beside[6].strip_prefix("AL|") else panic("the plain one is accepted")
+  for at, number in numbers {
+    expect beside[at] == "AL|{number}{spelling}" or beside[at].starts_with("unclear: the street")
+
+    // Nothing is queued for its own sake, or for another town's or another street's.
+    others = ["Al, {plain}, Ashford 11111", "Al, Upper {plain}, Ham 11111"]
+    expect fitted(roomy, [addresses[at], addresses[at], others[0], others[1]])[0].starts_with("AL|")
+  }
+}
+
 test "a bracket around a unit isn't part of its number" {
   expect fitted(roomy, ["12 High St (Flat 2), Ham 11111"]) == ["FLAT 2|12 HIGH ST|HAM 11111"]
 }
