@@ -16,9 +16,8 @@ The spec is a brief, so these were decided here. The owner may want them otherwi
   nothing, even if its postal code is used in one, so `2 Mill Road, Hamm` doesn't stop it. And one
   whose street is unclear keeps no building, unit or recipient. Should such an address hold back
   more, at the cost of a longer queue?
-- **Is N Road the same street as North Road?** Not here, since E Street needn't be East Street. Nor
-  is J. F. Kennedy Road the same as J.F. Kennedy Road, or W.42nd Street as W. 42nd Street. Each pair
-  is accepted in two spellings, which breaks rule 4 if it's one street. One of each could be queued.
+- **Is W.42nd Street the same as W. 42nd Street?** Not here. The pair is accepted in two spellings,
+  which breaks rule 4 if it's one street.
 - **How different do two shortened names have to be?** Only in their text, once clear abbreviations
   are spelled out. So Old North Road may be N ROAD while Royal North Road is NORTH RD, and WILKINSON
   ENG CO may stand beside WILKINSON ENGLAND CO. Queuing one of each would be safer.
@@ -85,6 +84,11 @@ When two names are the same:
   for the JOHN after its street word. If the position doesn't settle it, the address is queued.
 - A letter next to the street word is the street's name, so E Street isn't East Street, and
   N Broadway isn't North Broadway if Broadway is a street word.
+- An address is queued if its street is typed with lone letters that give another street of its town
+  when they're spelled out or run together with each other: N Road beside North Road, or J. F.
+  Kennedy Road beside J.F. Kennedy Road. A letter between the house number and the street counts as
+  one of them. The other street may be queued, or only guessed, and may have fewer addresses. The
+  queued address keeps all its names from its neighbors.
 - A town is known by its name alone, whatever its postal codes.
 
 Shortening:

@@ -7,6 +7,7 @@ import ./plan { Plan }
 import ./problem { Problem, unclear }
 import ./row { Row }
 import ./rulebook { Rulebook }
+import ./streets { Streets }
 
 // An address as it was supplied.
 pub data Record { id: Text, address: Text }
@@ -184,9 +185,12 @@ type Proposal = planned(Row) | queued(Problem)
 
 // Returns a proposal for each address. Nothing here is proved, since each row is checked.
 fn propose(rules: Rulebook, splits: [Split], guessed: Set<Address>) -> List<Proposal> {
+  known = list_streets(rules, splits, guessed)
   var plans = List<Plan>()
   for split in splits {
-    if split is :parts(parts) { plans.push(Plan.new(rules.lexicon, parts)) }
+    if split is :parts(parts) {
+      plans.push(Plan.new(rules.lexicon, parts, known.doubt(rules.lexicon, parts)))
+    }
   }
 
   for guess in guessed {
@@ -205,6 +209,17 @@ fn propose(rules: Rulebook, splits: [Split], guessed: Set<Address>) -> List<Prop
       Proposal.planned(planned.row())
     }
   })
+}
+
+fn list_streets(rules: Rulebook, splits: [Split], guessed: Set<Address>) -> Streets {
+  var known = Streets.new()
+  for split in splits {
+    if split is :parts(parts) { known.add(rules.lexicon, parts) }
+  }
+
+  for guess in guessed { known.add(rules.lexicon, guess) }
+
+  known
 }
 
 fn problem_for(refusal: Refusal) -> Problem {

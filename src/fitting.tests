@@ -73,11 +73,11 @@ test "a lone letter is queued even if the other street is queued too" {
 }
 
 test "an address that's queued for a lone letter keeps its street's name" {
-  addresses = ["1 JF Road, Ham 11111", "Al, J F Road, Ham 11111", "Bo, Old J F Road, Ham 11111"]
-  expect fitted(Layout { ..roomy, street: 9 }, addresses) == [
-    "1 JF ROAD|HAM 11111",
-    may_be("J F ROAD", "JF ROAD"),
-    "clash: the street \"OLD J F ROAD\" would be taken for \"J F ROAD\" once it's shortened",
+  addresses = ["1 Mill JF Rd Ham 11111", "2 Mill J F Rd Ham 11111", "3 Old Mill J F Rd Ham 11111"]
+  expect fitted(Layout { ..roomy, street: 13 }, addresses) == [
+    "1 MILL JF RD|HAM 11111",
+    may_be("MILL J F RD", "MILL JF RD"),
+    "clash: the street \"OLD MILL J F RD\" would be taken for \"MILL J F RD\" once it's shortened",
   ]
 }
 
@@ -102,7 +102,10 @@ test "a street that's also typed without lone letters has one spelling in its to
   var rng = random.new(seed)
   street = lettered_streets[rng.below(lettered_streets.size)]
   plain = street.split_text(" + ").map(word => word.cut('|').0).join(" ")
-  numbers = List.filled_by(6, _ => ["", "1 ", "1 B ", "1 1/2 "][rng.below(4)])
+
+  // A letter next to the street word is the street's name, so 1 B Avenue East is on B Avenue.
+  lettered = if plain.starts_with("Avenue") { "1B " } else { "1 B " }
+  numbers = List.filled_by(6, _ => ["", "1 ", lettered, "1 1/2 "][rng.below(4)])
   addresses = numbers.map(number => "Al, {number}{typed_somehow(edit rng, street)}, Ham 11111")
   beside = fitted(roomy, (addresses + ["Al, {plain}, Ham 11111"]).map(text => text[..]))
 
