@@ -39,6 +39,15 @@ test "punctuation doesn't give a street a second spelling" {
   expect found[0] == found[1]
 }
 
+test "a full stop between a compass point and a number doesn't make another street" {
+  expect fitted(roomy, ["1 W.42nd Street, Ham 11111", "2 W 42nd Street, Ham 11111"])
+    == ["1 W 42ND STREET|HAM 11111", "2 W 42ND STREET|HAM 11111"]
+
+  neighbor = each("1 W.42nd Street, Ham 11111", "1 W.42nd Street, Petersham, Ham 11111")
+  expect fitted(Layout { ..roomy, street: 12 }, ["2 Old West 42nd Street, Ham 11111", neighbor])[0]
+    .starts_with("clash")
+}
+
 fn may_be(typed: Str, other: Str) -> Text { "unclear: the street \"{typed}\" may be \"{other}\"" }
 
 test "a street with a lone letter is queued if it may be another, spelled out" {
