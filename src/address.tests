@@ -205,6 +205,28 @@ test "a street keeps its name, whatever is typed before it" (seed: u64) {
   expect found.ends_with("|{street}") or found.starts_with("unclear: ")
 }
 
+test "a street is the same with or without a space after an abbreviation's full stop" {
+  start = each("Ann, 1", "Flat 2 1 B", "Ann 1,")
+  street = each("_42nd Street", "_42 St", "Old _5th Av", "N._5th St", "Highway _12", "_8 Mile Rd")
+  letter = each("W.", "e.")
+  joined = parts("{start} {street.replace("_", letter)},")
+  expect joined == parts("{start} {street.replace("_", "{letter} ")},")
+}
+
+test "a street without a house number is read in the same way" {
+  street = each("W.42nd Street", "W.42 Street", "County Road E.5")
+  expect parts("Ann, {street},") == parts("Ann, 1 {street},").replace("|1|", "||")
+}
+
+test "a full stop stays in any other number" {
+  expect parts("Flat A.2, 21 Mill Lane,") == "||FLAT A.2|21|MILL LANE"
+  expect parts("Ann W.1, Block E.2, Flat N.3, 4-S.5 Mill Lane,")
+    == "ANN W.1|BLOCK E.2|FLAT N.3|4-S.5|MILL LANE"
+  expect parts("Block E.2 1 W.42nd St Flat N.3").starts_with("|BLOCK E.2|FLAT N.3|1|")
+  expect parts("Ann, E.12 Hill Road,") == "ANN||||E.12 HILL ROAD"
+  expect parts("1 Highway A.12,") == "|||1|HIGHWAY A.12"
+}
+
 test "an address with commas and plain numbers is never refused" {
   building = each("", "ROSE HOUSE", "BLOCK A")
   unit = each("", "FLAT C", "FLAT 4 B", "UNIT A TO C")

@@ -30,6 +30,12 @@ test "the street is among the guesses, whatever the shape of the number before i
   expect guessed("{start}{number} {street}, Petersham, Ham 12345").has("{street}|HAM")
 }
 
+test "the guesses are the same with or without a space after an abbreviation's full stop" {
+  street = each("W.42nd Street", "Old E.5 Av", "Highway N.12")
+  expect guessed("2 {street}, Petersham, Ham")
+    == guessed("2 {street.replace(".", ". ")}, Petersham, Ham")
+}
+
 test "a street isn't guessed without its optional words" {
   expect guessed("Flat 2 Old Mill Road, Ham").filter(guess => guess.starts_with("MILL")).is_empty()
 }
