@@ -16,8 +16,6 @@ The spec is a brief, so these were decided here. The owner may want them otherwi
   nothing, even if its postal code is used in one, so `2 Mill Road, Hamm` doesn't stop it. And one
   whose street is unclear keeps no building, unit or recipient. Should such an address hold back
   more, at the cost of a longer queue?
-- **Is W.42nd Street the same as W. 42nd Street?** Not here. The pair is accepted in two spellings,
-  which breaks rule 4 if it's one street.
 - **How different do two shortened names have to be?** Only in their text, once clear abbreviations
   are spelled out. So Old North Road may be N ROAD while Royal North Road is NORTH RD, and WILKINSON
   ENG CO may stand beside WILKINSON ENGLAND CO. Queuing one of each would be safer.
@@ -73,6 +71,9 @@ Reading an address:
 - Full stops, colons, apostrophes, quotes, brackets and hyphens between words are dropped.
   Punctuation inside a number is kept, and so is a hyphen after a first letter or before a last one,
   as in A-B. Initials with no space between them are one word, so P.O. is PO, but P. O. is two.
+- In a street's name, a one-letter abbreviation with a full stop and then a number is read as if a
+  space followed the stop, so W.42nd Street is W 42nd Street. House and unit numbers keep their
+  stops, as in `Flat A.2` and `Ann, E.12 High Street`.
 - A missing or repeated id, or broken CSV, refuses the whole file. The same address under two ids is
   accepted twice, with the same fields.
 

@@ -3,7 +3,7 @@
 import ./layout { Field }
 import ./lexicon { Lexicon }
 import ./locality
-import ./pieces { Piece, is_number, is_number_part, is_numbered_street }
+import ./pieces { Piece, is_number, is_number_part, is_numbered_street, space_after_stops }
 import ./problem { Problem, unclear }
 import ./rulebook { Rulebook }
 import ./words { Words, has_digit, is_label, is_letter }
@@ -70,7 +70,7 @@ pub fn split_lines(rules: Rulebook, lines: [Words], town: Words, postal_code: St
 fn Address.take_street(edit self, rules: Rulebook, piece: Piece) -> Words {
   number = pieces.find_house_number(rules, piece.words) else {
     check_street_without_number(rules.lexicon, piece)
-    @street = piece.words
+    @street = street_without_number(rules.lexicon, piece.words)
     return []
   }
 
@@ -80,8 +80,20 @@ fn Address.take_street(edit self, rules: Rulebook, piece: Piece) -> Words {
   }
 
   @house_number = piece.words[number.start..number.end].join(" ")
-  @street = piece.words[number.end..].list()
+  @street = space_after_stops(rules.lexicon, piece.words[number.end..])
+  if number.end + @street.size > piece.words.size {
+    // This fails for "1 E.8 Mile Road", which now has two house numbers, as "1 E. 8 Mile Road" has.
+    _ = pieces.find_house_number(rules, piece.words[..number.end].list() + @street)
+  }
+
   before.list()
+}
+
+// The E.12 of "E.12 High Street" may be a house number, unlike the W.42 of "W.42 Street".
+fn street_without_number(lexicon: Lexicon, typed: [Text]) -> Words {
+  street = space_after_stops(lexicon, typed)
+  marker = street.find_last_where(word => lexicon.marks(:street, word)) else 0
+  if street[0] != typed[0] and is_number(street[1]) and marker > 2 { typed.list() } else { street }
 }
 
 // Without a house number, only a comma shows where the street begins.

@@ -206,7 +206,7 @@ test "a street keeps its name, whatever is typed before it" (seed: u64) {
 }
 
 test "a street is the same with or without a space after an abbreviation's full stop" {
-  start = each("Ann, 1", "Flat 2 1 B", "Ann 1,")
+  start = each("Ann, 1", "Flat 2 1 B", "Ann, 1,")
   street = each("_42nd Street", "_42 St", "Old _5th Av", "N._5th St", "Highway _12", "_8 Mile Rd")
   letter = each("W.", "e.")
   joined = parts("{start} {street.replace("_", letter)},")

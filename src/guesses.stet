@@ -4,7 +4,7 @@
 import ./address { Address }
 import ./lexicon { Lexicon }
 import ./locality
-import ./pieces { is_number, is_number_part }
+import ./pieces { is_number, is_number_part, space_after_stops }
 import ./rulebook { Rulebook }
 import ./words { Words }
 
@@ -17,7 +17,8 @@ pub fn of(rules: Rulebook, text: Str) -> List<Address> {
   town = locality.take_town_and_rest(rules, edit lines) else return []
   whole = address.split_lines(rules, lines, town, postal_code: "") catch _ {
     var streets = List<Words>(), after_number = false
-    for line in lines {
+    for typed in lines {
+      line = space_after_stops(rules.lexicon, typed)
       streets.append(possible_streets(rules.lexicon, line, after_number))
       after_number = line.last() is some(word) and is_number_part(word)
     }

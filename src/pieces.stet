@@ -4,7 +4,7 @@ import unicode
 import ./lexicon { Lexicon }
 import ./problem { unclear }
 import ./rulebook { Rulebook }
-import ./words { Words, is_label, is_letter }
+import ./words { Words, is_label, is_letter, words_of }
 
 pub data Piece { words: Words, is_unit: Bool, starts_line: Bool }
 
@@ -124,6 +124,32 @@ fn number_end(lexicon: Lexicon, piece: [Text], start: Int, marker: Int?) -> Int 
       else => return end
     }
   }
+}
+
+// Reads W.42ND STREET as W. 42ND STREET. It's only for streets, since the A.2 of FLAT A.2 is one
+// number.
+pub fn space_after_stops(lexicon: Lexicon, street: [Text]) -> Words {
+  var spaced = Words()
+  for word in street {
+    if word.has('.') { spaced.append(cut_at_stops(lexicon, word)) } else { spaced.push(word) }
+  }
+
+  spaced
+}
+
+fn cut_at_stops(lexicon: Lexicon, word: Str) -> Words {
+  var parts = word.split('.').map(part => copy part)
+  for at in 1..parts.size {
+    if is_letter(parts[at - 1])
+        and lexicon.is_abbreviation(:street, parts[at - 1])
+        and parts[at].chars.first() is some(first)
+        and unicode.is_digit(first) {
+      parts[at].insert(0, " ")
+    }
+  }
+
+  retyped = parts.join(".")
+  if retyped == word { [word] } else { words_of(retyped) }
 }
 
 // Whether the start of this street would be taken for a house number, or for the end of one.
