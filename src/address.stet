@@ -30,6 +30,10 @@ pub fn Address.name(self, field: Field) -> [Text] {
 }
 
 pub fn split(rules: Rulebook, text: Str) -> Address {
+  // An address of more than 500 characters is refused before it's cut into words.
+  claim if text.char_count() > 500 { fails Problem { reason: :too_long, .. } }
+  claim if text.char_count() > 500 { words.lines_of never called }
+
   var lines = words.lines_of(text)
   postal_code = locality.take_postal_code(rules, edit lines)
   locality.check_letter_before_town(rules, lines)

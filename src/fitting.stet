@@ -32,6 +32,15 @@ pub fn fit(rules: Rulebook, records: [Record]) -> Fitted {
   // And it's checked by the supplied rules.
   claim identical(result.directory.rules, rules)
 
+  // An address of more than 500 characters is queued whole, as too long.
+  claim every record in records {
+    if record.address.char_count() > 500 {
+      any queued in result.queue {
+        queued.record == record and queued.problem.reason == :too_long
+      }
+    }
+  }
+
   // No name is shortened into that of any other address, even one that's queued.
   claim every entry in result.directory.entries, record in records, other: Address {
     if may_stand_for(rules, record, other) {
