@@ -43,6 +43,8 @@ The spec is a brief, so these were decided here. The owner may want them otherwi
 
 ## Other rules
 Reading an address:
+- One of more than 500 characters, counting spaces and punctuation, is queued whole as `too_long`.
+  It isn't read, so it keeps no names from its neighbors.
 - It has to end with a listed town, and then a postal code if the rules have patterns for one. A
   district, county or state has to be part of one of the town's listed names. The longest town
   that fits is taken, but `High St W Ham` is queued if both Ham and West Ham are listed.

@@ -29,10 +29,19 @@ pub fn Address.name(self, field: Field) -> [Text] {
   }
 }
 
+// In characters, as it's given. The time that an address takes grows much faster than its length.
+const max_length = 500
+
+pub fn is_too_long(text: Str) -> Bool { text.char_count() > max_length }
+
 pub fn split(rules: Rulebook, text: Str) -> Address {
   // An address of more than 500 characters is refused before it's cut into words.
   claim if text.char_count() > 500 { fails Problem { reason: :too_long, .. } }
   claim if text.char_count() > 500 { words.lines_of never called }
+
+  if is_too_long(text) {
+    fail Problem { reason: :too_long, detail: "the address has more than {max_length} characters" }
+  }
 
   var lines = words.lines_of(text)
   postal_code = locality.take_postal_code(rules, edit lines)

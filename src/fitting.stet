@@ -129,6 +129,12 @@ fn split_all(rules: Rulebook, records: [Record]) -> List<Split> {
     if split is :parts(parts) { splits_into(rules, records[at], parts) }
   }
 
+  claim every at, split in result {
+    if records[at].address.char_count() > 500 {
+      split is :unsplit(Problem { reason: :too_long, .. })
+    }
+  }
+
   var splits = List<Split>()
   for record in records {
     parts = address.split(rules, record.address) catch problem {

@@ -16,6 +16,8 @@ pub fn of(rules: Rulebook, text: Str) -> List<Address> {
   // An address of more than 500 characters isn't read here either, so it keeps no names.
   claim if text.char_count() > 500 { result.is_empty() and words.lines_of never called }
 
+  if address.is_too_long(text) { return [] }
+
   var lines = words.lines_of(text)
   town = locality.take_town_and_rest(rules, edit lines) else return []
   whole = address.split_lines(rules, lines, town, postal_code: "") catch _ {

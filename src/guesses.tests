@@ -45,7 +45,7 @@ test "an address with no listed town stands for nothing" {
 }
 
 test "a very long line gives a few guesses for each word" {
-  expect guessed("St ".repeat(500) + ", Ham" + " x".repeat(500)).size <= 500 * 8
+  expect 0 < guessed("St ".repeat(125) + ", Ham" + " x".repeat(60)).size <= 125 * 8
 }
 
 test "guessing never crashes" (before: Text, after: Text) { _ = guessed("{before} Ham {after}") }
