@@ -53,6 +53,14 @@ test "neither an earlier queue nor an input is overwritten" with scenarios {
   })
 }
 
+test "the working folder is refused, and the user is told what to do" with scenarios {
+  with_tool(() => {
+    expect run_command("in --rules rules --out .")
+      == refused(3, "the output can't go in . itself: name a new folder")
+    expect read_file("fitted.csv") is none and read_file("queue.csv") is none
+  })
+}
+
 test "whatever fails, both files are written or neither is" with scenarios {
   with_tool(() => check_all_or_nothing("in --rules rules --out out"))
 }
