@@ -62,9 +62,17 @@ fn save(folder: cli.File, fitted: Fitted) {
   }) catch e {
     fail Failure.not_saved(match e {
       error.Error { code: "exists", .. } => "{folder.text()} is already there: name a new folder"
+      error.Error { code: "invalid", .. } if ends_in_dots(folder.text()) => {
+        "the output can't go in {folder.text()} itself: name a new folder"
+      }
       else => "couldn't save the output: {e.operator_message()}"
     })
   }
+}
+
+// The output is renamed into place, which takes a name other than . or .. to rename it to.
+fn ends_in_dots(path: Str) -> Bool {
+  path.trim_end_chars("/").split('/').last() is some("." | "..")
 }
 
 fn report_error(exit_code: u8, message: Str) -> u8 {
