@@ -1,32 +1,12 @@
 # Notes
 
 ## Open questions
-The spec is a brief, so these were decided here. The owner may want them otherwise.
-
-- **Where do the numbers go?** The spec names five fields. The house number begins the street
-  field, and the postal code ends the town field.
-- **What is a spare field?** An extra field that any of the five can continue in. Its text begins
-  with a tag, such as `S:` for the street, so the equipment has to accept a colon.
-- **Does the equipment count characters or bytes, and does it need lower case?** Lengths count
-  Unicode characters, accents are kept, and everything is written in capitals.
-- **What is a delivery point?** The building, unit, house number, street, town and postal code.
-  The recipient isn't part of it, so two points have to differ even without their recipients.
-- **Does a queued address keep its names?** Yes, so Old Mill Road isn't shortened to Mill Road while
-  an address on Mill Road waits for its postal code. But one that names no listed town keeps
-  nothing, even if its postal code is used in one, so `2 Mill Road, Hamm` doesn't stop it. And one
-  whose street is unclear keeps no building, unit or recipient. Should such an address hold back
-  more, at the cost of a longer queue?
-- **How different do two shortened names have to be?** Only in their text, once clear abbreviations
-  are spelled out. So Old North Road may be N ROAD while Royal North Road is NORTH RD, and WILKINSON
-  ENG CO may stand beside WILKINSON ENGLAND CO. Queuing one of each would be safer.
-- **Should more addresses without commas be queued?** These are accepted, and may be split wrongly:
-  - `1 High St West Ham` is in West Ham, and `1 High St New Ham`, if New Ham isn't listed, is on High
-    St New in Ham.
-  - `12 Rose Court High Street`, `12 High Street Mill Hill` and `Ann, A12 High Street` are each on a
-    street of their own.
-  - `12 E High St` is number 12 on East High Street, and not number 12E.
-  - In `Ann Lee First Floor Flat 3, 12 High St`, the recipient is ANN LEE FIRST.
-- **Which country?** One where the house number comes before the street's name.
+- **Should one word after a unit be queued too?** `First Floor Flat 3` is queued because FIRST runs
+  into the unit. In `Flat 3 Rear` the word comes after it, and is accepted as a building. That keeps
+  it apart from Flat 3 Front, and queuing it would queue `Flat 3 Dunroamin` as well.
+- **Should a lone letter be run together with a whole word?** It's only joined to other lone letters,
+  since A Bridge Road needn't be Abridge Road. So O Connell Street is accepted beside O'Connell
+  Street, which breaks rule 4 if it's one street.
 
 ## Rules that must always hold
 1. No field is longer than the equipment allows.
@@ -42,7 +22,16 @@ The spec is a brief, so these were decided here. The owner may want them otherwi
    as Old North Road would as N ROAD beside North Road.
 
 ## Other rules
+The fields:
+- The house number begins the street field, and the postal code ends the town field.
+- A spare field is an extra one that any of the five can continue in. Its text begins with a tag,
+  such as `S:` for the street, so the equipment has to accept a colon.
+- Lengths count Unicode characters, accents are kept, and everything is written in capitals.
+- A delivery point is the building, unit, house number, street, town and postal code. The recipient
+  isn't part of it, so two points have to differ even without their recipients.
+
 Reading an address:
+- The house number comes before the street's name.
 - One of more than 500 characters, counting spaces and punctuation, is queued whole as `too_long`.
   It isn't read, so it keeps no names from its neighbors.
 - It has to end with a listed town, and then a postal code if the rules have patterns for one. A
@@ -50,6 +39,7 @@ Reading an address:
   that fits is taken, but `High St W Ham` is queued if both Ham and West Ham are listed.
 - Commas, semicolons and line breaks separate parts. Without them, only a unit or a house number
   does, so `Ann Lee Rose House 12 High St` is for a building called ANN LEE ROSE HOUSE.
+  README.md lists the other guesses at an address without commas.
 - The street is the last part before the town, apart from units. It needs a house number, or else a
   street word and a line of its own. Unlisted words after its street word send it to the queue,
   apart from a numbered street's number or letter. If the street word comes first, as in Avenue of
@@ -107,14 +97,18 @@ Shortening:
   breaks into a spare field at the same word in every address.
 - The spelling that suits the most of a name's addresses wins, even if it comes from a later stage.
   The addresses that it doesn't suit are queued.
+- Two shortened names only have to differ in their text, once clear abbreviations are spelled out.
+  So Old North Road may be N ROAD while Royal North Road is NORTH RD, and WILKINSON ENG CO may stand
+  beside WILKINSON ENGLAND CO.
 - If two names can only be shortened to the same text, the one with more addresses is accepted, and
   at a tie the first in alphabetical order. The other is queued.
 - Neighbors are the listed towns, the streets of a town, the buildings at a house number, the units
   in one of those, and the recipients in a unit.
-- An address that can't be split is taken to be in the last listed town that it names. If what comes
-  before that is clear, it keeps all its names from its neighbors. Otherwise it keeps only streets:
-  each run of up to 8 words that follows a number or has a street word, unless it follows an
-  optional word.
+- A queued address keeps its names from its neighbors. One that can't be split is taken to be in the
+  last listed town that it names. If what comes before that is clear, it keeps all its names.
+  Otherwise it keeps only streets: each run of up to 8 words that follows a number or has a street
+  word, unless it follows an optional word. If it names no listed town, as `2 Mill Road, Hamm`
+  doesn't, it keeps nothing, even if its postal code is used in one.
 - A spare field that isn't needed elsewhere goes to the town first, and then to the street, building,
   unit and recipient.
 - Clashes are settled one field at a time, among the 16 best spellings of each length. So in a

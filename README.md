@@ -49,10 +49,30 @@ matter. Only `[fields]` and `[towns]` are required.
 
 The last two can be limited to some fields, as in `[abbreviations in street, town]`.
 
+## Limits
+
+- **Without commas, some addresses are still guessed at,** and may be accepted with the wrong split.
+  A comma between the parts avoids each guess: the address is then split there, or queued.
+  - In `Ann Lee First Floor Flat 3`, the recipient is ANN LEE FIRST. In `Flat 3 Rear` the building is
+    REAR, and `Flat GF Acme Ltd` is all recipient.
+  - `12 Rose Court High Street`, `12 High Street Mill Hill` and `Ann, A12 High Street` are each on a
+    street of their own, and `12 High St First Floor Flat 3` is on High St First.
+  - `1 High St West Ham` is in West Ham. `1 High St New Ham`, if New Ham isn't listed, is on High St
+    New in Ham.
+  - `12 E High St` is number 12 on East High Street, and not number 12E.
+- **A town with both an E Street and an East Street** needs `East = E` taken off the list of street
+  abbreviations. Until then, every address on E Street is queued, since it may be on East Street.
+- **An address may have 500 characters,** counted as it's given. A longer one is queued as `too_long`
+  without being read.
+- **`--out` refuses** a file, a folder that isn't empty, a link, and a path that is or ends in `.` or
+  `..`, even if that leads to an empty folder. It exits with 3 and writes nothing. Name a new folder.
+
 ## What's proved, checked and tested
 
 **Proved:**
 - Every address ends up either in the fitted directory or in the queue, once.
+- An address of more than 500 characters is queued whole as `too_long`. It's never split into words,
+  and no names are guessed for it.
 - Each row is checked against the address that was supplied under its id, by the supplied rules.
 - The checks below only turn away a row that fails one of them. Finding a row for an address that
   could fit is only tested.
@@ -81,6 +101,8 @@ src/gazetteer.stet and src/directory.stet, and their definitions are part of wha
 - Reading the rules file, splitting an address, and deciding which meaning an abbreviation has, and
   so when two names are the same name. The checks above take those results as given, so a street
   that's misspelled, or split wrongly, counts as another street.
+- Queuing an address whose unit may be in its recipient or building, or whose lone letters may make
+  it another street, and reading W.42nd Street as W 42nd Street.
 - Guessing the names in an address that can't be split. NOTES.md says how.
 - That a town that has lost a word can't be read as another by an abbreviation.
 - That a street's start never looks like part of its house number after it's shortened.
