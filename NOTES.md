@@ -1,12 +1,11 @@
 # Notes
 
 ## Open questions
-- **Should one word after a unit be queued too?** `First Floor Flat 3` is queued because FIRST runs
-  into the unit. In `Flat 3 Rear` the word comes after it, and is accepted as a building. That keeps
-  it apart from Flat 3 Front, and queuing it would queue `Flat 3 Dunroamin` as well.
-- **Should a lone letter be run together with a whole word?** It's only joined to other lone letters,
-  since A Bridge Road needn't be Abridge Road. So O Connell Street is accepted beside O'Connell
-  Street, which breaks rule 4 if it's one street.
+- **May a hand spelling drop a lone letter that isn't a unit's?** Only words with a digit have to
+  stay, so it may. That allows JFK RD for John F Kennedy Road, but also BLK for Block C, which
+  automatic shortening would never write.
+- **Should a street's spelling be refused if its name already starts like a house number?** It's
+  accepted if it starts with the same word, or else 42 Street couldn't be spelled 42 ST.
 
 ## Rules that must always hold
 1. No field is longer than the equipment allows.
@@ -15,11 +14,13 @@
 3. Two different delivery points never come out identical, and nor do two recipients at one point.
 4. A street is spelled the same way in every accepted address within its town.
 5. No address is lost: each is either in the fitted directory or in the queue, once.
-6. A word is only ever changed to an approved abbreviation, or back from one, and only an optional
-   word is removed.
+6. In a name with no hand spelling, a word is only ever changed to an approved abbreviation, or back
+   from one, and only an optional word is removed.
 7. A name is never shortened into the name of its neighbor, as Old Mill Road into Mill Road, even if
    that neighbor is in the queue. Nor does it lose a word and become an abbreviation of that name,
    as Old North Road would as N ROAD beside North Road.
+8. A name with a hand spelling comes out in exactly that spelling, or its address is queued. The
+   other rules hold whatever the spellings say.
 
 ## Other rules
 The fields:
@@ -59,7 +60,7 @@ Reading an address:
   abbreviation of one that isn't a lone letter, as in `Flat GF 25 Mill Lane`. That's fine in a part
   that ends in a recipient or building word, as `Ground Force Ltd` and `Pump Room Cottage` do.
 - It's also queued if a recipient or building of one word is followed by a unit in the same part,
-  as in `First Floor Flat 3`.
+  as in `First Floor Flat 3`. One word after a unit, as in `Flat 3 Rear`, is a building.
 - Full stops, colons, apostrophes, quotes, brackets and hyphens between words are dropped.
   Punctuation inside a number is kept, and so is a hyphen after a first letter or before a last one,
   as in A-B. Initials with no space between them are one word, so P.O. is PO, but P. O. is two.
@@ -81,10 +82,10 @@ When two names are the same:
   when they're spelled out or run together with each other: N Road beside North Road, or J. F.
   Kennedy Road beside J.F. Kennedy Road. A letter between the house number and the street counts as
   one of them. The other street may be queued, or only guessed, and may have fewer addresses. The
-  queued address keeps all its names from its neighbors.
+  queued address keeps all its names from its neighbors. A lone letter isn't joined to a whole word.
 - A town is known by its name alone, whatever its postal codes.
 
-Shortening:
+Shortening a name that has no hand spelling:
 - It starts from the longest way in which the directory writes a name, and from a town's first
   listed name. An abbreviation that every address uses isn't spelled out.
 - A word with a digit, a single letter, and any word of a unit that isn't a unit word are never
@@ -102,6 +103,8 @@ Shortening:
   beside WILKINSON ENGLAND CO.
 - If two names can only be shortened to the same text, the one with more addresses is accepted, and
   at a tie the first in alphabetical order. The other is queued.
+
+Neighbors and spare fields:
 - Neighbors are the listed towns, the streets of a town, the buildings at a house number, the units
   in one of those, and the recipients in a unit.
 - A queued address keeps its names from its neighbors. One that can't be split is taken to be in the
@@ -115,3 +118,28 @@ Shortening:
   crowded directory a person may find a fit that the program missed.
 - Spellings depend on the whole directory, so adding an address can change its neighbors' rows.
   Load the whole of fitted.csv each time.
+
+Hand spellings:
+- A spelling that's nothing but dropped punctuation counts as blank. A row with a blank spelling
+  isn't checked at all, and a town's row isn't checked for its `name`.
+- Two spellings that differ only in case or dropped punctuation are an exact repeat.
+- The words that have to stay are those of the name as its row gives it, or of a town's first listed
+  name. So a row for 1st Avenue has to keep 1ST, and one for First Avenue needn't. Words may be added.
+- A street's spelling looks like part of a house number if it starts as `2 Mill Rd`, `B Mill Rd` or
+  `½ Mill Rd` does, or is just one letter. `N Mill Rd` is fine if N is a listed abbreviation, and so
+  is `K St`.
+- It continues in a spare field at the word that suits the most addresses, as any name does.
+- It can be read as a neighbor's name by any meaning of its abbreviations, even if it has lost no
+  word. So N RD clashes beside North Road. Its lone letters aren't run together.
+- One that's still the same name as its own, as MILL RD is for Mill Road, never clashes.
+- A neighbor's hand spelling counts even if all its addresses are queued, and a listed town's even if
+  it has none. A spelling that clashes isn't kept from the other neighbors there.
+- An address that has no room for a spelling is `too_long`, even if that spelling also clashes.
+
+The worksheet:
+- The queue blames one name for an address, so a second that doesn't fit only shows in a later run.
+  It blames none for an address of more than 500 characters, or one that "would look the same as"
+  another.
+- Names and spellings are in capitals, and a town's row has the town as its name. A name with no hand
+  spelling is written in the longest way that the queue has it.
+- Alphabetical order is that of Unicode, so É comes after Z.
