@@ -29,6 +29,14 @@ pub fn Address.name(self, field: Field) -> [Text] {
   }
 }
 
+// A name in one field of one town's addresses. `town` is the town's official name.
+pub data LocalName { field: Field, town: Words, words: Words }
+
+// Two names are the same name if this is the same for both.
+pub fn LocalName.reading(self, lexicon: Lexicon) -> LocalName {
+  LocalName { field: @field, town: @town, words: lexicon.reading(@field, @words) }
+}
+
 // In characters, as it's given. The time that an address takes grows much faster than its length.
 const max_length = 500
 

@@ -7,12 +7,13 @@ import system
 import ./fitting { Fitted }
 import ./rulebook
 import ./sheets
+import ./worksheet
 
 // Fits free-form postal addresses into short fixed fields, and queues those that need a person.
 data Options {
   addresses: cli.File,  // a CSV file with the columns id and address
   rules: cli.File,      // the lengths of the fields, and the word lists
-  out: cli.File,        // a new folder, for fitted.csv and queue.csv
+  out: cli.File,        // a new folder, for fitted.csv, queue.csv and names.csv
 }
 
 Options is cli.Cli {
@@ -59,6 +60,7 @@ fn save(folder: cli.File, fitted: Fitted) {
   file_trees.save_tree_with(folder.path(), options, (edit tree) => {
     tree.add_file("fitted.csv", fill: add => add(sheets.fitted_sheet(fitted.directory)))
     tree.add_file("queue.csv", fill: add => add(sheets.queue_sheet(fitted.queue)))
+    tree.add_file("names.csv", fill: add => add(sheets.names_sheet(worksheet.items(fitted))))
   }) catch e {
     fail Failure.not_saved(match e {
       error.Error { code: "exists", .. } => "{folder.text()} is already there: name a new folder"

@@ -15,7 +15,7 @@ fn refused(exit_code: u8, message: Str) -> CommandResult {
   CommandResult { exit_code, stderr: "addrfit: {message}\n" }
 }
 
-test "it writes the fitted directory and the queue" with scenarios {
+test "it writes the fitted directory, the queue and the worksheet" with scenarios {
   with_tool(() => {
     expect run_command("in --rules rules --out out")
       == CommandResult { stdout: "1 fitted, 1 queued for hand editing\n" }
@@ -24,6 +24,7 @@ test "it writes the fitted directory and the queue" with scenarios {
     queued = `"2","Bo 2 High St Rye 12345","unknown_town",`
       + `"""BO 2 HIGH ST RYE"" doesn't end in a listed town"`
     expect read_file("out/queue.csv") == "\u{feff}id,address,reason,detail\n{queued}\n"
+    expect read_file("out/names.csv") == "\u{feff}field,town,name,spelling,queued\n"
   })
 }
 
@@ -61,7 +62,7 @@ test "the working folder is refused, and the user is told what to do" with scena
   })
 }
 
-test "whatever fails, both files are written or neither is" with scenarios {
+test "whatever fails, all three files are written or none is" with scenarios {
   with_tool(() => check_all_or_nothing("in --rules rules --out out"))
 }
 

@@ -3,7 +3,7 @@
 // The addresses form a tree: towns, their streets, the buildings at each house number, their units
 // and the recipients there. Two different addresses part at some branch, so they come out different
 // if the names at every branch do. And a street is one node of the tree, so it has one spelling.
-import ./address { Address }
+import ./address { Address, LocalName }
 import ./layout { Field, Layout }
 import ./lexicon { Lexicon }
 import ./neighbors { Name, Room, Round }
@@ -11,7 +11,7 @@ import ./problem { Problem }
 import ./row { Row }
 import ./rulebook { Rulebook }
 import ./spellings { Spelling }
-import ./words { spaced }
+import ./words { fullness, spaced }
 
 // An address, and how it's to be written. The lists have an item for each Field.
 pub type Plan {
@@ -106,7 +106,10 @@ fn spell_field(rules: Rulebook, edit plans: [Plan], order: [Int], field: Field, 
         edit plan = plans[active[at][member]]
         match outcome {
           :spelled(spelling) => plan.spellings[Int(field)] = spelling
-          :queued(problem) => plan.problem = problem
+          :queued(problem) => {
+            name = LocalName { field, town: plan.address.town, words: names[at].written }
+            plan.problem = Problem { ..problem, blames: name }
+          }
         }
       }
     }
@@ -127,10 +130,8 @@ fn add_listed_towns(rules: Rulebook, edit names: List<Name>) {
 
 // Shortening starts from the longest way in which any of the addresses writes the name.
 fn fullest(plans: [Plan], group: [Int], field: Field) -> List<Text> {
-  best = group.max_by(at => {
-    name = plans[at].address.name(field)
-    (name.sum(word => word.char_count()), name)
-  }) else panic("a group isn't empty")
+  best =
+    group.max_by(at => fullness(plans[at].address.name(field))) else panic("a group isn't empty")
 
   plans[best].address.name(field).list()
 }

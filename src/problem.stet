@@ -1,8 +1,9 @@
 // Why an address is in the queue for hand editing.
+import ./address { LocalName }
 
 pub type Reason = no_postal_code | unknown_town | no_street | unclear | too_long | clash
 
-// `detail` is for the person who edits the address.
-pub data Problem { reason: Reason, detail: Text }
+// `detail` is for the person who edits the address. `blames` is the name that couldn't be fitted.
+pub data Problem { reason: Reason, detail: Text, blames: LocalName? = none }
 
 pub fn unclear(detail: Str) -> Problem { Problem { reason: :unclear, detail } }

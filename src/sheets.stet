@@ -1,8 +1,9 @@
-// The CSV files: the addresses that come in, and the fitted directory and the queue that go out.
+// The CSV files: the addresses that come in, and the directory, queue and worksheet that go out.
 import csv
 import ./directory { Directory }
 import ./fitting { Queued, Record }
 import ./layout { Field }
+import ./worksheet
 
 pub data InvalidAddresses { line: Int, message: Text }
 
@@ -68,6 +69,24 @@ pub fn queue_sheet(queue: [Queued]) -> Text {
   for queued in queue {
     Queued { record, problem } = queued
     sheet.write_row([record.id, record.address, problem.reason.name, problem.detail])
+  }
+
+  "\u{feff}{sheet.take_text()}"
+}
+
+// This is for a spreadsheet too.
+pub fn names_sheet(items: [worksheet.Item]) -> Text {
+  var sheet = csv.Writer.for_people(',', line_ending: :lf)
+  sheet.write_row(["field", "town", "name", "spelling", "queued"])
+  for item in items {
+    name = item.name
+    sheet.write_row([
+      name.field.name,
+      name.town.join(" "),
+      name.words.join(" "),
+      "",
+      "{item.queued}",
+    ])
   }
 
   "\u{feff}{sheet.take_text()}"

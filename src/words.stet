@@ -38,6 +38,9 @@ pub fn is_letter(word: Str) -> Bool {
   word.char_count() == 1 and word.chars.all(c => unicode.is_letter(c))
 }
 
+// Orders the ways to write one name, with the longest last.
+pub fn fullness(name: [Text]) -> (Int, [Text]) { (name.sum(word => word.char_count()), name) }
+
 // Joins the parts that aren't empty.
 pub fn spaced(first: Str, second: Str) -> Text {
   if first.is_empty() or second.is_empty() { first + second } else { "{first} {second}" }

@@ -1,5 +1,5 @@
 #!/bin/sh
-# Runs the built program, $PROGRAM, on the example, and compares both files with the expected ones.
+# Runs the built program, $PROGRAM, on the example, and compares its files with the expected ones.
 set -eu
 
 here=$(dirname "$0")
