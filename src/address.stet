@@ -111,7 +111,7 @@ fn Address.take_street(edit self, rules: Rulebook, piece: Piece) -> Words {
 }
 
 // The E.12 of "E.12 High Street" may be a house number, unlike the W.42 of "W.42 Street".
-fn street_without_number(lexicon: Lexicon, typed: [Text]) -> Words {
+pub fn street_without_number(lexicon: Lexicon, typed: [Text]) -> Words {
   street = space_after_stops(lexicon, typed)
   marker = street.find_last_where(word => lexicon.marks(:street, word)) else 0
   if street[0] != typed[0] and is_number(street[1]) and marker > 2 { typed.list() } else { street }
@@ -227,19 +227,25 @@ fn Address.check(self, rules: Rulebook) {
 // The rest of a house number, or a building, would make a street look like another street.
 fn check_street_start(lexicon: Lexicon, street: [Text]) {
   [first, second, ..] = street else return
-  marker = street.find_last_where(word => lexicon.marks(:street, word)) else 0
-
-  // Just before the street word it's the street's name, as in 42 STREET.
-  if is_number_part(first) and not is_letter(first) and marker != 1 {
+  if starts_with_number_part(lexicon, street) {
     fail unclear("\"{first}\" may be part of the house number")
   }
 
   // A building has a name or a letter, which the TOWER of TOWER BRIDGE ROAD lacks.
+  marker = street.find_last_where(word => lexicon.marks(:street, word)) else 0
   for at in 0..marker - 1 {
     if is_only_building_word(lexicon, street[at]) and (at > 0 or is_label(second)) {
       fail unclear("\"{street.join(" ")}\" may be a building and a street")
     }
   }
+}
+
+// Just before the street word it's the street's name, as in 42 STREET.
+pub fn starts_with_number_part(lexicon: Lexicon, street: [Text]) -> Bool {
+  street is [first, _, ..]
+    and is_number_part(first)
+    and not is_letter(first)
+    and street.find_last_where(word => lexicon.marks(:street, word)) != 1
 }
 
 // A district or a unit that was taken for part of a street would make it look like another street.

@@ -28,7 +28,7 @@ fn run(options: Options) {
     fail invalid(options.rules, e.line, e.message)
   }
 
-  records = sheets.read_records(read_input(options.addresses)) catch sheets.InvalidAddresses(e) {
+  records = sheets.read_records(read_input(options.addresses)) catch sheets.InvalidSheet(e) {
     fail invalid(options.addresses, e.line, e.message)
   }
 

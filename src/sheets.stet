@@ -1,18 +1,24 @@
-// The CSV files: the addresses that come in, and the directory, queue and worksheet that go out.
+// The CSV files: the addresses and hand spellings that come in, and the fitted directory, the queue
+// and the worksheet that go out.
 import csv
+import ./address { LocalName }
 import ./directory { Directory }
 import ./fitting { Queued, Record }
+import ./hand { HandSpelling, HandSpellings }
 import ./layout { Field }
+import ./lexicon { Lexicon }
+import ./rulebook { Rulebook }
+import ./words { Words }
 import ./worksheet
 
-pub data InvalidAddresses { line: Int, message: Text }
+pub data InvalidSheet { line: Int, message: Text }
 
 // Columns other than `id` and `address` are ignored.
 pub fn read_records(text: Str) -> List<Record> {
   {
     read_rows(text)
   } catch csv.ParseError(e) {
-    fail InvalidAddresses { line: e.line, message: "{e.kind.message()}" }
+    fail InvalidSheet { line: e.line, message: "{e.kind.message()}" }
   }
 }
 
@@ -20,23 +26,80 @@ fn read_rows(text: Str) -> List<Record> {
   var reader = csv.named_reader(text, ',')
   reader.rename_columns(name => name.trim().lower_ascii())
   (some(id_column), some(address_column)) = (reader.names.find("id"), reader.names.find("address"))
-    else fail InvalidAddresses { line: 1, message: "the header needs the columns id and address" }
+    else fail InvalidSheet { line: 1, message: "the header needs the columns id and address" }
 
   var records = List<Record>(), lines = Map<Text, Int>()
   while reader.next() {
     id = reader.row[id_column]
     if id.is_blank() {
-      fail InvalidAddresses { line: reader.line, message: "the id is missing" }
+      fail InvalidSheet { line: reader.line, message: "the id is missing" }
     }
 
     if lines.put(id, reader.line) is some(first) {
-      fail InvalidAddresses { line: reader.line, message: "the id {id} is also on line {first}" }
+      fail InvalidSheet { line: reader.line, message: "the id {id} is also on line {first}" }
     }
 
     records.push(Record { id, address: reader.row[address_column] })
   }
 
   records
+}
+
+const spelling_columns: [Str; 4] = ["field", "town", "name", "spelling"]
+
+// Other columns are ignored, and so are rows with a blank spelling.
+pub fn read_spellings(rules: Rulebook, text: Str) -> HandSpellings {
+  {
+    read_spelling_rows(rules, text)
+  } catch csv.ParseError(e) {
+    fail InvalidSheet { line: e.line, message: "{e.kind.message()}" }
+  }
+}
+
+fn read_spelling_rows(rules: Rulebook, text: Str) -> HandSpellings {
+  var reader = csv.named_reader(text, ',')
+  reader.rename_columns(name => name.trim().lower_ascii())
+  columns = spelling_columns.map(name => {
+    reader.names.find(name)
+      else fail InvalidSheet { line: 1, message: "the header needs the column {name}" }
+  })
+
+  var spellings = HandSpellings.new()
+  while reader.next() {
+    cells = columns.map(at => csv.unescape_formula(reader.row[at]))
+    {
+      if spelling_in(rules, cells) is some(given) { spellings.add(rules.lexicon, given) }
+    } catch hand.InvalidSpelling(e) {
+      fail InvalidSheet { line: reader.line, message: e.message }
+    }
+  }
+
+  spellings
+}
+
+// Returns none if the spelling is blank.
+fn spelling_in(rules: Rulebook, cells: [Text]) -> HandSpelling? {
+  [field_name, town_name, name, spelling] = cells else panic("there's a cell for each column")
+  if words.lines_of(spelling).is_empty() { return none }
+
+  field = Field.from_name(field_name.trim().lower_ascii())
+    else fail hand.InvalidSpelling { message: "there's no field called \"{field_name}\"" }
+  town = rules.towns.get(rules.lexicon.reading(:town, words_in(rules.lexicon, :town, town_name)))
+    else fail hand.InvalidSpelling { message: "\"{town_name}\" isn't a listed town" }
+  name_words = if field == :town { town } else { words_in(rules.lexicon, field, name) }
+  if name_words.is_empty() { fail hand.InvalidSpelling { message: "the name is missing" } }
+
+  HandSpelling {
+    name: LocalName { field, town, words: name_words },
+    spelling: words_in(rules.lexicon, field, spelling),
+  }
+}
+
+// The words that this would be in an address.
+fn words_in(lexicon: Lexicon, field: Field, cell: Str) -> Words {
+  typed = words.lines_of(cell).flatten()
+  if field != :street or typed.is_empty() { return typed }
+  address.street_without_number(lexicon, typed)
 }
 
 // This is for the equipment, so nothing is added to a cell to protect a spreadsheet.

@@ -1,0 +1,56 @@
+// The spellings that a person has chosen, each for one name in one town.
+import ./address { LocalName }
+import ./lexicon { Lexicon }
+import ./pieces { is_number_part, runs_into_number }
+import ./words { Words, has_digit }
+
+pub data HandSpelling { name: LocalName, spelling: Words }
+
+// Each is under the reading of its name.
+pub type HandSpellings { pub readonly by_name: Map<LocalName, HandSpelling> = Map() }
+
+pub data InvalidSpelling { message: Text }
+
+pub fn HandSpellings.new() -> HandSpellings { HandSpellings {} }
+
+pub fn HandSpellings.add(edit self, lexicon: Lexicon, given: HandSpelling) {
+  HandSpelling { name, spelling } = given
+  if lost_word(lexicon, name, spelling) is some(word) {
+    fail InvalidSpelling { message: "the spelling drops, changes or moves {word}" }
+  }
+
+  // 42 STREET already starts like that, and its spelling has to keep the 42.
+  if name.field == :street
+      and starts_like_number(lexicon, spelling)
+      and not (spelling[0] == name.words[0] and starts_like_number(lexicon, name.words)) {
+    fail InvalidSpelling { message: "{spelling[0]} would look like part of the house number" }
+  }
+
+  first = @by_name.get_or_insert(name.reading(lexicon), given).spelling
+  if first != spelling {
+    fail InvalidSpelling {
+      message: "\"{name.words.join(" ")}\" is already spelled \"{first.join(" ")}\"",
+    }
+  }
+}
+
+// The first of the name's numbers that the spelling doesn't have in its turn. Only a unit's lone
+// letters count, so JOHN F KENNEDY ROAD may be JFK RD.
+fn lost_word(lexicon: Lexicon, name: LocalName, spelling: [Text]) -> Text? {
+  var rest = spelling
+  for word in name.words {
+    if has_digit(word) or (name.field == :unit and lexicon.is_fixed(:unit, word)) {
+      at = rest.find(word) else return word
+      rest = rest[at + 1..]
+    }
+  }
+
+  none
+}
+
+// A person can write starts that no shortening gives, as in 7 ½ MILL RD, or in just 7 M.
+fn starts_like_number(lexicon: Lexicon, street: [Text]) -> Bool {
+  runs_into_number(lexicon, street)
+    or address.starts_with_number_part(lexicon, street)
+    or (street is [only] and is_number_part(only))
+}
