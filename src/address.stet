@@ -32,6 +32,10 @@ pub fn Address.name(self, field: Field) -> [Text] {
 // A name in one field of one town's addresses. `town` is the town's official name.
 pub data LocalName { field: Field, town: Words, words: Words }
 
+pub fn Address.local_name(self, field: Field) -> LocalName {
+  LocalName { field, town: @town, words: @name(field).list() }
+}
+
 // Two names are the same name if this is the same for both.
 pub fn LocalName.reading(self, lexicon: Lexicon) -> LocalName {
   LocalName { field: @field, town: @town, words: lexicon.reading(@field, @words) }

@@ -40,11 +40,19 @@ pub type Directory {
 }
   // No field is too long, and no number is shortened.
   claim every entry in @entries {
-    entry.row.fits(@rules.layout) and entry.row.keeps_numbers(@rules.lexicon, entry.address)
+    entry.row.fits(@rules.layout) and entry.row.keeps_numbers(@rules, entry.address)
   }
 
-  // A word is only changed to an approved abbreviation, and only an optional word is removed.
-  claim every entry in @entries { entry.row.has_approved_words(@rules.lexicon, entry.address) }
+  // Except by hand, a word is only changed to an approved abbreviation, or removed if it's
+  // optional.
+  claim every entry in @entries { entry.row.has_approved_words(@rules, entry.address) }
+
+  // A name with a hand spelling comes out in exactly that spelling.
+  claim every entry in @entries, field in Field.all {
+    if @rules.hand_spellings.find(@rules.lexicon, entry.address, field) is some(spelling) {
+      entry.row.name(entry.address, field) == spelling
+    }
+  }
 
   // A name is never shortened into a neighbor's, nor a town's into another listed town's.
   claim every entry in @entries, other: Path {
@@ -110,7 +118,7 @@ pub fn Directory.admit(edit self, take entry: Entry) {
   }
 
   if not entry.row.fits(@rules.layout) { fail Refusal.too_long }
-  if not entry.row.keeps_numbers(@rules.lexicon, entry.address) { fail Refusal.number_shortened }
+  if not entry.row.keeps_numbers(@rules, entry.address) { fail Refusal.number_shortened }
 
   street = street_of(@rules.lexicon, entry.address)
   if @by_street.get(street) is some(at)
@@ -130,9 +138,7 @@ pub fn Directory.admit(edit self, take entry: Entry) {
     fail Refusal.same_as(@entries[at].id)
   }
 
-  if not entry.row.has_approved_words(@rules.lexicon, entry.address) {
-    fail Refusal.unapproved_change
-  }
+  if not entry.row.has_approved_words(@rules, entry.address) { fail Refusal.unapproved_change }
 
   shown = path_shown(@rules.lexicon, entry.address, entry.row)
   if @gazetteer.is_misleading(@rules.lexicon, path_of(@rules.lexicon, entry.address), shown)
@@ -151,8 +157,8 @@ spec fn Directory.is_sound(self, entry: Entry) -> Bool {
   Entry { address, row, .. } = entry
   shown = path_shown(@rules.lexicon, address, row)
   row.fits(@rules.layout)
-    and row.keeps_numbers(@rules.lexicon, address)
-    and row.has_approved_words(@rules.lexicon, address)
+    and row.keeps_numbers(@rules, address)
+    and row.has_approved_words(@rules, address)
     and not @gazetteer.is_misleading(@rules.lexicon, path_of(@rules.lexicon, address), shown)
     and not is_other_town(@rules, address, shown)
 }

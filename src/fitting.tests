@@ -1,12 +1,12 @@
 import random
 import ./layout { Layout }
-import ./samples { example_rules }
+import ./samples { example_rules, with_spellings }
 
 const roomy = Layout { recipient: 30, building: 30, unit: 30, street: 30, town: 30, spare: 12 }
 
 // Shows each address's fields that aren't empty, or why it's queued.
-fn fitted(layout: Layout, addresses: [Str], more_rules: Str = "") -> List<Text> {
-  rules = Rulebook { ..rulebook.parse(example_rules + more_rules), layout }
+fn fitted(layout: Layout, addresses: [Str], more_rules: Str = "", by_hand: Str = "") -> List<Text> {
+  rules = with_spellings(Rulebook { ..rulebook.parse(example_rules + more_rules), layout }, by_hand)
   records = List.filled_by(addresses.size, at => Record { id: "{at}", address: addresses[at] })
   output = fit(rules, records)
   records.map(record => {
@@ -353,4 +353,40 @@ test "jumbled addresses are fitted or queued, and never crash" (seed: u64) {
   })
 
   expect fitted(layout, addresses.map(text => text[..])).size == 40
+}
+
+test "a hand spelling covers its name in its town, however it's typed and even if it would fit" {
+  addresses = ["1 High St Ham 11111", "2 high street Ham 22222", "3 High St Ashford 33333"]
+  expect fitted(roomy, addresses, by_hand: "street,Ham,High St,Hgh Rd")
+    == ["1 HGH RD|HAM 11111", "2 HGH RD|HAM 22222", "3 HIGH ST|ASHFORD 33333"]
+}
+
+test "each of the five fields can be spelled by hand" {
+  by_hand = """
+    recipient,Ham,J Smith Ltd,Smiths
+    building,Ham,Rose Hse,Rs
+    unit,Ham,Apartment 2,A 2
+    street,Ham,First Avenue,Frst
+    town,Ham,,Hm
+    """
+  address = "J Smith Ltd, Apt 2, Rose House, 1 1st Ave, Ham 11111"
+  expect fitted(roomy, [address, address.replace("Ltd", "Limited")], by_hand: by_hand)
+    == ["SMITHS|RS|A 2|1 FRST|HM 11111", "J SMITH LIMITED|RS|A 2|1 FRST|HM 11111"]
+}
+
+test "a hand spelling may continue in a spare field, but is never shortened" {
+  addresses = ["1 Mill Rd Ham 11111", "100 Mill Rd Ham 11111"]
+  (layout, by_hand) = (Layout { ..roomy, street: 15 }, "street,Ham,Mill Rd,The Mill Road")
+  expect fitted(Layout { ..layout, spare_count: 1 }, addresses, by_hand: by_hand)
+    == ["1 THE MILL|HAM 11111|S:ROAD", "100 THE MILL|HAM 11111|S:ROAD"]
+  expect fitted(layout, addresses, by_hand: by_hand) == [
+    "1 THE MILL ROAD|HAM 11111",
+    "too_long: the street \"MILL RD\", spelled \"THE MILL ROAD\" by hand, doesn't fit",
+  ]
+}
+
+test "a hand spelling doesn't change how an address is read" {
+  addresses = ["1 N Road, Ham 11111", "2 North Road, Ham 11111", "3 Mill Road, Hm 11111"]
+  found = fitted(roomy, addresses, by_hand: "street,Ham,N Road,En Rd\ntown,Ham,,Hm")
+  expect found[0] == may_be("N ROAD", "NORTH ROAD") and found[2].starts_with("unknown_town")
 }

@@ -1,5 +1,6 @@
 // The spellings that a person has chosen, each for one name in one town.
-import ./address { LocalName }
+import ./address { Address, LocalName }
+import ./layout { Field }
 import ./lexicon { Lexicon }
 import ./pieces { is_number_part, runs_into_number }
 import ./words { Words, has_digit }
@@ -12,6 +13,12 @@ pub type HandSpellings { pub readonly by_name: Map<LocalName, HandSpelling> = Ma
 pub data InvalidSpelling { message: Text }
 
 pub fn HandSpellings.new() -> HandSpellings { HandSpellings {} }
+
+// The hand spelling that covers one of the address's names.
+pub fn HandSpellings.find(self, lexicon: Lexicon, address: Address, field: Field) -> Words? {
+  if @by_name.is_empty() { return none }
+  @by_name.get(address.local_name(field).reading(lexicon))?.spelling
+}
 
 pub fn HandSpellings.add(edit self, lexicon: Lexicon, given: HandSpelling) {
   HandSpelling { name, spelling } = given

@@ -12,8 +12,14 @@ import ./words { Words }
 pub data Room { length: Int, number_length: Int = 0, spares: Int = 0 }
 
 // `rooms` has an item for each address with this name. `aliases` has the readings of a town's
-// listed names.
-pub data Name { written: Words, reading: Text, rooms: List<Room>, aliases: List<Text> = [] }
+// listed names. A name that's spelled `by_hand` is written that way or not at all.
+pub data Name {
+  written: Words,
+  reading: Text,
+  rooms: List<Room>,
+  aliases: List<Text> = [],
+  by_hand: Words? = none,
+}
 
 pub type Outcome = spelled(Spelling) | queued(Problem)
 
@@ -129,13 +135,19 @@ fn ranked_options(
   round: Round,
 ) -> List<Option> {
   as_written = Spelling { text: name.written.join(" ") }
-  if name.rooms.all(room => room.holds(as_written)) {
+  if name.by_hand is none and name.rooms.all(room => room.holds(as_written)) {
     candidate = Candidate { spelling: as_written, reading: name.reading }
     return [Option { candidate, served: name.rooms.size }]
   }
 
+  candidates = if name.by_hand is some(spelling) {
+    spellings.placements(lexicon, layout, field, spelling)
+  } else {
+    spellings.candidates(lexicon, layout, field, name.written)
+  }
+
   var options = List<Option>()
-  for candidate in take spellings.candidates(lexicon, layout, field, name.written) {
+  for candidate in take candidates {
     served = name.rooms.count(room => room.holds(candidate.spelling))
     if served > 0 { options.push(Option { candidate, served }) }
   }
@@ -183,7 +195,13 @@ fn explain(
   holders: Map<Text, Size>,
   room: Room,
 ) -> Problem {
-  subject = "the {field.name} \"{names[at].written.join(" ")}\""
+  (by_hand, when) = if names[at].by_hand is some(spelling) {
+    (", spelled \"{spelling.join(" ")}\" by hand,", "")
+  } else {
+    ("", " once it's shortened")
+  }
+
+  subject = "the {field.name} \"{names[at].written.join(" ")}\"{by_hand}"
   best = options.first_where(option => room.holds(option.candidate.spelling)) else {
     note = if room.spares < layout.spare_count {
       ", and another part needs a spare field"
@@ -196,10 +214,7 @@ fn explain(
 
   if best.holder(holders) is some(holder) and holder != at {
     rival = names[holder].written.join(" ")
-    Problem {
-      reason: :clash,
-      detail: "{subject} would be taken for \"{rival}\" once it's shortened",
-    }
+    Problem { reason: :clash, detail: "{subject} would be taken for \"{rival}\"{when}" }
   } else {
     Problem {
       reason: :too_long,

@@ -97,6 +97,7 @@ fn spell_field(rules: Rulebook, edit plans: [Plan], order: [Int], field: Field, 
       written: fullest(plans, groups[at], field),
       reading: plans[groups[at][0]].reading(field),
       rooms: active[at].map(member => plans[member].room(rules.layout, field)),
+      by_hand: rules.hand_spellings.find(rules.lexicon, plans[groups[at][0]].address, field),
     })
 
     if field == :town { add_listed_towns(rules, edit names) }
@@ -123,7 +124,11 @@ fn add_listed_towns(rules: Rulebook, edit names: List<Name>) {
   for alias, town in rules.towns {
     reading = rules.lexicon.reading(:town, town).join(" ")
     at = positions.get_or_insert(reading, names.size)
-    if at == names.size { names.push(Name { written: town, reading, rooms: [] }) }
+    if at == names.size {
+      by_hand = rules.hand_spellings.find(rules.lexicon, Address { town, postal_code: "" }, :town)
+      names.push(Name { written: town, reading, rooms: [], by_hand })
+    }
+
     names[at].aliases.push(alias.join(" "))
   }
 }

@@ -6,6 +6,7 @@ import unicode
 import ./address { Address }
 import ./layout { Field, Layout }
 import ./lexicon { Lexicon }
+import ./rulebook { Rulebook }
 import ./words { Words }
 
 // `spares` has only the spare fields that are in use.
@@ -50,18 +51,22 @@ pub fn Row.name(self, address: Address, field: Field) -> Words {
 
 // Each number has to be there as whole words, so 12 doesn't pass for 1, nor 112 for 12. That goes
 // for the numbers inside names too, since a carrier goes by those of 4 ROSE COURT and PO BOX 123.
-pub fn Row.keeps_numbers(self, lexicon: Lexicon, address: Address) -> Bool {
+pub fn Row.keeps_numbers(self, rules: Rulebook, address: Address) -> Bool {
   (address.house_number.is_empty() or "{@street} ".starts_with("{address.house_number} "))
     and (address.postal_code.is_empty() or " {@town}".ends_with(" {address.postal_code}"))
     and Field.all.all(field => {
-      numbers = address.name(field).filter(word => is_number(lexicon, field, word))
+      is_by_hand = rules.hand_spellings.find(rules.lexicon, address, field) is not none
+      numbers =
+        address.name(field).filter(word => is_number(rules.lexicon, field, word, is_by_hand))
       numbers.is_empty() or has_in_order(@name(address, field), numbers)
     })
 }
 
-fn is_number(lexicon: Lexicon, field: Field, word: Str) -> Bool {
-  is_label = word.chars.any(c => unicode.is_digit(c))
-    or (word.char_count() == 1 and word.chars.any(c => unicode.is_letter(c)))
+fn is_number(lexicon: Lexicon, field: Field, word: Str, is_by_hand: Bool) -> Bool {
+  // A person may drop a lone letter, as JFK RD does, unless it's a unit's.
+  is_letter = word.char_count() == 1 and word.chars.any(c => unicode.is_letter(c))
+  is_label =
+    word.chars.any(c => unicode.is_digit(c)) or (is_letter and (field == :unit or not is_by_hand))
   match field {
     :recipient | :building | :town => is_label
     // All of a unit but its unit words is its number, as in FLAT TWO.
@@ -95,11 +100,16 @@ fn has_in_order(words: [Text], wanted: [Text]) -> Bool {
 
 // The row says what the address does, with nothing added, and only the changes that are approved.
 // It's compared with each name's reading, since an address may have RD where its row has ROAD.
-pub fn Row.has_approved_words(self, lexicon: Lexicon, address: Address) -> Bool {
+// A name that has a hand spelling has to be written as exactly that.
+pub fn Row.has_approved_words(self, rules: Rulebook, address: Address) -> Bool {
   @spares.all(spare => Field.all.any(field => spare.starts_with(field.tag)))
     and Field.all.all(field => {
-      name = lexicon.reading(field, address.name(field))
-      can_shorten(lexicon, field, name, @name(address, field))
+      written = @name(address, field)
+      if rules.hand_spellings.find(rules.lexicon, address, field) is some(spelling) {
+        return written == spelling
+      }
+
+      can_shorten(rules.lexicon, field, rules.lexicon.reading(field, address.name(field)), written)
     })
 }
 

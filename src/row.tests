@@ -1,5 +1,5 @@
 import ./rulebook
-import ./samples { example_rules }
+import ./samples { example_rules, with_spellings }
 
 // An address in Ham, and a row for it. `fields` has the recipient, building, unit and street, and
 // then any spare fields.
@@ -18,10 +18,10 @@ fn pair(rules: rulebook.Rulebook, typed: Str, fields: Str) -> (Address, Row) {
   (parts, row)
 }
 
-fn keeps_numbers(typed: Str, fields: Str) -> Bool {
-  rules = rulebook.parse(example_rules)
+fn keeps_numbers(typed: Str, fields: Str, by_hand: Str = "") -> Bool {
+  rules = with_spellings(rulebook.parse(example_rules), by_hand)
   (parts, row) = pair(rules, typed, fields)
-  row.keeps_numbers(rules.lexicon, parts)
+  row.keeps_numbers(rules, parts)
 }
 
 test "a building's number has to be whole, and in the building" {
@@ -60,10 +60,17 @@ test "a unit's numbers have to be in order, but its unit words may change" {
   expect not keeps_numbers("Flat Old, 1 Mill Road", "||FLAT|1 MILL RD")
 }
 
-fn is_approved(typed: Str, fields: Str) -> Bool {
-  rules = rulebook.parse(example_rules + "[optional words]\nEngland")
+test "a hand spelling only excuses a lone letter, and not a unit's" {
+  by_hand = "building,Ham,4 Block C,4 Blk\nunit,Ham,Flat B,F B"
+  typed = "Flat B, 4 Block C, Mill Road"
+  expect keeps_numbers(typed, "|4 BLK|F B|MILL RD", by_hand)
+  expect not keeps_numbers(typed, each("|BLK C|F B|MILL RD", "|4 BLK|F|MILL RD"), by_hand)
+}
+
+fn is_approved(typed: Str, fields: Str, by_hand: Str = "") -> Bool {
+  rules = with_spellings(rulebook.parse(example_rules + "[optional words]\nEngland"), by_hand)
   (parts, row) = pair(rules, typed, fields)
-  row.has_approved_words(rules.lexicon, parts)
+  row.has_approved_words(rules, parts)
 }
 
 test "a word may be abbreviated, spelled out or moved to a spare field, or removed if it's optional" {
@@ -103,4 +110,11 @@ test "an abbreviation that two words share can stand for either" {
     "England Engineering, 1 Mill Rd",
     each("ENG|||1 MILL RD", "ENG ENG|||1 MILL RD"),
   )
+}
+
+test "a name with a hand spelling has to be written as just that" {
+  (typed, by_hand) = ("Al, 1 Mill Rd", "street,Ham,Mill Road,Ml Road")
+  expect is_approved(typed, each("AL|||1 ML ROAD", "AL|||1 ML|S:ROAD"), by_hand)
+  expect not is_approved(typed, each("AL|||1 MILL RD", "AL|||1 ML RD", "A|||1 ML ROAD"), by_hand)
+  expect not is_approved(typed, "AL|||1 ML ROAD", by_hand.replace("Ham", "Ashford"))
 }

@@ -1,5 +1,6 @@
 // Reads the rules file, which has the lengths of the fields and the word lists. README.md describes
 // its format.
+import ./hand { HandSpellings }
 import ./layout { Field, Layout, Length }
 import ./lexicon { Lexicon }
 import ./words { Words, has_digit, is_label, words_of }
@@ -11,6 +12,7 @@ pub data Rulebook {
   towns: Map<Words, Words>,  // From the reading of each of a town's names to its official name.
   longest_town: Int,         // In words.
   numbered_street_words: Set<Text>,
+  hand_spellings: HandSpellings = HandSpellings.new(),  // These come from a file of their own.
 }
 
 // `line` is none if the fault is in the file as a whole.

@@ -39,13 +39,27 @@ pub fn candidates(lexicon: Lexicon, layout: Layout, field: Field, name: [Text]) 
       continue
     }
 
-    reading = lexicon.reading(field, kept).join(" ")
-    for count in 0..=kept.size {
-      text = kept[..count].join(" ")
-      if text.char_count() > layout.length(field) { break }
-      spares = fill_spares(layout, field, kept[count..]) else continue
-      found.push(Candidate { spelling: Spelling { text, spares }, reading, cost: draft.cost })
-    }
+    found.append(placements(lexicon, layout, field, kept, draft.cost))
+  }
+
+  found
+}
+
+// The ways to share just these words between the name's field and the spare fields.
+pub fn placements(
+  lexicon: Lexicon,
+  layout: Layout,
+  field: Field,
+  kept: [Text],
+  cost: Cost = Cost {},
+) -> List<Candidate> {
+  reading = lexicon.reading(field, kept).join(" ")
+  var found = List<Candidate>()
+  for count in 0..=kept.size {
+    text = kept[..count].join(" ")
+    if text.char_count() > layout.length(field) { break }
+    spares = fill_spares(layout, field, kept[count..]) else continue
+    found.push(Candidate { spelling: Spelling { text, spares }, reading, cost })
   }
 
   found
