@@ -29,7 +29,7 @@ pub type Round =
   | by_stage       // The same, but a spare field is better than the removal of a word.
 
 // `served` is the number of the name's addresses that have room for the candidate. `resembles` is a
-// neighbor whose name it can be read as, now that it has lost a word.
+// neighbor that it can be taken for, now that it has lost a word or is spelled by hand.
 type Option { candidate: Candidate, served: Int, resembles: Size? = none }
 
 // Returns an outcome for each room of each name.
@@ -50,6 +50,7 @@ pub fn spell(
   }
 
   mark_look_alikes(lexicon, field, holders, edit options)
+  settle_hand_spellings(lexicon, field, names, edit holders, edit options)
   if round != :each_alone { share_readings(options, edit holders) }
 
   List.filled_by(names.size, at => {
@@ -74,22 +75,66 @@ fn mark_look_alikes(
 ) {
   if options.all(own => own.all(option => option.candidate.cost.removed == 0)) { return }
 
-  var by_outline = Map<Words, List<(Words, Size)>>()
-  for reading, owner in owners {
-    name = split_words(reading)
-    by_outline.get_or_insert(lexicon.outline(field, name), []).push((name, owner))
-  }
-
+  outlines = Outlines.new(lexicon, field, owners)
   for at, edit own in options {
     for edit option in own {
       if option.candidate.cost.removed == 0 or owners.has(option.candidate.reading) { continue }
       shown = split_words(option.candidate.reading)
-      others = by_outline.get(lexicon.outline(field, shown)) else continue
-      option.resembles = others.first_where(
-        ((name, owner)) => owner != at and lexicon.look_alike(field, shown, name)
-      )?.1
+      option.resembles = outlines.look_alike(lexicon, field, shown, at)
     }
   }
+}
+
+// Keeps each hand spelling from the automatic ones, unless it clashes with a neighbor's name or
+// hand spelling. That doesn't depend on the room for it, so every round comes to the same answer.
+fn settle_hand_spellings(
+  lexicon: Lexicon,
+  field: Field,
+  names: [Name],
+  edit holders: Map<Text, Size>,
+  edit options: [List<Option>],
+) {
+  var users_by_reading = Map<Words, List<Size>>()
+  for at, name in names {
+    spelling = name.by_hand else continue
+    users_by_reading.get_or_insert(lexicon.reading(field, spelling), []).push(at)
+  }
+
+  if users_by_reading.is_empty() { return }
+
+  outlines = Outlines.new(lexicon, field, holders)
+  for shown, users in users_by_reading {
+    reading = shown.join(" ")
+    owner = holders.get(reading)
+
+    // MILL ROAD may always be MILL RD, whatever its neighbors are spelled as.
+    for at in users.filter(user => owner != user) {
+      rival = owner
+        else outlines.look_alike(lexicon, field, shown, at)
+        else users.first_where(user => user != at)
+      if rival is none { holders[reading] = at }
+      for edit option in options[at] { option.resembles = rival }
+    }
+  }
+}
+
+// The neighbors' own names and their owners. Those that may look alike are under one key.
+type Outlines { names: Map<Words, List<(Words, Size)>> }
+
+fn Outlines.new(lexicon: Lexicon, field: Field, owners: Map<Text, Size>) -> Outlines {
+  var names = Map<Words, List<(Words, Size)>>()
+  for reading, owner in owners {
+    name = split_words(reading)
+    names.get_or_insert(lexicon.outline(field, name), []).push((name, owner))
+  }
+
+  Outlines { names }
+}
+
+// A neighbor of `own` whose name `shown` can be read as, by any meaning of their abbreviations.
+fn Outlines.look_alike(self, lexicon: Lexicon, field: Field, shown: Words, own: Size) -> Size? {
+  others = try @names.get(lexicon.outline(field, shown))
+  others.first_where(((name, owner)) => owner != own and lexicon.look_alike(field, shown, name))?.1
 }
 
 fn split_words(text: Str) -> Words { text.words().map(word => copy word) }
