@@ -1,6 +1,6 @@
 // The fitted directory. Whatever proposes a row, it only gets in through `admit`, so the rules that
 // the equipment depends on are all here, as claims on Directory.
-import ./address { Address }
+import ./address { Address, LocalName }
 import ./gazetteer { Gazetteer, Path, is_taken_for, path_of, path_shown }
 import ./layout { Field }
 import ./lexicon { Lexicon }
@@ -95,6 +95,19 @@ pub type Directory {
 
 pub fn Directory.new(take rules: Rulebook, take gazetteer: Gazetteer) -> Directory {
   Directory { rules, gazetteer }
+}
+
+// How many of the hand spellings are in a row.
+pub fn Directory.hand_spellings_used(self) -> Int {
+  var used = Set<LocalName>()
+  for entry in @entries {
+    for field in Field.all {
+      name = entry.address.local_name(field).reading(@rules.lexicon)
+      if @rules.hand_spellings.by_name.has(name) { used.add(name) }
+    }
+  }
+
+  used.size
 }
 
 pub spec fn passes_for(lexicon: Lexicon, entry: Entry, other: Path) -> Bool {

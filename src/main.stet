@@ -1,4 +1,4 @@
-// addrfit ADDRESSES --rules FILE --out FOLDER
+// addrfit ADDRESSES --rules FILE --out FOLDER [--spellings FILE]
 import cli
 import error
 import file_trees
@@ -11,21 +11,34 @@ import ./worksheet
 
 // Fits free-form postal addresses into short fixed fields, and queues those that need a person.
 data Options {
-  addresses: cli.File,  // a CSV file with the columns id and address
-  rules: cli.File,      // the lengths of the fields, and the word lists
-  out: cli.File,        // a new folder, for fitted.csv, queue.csv and names.csv
+  addresses: cli.File,   // a CSV file with the columns id and address
+  rules: cli.File,       // the lengths of the fields, and the word lists
+  out: cli.File,         // a new folder, for fitted.csv, queue.csv and names.csv
+  spellings: cli.File?,  // a CSV file of hand spellings, such as an earlier run's names.csv
 }
 
 Options is cli.Cli {
-  addresses as "ADDRESSES", rules as "--rules FILE", out as "--out FOLDER"
+  addresses as "ADDRESSES",
+  rules as "--rules FILE",
+  out as "--out FOLDER",
+  spellings as "--spellings FILE"
 }
 
 // Each case holds the message for the user.
 type Failure = bad_input(Text) | not_saved(Text)
 
 fn run(options: Options) {
-  rules = rulebook.parse(read_input(options.rules)) catch rulebook.InvalidRules(e) {
+  var rules = rulebook.parse(read_input(options.rules)) catch rulebook.InvalidRules(e) {
     fail invalid(options.rules, e.line, e.message)
+  }
+
+  if options.spellings is some(file) {
+    rules.hand_spellings = sheets.read_spellings(
+      rules,
+      read_input(file),
+    ) catch sheets.InvalidSheet(e) {
+      fail invalid(file, e.line, e.message)
+    }
   }
 
   records = sheets.read_records(read_input(options.addresses)) catch sheets.InvalidSheet(e) {
@@ -37,6 +50,13 @@ fn run(options: Options) {
   Console.print(
     "{fitted.directory.entries.size} fitted, {fitted.queue.size} queued for hand editing"
   )
+
+  if options.spellings is not none {
+    used = fitted.directory.hand_spellings_used()
+    Console.print(
+      "{used} of {fitted.directory.rules.hand_spellings.by_name.size} hand spellings used"
+    )
+  }
 }
 
 fn read_input(file: cli.File) -> Text {

@@ -42,6 +42,18 @@ test "bad input is reported, and nothing is written" with scenarios {
   })
 }
 
+test "a spellings file that can't be read is reported, and nothing is written" with scenarios {
+  with_tool(() => {
+    command = "in --rules rules --out out --spellings"
+    write_file("latin1", [u8(0xe9)])
+    expect run_command("{command} x") == refused(2, "x: no such file or folder")
+    expect run_command("{command} in")
+      == refused(2, "in, line 1: the header needs the column field")
+    expect run_command("{command} latin1").exit_code == 2
+    expect ["fitted", "queue", "names"].all(name => read_file("out/{name}.csv") is none)
+  })
+}
+
 test "neither an earlier queue nor an input is overwritten" with scenarios {
   with_tool(() => {
     expect run_command("in --rules rules --out out").exit_code == 0
@@ -71,5 +83,190 @@ test "two runs into one folder don't mix their files" with scenarios {
     check_concurrent("in --rules rules --out out", "empty --rules rules --out out", busy: [
       "in progress",
     ])
+  })
+}
+
+// The owner's cases for hand spellings.
+const hand_rules = """
+  [fields]
+  recipient = 20
+  building = 16
+  unit = 8
+  street = 18
+  town = 22
+  [postal codes]
+  AA99 9AA
+  [towns]
+  Ham
+  Ashford = Ashford, Kent
+  Kingston upon Thames
+  [recipient words]
+  Company
+  [building words]
+  House
+  [unit words]
+  Flat
+  [street words]
+  Road, Way
+  [abbreviations in street]
+  Road = Rd
+  [optional words in street]
+  Old, New
+  """
+
+const hand_command = "a.csv --rules rules.txt --out out --spellings s.csv"
+
+fn with_spellings(listed: Str, spellings: Str, more_rules: Str, scene: fn()) {
+  files: [(Str, [u8])] = [
+    ("a.csv", "id,address\n{listed}"),
+    ("s.csv", "field,town,name,spelling\n{spellings}"),
+    ("rules.txt", hand_rules + more_rules),
+  ]
+  scenarios.run(main, autostart: false, files: files, scene)
+}
+
+// Checks what's printed and the rows of fitted.csv, and that names.csv gives the same run again.
+fn check_hand_run(stdout: Str, rows: [Str]) {
+  expect run_command(hand_command) == CommandResult { stdout }
+  expect (read_file("out/fitted.csv") else "").lines()[1..] == rows
+  expect run_command("a.csv --rules rules.txt --out again --spellings out/names.csv")
+    == CommandResult { stdout }
+  for name in ["fitted", "queue", "names"] {
+    expect read_file("again/{name}.csv") == read_file("out/{name}.csv")
+  }
+}
+
+test "a street is spelled once for its town, and may continue in a spare field" with scenarios {
+  listed = """
+    1,"4 Featherstonehaugh Way, Ham TW10 5EE"
+    2,6 featherstonehaugh way ham tw105ee
+    3,"1000A Featherstonehaugh Way, Ham TW10 5EE"
+    4,"8 Featherstonehaugh Way, Ashford TN23 1AA"
+    5,"1 Mill Road, Ham TW10 5EE"
+    """
+  spellings = """
+    street,ham,Featherstonehaugh Way,Fthrstnhgh Way
+    street,Ham,Featherstonehaugh Way,Fthrstnhgh Way
+    street,Ham,Nowhere Road,Nwhr Rd
+    street,Ashford,Featherstonehaugh Way,
+    """
+  with_spellings(listed, spellings, "\n[fields]\nspare = 16", () => {
+    check_hand_run("4 fitted, 1 queued for hand editing\n1 of 2 hand spellings used\n", [
+      "1,,,,4 FTHRSTNHGH,HAM TW10 5EE,S:WAY",
+      "2,,,,6 FTHRSTNHGH,HAM TW10 5EE,S:WAY",
+      "3,,,,1000A FTHRSTNHGH,HAM TW10 5EE,S:WAY",
+      "5,,,,1 MILL ROAD,HAM TW10 5EE,",
+    ])
+  })
+}
+
+test "an address that has no room for its hand spelling is queued" with scenarios {
+  listed = """
+    1,"4 Featherstonehaugh Rd, Ham TW10 5EE"
+    2,"112 Featherstonehaugh Road, Ham TW10 5EE"
+    3,"1 Mill Road, Ham TW10 5EE"
+    4,"2 Mill Road, Kingston upon Thames KT12 4DD"
+    """
+  spellings = """
+    street,Ham,Featherstonehaugh Road,Fthrstnhgh Road
+    street,Ham,Mill Rd,The Long Mill Road
+    town,Kingston upon Thames,,Kingston
+    """
+  with_spellings(listed, spellings, "", () => {
+    check_hand_run("2 fitted, 2 queued for hand editing\n2 of 3 hand spellings used\n", [
+      "1,,,,4 FTHRSTNHGH ROAD,HAM TW10 5EE",
+      "4,,,,2 MILL ROAD,KINGSTON KT12 4DD",
+    ])
+  })
+}
+
+test "a hand spelling can't take a neighbor's name" with scenarios {
+  listed = """
+    1,"1 Gloucestershire Road, Ham TW10 5EE"
+    2,"2 Gloucester Road, Ham TW10 5EE"
+    3,"3 Gloucester Road, Ham TW10 5EE"
+    4,"1 Gloucestershire Road, Ashford TN23 1AA"
+    """
+  spellings = """
+    street,Ham,Gloucestershire Road,Gloucester Rd
+    street,"Ashford, Kent",Gloucestershire Road,Gloucester Rd
+    """
+  with_spellings(listed, spellings, "", () => {
+    check_hand_run("3 fitted, 1 queued for hand editing\n1 of 2 hand spellings used\n", [
+      "2,,,,2 GLOUCESTER ROAD,HAM TW10 5EE",
+      "3,,,,3 GLOUCESTER ROAD,HAM TW10 5EE",
+      "4,,,,1 GLOUCESTER RD,ASHFORD TN23 1AA",
+    ])
+  })
+}
+
+test "a hand spelling beats an automatic one" with scenarios {
+  listed = """
+    1,"1 Old Gloucester Road, Ham TW10 5EE"
+    2,"2 Old Gloucester Road, Ham TW10 5EE"
+    3,"5 New Gloucester Road, Ham TW10 5EE"
+    4,"1 Old Gloucester Road, Ashford TN23 1AA"
+    5,"2 Old Gloucester Road, Ashford TN23 1AA"
+    6,"5 New Gloucester Road, Ashford TN23 1AA"
+    """
+  spellings = """
+    street,Ham,New Gloucester Road,Gloucester Rd
+    street,Ashford,New Gloucester Road,Nw Gloucester Rd
+    """
+  with_spellings(listed, spellings, "", () => {
+    check_hand_run("4 fitted, 2 queued for hand editing\n2 of 2 hand spellings used\n", [
+      "3,,,,5 GLOUCESTER RD,HAM TW10 5EE",
+      "4,,,,1 GLOUCESTER ROAD,ASHFORD TN23 1AA",
+      "5,,,,2 GLOUCESTER ROAD,ASHFORD TN23 1AA",
+      "6,,,,5 NW GLOUCESTER RD,ASHFORD TN23 1AA",
+    ])
+  })
+}
+
+test "two recipients at one door can't share a hand spelling" with scenarios {
+  listed = """
+    1,"Wilkinson Engineering Company, 9 Mill Road, Ham TW10 5EE"
+    2,"Wilkinson England Company, 9 Mill Road, Ham TW10 5EE"
+    3,"Wilkinson Engineering Company, 11 Mill Road, Ham TW10 5EE"
+    """
+  spellings = """
+    recipient,Ham,Wilkinson Engineering Company,Wilkinson Eng Co
+    recipient,Ham,Wilkinson England Company,Wilkinson Eng. Co.
+    """
+  with_spellings(listed, spellings, "", () => {
+    check_hand_run("1 fitted, 2 queued for hand editing\n1 of 2 hand spellings used\n", [
+      "3,WILKINSON ENG CO,,,11 MILL ROAD,HAM TW10 5EE",
+    ])
+  })
+}
+
+test "a spelling that shortens a unit's number refuses the file" with scenarios {
+  listed = """
+    1,"Flat 12B, 9 Mill Road, Ham TW10 5EE"
+    """
+  spellings = """
+    street,Ham,Mill Road,Ml Rd
+    unit,Ham,Flat 12B,F 12
+    """
+  with_spellings(listed, spellings, "", () => {
+    expect run_command(hand_command)
+      == refused(2, "s.csv, line 3: the spelling drops, changes or moves 12B")
+    expect read_file("out/fitted.csv") is none
+  })
+}
+
+test "a second spelling of one name refuses the file" with scenarios {
+  listed = """
+    1,"9 Mill Road, Ashford TN23 1AA"
+    """
+  spellings = """
+    street,Ashford,Mill Road,Ml Rd
+    street,Ham,Mill Road,Mll Rd
+    street,"Ashford, Kent",mill rd.,Mll Rd
+    """
+  with_spellings(listed, spellings, "", () => {
+    expect run_command(hand_command)
+      == refused(2, "s.csv, line 4: \"MILL RD\" is already spelled \"ML RD\"")
+    expect read_file("out/fitted.csv") is none
   })
 }

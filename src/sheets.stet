@@ -137,7 +137,7 @@ pub fn queue_sheet(queue: [Queued]) -> Text {
   "\u{feff}{sheet.take_text()}"
 }
 
-// This is for a spreadsheet too.
+// This is for a spreadsheet too, and comes back to `read_spellings`.
 pub fn names_sheet(items: [worksheet.Item]) -> Text {
   var sheet = csv.Writer.for_people(',', line_ending: :lf)
   sheet.write_row(["field", "town", "name", "spelling", "queued"])
@@ -147,7 +147,7 @@ pub fn names_sheet(items: [worksheet.Item]) -> Text {
       name.field.name,
       name.town.join(" "),
       name.words.join(" "),
-      "",
+      item.spelling.join(" "),
       "{item.queued}",
     ])
   }

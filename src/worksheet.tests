@@ -1,14 +1,14 @@
 import ./fitting { Record }
 import ./layout { Layout }
 import ./rulebook { Rulebook }
-import ./samples { example_rules }
+import ./samples { example_rules, with_spellings }
 import ./sheets
 
 const tight = Layout { recipient: 6, building: 6, unit: 4, street: 10, town: 14 }
 
 // The lines of names.csv, below its header.
-fn lines(addresses: [Str]) -> List<Text> {
-  rules = Rulebook { ..rulebook.parse(example_rules), layout: tight }
+fn lines(addresses: [Str], by_hand: Str = "") -> List<Text> {
+  rules = with_spellings(Rulebook { ..rulebook.parse(example_rules), layout: tight }, by_hand)
   records = List.filled_by(addresses.size, at => Record { id: "{at}", address: addresses[at] })
   sheets.names_sheet(items(fitting.fit(rules, records))).lines()[1..].map(line => copy line)
 }
@@ -58,4 +58,18 @@ test "no name is listed for an address that's queued for its reading" {
 
 test "a name can't run as a formula" {
   expect lines(["=Dorothea, 1 Mill Rd, Ham 11111"])[0].contains("'=DOROTHEA")
+}
+
+test "each hand spelling has a row, whether it's used, blamed or covers nothing" {
+  by_hand = """
+    street,Ham,Windmill Rd,Wndml Rd
+    street,"Ashford, Kent",Nowhere Road,Nwhr Rd.
+    street,Ham,High Street,
+    town,Ham,,Hm
+    """
+  expect lines(["1 Windmill Road, Ham 11111", "10 Windmill Road, Ham 11111"], by_hand) == [
+    "street,HAM,WINDMILL RD,WNDML RD,1",
+    "street,ASHFORD,NOWHERE ROAD,NWHR RD,0",
+    "town,HAM,HAM,HM,0",
+  ]
 }
