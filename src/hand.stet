@@ -5,7 +5,8 @@ import ./lexicon { Lexicon }
 import ./pieces { is_number_part, runs_into_number }
 import ./words { Words, has_digit }
 
-pub data HandSpelling { name: LocalName, spelling: Words }
+// `cells` has the name and the spelling as the worksheet is to show them.
+pub data HandSpelling { name: LocalName, spelling: Words, cells: (Text, Text) }
 
 // Each is under the reading of its name.
 pub type HandSpellings { pub readonly by_name: Map<LocalName, HandSpelling> = Map() }
@@ -21,7 +22,7 @@ pub fn HandSpellings.find(self, lexicon: Lexicon, address: Address, field: Field
 }
 
 pub fn HandSpellings.add(edit self, lexicon: Lexicon, given: HandSpelling) {
-  HandSpelling { name, spelling } = given
+  HandSpelling { name, spelling, .. } = given
   if lost_word(lexicon, name, spelling) is some(word) {
     fail InvalidSpelling { message: "the spelling drops, changes or moves {word}" }
   }

@@ -9,6 +9,7 @@ fn complaint(field: Field, name: Str, spelling: Str) -> Text? {
   spellings.add(lexicon, HandSpelling {
     name: LocalName { field, town: ["HAM"], words: words_of(name) },
     spelling: words_of(spelling),
+    cells: (name, spelling),
   }) catch e {
     return e.message
   }

@@ -8,7 +8,7 @@ import ./hand { HandSpelling, HandSpellings }
 import ./layout { Field }
 import ./lexicon { Lexicon }
 import ./rulebook { Rulebook }
-import ./words { Words }
+import ./words { Words, as_typed }
 import ./worksheet
 
 pub data InvalidSheet { line: Int, message: Text }
@@ -86,13 +86,22 @@ fn spelling_in(rules: Rulebook, cells: [Text]) -> HandSpelling? {
     else fail hand.InvalidSpelling { message: "there's no field called \"{field_name}\"" }
   town = rules.towns.get(rules.lexicon.reading(:town, words_in(rules.lexicon, :town, town_name)))
     else fail hand.InvalidSpelling { message: "\"{town_name}\" isn't a listed town" }
+  typed_name = if field == :town { as_typed(town) } else { name }
   name_words = if field == :town { town } else { words_in(rules.lexicon, field, name) }
   if name_words.is_empty() { fail hand.InvalidSpelling { message: "the name is missing" } }
 
   HandSpelling {
     name: LocalName { field, town, words: name_words },
     spelling: words_in(rules.lexicon, field, spelling),
+    cells: (tidied(rules.lexicon, field, typed_name), tidied(rules.lexicon, field, spelling)),
   }
+}
+
+// A cell is left as it is if tidying it again would change it, as it would the ʼN that ŉ becomes.
+fn tidied(lexicon: Lexicon, field: Field, cell: Str) -> Text {
+  found = words_in(lexicon, field, cell)
+  tidy = as_typed(found)
+  if words_in(lexicon, field, tidy) == found { tidy } else { cell }
 }
 
 // The words that this would be in an address.
@@ -142,14 +151,9 @@ pub fn names_sheet(items: [worksheet.Item]) -> Text {
   var sheet = csv.Writer.for_people(',', line_ending: :lf)
   sheet.write_row(["field", "town", "name", "spelling", "queued"])
   for item in items {
-    name = item.name
-    sheet.write_row([
-      name.field.name,
-      name.town.join(" "),
-      name.words.join(" "),
-      item.spelling.join(" "),
-      "{item.queued}",
-    ])
+    LocalName { field, town, .. } = item.name
+    (name, spelling) = item.by_hand?.cells else (as_typed(item.name.words), "")
+    sheet.write_row([field.name, as_typed(town), name, spelling, "{item.queued}"])
   }
 
   "\u{feff}{sheet.take_text()}"

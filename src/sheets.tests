@@ -37,7 +37,7 @@ fn spellings_read(rows: Str, header: Str = spellings_header) -> Text {
   found = read_spellings(rules, header + rows) catch e { return "{e.line}: {e.message}" }
   found.by_name
     .map((_, given) => {
-      HandSpelling { name, spelling } = given
+      HandSpelling { name, spelling, .. } = given
       "{name.field.name}|{name.town.join(" ")}|{name.words.join(" ")}|{spelling.join(" ")}"
     })
     .join("; ")

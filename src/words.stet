@@ -26,6 +26,21 @@ pub fn words_of(text: Str) -> Words {
   without_lone_dashes(words)
 }
 
+// Joins the words to be read again. APT.NO.4 is the words APT and NO.4, but with a space between
+// them it would be three.
+pub fn as_typed(name: [Text]) -> Text {
+  var typed = ""
+  for at, word in name {
+    if at > 0 {
+      typed.push(if word.has('.') and words_of(word).size > 1 { '.' } else { ' ' })
+    }
+
+    typed.add(word)
+  }
+
+  typed
+}
+
 pub fn has_digit(word: Str) -> Bool {
   if word.is_ascii() { return word.bytes.any(byte => byte.is_digit()) }
   word.chars.any(c => unicode.is_digit(c))

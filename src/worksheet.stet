@@ -1,26 +1,24 @@
 // The names that are spelled by hand or may need to be, with the most troublesome first.
 import ./address { LocalName }
 import ./fitting { Fitted }
-import ./words { Words, fullness }
+import ./hand { HandSpelling }
+import ./words { fullness }
 
-// `spelling` is empty if there's none yet. `queued` counts the addresses that the name is blamed
-// for.
-pub data Item { name: LocalName, spelling: Words = [], queued: Int = 0 }
+// `queued` counts the addresses that the name is blamed for.
+pub data Item { name: LocalName, by_hand: HandSpelling? = none, queued: Int = 0 }
 
 pub fn items(fitted: Fitted) -> List<Item> {
   rules = fitted.directory.rules
   var by_name = Map<LocalName, Item>()
   for reading, given in rules.hand_spellings.by_name {
-    by_name[reading] = Item { name: given.name, spelling: given.spelling }
+    by_name[reading] = Item { name: given.name, by_hand: given }
   }
 
   for queued in fitted.queue {
     name = queued.problem.blames else continue
     edit item = by_name.get_or_insert(name.reading(rules.lexicon), Item { name })
     item.queued += 1
-
-    // A hand spelling was checked against the name in its own row, so that one stays.
-    if item.spelling.is_empty() and fullness(name.words) > fullness(item.name.words) {
+    if item.by_hand is none and fullness(name.words) > fullness(item.name.words) {
       item.name = name
     }
   }

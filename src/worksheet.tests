@@ -1,3 +1,5 @@
+import csv
+import random
 import ./fitting { Record }
 import ./layout { Layout }
 import ./rulebook { Rulebook }
@@ -72,4 +74,34 @@ test "each hand spelling has a row, whether it's used, blamed or covers nothing"
     "street,ASHFORD,NOWHERE ROAD,NWHR RD,0",
     "town,HAM,HAM,HM,0",
   ]
+}
+
+const scraps: List<Text> = [
+  "Flat", "No", "W", "b", "4", "12", "é", "ŉ", ".", ".", ".", " ", " ", "-", "'", "(", ")", "=",
+  "+", "#", ":", ",", "\"",
+]
+
+fn odd_text(edit rng: random.Rng) -> Text {
+  List.filled_by(1 + rng.below(9), _ => scraps[rng.below(scraps.size)]).join("")
+}
+
+test "the worksheet gives back the same hand spellings, however they're punctuated" (seed: u64) {
+  var rng = random.new(seed)
+  plain = rulebook.parse(example_rules)
+  for _ in 0..100 {
+    var row = csv.Writer.for_programs(',')
+    name = odd_text(edit rng)
+    row.write_row([["unit", "street"][rng.below(2)], "Ham", name, "{odd_text(edit rng)} {name}"])
+    rules = with_spellings(plain, row.take_text()) catch _ { continue }
+    sheet = sheets.names_sheet(items(fitting.fit(rules, [])))
+    expect sheets.read_spellings(plain, sheet).by_name == rules.hand_spellings.by_name
+  }
+}
+
+test "a name from the worksheet covers the address that it's from" {
+  address =
+    each("Apt.No.12345, 1 Mill Rd", "Al, E.12 Windmill Road", "1 W.42nd Street") + ", Ham 11111"
+  [line] = lines([address]) else panic("it's too long")
+  name = line.split(',').get(2) else ""
+  expect lines([address], line.replace(",,1", ",{name}")) == [line.replace(",,1", ",{name},1")]
 }
