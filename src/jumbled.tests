@@ -1,8 +1,11 @@
 // Odd word lists and odd addresses together. The directory stops the run if a row breaks a rule, so
 // these find where the planner and the checks disagree.
 import random
+import ./address
 import ./fitting { Fitted, Record }
+import ./layout { Field }
 import ./rulebook { Rulebook }
+import ./samples { with_spellings }
 
 const full_words: List<Text> = ["North", "Mill", "Mall", "Road", "Saint", "Flat", "Old", "Café"]
 const short_words: List<Text> = ["N", "Ml", "St", "1st", "9", "#", "&", "S:"]
@@ -55,9 +58,37 @@ fn odd_directory(seed: u64) -> (List<Record>, Fitted)? {
   (records, fitting.fit(rules, records))
 }
 
-// This goes from the typed text to the row, so it covers the splitting too.
+// Gives some of the names odd spellings, leaving out those that are refused.
+fn with_odd_spellings(seed: u64, records: [Record], rules: Rulebook) -> Rulebook {
+  var rng = random.new(~seed), rows = ""
+  for record in records {
+    parts = address.split(rules, record.address) catch _ { continue }
+    field = Field.all[rng.below(5)]
+    name = parts.name(field)
+    kept = name.filter(_ => rng.below(3) > 0)
+    added = List.filled_by(rng.below(2), _ => one_of(edit rng, full_words + short_words + ["b"]))
+    spelling = if rng.below(2) == 0 { kept + added } else { added + kept }
+    row = "{field.name},{parts.town.join(" ")},{name.join(" ")},{spelling.join(" ")}\n"
+    _ = with_spellings(rules, rows + row) catch _ { continue }
+    rows.add(row)
+  }
+
+  with_spellings(rules, rows)
+}
+
 test "whatever the word lists, no row breaks a rule or loses a digit" (seed: u64) {
   (records, fitted) = odd_directory(seed) else return
+  check_digits(records, fitted)
+}
+
+test "nor does one with odd hand spellings" (seed: u64) {
+  (records, plain) = odd_directory(seed) else return
+  rules = with_odd_spellings(seed, records, plain.directory.rules)
+  check_digits(records, fitting.fit(rules, records))
+}
+
+// This goes from the typed text to the row, so it covers the splitting too.
+fn check_digits(records: [Record], fitted: Fitted) {
   for entry in fitted.directory.entries {
     typed = records[entry.id.to_int() else panic("an id is a position")].address
     row = entry.row

@@ -6,6 +6,7 @@ import ./fitting { Fitted, Record }
 import ./row { Row }
 import ./rulebook
 import ./sheets
+import ./worksheet
 
 const lists = """
   [postal codes]
@@ -48,7 +49,7 @@ table allowed(word: Str) -> List<Text> {
 data Sample { names: [Text; 5], number: Text, code: Text }
 
 // The lengths are of the same five fields. `typed` has each sample as it stands in the input, and
-// `damaged` has the ids of those that can't be split.
+// `damaged` has the ids of those that can't be split. `by_hand` is by field, town and name.
 data World {
   lengths: [Int; 5],
   spare: Int,
@@ -56,8 +57,10 @@ data World {
   samples: List<Sample>,
   typed: List<Text>,
   damaged: Set<Text> = Set(),
+  by_hand: Map<(Int, Text, Text), Text> = Map(),
 }
 
+const fields: [Str; 5] = ["recipient", "building", "unit", "street", "town"]
 const tags: [Str; 5] = ["R:", "B:", "U:", "S:", "T:"]
 
 fn pick(edit rng: random.Rng, choices: Str) -> Text {
@@ -125,6 +128,42 @@ fn World.with_damage(self, seed: u64) -> World {
   given
 }
 
+// Spells some of the names by hand, often as a neighbor's name or spelling.
+fn World.with_hand_spellings(self, seed: u64) -> World {
+  var rng = random.new(seed +% 2), given = copy self
+  is_spelled = List.filled_by(5, _ => rng.below(2) == 0)
+  for _ in 0..1 + rng.below(100) {
+    (sample, field) = (@samples[rng.below(@samples.size)], rng.below(5))
+    name = sample.names[field]
+    if name.is_empty() or not is_spelled[field] { continue }
+
+    number = if name == "BLOCK 4" { " 4" } else { "" }
+    ways = [
+      "AL|AL M|AL ML|AL MILL|OLD AL ML|NEW AL MILL",
+      "M HO|M HOUSE|ML HO|MILL HO|OLD ML HOUSE|BLK",
+      "{name}|{name.replace("FLAT", "F")}|FL 1 11|FLAT 1 11",
+      "MI RD|MI ROAD|ML RD|MILL RD|OLD MILL RD|NTH ML ROAD|NORTH MILL RD",
+      "HM|O HAM|HAM|NTH HAM|NORTH HM|NTH HM",
+    ]
+    given.by_hand[(field, sample.names[4], name)] = pick(edit rng, ways[field]) + number
+  }
+
+  given
+}
+
+fn World.hand_spelling(self, sample: Sample, field: Int) -> Text? {
+  @by_hand.get((field, sample.names[4], sample.names[field]))
+}
+
+// Everything that one of the sample's names may be written as.
+fn World.forms(self, sample: Sample, field: Int) -> List<Text> {
+  if @hand_spelling(sample, field) is some(spelling) {
+    [spelling]
+  } else {
+    shortenings(sample.names[field])
+  }
+}
+
 fn typed_somehow(edit rng: random.Rng, sample: Sample) -> Text {
   // A recipient's abbreviation would make it another recipient, and these have none to use.
   names = sample.names.map(name => name_somehow(edit rng, name))
@@ -177,13 +216,22 @@ fn name_somehow(edit rng: random.Rng, name: Str) -> Text {
 }
 
 fn World.fit(self) -> Fitted {
-  var rules = "{lists}\n[fields]\nspare = {@spare}\nspare count = {@spare_count}\n"
-  for at, name in ["recipient", "building", "unit", "street", "town"] {
-    rules.add("{name} = {@lengths[at]}\n")
+  var spellings = "field,town,name,spelling\n"
+  for (field, town, name), spelling in @by_hand {
+    spellings.add("{fields[field]},{town},{name},{spelling}\n")
   }
 
+  @fit_with(spellings)
+}
+
+fn World.fit_with(self, spellings: Str) -> Fitted {
+  var text = "{lists}\n[fields]\nspare = {@spare}\nspare count = {@spare_count}\n"
+  for at, name in fields { text.add("{name} = {@lengths[at]}\n") }
+
+  var rules = rulebook.parse(text)
+  rules.hand_spellings = sheets.read_spellings(rules, spellings)
   records = List.filled_by(@typed.size, at => Record { id: "{at}", address: @typed[at] })
-  fitting.fit(rulebook.parse(rules), records)
+  fitting.fit(rules, records)
 }
 
 // Each row with its sample's position, as the equipment would read them from fitted.csv.
@@ -253,6 +301,11 @@ test "every rule holds when some addresses can't be split" (seed: u64) {
   judge(world(seed, 25).retyped(seed).with_damage(seed))
 }
 
+test "every rule holds whatever the hand spellings say" (seed: u64) {
+  given = world(seed, 25).retyped(seed).with_hand_spellings(seed)
+  judge(each(given, given.with_damage(seed)))
+}
+
 fn judge(given: World) {
   fitted = given.fit()
   accepted = rows_in(fitted)
@@ -268,7 +321,7 @@ fn judge(given: World) {
       and row.spares.all(spare => spare.size <= given.spare)
     for at in 0..5 {
       expect cells(row)[at].size <= given.lengths[at]
-      expect shortenings(sample.names[at]).has(names[at])
+      expect given.forms(sample, at).has(names[at])
     }
 
     expect not is_another_town(sample.names[4], names[4])
@@ -350,7 +403,7 @@ fn World.can_fit(self, sample: Sample, is_open: fn(Str, Str) -> Bool) -> Bool {
   var total = 0
   for at, name in sample.names {
     forms =
-      shortenings(name).filter(form => is_open(name, form) and not is_another_town(name, form))
+      @forms(sample, at).filter(form => is_open(name, form) and not is_another_town(name, form))
     total += forms.map(form => spares_needed(form, number_sizes[at], @lengths[at], @spare)).min()
       else panic("a name is one of its own forms")
   }
@@ -388,4 +441,80 @@ test "the generated directories have every kind of outcome" {
   expect outcomes.all(
     fitted => fitted.queue.all(queued => queued.problem.reason is :clash | :too_long)
   )
+}
+
+// The spelling with its clear abbreviations spelled out. ML has two meanings.
+fn clearly(field: Int, spelling: Str) -> Text {
+  if field == 0 { return spelling }
+  spelled_out(spelling).replace("FLAT", "FL").replace("FL", "FLAT")
+}
+
+// The names that two neighbors in this field have in common.
+table fields_above(field: Int) -> List<Int> {
+  0    => [1, 2, 3, 4]
+  1    => [3, 4]
+  2    => [1, 3, 4]
+  3    => [4]
+  else => []
+}
+
+// The ticket's rule for when a hand spelling clashes.
+fn World.clashes(self, sample: Sample, field: Int) -> Bool {
+  (name, spelling) = (sample.names[field], @hand_spelling(sample, field) else return false)
+  if clearly(field, spelling) == name { return false }
+
+  listed: List<Text> = ["HAM", "OLD HAM", "NORTH HAM"]
+  towns = listed.map(town => Sample { ..sample, names: ["", "", "", "", town] })
+  (if field == 4 { towns } else { @samples }).any(other => {
+    other_name = other.names[field]
+    is_neighbor = other_name != name
+      and fields_above(field).all(above => other.names[above] == sample.names[above])
+      and (field >= 3 or other.number == sample.number)
+    reads_as_other = spelling.words().count() == other_name.words().count()
+      and shortenings(other_name).has(spelling)
+    is_spelled_alike = @hand_spelling(other, field) is some(other_spelling)
+      and clearly(field, other_spelling) == clearly(field, spelling)
+    is_neighbor and (reads_as_other or is_spelled_alike)
+  })
+}
+
+test "with room to spare, an address is queued just if one of its hand spellings clashes" (
+  seed: u64,
+) {
+  given = World { ..world(seed, 25).with_hand_spellings(seed), lengths: [40; 5] }
+  queue = given.fit().queue
+  for at, sample in given.samples {
+    clashes = [0, 1, 2, 3, 4].any(field => given.clashes(sample, field))
+    expect queue.first_where(queued => queued.record.id == "{at}")?.problem.reason
+      == if clashes { :clash } else { none }
+  }
+}
+
+test "a lone address is accepted if there's room for its hand spellings" (seed: u64) {
+  given = world(seed, 1).with_hand_spellings(seed)
+  sample = given.samples[0]
+  expect given.fit().queue.is_empty()
+    == (not given.clashes(sample, 4) and given.can_fit(sample, (_, _) => true))
+}
+
+test "the worksheet counts the whole queue, and gives the same run when it's passed back" (
+  seed: u64,
+) {
+  given = world(seed, 25).retyped(seed).with_hand_spellings(seed)
+  first = given.fit()
+  sheet = sheets.names_sheet(worksheet.items(first))
+  lines = csv.rows(sheet, ',')[1..].list()
+  expect lines.count(line => not line[3].is_empty()) == given.by_hand.size
+  expect lines.sum(line => line[4].to_int() else panic("it's a count")) == first.queue.size
+
+  again = given.fit_with(sheet)
+  expect rows_in(again) == rows_in(first) and again.queue == first.queue
+}
+
+test "the generated hand spellings are often used, and often clash" {
+  worlds = List.filled_by(100, seed => world(u64(seed), 25).with_hand_spellings(u64(seed)))
+  expect worlds.sum(given => given.fit().directory.hand_spellings_used()) > 100
+  for field in 0..5 {
+    expect worlds.any(given => given.samples.any(sample => given.clashes(sample, field)))
+  }
 }
