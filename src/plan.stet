@@ -109,7 +109,7 @@ fn spell_field(rules: Rulebook, edit plans: [Plan], order: [Int], field: Field, 
           :spelled(spelling) => plan.spellings[Int(field)] = spelling
           :queued(problem) => {
             name = LocalName { field, town: plan.address.town, words: names[at].written }
-            plan.problem = Problem { ..problem, blames: name }
+            plan.problem = Problem { ..problem, blames: Frozen.of(name) }
           }
         }
       }
