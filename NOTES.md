@@ -124,7 +124,8 @@ Hand spellings:
   isn't checked at all, and a town's row isn't checked for its `name`.
 - Two spellings that differ only in case or dropped punctuation are an exact repeat.
 - The words that have to stay are those of the name as its row gives it, or of a town's first listed
-  name. So a row for 1st Avenue has to keep 1ST, and one for First Avenue needn't. Words may be added.
+  name. So a row for 1st Avenue has to keep 1ST, and one for First Avenue needn't. Words may be
+  added.
 - A street's spelling looks like part of a house number if it starts as `2 Mill Rd`, `B Mill Rd` or
   `½ Mill Rd` does, or is just one letter. `N Mill Rd` is fine if N is a listed abbreviation, and so
   is `K St`.
@@ -132,14 +133,14 @@ Hand spellings:
 - It can be read as a neighbor's name by any meaning of its abbreviations, even if it has lost no
   word. So N RD clashes beside North Road. Its lone letters aren't run together.
 - One that's still the same name as its own, as MILL RD is for Mill Road, never clashes.
-- A neighbor's hand spelling counts even if all its addresses are queued, and a listed town's even if
-  it has none. A spelling that clashes isn't kept from the other neighbors there.
+- A neighbor's hand spelling counts even if all its addresses are queued, and a listed town's even
+  if it has none. A spelling that clashes isn't kept from the other neighbors there.
 - An address that has no room for a spelling is `too_long`, even if that spelling also clashes.
 
 The worksheet:
 - The queue blames one name for an address, so a second that doesn't fit only shows in a later run.
   It blames none for an address of more than 500 characters, or one that "would look the same as"
   another.
-- Names and spellings are in capitals, and a town's row has the town as its name. A name with no hand
-  spelling is written in the longest way that the queue has it.
+- Names and spellings are in capitals, and a town's row has the town as its name. A name with no
+  hand spelling is written in the longest way that the queue has it.
 - Alphabetical order is that of Unicode, so É comes after Z.

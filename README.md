@@ -4,7 +4,7 @@ Fits free-form postal addresses into a sorting system's short fixed fields. It s
 into recipient, building, unit, street and town, using your word lists. If a part is too long, it
 tries approved abbreviations, then spare fields, then the removal of optional words. If two names
 would shrink to the same text, it backs up and shortens them differently. What it can't fit safely
-goes in a queue for hand editing.
+goes in a queue for hand editing, and you can hand back a spelling for each name.
 
 ## Running it
 
@@ -12,7 +12,7 @@ goes in a queue for hand editing.
     tmp/main example/addresses.csv --rules example/rules.txt --out tmp/fitted
 
 The addresses are a UTF-8 CSV file with the columns `id` and `address`. `--out` names a new or
-empty folder, which gets both of these files or neither:
+empty folder, which gets all three of these files or none:
 
 - **fitted.csv**, for the equipment. A spare field begins with the initial of the field that it
   continues.
@@ -26,11 +26,57 @@ empty folder, which gets both of these files or neither:
 
 - **queue.csv**, for a person. It has each address as it was given, a sentence on what's wrong, and
   a reason: `no_postal_code`, `unknown_town`, `no_street`, `unclear`, `too_long` or `clash`. Mend
-  the address or the word lists and run the whole directory again, so that the edits are checked
-  against the rest.
+  the address or the word lists, or spell the name by hand. Then run the whole directory again, so
+  that the edits are checked against the rest.
+
+- **names.csv**, a worksheet of the names that are too long or clash, and of your hand spellings.
 
 It exits with 0 if it wrote the files, even if some addresses are queued, with 2 for bad arguments
-or input, and with 3 if it couldn't save. A million addresses take under a minute and about 2.5 GB.
+or input, and with 3 if it couldn't save. A million addresses take about a minute and under 3 GB.
+
+## Spelling names by hand
+
+The run above writes this names.csv. `queued` counts the addresses that each name is blamed for, and
+the largest count comes first.
+
+    field,town,name,spelling,queued
+    street,HAM,FEATHERSTONEHAUGH WAY,,1
+    street,HAM,OLD GLOUCESTER ROAD,,1
+
+Fill in the blanks, in a spreadsheet if you like, and save it as UTF-8 CSV:
+
+    field,town,name,spelling,queued
+    street,HAM,FEATHERSTONEHAUGH WAY,Fthrstnhgh Way,1
+    street,HAM,OLD GLOUCESTER ROAD,Old Glos Rd,1
+
+Pass it to the next run, with a new folder:
+
+    $ tmp/main example/addresses.csv --rules example/rules.txt --out tmp/again \
+        --spellings tmp/fitted/names.csv
+    11 fitted, 1 queued for hand editing
+    2 of 2 hand spellings used
+
+The new names.csv keeps every hand spelling, used or not, and adds any names that are still blamed.
+So it's the file to fill in and pass next time. Unchanged, it gives the same directory and queue.
+
+- **You can add rows.** `field` is any of the five, and `town` is any listed name of a town. `name`
+  has no house number or postal code, and isn't needed for a town. Other columns, and rows with a
+  blank spelling, are ignored.
+- **A row covers every address in its town with that name in that field,** even one that would fit
+  without it. It doesn't change how an address is split, or rescue one that's queued for its
+  reading.
+- **A spelling needs no approved abbreviations.** It's put in capitals and loses punctuation, but is
+  never shortened or spelled out. It may continue in spare fields. An address that has no room for
+  it is queued as `too_long`.
+- **It's queued as `clash`** where it can be read as a neighbor's name, or is the same as a
+  neighbor's hand spelling. Otherwise it beats an automatic spelling, and that neighbor is shortened
+  differently or queued. The original name is still kept from the neighbors.
+- **The whole file is refused,** with exit 2 and the line's number, for:
+  - broken CSV, a missing column, an unknown field, an unlisted town or a missing name;
+  - a second, different spelling of one name;
+  - a spelling that drops, changes or reorders words with a digit, or a unit's words that aren't
+    unit words;
+  - a street's spelling whose start would look like part of a house number.
 
 ## The rules file
 
@@ -62,6 +108,9 @@ The last two can be limited to some fields, as in `[abbreviations in street, tow
   - `12 E High St` is number 12 on East High Street, and not number 12E.
 - **A town with both an E Street and an East Street** needs `East = E` taken off the list of street
   abbreviations. Until then, every address on E Street is queued, since it may be on East Street.
+- **O Connell Street is accepted beside O'Connell Street,** as another street, since a lone letter
+  is never joined to a whole word. If they're one street, it gets two spellings until the addresses
+  are typed alike.
 - **An address may have 500 characters,** counted as it's given. A longer one is queued as `too_long`
   without being read.
 - **`--out` refuses** a file, a folder that isn't empty, a link, and a path that is or ends in `.` or
@@ -73,7 +122,8 @@ The last two can be limited to some fields, as in `[abbreviations in street, tow
 - Every address ends up either in the fitted directory or in the queue, once.
 - An address of more than 500 characters is queued whole as `too_long`. It's never split into words,
   and no names are guessed for it.
-- Each row is checked against the address that was supplied under its id, by the supplied rules.
+- Each row is checked against the address that was supplied under its id, by the supplied rules and
+  the hand spellings that were read.
 - The checks below only turn away a row that fails one of them. Finding a row for an address that
   could fit is only tested.
 - When two names are compared, no word is added, dropped or moved, and only listed abbreviations are
@@ -83,15 +133,18 @@ The last two can be limited to some fields, as in `[abbreviations in street, tow
 - No field is too long.
 - The house number and the postal code are there in full, and so are the unit's numbers and the
   numbers inside other names, as in 4 Rose Court or PO Box 123. A street's listed abbreviation, such
-  as 1ST, may be spelled out.
+  as 1ST, may be spelled out, or replaced by a hand spelling of First. A lone letter counts as a
+  number, except in a hand-spelled name that isn't a unit.
 - Two delivery points differ even without their recipients, and two recipients at one point differ.
 - A street has one spelling within its town.
-- Each word is kept, spelled out or abbreviated as the lists allow, or removed because it's
-  optional. Nothing is added or reordered.
+- A name for which a hand spelling is found comes out in exactly that spelling.
+- In any other name, each word is kept, spelled out or abbreviated as the lists allow, or removed
+  because it's optional. Nothing is added or reordered.
 - No town is shortened into a name of another listed town. No street, building, unit or recipient is
   shortened into that of a neighbor in the input, whether that one is accepted or queued. If it
   can't be split, this only covers the names that were guessed for it. Once one of those four has
-  lost a word, it can't be read as a neighbor's by any meaning of an abbreviation either.
+  lost a word, it can't be read as a neighbor's by any meaning of an abbreviation either. All this
+  goes for hand spellings too.
 
 A row that would look like another is queued. A row that broke one of the other rules would be a
 bug, and would stop the run before anything is written. The checks are in src/row.stet,
@@ -109,6 +162,10 @@ src/gazetteer.stet and src/directory.stet, and their definitions are part of wha
 - That the stages come in order, that an address with no rivals is accepted if it can fit, and that
   no run is stopped by a check. These are tested against brute force, on generated directories whose
   names are typed in many ways, and with odd word lists.
+- Reading and refusing the spellings file, and finding the hand spelling that covers a name.
+- That a hand spelling with no fewer words than its name can't be read as a neighbor's by an unclear
+  abbreviation, and who is queued when a hand spelling meets another spelling.
+- The worksheet, that it gives the same run when it's passed back, and the count of spellings used.
 - Reading and writing the files, including crashes and a failing disk.
 
 [NOTES.md](NOTES.md) has the open questions and the finer rules.

@@ -5,3 +5,10 @@ set -eu
 here=$(dirname "$0")
 "$PROGRAM" "$here/../example/addresses.csv" --rules "$here/../example/rules.txt" --out out
 diff -r "$here/expected" out
+
+# The round trip in README.md.
+sed -e 's/WAY,,/WAY,Fthrstnhgh Way,/' -e 's/ROAD,,/ROAD,Old Glos Rd,/' out/names.csv >filled.csv
+printed=$("$PROGRAM" "$here/../example/addresses.csv" --rules "$here/../example/rules.txt" \
+  --out again --spellings filled.csv)
+[ "$printed" = "11 fitted, 1 queued for hand editing
+2 of 2 hand spellings used" ]
