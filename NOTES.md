@@ -1,11 +1,10 @@
 # Notes
 
 ## Open questions
-- **May a hand spelling drop a lone letter that isn't a unit's?** Only words with a digit have to
-  stay, so it may. That allows JFK RD for John F Kennedy Road, but also BLK for Block C, which
-  automatic shortening would never write.
-- **Should a street's spelling be refused if its name already starts like a house number?** It's
-  accepted if it starts with the same word, or else 42 Street couldn't be spelled 42 ST.
+- **Are Müller Road and Mueller Road one street, once Ü is listed?** Addresses are read as before,
+  so they're two, and can't both be MUELLER ROAD. The one that's typed plain keeps that name, even
+  with fewer addresses. The other is queued as `clash`, unless it has an optional word to lose. If
+  they're one street, the addresses have to be typed alike. The same goes for the other fields.
 
 ## Rules that must always hold
 1. No field is longer than the equipment allows.
@@ -21,13 +20,16 @@
    as Old North Road would as N ROAD beside North Road.
 8. A name with a hand spelling comes out in exactly that spelling, or its address is queued. The
    other rules hold whatever the spellings say.
+9. No letter that's listed in [letters] appears in a field of the fitted directory. Replacing one
+   isn't a change under rules 2, 6 and 8, and the other rules hold of the text once it's replaced.
 
 ## Other rules
 The fields:
 - The house number begins the street field, and the postal code ends the town field.
 - A spare field is an extra one that any of the five can continue in. Its text begins with a tag,
   such as `S:` for the street, so the equipment has to accept a colon.
-- Lengths count Unicode characters, accents are kept, and everything is written in capitals.
+- Lengths count Unicode characters, once the listed letters are replaced. Other accents are kept,
+  and everything is written in capitals.
 - A delivery point is the building, unit, house number, street, town and postal code. The recipient
   isn't part of it, so two points have to differ even without their recipients.
 
@@ -119,6 +121,21 @@ Neighbors and spare fields:
 - Spellings depend on the whole directory, so adding an address can change its neighbors' rows.
   Load the whole of fitted.csv each time.
 
+Listed letters:
+- They're replaced in house numbers, unit numbers, postal codes and abbreviations too.
+- A letter may have marks that Unicode has no single character for, as Ẹ́ has. If only Ẹ is listed,
+  its replacement stands for the whole of Ẹ́.
+- A line for a letter whose capital is already plain, such as ı or ﬁ, changes nothing, as for ß. But
+  ß and ẞ are one letter, and its line does replace a typed ẞ.
+- A name is kept from its neighbors in its plain form, so Old Mueller Road can't be MUELLER RD
+  beside Müller Road. A row's abbreviations are read by the plain forms of the word lists.
+- If neighbors have the same plain name, it goes to the one that's typed that way. Otherwise it goes
+  to the one with more addresses, queued or not, and at a tie to the first in alphabetical order.
+  The others have to lose an optional word or be spelled otherwise by hand, or they're queued as
+  `clash`. An abbreviation isn't enough.
+- An address is queued as `clash` if its house number has a listed letter, and would be the same as
+  another number on its street, as 12Ä and 12AE would.
+
 Hand spellings:
 - A spelling that's nothing but dropped punctuation counts as blank. A row with a blank spelling
   isn't checked at all, and a town's row isn't checked for its `name`.
@@ -126,21 +143,24 @@ Hand spellings:
 - The words that have to stay are those of the name as its row gives it, or of a town's first listed
   name. So a row for 1st Avenue has to keep 1ST, and one for First Avenue needn't. Words may be
   added.
+- In a building's name, a lone letter just before or after a building word, or an abbreviation of
+  one, has to stay as a number does. Other lone letters may go, except a unit's.
 - A street's spelling looks like part of a house number if it starts as `2 Mill Rd`, `B Mill Rd` or
   `½ Mill Rd` does, or is just one letter. `N Mill Rd` is fine if N is a listed abbreviation, and so
-  is `K St`.
+  is `K St`. A street whose name already starts like that may keep its start, as 42 ST does.
 - It continues in a spare field at the word that suits the most addresses, as any name does.
 - It can be read as a neighbor's name by any meaning of its abbreviations, even if it has lost no
   word. So N RD clashes beside North Road. Its lone letters aren't run together.
-- One that's still the same name as its own, as MILL RD is for Mill Road, never clashes.
+- One that's still the same name as its own, as MILL RD is for Mill Road, never clashes, unless that
+  name's plain form has gone to a neighbor.
 - A neighbor's hand spelling counts even if all its addresses are queued, and a listed town's even
   if it has none. A spelling that clashes isn't kept from the other neighbors there.
 - An address that has no room for a spelling is `too_long`, even if that spelling also clashes.
 
 The worksheet:
 - The queue blames one name for an address, so a second that doesn't fit only shows in a later run.
-  It blames none for an address of more than 500 characters, or one that "would look the same as"
-  another.
+  It blames none for an address of more than 500 characters, one whose house number clashes, or one
+  that "would look the same as" another.
 - Names and spellings are in capitals, and a town's row has the town as its name. A name with no
   hand spelling is written in the longest way that the queue has it.
 - Alphabetical order is that of Unicode, so É comes after Z.
