@@ -76,6 +76,8 @@ So it's the file to fill in and pass next time. Unchanged, it gives the same dir
   - a second, different spelling of one name;
   - a spelling that drops, changes or reorders words with a digit, or a unit's words that aren't
     unit words;
+  - a building's spelling that does so to a lone letter next to a building word or its abbreviation,
+    as BLK does for Block C. JFK HSE is fine for John F Kennedy House;
   - a street's spelling whose start would look like part of a house number.
 
 ## The rules file
@@ -134,7 +136,7 @@ The last two can be limited to some fields, as in `[abbreviations in street, tow
 - The house number and the postal code are there in full, and so are the unit's numbers and the
   numbers inside other names, as in 4 Rose Court or PO Box 123. A street's listed abbreviation, such
   as 1ST, may be spelled out, or replaced by a hand spelling of First. A lone letter counts as a
-  number, except in a hand-spelled name that isn't a unit.
+  number. In a hand-spelled name it only does in a unit, or next to a building's building word.
 - Two delivery points differ even without their recipients, and two recipients at one point differ.
 - A street has one spelling within its town.
 - A name for which a hand spelling is found comes out in exactly that spelling.

@@ -3,7 +3,7 @@ import ./address { Address, LocalName }
 import ./layout { Field }
 import ./lexicon { Lexicon }
 import ./pieces { is_number_part, runs_into_number }
-import ./words { Words, has_digit }
+import ./words { Words, has_digit, is_letter }
 
 // `cells` has the name and the spelling as the worksheet is to show them.
 pub data HandSpelling { name: LocalName, spelling: Words, cells: (Text, Text) }
@@ -42,18 +42,29 @@ pub fn HandSpellings.add(edit self, lexicon: Lexicon, given: HandSpelling) {
   }
 }
 
-// The first of the name's numbers that the spelling doesn't have in its turn. Only a unit's lone
-// letters count, so JOHN F KENNEDY ROAD may be JFK RD.
+// The first of the name's numbers that the spelling doesn't have in its turn.
 fn lost_word(lexicon: Lexicon, name: LocalName, spelling: [Text]) -> Text? {
   var rest = spelling
-  for word in name.words {
-    if has_digit(word) or (name.field == :unit and lexicon.is_fixed(:unit, word)) {
+  for position, word in name.words {
+    if has_to_stay(lexicon, name, position) {
       at = rest.find(word) else return word
       rest = rest[at + 1..]
     }
   }
 
   none
+}
+
+// The C of BLOCK C counts as a number, but JOHN F KENNEDY HOUSE may be JFK HSE.
+fn has_to_stay(lexicon: Lexicon, name: LocalName, at: Int) -> Bool {
+  word = name.words[at]
+  has_digit(word) or match name.field {
+    :unit => lexicon.is_fixed(:unit, word)
+    :building => is_letter(word) and [at - 1, at + 1].any(beside => {
+      name.words.get(beside) is some(other) and lexicon.may_be_marker(:building, other)
+    })
+    :recipient | :street | :town => false
+  }
 }
 
 // A person can write starts that no shortening gives, as in 7 ½ MILL RD, or in just 7 M.

@@ -3,8 +3,8 @@ import ./rulebook
 import ./samples { example_rules }
 import ./words { words_of }
 
-fn complaint(field: Field, name: Str, spelling: Str) -> Text? {
-  lexicon = rulebook.parse(example_rules).lexicon
+fn complaint(field: Field, name: Str, spelling: Str, more_rules: Str = "") -> Text? {
+  lexicon = rulebook.parse(example_rules + more_rules).lexicon
   var spellings = HandSpellings.new()
   spellings.add(lexicon, HandSpelling {
     name: LocalName { field, town: ["HAM"], words: words_of(name) },
@@ -31,6 +31,18 @@ test "only a unit has to keep its other words too, apart from its unit words" {
   expect complaint(:unit, "Apt Two B", each("Two B", "A Two B")) is none
   expect complaint(:unit, "Apt Two B", each("Apt 2 B", "Apt Two", "Apt B Two")) is not none
   expect complaint(:street, "John F Kennedy Road", "JFK Rd") is none
+}
+
+test "a building has to keep a lone letter that's next to a building word, or its abbreviation" {
+  name = each("Block C", "C Block", "Rose Hse C", "C Ho", "Tower C North")
+  expect complaint(:building, name, each("Blk", "BlkC", "Blk D"))
+    == "the spelling drops, changes or moves C"
+  expect complaint(:building, name, each("Blk C", "C")) is none
+  expect complaint(each(Field.recipient, :street, :town), name, "Blk") is none
+
+  expect complaint(:building, "4 Block C", "C 4") is not none
+  expect complaint(:building, "B C", "B", "[abbreviations]\nBlock = B") is not none
+  expect complaint(:building, "John F Kennedy House", "JFK Hse") is none
 }
 
 test "a street's spelling can't start like part of a house number" {

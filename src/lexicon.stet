@@ -95,7 +95,12 @@ pub fn Lexicon.knows(self, field: Field, word: Str) -> Bool {
   lists.markers.has(word) or lists.changes.has(word) or lists.full_words.has(word)
 }
 
-// Whether the word is one of the field's markers, or can be short for one.
+// Whether the word is one of the field's markers, or is listed as an abbreviation of one.
+pub fn Lexicon.may_be_marker(self, field: Field, word: Str) -> Bool {
+  @is_marker(field, word) or @full_words(field, word).any(full => @is_marker(field, full))
+}
+
+// The same, except that a number or a lone letter isn't taken for an abbreviation.
 pub fn Lexicon.marks(self, field: Field, word: Str) -> Bool {
   lists = @fields[Int(field)]
   if lists.markers.has(word) { return true }

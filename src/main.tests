@@ -117,10 +117,14 @@ const hand_rules = """
 const hand_command = "a.csv --rules rules.txt --out out --spellings s.csv"
 
 fn with_spellings(listed: Str, spellings: Str, more_rules: Str, scene: fn()) {
+  with_files(listed, spellings, hand_rules + more_rules, scene)
+}
+
+fn with_files(listed: Str, spellings: Str, rules: Str, scene: fn()) {
   files: [(Str, [u8])] = [
     ("a.csv", "id,address\n{listed}"),
     ("s.csv", "field,town,name,spelling\n{spellings}"),
-    ("rules.txt", hand_rules + more_rules),
+    ("rules.txt", rules),
   ]
   scenarios.run(main, autostart: false, files: files, scene)
 }
@@ -267,6 +271,42 @@ test "a second spelling of one name refuses the file" with scenarios {
   with_spellings(listed, spellings, "", () => {
     expect run_command(hand_command)
       == refused(2, "s.csv, line 4: \"MILL RD\" is already spelled \"ML RD\"")
+    expect read_file("out/fitted.csv") is none
+  })
+}
+
+// The owner's cases for listed letters, and for a building's letter.
+const letter_rules = """
+  [fields]
+  recipient = 20
+  building = 16
+  unit = 8
+  street = 18
+  town = 22
+  [postal codes]
+  AA99 9AA
+  [towns]
+  Ham
+  Orléans
+  [building words]
+  House, Block
+  [unit words]
+  Flat
+  [street words]
+  Road, Way
+  [abbreviations in street]
+  Road = Rd
+  """
+
+test "a spelling that drops a block's letter refuses the file" with scenarios {
+  spellings = """
+    building,Ham,John F Kennedy House,JFK Hse
+    building,Ham,Block D,Blk D
+    building,Ham,Block C,Blk
+    """
+  with_files(`1,"Block C, 5 Mill Road, Ham TW10 5EE"`, spellings, letter_rules, () => {
+    expect run_command(hand_command)
+      == refused(2, "s.csv, line 4: the spelling drops, changes or moves C")
     expect read_file("out/fitted.csv") is none
   })
 }

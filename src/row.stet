@@ -56,29 +56,45 @@ pub fn Row.keeps_numbers(self, rules: Rulebook, address: Address) -> Bool {
     and (address.postal_code.is_empty() or " {@town}".ends_with(" {address.postal_code}"))
     and Field.all.all(field => {
       is_by_hand = rules.hand_spellings.find(rules.lexicon, address, field) is not none
-      numbers =
-        address.name(field).filter(word => is_number(rules.lexicon, field, word, is_by_hand))
+      numbers = numbers_in(rules.lexicon, field, address.name(field), is_by_hand)
       numbers.is_empty() or has_in_order(@name(address, field), numbers)
     })
 }
 
-fn is_number(lexicon: Lexicon, field: Field, word: Str, is_by_hand: Bool) -> Bool {
-  // A person may drop a lone letter, as JFK RD does, unless it's a unit's.
+fn numbers_in(lexicon: Lexicon, field: Field, name: [Text], is_by_hand: Bool) -> Words {
+  var numbers = Words()
+  for at, word in name {
+    letter_counts = not is_by_hand or must_keep_letter(lexicon, field, name, at)
+    if is_number(lexicon, field, word, letter_counts) { numbers.push(word) }
+  }
+
+  numbers
+}
+
+// A person may drop a lone letter, as JFK RD does, unless it's a unit's or is next to a building
+// word. This goes by the reading, since a hand spelling covers every way to type its name.
+fn must_keep_letter(lexicon: Lexicon, field: Field, name: [Text], at: Int) -> Bool {
+  if field != :building { return field == :unit }
+  reading = lexicon.reading(field, name)
+  (reading.get(at - 1) is some(before) and is_word_of(lexicon, field, before))
+    or (reading.get(at + 1) is some(after) and is_word_of(lexicon, field, after))
+}
+
+fn is_number(lexicon: Lexicon, field: Field, word: Str, letter_counts: Bool) -> Bool {
   is_letter = word.char_count() == 1 and word.chars.any(c => unicode.is_letter(c))
-  is_label =
-    word.chars.any(c => unicode.is_digit(c)) or (is_letter and (field == :unit or not is_by_hand))
+  is_label = word.chars.any(c => unicode.is_digit(c)) or (is_letter and letter_counts)
   match field {
     :recipient | :building | :town => is_label
     // All of a unit but its unit words is its number, as in FLAT TWO.
-    :unit => is_label or not is_unit_word(lexicon, word)
+    :unit => is_label or not is_word_of(lexicon, :unit, word)
     // 1ST AVENUE may be spelled out, to agree with an address that has FIRST AVENUE.
     :street => is_label and lexicon.full_words(field, word).is_empty()
   }
 }
 
-fn is_unit_word(lexicon: Lexicon, word: Str) -> Bool {
-  lexicon.is_marker(:unit, word)
-    or lexicon.full_words(:unit, word).any(full => lexicon.is_marker(:unit, full))
+fn is_word_of(lexicon: Lexicon, field: Field, word: Str) -> Bool {
+  lexicon.is_marker(field, word)
+    or lexicon.full_words(field, word).any(full => lexicon.is_marker(field, full))
 }
 
 fn has_in_order(words: [Text], wanted: [Text]) -> Bool {

@@ -61,10 +61,17 @@ test "a unit's numbers have to be in order, but its unit words may change" {
 }
 
 test "a hand spelling only excuses a lone letter, and not a unit's" {
-  by_hand = "building,Ham,4 Block C,4 Blk\nunit,Ham,Flat B,F B"
-  typed = "Flat B, 4 Block C, Mill Road"
-  expect keeps_numbers(typed, "|4 BLK|F B|MILL RD", by_hand)
-  expect not keeps_numbers(typed, each("|BLK C|F B|MILL RD", "|4 BLK|F|MILL RD"), by_hand)
+  by_hand = "building,Ham,4 C Rose House,4 Rs\nunit,Ham,Flat B,F B"
+  typed = "Flat B, 4 C Rose House, Mill Road"
+  expect keeps_numbers(typed, "|4 RS|F B|MILL RD", by_hand)
+  expect not keeps_numbers(typed, each("|C RS|F B|MILL RD", "|4 RS|F|MILL RD"), by_hand)
+}
+
+test "nor does it excuse a letter that's next to a building word" {
+  name = each("Block C", "C Block", "Bldg C")
+  (typed, by_hand) = ("{name}, 1 Mill Road", "building,Ham,{name},B C")
+  expect keeps_numbers(typed, "|B C||1 MILL RD", by_hand)
+  expect not keeps_numbers(typed, "|B||1 MILL RD", by_hand)
 }
 
 fn is_approved(typed: Str, fields: Str, by_hand: Str = "") -> Bool {
