@@ -310,3 +310,24 @@ test "a spelling that drops a block's letter refuses the file" with scenarios {
     expect read_file("out/fitted.csv") is none
   })
 }
+
+const accented = """
+  1,"Zoé Müller, 4 Mill Road, Ham TW10 5EE"
+  2,"12 Grünmühlen Way, Ham TW10 5EE"
+  3,"12 Grünmühlen Road, Ham TW10 5EE"
+  4,"12 Südbrücken Way, Ham TW10 5EE"
+  5,"12 Sølvbjørnen Way, Ham TW10 5EE"
+  """
+
+const plain_command = "a.csv --rules rules.txt --out out"
+
+test "a second replacement, or one for a plain letter, refuses the rules" with scenarios {
+  (lines, message) = each(
+    ("Ü = UE\nÉ = E\nü = U", "line 23: ü is already written UE"),
+    ("É = E\nW = VV", `line 22: expected one letter other than A to Z, but found "W"`),
+  )
+  with_files(accented, "", "{letter_rules}\n[letters]\n{lines}", () => {
+    expect run_command(plain_command) == refused(2, "rules.txt, {message}")
+    expect read_file("out/fitted.csv") is none
+  })
+}

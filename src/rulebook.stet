@@ -1,13 +1,16 @@
 // Reads the rules file, which has the lengths of the fields and the word lists. README.md describes
 // its format.
+import unicode
 import ./hand { HandSpellings }
 import ./layout { Field, Layout, Length }
+import ./letters { InvalidLetter, Letters }
 import ./lexicon { Lexicon }
 import ./words { Words, has_digit, is_label, words_of }
 
 pub data Rulebook {
   layout: Layout,
   lexicon: Lexicon,
+  letters: Letters,
   postal_patterns: List<Words>,
   towns: Map<Words, Words>,  // From the reading of each of a town's names to its official name.
   longest_town: Int,         // In words.
@@ -23,6 +26,7 @@ type Section =
   | postal_codes
   | towns
   | numbered_streets
+  | letters
   | markers(Field)
   | abbreviations(List<Field>)
   | optional_words(List<Field>)
@@ -30,6 +34,7 @@ type Section =
 type Parser {
   line: Int = 0,
   lexicon: Lexicon,
+  letters: Letters = Letters.new(),
   settings: Map<Text, Int> = Map(),
   postal_patterns: List<Words> = [],
   town_lines: List<(Int, List<Words>)> = [],  // These can't be read until the abbreviations are.
@@ -56,6 +61,7 @@ pub fn parse(text: Str) -> Rulebook {
     longest_town: towns.map((name, _) => name.size).max() else panic("there's at least one town"),
     towns,
     lexicon: parser.lexicon,
+    letters: parser.letters,
     postal_patterns: parser.postal_patterns,
     numbered_street_words: parser.numbered_street_words,
   }
@@ -69,6 +75,7 @@ fn Parser.section(self, heading: Str) -> Section {
     ("postal codes", none) => :postal_codes
     ("towns", none) => :towns
     ("numbered streets", none) => :numbered_streets
+    ("letters", none) => :letters
     ("recipient words", none) => :markers(:recipient)
     ("building words", none) => :markers(:building)
     ("unit words", none) => :markers(:unit)
@@ -92,6 +99,7 @@ fn Parser.add(edit self, section: Section, line: Str) {
     :postal_codes => @postal_patterns.push(@name(line))
     :towns => @town_lines.push((@line, line.split('=').map(name => @name(name))))
     :numbered_streets => @numbered_street_words.extend(@word_list(line))
+    :letters => @add_letter(line)
     :markers(field) => for word in @word_list(line) { @lexicon.add_marker(field, word) }
     :abbreviations(fields) => @add_abbreviations(fields, line)
     :optional_words(fields) => for word in @word_list(line) {
@@ -114,6 +122,13 @@ fn Parser.add_setting(edit self, line: Str) {
   }
 
   if @settings.put(name, number) is not none { fail @error("{name} is given twice") }
+}
+
+fn Parser.add_letter(edit self, line: Str) {
+  (letter, some(replacement)) = line.cut('=') else fail @error("expected a line such as É = E")
+  @letters.add(unicode.trim(letter), unicode.trim(replacement)) catch InvalidLetter(e) {
+    fail @error(e.message)
+  }
 }
 
 fn Parser.add_abbreviations(edit self, fields: [Field], line: Str) {

@@ -54,6 +54,26 @@ test "a mistake is reported with its line" {
   expect parse(lengths) fails InvalidRules { line: none, message: "[towns] lists no town" }
 }
 
+test "a letter may be listed again, but only with the same replacement" {
+  expect with_lines("[Letters]\nü=ue // one\nÜ\u{a0}= UE\n[letters]\nß = SS\nØ = O").letters
+      .plain("ÜØÉ")
+    == "UEOÉ"
+  expect complaint("[letters]\nÜ = UE\nÉ = E\n{each("ü", "u\u{308}")} = U")
+    == "12: ü is already written UE"
+}
+
+test "any other line among the letters is refused" {
+  expect complaint("[letters]\nÉ") == "10: expected a line such as É = E"
+
+  letter = each("", "W", "w", "ÉÈ", "É, È", "É.", "ÉE", "4", "٤", "€", "\u{301}")
+  expect complaint("[letters]\n{letter} = E")
+    == "10: expected one letter other than A to Z, but found \"{letter}\""
+
+  replacement = each("", "EEEE", "È", "ß", "E.", "E E", "E,A", "3", "E=A")
+  expect complaint("[letters]\nÉ = {replacement}")
+    == "10: expected one to three letters from A to Z, but found \"{replacement}\""
+}
+
 test "damaged rules are read or refused, and never crash" (position: u16, byte: u8) {
   var text = copy example_rules.bytes
   text[Int(position) % text.size] = byte
