@@ -3,6 +3,7 @@
 import ./address { Address, LocalName }
 import ./gazetteer { Gazetteer, Path, is_taken_for, path_of, path_shown }
 import ./layout { Field }
+import ./letters { Letters }
 import ./lexicon { Lexicon }
 import ./row { Row }
 import ./rulebook { Rulebook }
@@ -23,6 +24,7 @@ pub data Entry { id: Text, address: Address, row: Row }
 
 pub type Refusal =
   | too_long
+  | listed_letter
   | number_shortened
   | street_respelled
   | unapproved_change
@@ -43,23 +45,26 @@ pub type Directory {
     entry.row.fits(@rules.layout) and entry.row.keeps_numbers(@rules, entry.address)
   }
 
+  // No field has a letter that the equipment can't show.
+  claim every entry in @entries { entry.row.is_plain(@rules.letters) }
+
   // Except by hand, a word is only changed to an approved abbreviation, or removed if it's
   // optional.
   claim every entry in @entries { entry.row.has_approved_words(@rules, entry.address) }
 
-  // A name with a hand spelling comes out in exactly that spelling.
+  // A name with a hand spelling comes out in exactly that spelling, with its letters replaced.
   claim every entry in @entries, field in Field.all {
     if @rules.hand_spellings.find(@rules.lexicon, entry.address, field) is some(spelling) {
-      entry.row.name(entry.address, field) == spelling
+      entry.row.name(@rules.letters, entry.address, field) == @rules.letters.plain_words(spelling)
     }
   }
 
   // A name is never shortened into a neighbor's, nor a town's into another listed town's.
   claim every entry in @entries, other: Path {
-    if @gazetteer.lists(@rules.lexicon, other) { not passes_for(@rules.lexicon, entry, other) }
+    if @gazetteer.lists(@rules.lexicon, other) { not passes_for(@rules, entry, other) }
   }
   claim every entry in @entries {
-    not is_other_town(@rules, entry.address, path_shown(@rules.lexicon, entry.address, entry.row))
+    not is_other_town(@rules, entry.address, path_shown(@rules, entry.address, entry.row))
   }
 
   // Two delivery points never come out identical, even if their recipients are ignored.
@@ -77,7 +82,7 @@ pub type Directory {
   // A street is spelled one way within its town.
   claim every a in @entries, b in @entries {
     if street_of(@rules.lexicon, a.address) == street_of(@rules.lexicon, b.address) {
-      street_spelling(a) == street_spelling(b)
+      street_spelling(@rules.letters, a) == street_spelling(@rules.letters, b)
     }
   }
 
@@ -110,11 +115,11 @@ pub fn Directory.hand_spellings_used(self) -> Int {
   used.size
 }
 
-pub spec fn passes_for(lexicon: Lexicon, entry: Entry, other: Path) -> Bool {
+pub spec fn passes_for(rules: Rulebook, entry: Entry, other: Path) -> Bool {
   is_taken_for(
-    lexicon,
-    path_of(lexicon, entry.address),
-    path_shown(lexicon, entry.address, entry.row),
+    rules.lexicon,
+    path_of(rules.lexicon, entry.address),
+    path_shown(rules, entry.address, entry.row),
     other,
   )
 }
@@ -126,16 +131,17 @@ pub fn Directory.admit(edit self, take entry: Entry) {
 
   // An entry is only refused for a rule that it would break.
   claim if (old self).is_sound(entry)
-      and every other in old @entries { are_compatible(@rules.lexicon, other, entry) } {
+      and every other in old @entries { are_compatible(@rules, other, entry) } {
     succeeds
   }
 
   if not entry.row.fits(@rules.layout) { fail Refusal.too_long }
+  if not entry.row.is_plain(@rules.letters) { fail Refusal.listed_letter }
   if not entry.row.keeps_numbers(@rules, entry.address) { fail Refusal.number_shortened }
 
   street = street_of(@rules.lexicon, entry.address)
   if @by_street.get(street) is some(at)
-      and street_spelling(@entries[at]) != street_spelling(entry) {
+      and street_spelling(@rules.letters, @entries[at]) != street_spelling(@rules.letters, entry) {
     fail Refusal.street_respelled
   }
 
@@ -153,7 +159,7 @@ pub fn Directory.admit(edit self, take entry: Entry) {
 
   if not entry.row.has_approved_words(@rules, entry.address) { fail Refusal.unapproved_change }
 
-  shown = path_shown(@rules.lexicon, entry.address, entry.row)
+  shown = path_shown(@rules, entry.address, entry.row)
   if @gazetteer.is_misleading(@rules.lexicon, path_of(@rules.lexicon, entry.address), shown)
       or is_other_town(@rules, entry.address, shown) {
     fail Refusal.neighbors_name
@@ -168,19 +174,21 @@ pub fn Directory.admit(edit self, take entry: Entry) {
 
 spec fn Directory.is_sound(self, entry: Entry) -> Bool {
   Entry { address, row, .. } = entry
-  shown = path_shown(@rules.lexicon, address, row)
+  shown = path_shown(@rules, address, row)
   row.fits(@rules.layout)
+    and row.is_plain(@rules.letters)
     and row.keeps_numbers(@rules, address)
     and row.has_approved_words(@rules, address)
     and not @gazetteer.is_misleading(@rules.lexicon, path_of(@rules.lexicon, address), shown)
     and not is_other_town(@rules, address, shown)
 }
 
-spec fn are_compatible(lexicon: Lexicon, a: Entry, b: Entry) -> Bool {
+spec fn are_compatible(rules: Rulebook, a: Entry, b: Entry) -> Bool {
+  Rulebook { lexicon, letters, .. } = rules
   (place(a.row) != place(b.row) or point_of(lexicon, a.address) == point_of(lexicon, b.address))
     and (a.row != b.row or a.address.recipient == b.address.recipient)
     and (street_of(lexicon, a.address) != street_of(lexicon, b.address)
-      or street_spelling(a) == street_spelling(b))
+      or street_spelling(letters, a) == street_spelling(letters, b))
 }
 
 fn is_other_town(rules: Rulebook, address: Address, shown: Path) -> Bool {
@@ -209,7 +217,7 @@ fn street_of(lexicon: Lexicon, address: Address) -> (Words, Words) {
 }
 
 // The street field without its house number, and the spare fields that continue it.
-fn street_spelling(entry: Entry) -> (Text, List<Text>) {
-  name = entry.row.street.trim_prefix(entry.address.house_number).trim_start()
+fn street_spelling(letters: Letters, entry: Entry) -> (Text, List<Text>) {
+  name = entry.row.street.trim_prefix(letters.plain(entry.address.house_number)).trim_start()
   (name, entry.row.spares.filter(spare => spare.starts_with(Field.street.tag)))
 }

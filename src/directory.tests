@@ -2,7 +2,7 @@ import ./layout { Layout }
 import ./rulebook
 import ./samples { example_rules }
 
-const more_words = "[abbreviations]\nStreet = Str\n[optional words]\nHouse"
+const more_words = "[abbreviations]\nStreet = Str\n[optional words]\nHouse\n[letters]\nĂ = A"
 
 const lengths = Layout {
   recipient: 3,
@@ -88,6 +88,15 @@ test "one character or one spare field too many is refused" {
   expect refusal((edit entry) => entry.row.town += "X") == :too_long
   expect refusal((edit entry) => entry.row.spares = ["B:HOUSE"]) == :too_long
   expect refusal((edit entry) => entry.row.spares = ["B:HO", "R:LEE"]) == :too_long
+}
+
+test "a listed letter is refused in any field" {
+  expect refusal((edit entry) => entry.row.recipient = "ĂNN") == :listed_letter
+  expect refusal((edit entry) => entry.row.building = "ROSĂ") == :listed_letter
+  expect refusal((edit entry) => entry.row.unit = "ĂPT 2") == :listed_letter
+  expect refusal((edit entry) => entry.row.street = "12Ă HIGH ST") == :listed_letter
+  expect refusal((edit entry) => entry.row.town = "HĂM 12345") == :listed_letter
+  expect refusal((edit entry) => entry.row.spares = ["R:Ă"]) == :listed_letter
 }
 
 test "a number that isn't whole is refused" {

@@ -44,7 +44,7 @@ pub fn fit(rules: Rulebook, records: [Record]) -> Fitted {
   // No name is shortened into that of any other address, even one that's queued.
   claim every entry in result.directory.entries, record in records, other: Address {
     if may_stand_for(rules, record, other) {
-      not passes_for(rules.lexicon, entry, path_of(rules.lexicon, other))
+      not passes_for(rules, entry, path_of(rules.lexicon, other))
     }
   }
 
@@ -221,7 +221,7 @@ fn propose(rules: Rulebook, splits: [Split], guessed: Set<Address>) -> List<Prop
     if planned.problem is some(problem) {
       Proposal.queued(problem)
     } else {
-      Proposal.planned(planned.row())
+      Proposal.planned(planned.row(rules.letters))
     }
   })
 }

@@ -471,3 +471,44 @@ test "a town's neighbors are all the listed towns, under any of their names" {
   expect fitted(roomy, [address], by_hand: "town,Ashford,,Ash\ntown,Ham,,Ash")
     == [taken_for("town", "ASHFORD", "ASH", "HAM")]
 }
+
+const umlauts = "[letters]\nÄ = AE\nÖ = OE\nÜ = UE\nÉ = E\nÈ = E\n"
+
+test "a listed letter is replaced in each field, each number and each spare field" {
+  more_rules = "{umlauts}[towns]\nLübeck\n[postal codes]\nÖ999"
+  address = "Zoé Ağa Müller, Flat Ä, Rosé House, 12ü Süd Road, Lübeck Ö123"
+  expect fitted(Layout { ..roomy, recipient: 7, spare_count: 1 }, [address], more_rules)
+    == ["ZOE AĞA|ROSE HOUSE|FLAT AE|12UE SUED ROAD|LUEBECK OE123|R:MUELLER"]
+}
+
+test "a replacement counts at its full length, at each stage" {
+  (street, spare_count, found) = each(
+    (18, u8(0), "1UE OLD MUEHL ROAD|HAM 11111"),
+    (17, u8(1), "1UE OLD MUEHL RD|HAM 11111"),
+    (15, u8(1), "1UE OLD MUEHL|HAM 11111|S:ROAD"),
+    (15, u8(0), "1UE MUEHL ROAD|HAM 11111"),
+    (11, u8(0), "too_long: the street \"OLD MÜHL ROAD\" doesn't fit"),
+  )
+  expect fitted(Layout { ..roomy, street, spare_count }, ["1ü Old Mühl Road, Ham 11111"], umlauts)
+    == [found]
+}
+
+test "the word lists match a word with its accents, and their abbreviations are written plain" {
+  more_rules = "{umlauts}[abbreviations]\nSüdlich = Sü, Sd\n[optional words]\nPrès"
+  addresses = ["1 Südlich Rd, Ham 11111", "1 Près Elm Rd, Ham 11111", "1 Pres Oak Rd, Ham 11111"]
+  expect fitted(Layout { ..roomy, street: 8 }, addresses, more_rules) == [
+    "1 SUE RD|HAM 11111",
+    "1 ELM RD|HAM 11111",
+    "too_long: the street \"PRES OAK RD\" doesn't fit",
+  ]
+
+  // SD is the shorter of the two, once the Ü is replaced.
+  expect fitted(Layout { ..roomy, street: 7 }, ["1 Sü Rd, Ham 11111"], more_rules)
+    == ["1 SD RD|HAM 11111"]
+}
+
+test "a hand spelling covers a name with its accents, and is written plain" {
+  addresses = ["1 Mühl Road, Ham 11111", "1 Muehl Road, Ham 11111"]
+  expect fitted(roomy, addresses, umlauts, "street,Ham,Mühl Road,Mü Rd")
+    == ["1 MUE RD|HAM 11111", "1 MUEHL ROAD|HAM 11111"]
+}

@@ -4,6 +4,7 @@ import ./address { Address }
 import ./layout { Field }
 import ./lexicon { Lexicon }
 import ./row { Row }
+import ./rulebook { Rulebook }
 import ./words { Words }
 
 // The readings of an address's names, from the outermost in.
@@ -28,15 +29,19 @@ pub fn path_of(lexicon: Lexicon, address: Address) -> Path {
 }
 
 // What someone who saw only the row would take its names for.
-pub fn path_shown(lexicon: Lexicon, address: Address, row: Row) -> Path {
+pub fn path_shown(rules: Rulebook, address: Address, row: Row) -> Path {
   Path {
-    town: lexicon.reading(:town, row.name(address, :town)),
-    street: lexicon.reading(:street, row.name(address, :street)),
+    town: name_shown(rules, address, row, :town),
+    street: name_shown(rules, address, row, :street),
     house_number: address.house_number,
-    building: lexicon.reading(:building, row.name(address, :building)),
-    unit: lexicon.reading(:unit, row.name(address, :unit)),
-    recipient: lexicon.reading(:recipient, row.name(address, :recipient)),
+    building: name_shown(rules, address, row, :building),
+    unit: name_shown(rules, address, row, :unit),
+    recipient: name_shown(rules, address, row, :recipient),
   }
+}
+
+fn name_shown(rules: Rulebook, address: Address, row: Row, field: Field) -> Words {
+  rules.lexicon.reading(field, row.name(rules.letters, address, field))
 }
 
 // Whether a row for `own` shows, in place of one of its names, that of a neighbor. Neighbors are

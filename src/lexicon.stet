@@ -1,6 +1,7 @@
 // The word lists, and what they say about a name: what its abbreviations stand for, and how each
 // of its words may be shortened.
 import ./layout { Field }
+import ./letters { Letters }
 import ./words { Words, is_label, is_letter }
 
 // An approved way to shorten a word. `text` is empty if it removes the word. Of two changes, the
@@ -51,6 +52,12 @@ pub fn Lexicon.is_marker(self, field: Field, word: Str) -> Bool {
 // The words that have this one listed as an abbreviation.
 pub fn Lexicon.full_words(self, field: Field, word: Str) -> [Text] {
   @fields[Int(field)].full_words.get(word) else []
+}
+
+// Whether any abbreviation that's listed for the word passes the test.
+pub fn Lexicon.any_abbreviation(self, field: Field, word: Str, passes: fn(Str) -> Bool) -> Bool {
+  @fields[Int(field)].changes.get(word) is some(changes)
+    and changes.any(change => not change.text.is_empty() and passes(change.text))
 }
 
 // Whether `form` is the word itself, or is listed as its abbreviation.
@@ -116,10 +123,10 @@ pub fn Lexicon.is_fixed(self, field: Field, word: Str) -> Bool {
 }
 
 // The ways to shorten a word that was written as `word`, and stands for `full`.
-pub fn Lexicon.changes(self, field: Field, word: Str, full: Str) -> List<Change> {
+pub fn Lexicon.changes(self, letters: Letters, field: Field, word: Str, full: Str) -> List<Change> {
   if @is_fixed(field, word) { return [] }
   changes = @fields[Int(field)].changes.get(full) else return []
-  changes.filter(change => change.text.char_count() < word.char_count())
+  changes.filter(change => letters.length(change.text) < letters.length(word))
 }
 
 // Spells out each abbreviation whose meaning is clear. Two names are the same name if they have

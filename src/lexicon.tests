@@ -55,9 +55,10 @@ test "a letter that names a street, a block or a flat isn't an abbreviation" {
 test "a recipient is taken as written" { expect read(:recipient, "St John") == "ST JOHN" }
 
 test "a word may be changed to what's approved and shorter, unless it's a unit's number" {
-  lexicon = sample()
-  expect lexicon.changes(:street, "UPPER", "UPPER").map(change => change.text) == ["UP", ""]
-  expect lexicon.changes(:street, "STR", "STREET").map(change => change.text) == ["ST"]
-  expect lexicon.changes(:unit, "UPPER", "UPPER").is_empty()
-  expect lexicon.changes(:street, "1ST", "FIRST").is_empty()
+  (lexicon, letters) = (sample(), Letters.new())
+  expect lexicon.changes(letters, :street, "UPPER", "UPPER").map(change => change.text)
+    == ["UP", ""]
+  expect lexicon.changes(letters, :street, "STR", "STREET").map(change => change.text) == ["ST"]
+  expect lexicon.changes(letters, :unit, "UPPER", "UPPER").is_empty()
+  expect lexicon.changes(letters, :street, "1ST", "FIRST").is_empty()
 }

@@ -34,7 +34,7 @@ test "a town gets its official name" {
 test "a town is known by every abbreviation that the program may write for it" {
   rules = rulebook.parse(example_rules + "[towns]\nGreat North Saint Ham East\nHam South")
   for _, town in rules.towns {
-    for candidate in spellings.candidates(rules.lexicon, rules.layout, :town, town) {
+    for candidate in spellings.candidates(rules, :town, town) {
       if candidate.cost.removed > 0 or not candidate.spelling.spares.is_empty() { continue }
       var lines = words.lines_of("x, {candidate.spelling.text}")
       expect take_town(rules, edit lines) == town and lines == [["X"]]

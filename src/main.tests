@@ -130,9 +130,9 @@ fn with_files(listed: Str, spellings: Str, rules: Str, scene: fn()) {
 }
 
 // Checks what's printed and the rows of fitted.csv, and that names.csv gives the same run again.
-fn check_hand_run(stdout: Str, rows: [Str]) {
+fn check_hand_run(stdout: Str, rows: [Text]) {
   expect run_command(hand_command) == CommandResult { stdout }
-  expect (read_file("out/fitted.csv") else "").lines()[1..] == rows
+  expect rows_of("out/fitted.csv") == rows
   expect run_command("a.csv --rules rules.txt --out again --spellings out/names.csv")
     == CommandResult { stdout }
   for name in ["fitted", "queue", "names"] {
@@ -329,5 +329,59 @@ test "a second replacement, or one for a plain letter, refuses the rules" with s
   with_files(accented, "", "{letter_rules}\n[letters]\n{lines}", () => {
     expect run_command(plain_command) == refused(2, "rules.txt, {message}")
     expect read_file("out/fitted.csv") is none
+  })
+}
+
+const letter_lines = "\n[letters]\nÉ = E\nü = ue\nÜ = UE\nß = SS\n"
+
+fn rows_of(path: Str) -> List<Text> {
+  (read_file(path) else "").lines()[1..].map(line => copy line)
+}
+
+test "listed letters are written plain, and the queue and worksheet keep them" with scenarios {
+  with_files(accented, "", letter_rules + letter_lines, () => {
+    expect run_command(plain_command)
+      == CommandResult { stdout: "3 fitted, 2 queued for hand editing\n" }
+    expect rows_of("out/fitted.csv") == [
+      "1,ZOE MUELLER,,,4 MILL ROAD,HAM TW10 5EE",
+      "3,,,,12 GRUENMUEHLEN RD,HAM TW10 5EE",
+      "5,,,,12 SØLVBJØRNEN WAY,HAM TW10 5EE",
+    ]
+    expect rows_of("out/queue.csv")[0].contains("12 Grünmühlen Way, Ham TW10 5EE")
+    expect rows_of("out/names.csv")
+      == ["street,HAM,GRÜNMÜHLEN WAY,,1", "street,HAM,SÜDBRÜCKEN WAY,,1"]
+  })
+}
+
+test "those addresses all fit without the section, or with a spare field" with scenarios {
+  (more_rules, row) = each(
+    ("", "2,,,,12 GRÜNMÜHLEN WAY,HAM TW10 5EE"),
+    ("\n[fields]\nspare = 16{letter_lines}", "2,,,,12 GRUENMUEHLEN,HAM TW10 5EE,S:WAY"),
+  )
+  with_files(accented, "", letter_rules + more_rules, () => {
+    expect run_command(plain_command)
+      == CommandResult { stdout: "5 fitted, 0 queued for hand editing\n" }
+    expect rows_of("out/fitted.csv")[1] == row
+  })
+}
+
+test "hand spellings are written plain, but ids aren't, and towns match as before" with scenarios {
+  listed = """
+    1,"4 Featherstonehaugh Way, Ham TW10 5EE"
+    2,"12 Featherstonehaugh Way, Ham TW10 5EE"
+    É3,"1 Mill Road, Orléans TW11 5EE"
+    4,"2 Mill Road, Orleans TW11 5EE"
+    """
+  spellings = """
+    street,Ham,Featherstonehaugh Way,Fthrstnhügh Way
+    street,Orléans,Mill Road,Mll Rd
+    """
+  with_files(listed, spellings, letter_rules + letter_lines, () => {
+    check_hand_run("2 fitted, 2 queued for hand editing\n2 of 2 hand spellings used\n", [
+      "1,,,,4 FTHRSTNHUEGH WAY,HAM TW10 5EE",
+      "É3,,,,1 MLL RD,ORLEANS TW11 5EE",
+    ])
+    expect rows_of("out/names.csv")
+      == ["street,HAM,FEATHERSTONEHAUGH WAY,FTHRSTNHÜGH WAY,1", "street,ORLÉANS,MILL ROAD,MLL RD,0"]
   })
 }

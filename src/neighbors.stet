@@ -4,6 +4,7 @@ import ./layout { Field, Layout }
 import ./lexicon { Lexicon }
 import ./matching
 import ./problem { Problem }
+import ./rulebook { Rulebook }
 import ./spellings { Candidate, Spelling }
 import ./words { Words }
 
@@ -33,14 +34,8 @@ pub type Round =
 type Option { candidate: Candidate, served: Int, resembles: Size? = none }
 
 // Returns an outcome for each room of each name.
-pub fn spell(
-  lexicon: Lexicon,
-  layout: Layout,
-  field: Field,
-  names: [Name],
-  round: Round,
-) -> List<List<Outcome>> {
-  var options = names.map(name => ranked_options(lexicon, layout, field, name, round))
+pub fn spell(rules: Rulebook, field: Field, names: [Name], round: Round) -> List<List<Outcome>> {
+  var options = names.map(name => ranked_options(rules, field, name, round))
 
   // A name's own reading is kept for it, even if it turns out not to fit.
   var holders = Map<Text, Size>()
@@ -49,8 +44,8 @@ pub fn spell(
     for alias in name.aliases { holders[alias] = at }
   }
 
-  mark_look_alikes(lexicon, field, holders, edit options)
-  settle_hand_spellings(lexicon, field, names, edit holders, edit options)
+  mark_look_alikes(rules.lexicon, field, holders, edit options)
+  settle_hand_spellings(rules, field, names, edit holders, edit options)
   if round != :each_alone { share_readings(options, edit holders) }
 
   List.filled_by(names.size, at => {
@@ -59,7 +54,7 @@ pub fn spell(
       if usable.first_where(option => room.holds(option.candidate.spelling)) is some(option) {
         Outcome.spelled(option.candidate.spelling)
       } else {
-        Outcome.queued(explain(layout, field, names, at, options[at], holders, room))
+        Outcome.queued(explain(rules.layout, field, names, at, options[at], holders, room))
       }
     })
   })
@@ -88,15 +83,16 @@ fn mark_look_alikes(
 // Keeps each hand spelling from the automatic ones, unless it clashes with a neighbor's name or
 // hand spelling. That doesn't depend on the room for it, so every round comes to the same answer.
 fn settle_hand_spellings(
-  lexicon: Lexicon,
+  rules: Rulebook,
   field: Field,
   names: [Name],
   edit holders: Map<Text, Size>,
   edit options: [List<Option>],
 ) {
+  lexicon = rules.lexicon
   var users_by_reading = Map<Words, List<Size>>()
   for at, name in names {
-    spelling = name.by_hand else continue
+    spelling = rules.letters.plain_words(name.by_hand else continue)
     users_by_reading.get_or_insert(lexicon.reading(field, spelling), []).push(at)
   }
 
@@ -172,23 +168,19 @@ fn Room.holds(self, spelling: Spelling) -> Bool {
 
 // Returns the options that serve any address, best first. Serving more addresses comes before the
 // stages, so one long house number can shorten a street for everyone on it.
-fn ranked_options(
-  lexicon: Lexicon,
-  layout: Layout,
-  field: Field,
-  name: Name,
-  round: Round,
-) -> List<Option> {
+fn ranked_options(rules: Rulebook, field: Field, name: Name, round: Round) -> List<Option> {
   as_written = Spelling { text: name.written.join(" ") }
-  if name.by_hand is none and name.rooms.all(room => room.holds(as_written)) {
+  if name.by_hand is none
+      and rules.letters.plain(as_written.text) == as_written.text
+      and name.rooms.all(room => room.holds(as_written)) {
     candidate = Candidate { spelling: as_written, reading: name.reading }
     return [Option { candidate, served: name.rooms.size }]
   }
 
   candidates = if name.by_hand is some(spelling) {
-    spellings.placements(lexicon, layout, field, spelling)
+    spellings.placements(rules, field, spelling)
   } else {
-    spellings.candidates(lexicon, layout, field, name.written)
+    spellings.candidates(rules, field, name.written)
   }
 
   var options = List<Option>()

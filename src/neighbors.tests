@@ -10,8 +10,8 @@ fn outcomes(field: Field, typed: [(Str, List<Int>)]) -> List<Text> {
     Name { written, reading, rooms: lengths.map(length => Room { length }) }
   })
 
-  no_spares = Layout { ..rules.layout, spare_count: 0 }
-  spell(rules.lexicon, no_spares, field, names, :by_stage).flatten().map(outcome => {
+  no_spares = Rulebook { ..rules, layout: Layout { ..rules.layout, spare_count: 0 } }
+  spell(no_spares, field, names, :by_stage).flatten().map(outcome => {
     match outcome {
       :spelled(spelling) => spelling.text
       :queued(problem) => "{problem.reason.name}: {problem.detail}"

@@ -4,7 +4,8 @@
 // and the recipients there. Two different addresses part at some branch, so they come out different
 // if the names at every branch do. And a street is one node of the tree, so it has one spelling.
 import ./address { Address, LocalName }
-import ./layout { Field, Layout }
+import ./layout { Field }
+import ./letters { Letters }
 import ./lexicon { Lexicon }
 import ./neighbors { Name, Room, Round }
 import ./problem { Problem }
@@ -37,13 +38,13 @@ fn Plan.reading(self, field: Field) -> Str { @readings[Int(field)] }
 
 fn Plan.spelling(self, field: Field) -> read Spelling { @spellings[Int(field)] }
 
-pub fn Plan.row(self) -> Row {
+pub fn Plan.row(self, letters: Letters) -> Row {
   Row {
     recipient: @spelling(:recipient).text,
     building: @spelling(:building).text,
     unit: @spelling(:unit).text,
-    street: spaced(@address.house_number, @spelling(:street).text),
-    town: spaced(@spelling(:town).text, @address.postal_code),
+    street: spaced(letters.plain(@address.house_number), @spelling(:street).text),
+    town: spaced(@spelling(:town).text, letters.plain(@address.postal_code)),
     spares: outermost_first.flat_map(field => @spelling(field).spares),
   }
 }
@@ -96,13 +97,13 @@ fn spell_field(rules: Rulebook, edit plans: [Plan], order: [Int], field: Field, 
     var names = List.filled_by(groups.size, at => Name {
       written: fullest(plans, groups[at], field),
       reading: plans[groups[at][0]].reading(field),
-      rooms: active[at].map(member => plans[member].room(rules.layout, field)),
+      rooms: active[at].map(member => plans[member].room(rules, field)),
       by_hand: rules.hand_spellings.find(rules.lexicon, plans[groups[at][0]].address, field),
     })
 
     if field == :town { add_listed_towns(rules, edit names) }
 
-    for at, outcomes in neighbors.spell(rules.lexicon, rules.layout, field, names, round) {
+    for at, outcomes in neighbors.spell(rules, field, names, round) {
       for member, outcome in outcomes {
         edit plan = plans[active[at][member]]
         match outcome {
@@ -141,7 +142,7 @@ fn fullest(plans: [Plan], group: [Int], field: Field) -> List<Text> {
   plans[best].address.name(field).list()
 }
 
-fn Plan.room(self, layout: Layout, field: Field) -> Room {
+fn Plan.room(self, rules: Rulebook, field: Field) -> Room {
   number = match field {
     :street => @address.house_number[..]
     :town => @address.postal_code[..]
@@ -150,8 +151,8 @@ fn Plan.room(self, layout: Layout, field: Field) -> Room {
 
   used_by_others = @spellings.sum(each_one => each_one.spares.size) - @spelling(field).spares.size
   Room {
-    length: layout.length(field),
-    number_length: number.char_count(),
-    spares: layout.spare_count - used_by_others,
+    length: rules.layout.length(field),
+    number_length: rules.letters.length(number),
+    spares: rules.layout.spare_count - used_by_others,
   }
 }

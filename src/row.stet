@@ -5,6 +5,7 @@
 import unicode
 import ./address { Address }
 import ./layout { Field, Layout }
+import ./letters { Letters }
 import ./lexicon { Lexicon }
 import ./rulebook { Rulebook }
 import ./words { Words }
@@ -29,14 +30,25 @@ pub fn Row.fits(self, layout: Layout) -> Bool {
     and @spares.all(spare => spare.char_count() <= layout.spare)
 }
 
+// Whether no field has a listed letter.
+pub fn Row.is_plain(self, letters: Letters) -> Bool {
+  [@recipient[..], @building, @unit, @street, @town].all(text => lacks_listed(letters, text))
+    and @spares.all(spare => lacks_listed(letters, spare))
+}
+
+// A letter from A to Z can't be listed.
+fn lacks_listed(letters: Letters, text: Str) -> Bool {
+  text.is_ascii() or letters.replacements.all((letter, _) => not text.contains(letter))
+}
+
 // Reads a name back from its field and its spare fields, without the house number or postal code.
-pub fn Row.name(self, address: Address, field: Field) -> Words {
+pub fn Row.name(self, letters: Letters, address: Address, field: Field) -> Words {
   text = match field {
     :recipient => @recipient[..]
     :building => @building[..]
     :unit => @unit[..]
-    :street => @street.trim_prefix(address.house_number)
-    :town => @town.trim_suffix(address.postal_code)
+    :street => @street.trim_prefix(letters.plain(address.house_number))
+    :town => @town.trim_suffix(letters.plain(address.postal_code))
   }
 
   var name = Words()
@@ -52,12 +64,16 @@ pub fn Row.name(self, address: Address, field: Field) -> Words {
 // Each number has to be there as whole words, so 12 doesn't pass for 1, nor 112 for 12. That goes
 // for the numbers inside names too, since a carrier goes by those of 4 ROSE COURT and PO BOX 123.
 pub fn Row.keeps_numbers(self, rules: Rulebook, address: Address) -> Bool {
-  (address.house_number.is_empty() or "{@street} ".starts_with("{address.house_number} "))
-    and (address.postal_code.is_empty() or " {@town}".ends_with(" {address.postal_code}"))
+  letters = rules.letters
+  (address.house_number.is_empty()
+      or "{@street} ".starts_with("{letters.plain(address.house_number)} "))
+    and (address.postal_code.is_empty()
+      or " {@town}".ends_with(" {letters.plain(address.postal_code)}"))
     and Field.all.all(field => {
       is_by_hand = rules.hand_spellings.find(rules.lexicon, address, field) is not none
       numbers = numbers_in(rules.lexicon, field, address.name(field), is_by_hand)
-      numbers.is_empty() or has_in_order(@name(address, field), numbers)
+      numbers.is_empty()
+        or has_in_order(@name(letters, address, field), letters.plain_words(numbers))
     })
 }
 
@@ -116,49 +132,53 @@ fn has_in_order(words: [Text], wanted: [Text]) -> Bool {
 
 // The row says what the address does, with nothing added, and only the changes that are approved.
 // It's compared with each name's reading, since an address may have RD where its row has ROAD.
-// A name that has a hand spelling has to be written as exactly that.
+// A name that has a hand spelling has to be written as exactly that, but for its listed letters.
 pub fn Row.has_approved_words(self, rules: Rulebook, address: Address) -> Bool {
   @spares.all(spare => Field.all.any(field => spare.starts_with(field.tag)))
     and Field.all.all(field => {
-      written = @name(address, field)
+      written = @name(rules.letters, address, field)
       if rules.hand_spellings.find(rules.lexicon, address, field) is some(spelling) {
-        return written == spelling
+        return written == rules.letters.plain_words(spelling)
       }
 
-      can_shorten(rules.lexicon, field, rules.lexicon.reading(field, address.name(field)), written)
+      can_shorten(rules, field, rules.lexicon.reading(field, address.name(field)), written)
     })
 }
 
+// Whether `form` is the word or one of its abbreviations, with the listed letters replaced.
+fn is_form_of(rules: Rulebook, field: Field, form: Str, word: Str) -> Bool {
+  form == rules.letters.plain(word)
+    or rules.lexicon.any_abbreviation(field, word, short => form == rules.letters.plain(short))
+}
+
 // Each word of the name is kept, abbreviated as the lists allow, or removed because it's optional.
-spec fn is_shortening(lexicon: Lexicon, field: Field, name: [Text], written: [Text]) -> Bool {
+spec fn is_shortening(rules: Rulebook, field: Field, name: [Text], written: [Text]) -> Bool {
   word = name.last() else return written.is_empty()
   before = name[..name.size - 1]
-  if lexicon.is_optional(field, word) and is_shortening(lexicon, field, before, written) {
+  if rules.lexicon.is_optional(field, word) and is_shortening(rules, field, before, written) {
     return true
   }
 
   form = written.last() else return false
-  lexicon.stands_for(field, form, word)
-    and is_shortening(lexicon, field, before, written[..written.size - 1])
+  is_form_of(rules, field, form, word)
+    and is_shortening(rules, field, before, written[..written.size - 1])
 }
 
 // Pairing the words off from the left isn't enough, since two words can share an abbreviation.
-fn can_shorten(lexicon: Lexicon, field: Field, name: [Text], written: [Text]) -> Bool {
-  claim result == is_shortening(lexicon, field, name, written)
+fn can_shorten(rules: Rulebook, field: Field, name: [Text], written: [Text]) -> Bool {
+  claim result == is_shortening(rules, field, name, written)
 
   // Whether the words so far can account for the first 0, 1, 2 and so on of the written ones.
   var reached = List.filled_by(written.size + 1, count => count == 0)
   for at, word in name {
     invariant every count in 0..=written.size {
-      reached[count] == is_shortening(lexicon, field, name[..at], written[..count])
+      reached[count] == is_shortening(rules, field, name[..at], written[..count])
     }
 
-    is_optional = lexicon.is_optional(field, word)
+    is_optional = rules.lexicon.is_optional(field, word)
     reached = List.filled_by(reached.size, count => {
       (is_optional and reached[count])
-        or (count > 0
-          and reached[count - 1]
-          and lexicon.stands_for(field, written[count - 1], word))
+        or (count > 0 and reached[count - 1] and is_form_of(rules, field, written[count - 1], word))
     })
   }
 

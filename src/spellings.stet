@@ -1,10 +1,13 @@
 // Lists the ways in which one name can be written in its field and the spare fields.
 import ./layout { Field, Layout }
+import ./letters { Letters }
 import ./lexicon { Change, Lexicon }
 import ./pieces { runs_into_number }
+import ./rulebook { Rulebook }
 import ./words { Words, spaced }
 
-// `text` goes in the name's own field. Each of `spares` begins with that field's tag.
+// `text` goes in the name's own field. Each of `spares` begins with that field's tag. Their
+// listed letters are replaced already.
 pub data Spelling { text: Text = "", spares: List<Text> = [] }
 
 // What was done to a name's words. `rank` adds up the ranks of those changes.
@@ -13,7 +16,8 @@ pub data Cost { removed: Int = 0, abbreviated: Int = 0, rank: Int = 0 }
 // `reading` is the name that someone who saw this spelling would take it for.
 pub data Candidate { spelling: Spelling, reading: Text, cost: Cost = Cost {} }
 
-type Draft { text: Text, cost: Cost }
+// `text` still has its listed letters, and `length` is what it takes once they're replaced.
+type Draft { text: Text, length: Int, cost: Cost }
 
 // A name with n words that can change has 2^n drafts or more, so only the best of each length are
 // kept. The shortest is always among them, so this can't make a name too long. At worst it leaves
@@ -26,9 +30,10 @@ pub fn Candidate.stage_order(self) -> (Int, Int, Int, Int, Int) {
   (@cost.removed, @spelling.spares.size, @cost.abbreviated, @cost.rank, -@spelling.text.size)
 }
 
-pub fn candidates(lexicon: Lexicon, layout: Layout, field: Field, name: [Text]) -> List<Candidate> {
+pub fn candidates(rules: Rulebook, field: Field, name: [Text]) -> List<Candidate> {
+  lexicon = rules.lexicon
   var found = List<Candidate>()
-  for draft in drafts(lexicon, layout, field, name) {
+  for draft in drafts(rules, field, name) {
     kept: Words = draft.text.words().map(word => copy word)
     if draft.cost.removed > 0 and not is_still_a_name(lexicon, field, kept) { continue }
 
@@ -39,7 +44,7 @@ pub fn candidates(lexicon: Lexicon, layout: Layout, field: Field, name: [Text]) 
       continue
     }
 
-    found.append(placements(lexicon, layout, field, kept, draft.cost))
+    found.append(placements(rules, field, kept, draft.cost))
   }
 
   found
@@ -47,18 +52,18 @@ pub fn candidates(lexicon: Lexicon, layout: Layout, field: Field, name: [Text]) 
 
 // The ways to share just these words between the name's field and the spare fields.
 pub fn placements(
-  lexicon: Lexicon,
-  layout: Layout,
+  rules: Rulebook,
   field: Field,
   kept: [Text],
   cost: Cost = Cost {},
 ) -> List<Candidate> {
-  reading = lexicon.reading(field, kept).join(" ")
+  plain = rules.letters.plain_words(kept)
+  reading = rules.lexicon.reading(field, plain).join(" ")
   var found = List<Candidate>()
-  for count in 0..=kept.size {
-    text = kept[..count].join(" ")
-    if text.char_count() > layout.length(field) { break }
-    spares = fill_spares(layout, field, kept[count..]) else continue
+  for count in 0..=plain.size {
+    text = plain[..count].join(" ")
+    if text.char_count() > rules.layout.length(field) { break }
+    spares = fill_spares(rules.layout, field, plain[count..]) else continue
     found.push(Candidate { spelling: Spelling { text, spares }, reading, cost })
   }
 
@@ -70,36 +75,41 @@ fn is_still_a_name(lexicon: Lexicon, field: Field, kept: [Text]) -> Bool {
   kept.any(word => field == :unit or not lexicon.marks(field, word))
 }
 
-fn drafts(lexicon: Lexicon, layout: Layout, field: Field, name: [Text]) -> List<Draft> {
+fn drafts(rules: Rulebook, field: Field, name: [Text]) -> List<Draft> {
+  Rulebook { lexicon, layout, letters, .. } = rules
   room = i128(layout.length(field)) + i128(layout.spare) * i128(layout.spare_count)
   reading = lexicon.reading(field, name)
-  var so_far: List<Draft> = [Draft { text: "", cost: Cost {} }]
+  var so_far: List<Draft> = [Draft { text: "", length: 0, cost: Cost {} }]
   for at, word in name {
-    changes = lexicon.changes(field, word, reading[at])
+    changes = lexicon.changes(letters, field, word, reading[at])
     var next = List<Draft>()
     for draft in so_far {
-      next.push(Draft { text: spaced(draft.text, word), cost: draft.cost })
-      for change in changes { next.push(draft.with_change(change)) }
+      next.push(Draft.new(letters, spaced(draft.text, word), draft.cost))
+      for change in changes { next.push(draft.with_change(letters, change)) }
     }
 
-    next.retain(draft => draft.text.char_count() <= room)
+    next.retain(draft => draft.length <= room)
     so_far = best_of_each_length(next)
   }
 
   so_far
 }
 
-fn Draft.with_change(self, change: Change) -> Draft {
+fn Draft.new(letters: Letters, take text: Text, cost: Cost) -> Draft {
+  Draft { length: letters.length(text), text, cost }
+}
+
+fn Draft.with_change(self, letters: Letters, change: Change) -> Draft {
   var cost = Cost { ..@cost, rank: @cost.rank + change.rank }
   if change.text.is_empty() { cost.removed += 1 } else { cost.abbreviated += 1 }
-  Draft { text: spaced(@text, change.text), cost }
+  Draft.new(letters, spaced(@text, change.text), cost)
 }
 
 fn best_of_each_length(take all: List<Draft>) -> List<Draft> {
   all.sort_by(draft => (draft.cost.removed, draft.cost.abbreviated, draft.cost.rank))
   var best = List<Draft>(), seen = Set<Text>(), counts = Map<Int, Int>()
   for draft in take all {
-    edit count = counts.get_or_insert(draft.text.char_count(), 0)
+    edit count = counts.get_or_insert(draft.length, 0)
     if count < drafts_per_length and seen.add(draft.text) {
       count += 1
       best.push(draft)

@@ -13,7 +13,7 @@ fn ranked(field: Field, name: Str, length: Int, spare_count: u8 = 0) -> List<Tex
     spare_count,
   }
 
-  candidates(rulebook.parse(example_rules).lexicon, layout, field, words.words_of(name))
+  candidates(Rulebook { ..rulebook.parse(example_rules), layout }, field, words.words_of(name))
     .sorted_by(candidate => candidate.stage_order())
     .map(candidate => ([candidate.spelling.text].list() + candidate.spelling.spares).join("|"))
 }
