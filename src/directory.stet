@@ -61,7 +61,7 @@ pub type Directory {
 
   // A name is never shortened into a neighbor's, nor a town's into another listed town's.
   claim every entry in @entries, other: Path {
-    if @gazetteer.lists(@rules.lexicon, other) { not passes_for(@rules, entry, other) }
+    if @gazetteer.lists(@rules, other) { not passes_for(@rules, entry, other) }
   }
   claim every entry in @entries {
     not is_other_town(@rules, entry.address, path_shown(@rules, entry.address, entry.row))
@@ -117,7 +117,7 @@ pub fn Directory.hand_spellings_used(self) -> Int {
 
 pub spec fn passes_for(rules: Rulebook, entry: Entry, other: Path) -> Bool {
   is_taken_for(
-    rules.lexicon,
+    rules,
     path_of(rules.lexicon, entry.address),
     path_shown(rules, entry.address, entry.row),
     other,
@@ -160,7 +160,7 @@ pub fn Directory.admit(edit self, take entry: Entry) {
   if not entry.row.has_approved_words(@rules, entry.address) { fail Refusal.unapproved_change }
 
   shown = path_shown(@rules, entry.address, entry.row)
-  if @gazetteer.is_misleading(@rules.lexicon, path_of(@rules.lexicon, entry.address), shown)
+  if @gazetteer.is_misleading(@rules, path_of(@rules.lexicon, entry.address), shown)
       or is_other_town(@rules, entry.address, shown) {
     fail Refusal.neighbors_name
   }
@@ -179,7 +179,7 @@ spec fn Directory.is_sound(self, entry: Entry) -> Bool {
     and row.is_plain(@rules.letters)
     and row.keeps_numbers(@rules, address)
     and row.has_approved_words(@rules, address)
-    and not @gazetteer.is_misleading(@rules.lexicon, path_of(@rules.lexicon, address), shown)
+    and not @gazetteer.is_misleading(@rules, path_of(@rules.lexicon, address), shown)
     and not is_other_town(@rules, address, shown)
 }
 
@@ -192,7 +192,8 @@ spec fn are_compatible(rules: Rulebook, a: Entry, b: Entry) -> Bool {
 }
 
 fn is_other_town(rules: Rulebook, address: Address, shown: Path) -> Bool {
-  rules.towns.get(shown.town) is some(town) and town != address.town
+  (rules.towns.get(shown.town) is some(town) and town != address.town)
+    or (rules.plain_towns.get(shown.town) is some(towns) and not towns.has(address.town))
 }
 
 // The row without its recipient.

@@ -2,7 +2,8 @@ import ./layout { Layout }
 import ./rulebook
 import ./samples { example_rules }
 
-const more_words = "[abbreviations]\nStreet = Str\n[optional words]\nHouse\n[letters]\nĂ = A"
+const more_words =
+  "[abbreviations]\nStreet = Str\n[optional words]\nHouse\n[letters]\nĂ = A\n[towns]\nRăy"
 
 const lengths = Layout {
   recipient: 3,
@@ -42,10 +43,7 @@ fn ann() -> Entry {
 fn refusal(change: fn(edit Entry)) -> Refusal? {
   rules = Rulebook { ..rulebook.parse(example_rules + more_words), layout: lengths }
   var names = Gazetteer.new(), entry = ann()
-  names.add(rules.lexicon, path_of(rules.lexicon, Address {
-    ..entry.address,
-    street: ["MILL", "ROAD"],
-  }))
+  names.add(rules, path_of(rules.lexicon, Address { ..entry.address, street: ["MILL", "ROAD"] }))
 
   var directory = Directory.new(rules, names)
   directory.admit(entry) catch _ { panic("Ann's own entry is valid") }
@@ -133,6 +131,13 @@ test "a row with the name of a neighbor is refused, though that one has no row" 
     entry.address.town = ["THE", "HAM"]
     entry.address.postal_code = "12346"
     entry.row.town = "HAM 12346"
+  }) == :neighbors_name
+}
+
+test "a row with the plain name of another town is refused" {
+  expect refusal((edit entry) => {
+    entry.address.town = ["THE", "RAY"]
+    entry.row.town = "RAY 12345"
   }) == :neighbors_name
 }
 

@@ -55,9 +55,7 @@ pub fn fit(rules: Rulebook, records: [Record]) -> Fitted {
 
   // Whatever a record may stand for is listed, either as its parts or as a guess.
   prove every at, record in records, other: Address {
-    if may_stand_for(rules, record, other) {
-      names.lists(rules.lexicon, path_of(rules.lexicon, other))
-    }
+    if may_stand_for(rules, record, other) { names.lists(rules, path_of(rules.lexicon, other)) }
   } by {
     prove if splits[at] is :parts(parts) { parts == other }
     prove if splits[at] is :unsplit(_) { guessed.has(other) }
@@ -171,26 +169,26 @@ fn guess_all(rules: Rulebook, records: [Record], splits: [Split]) -> Set<Address
 
 fn list_names(rules: Rulebook, splits: [Split], guessed: Set<Address>) -> Gazetteer {
   claim every split in splits {
-    if split is :parts(parts) { result.lists(rules.lexicon, path_of(rules.lexicon, parts)) }
+    if split is :parts(parts) { result.lists(rules, path_of(rules.lexicon, parts)) }
   }
 
-  claim every guess in guessed { result.lists(rules.lexicon, path_of(rules.lexicon, guess)) }
+  claim every guess in guessed { result.lists(rules, path_of(rules.lexicon, guess)) }
 
   var names = Gazetteer.new()
   for at, split in splits {
     invariant every done in splits[..at] {
-      if done is :parts(parts) { names.lists(rules.lexicon, path_of(rules.lexicon, parts)) }
+      if done is :parts(parts) { names.lists(rules, path_of(rules.lexicon, parts)) }
     }
 
-    if split is :parts(parts) { names.add(rules.lexicon, path_of(rules.lexicon, parts)) }
+    if split is :parts(parts) { names.add(rules, path_of(rules.lexicon, parts)) }
   }
 
   for guess in guessed {
     invariant every done in guessed {
-      _rest.has(done) or names.lists(rules.lexicon, path_of(rules.lexicon, done))
+      _rest.has(done) or names.lists(rules, path_of(rules.lexicon, done))
     }
 
-    names.add(rules.lexicon, path_of(rules.lexicon, guess))
+    names.add(rules, path_of(rules.lexicon, guess))
   }
 
   names

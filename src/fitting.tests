@@ -512,3 +512,74 @@ test "a hand spelling covers a name with its accents, and is written plain" {
   expect fitted(roomy, addresses, umlauts, "street,Ham,Mühl Road,Mü Rd")
     == ["1 MUE RD|HAM 11111", "1 MUEHL ROAD|HAM 11111"]
 }
+
+fn plain_clash(field: Str, name: Str, rival: Str) -> Text {
+  "clash: the {field} \"{name}\" would be taken for \"{rival}\" once letters are replaced"
+}
+
+test "a plain name stays with the neighbor that's typed that way, even if that one is queued" {
+  (field, name, address) = each(
+    ("recipient", "MÜLLER", "MÜLLER, 1 High St, Ham"),
+    ("building", "MÜLLER HOUSE", "MÜLLER HOUSE, 1 High St, Ham"),
+    ("unit", "ROOM 1Ü", "ROOM 1Ü, 1 High St, Ham"),
+    ("street", "MÜLLER ROAD", "1 MÜLLER ROAD, Ham"),
+  )
+  (rival, plain) = (name.replace("Ü", "UE"), address.replace("Ü", "UE"))
+  clash = plain_clash(field, name, rival)
+  found = fitted(roomy, ["{address} 11111", "{address} 11111", "{plain} 22222"], umlauts)
+  expect found[..2] == [clash, clash] and found[2].contains("{rival}|")
+  expect fitted(roomy, ["{address} 11111", plain], umlauts)[0] == clash
+}
+
+test "of two accented names, the one with more addresses gets their plain name, or the first" {
+  (acute, grave) = ("1 Rosé Road, Ham 11111", "2 Rosè Road, Ham 11111")
+  expect fitted(roomy, [acute, grave], umlauts)
+    == [plain_clash("street", "ROSÉ ROAD", "ROSÈ ROAD"), "2 ROSE ROAD|HAM 11111"]
+  expect fitted(roomy, [acute, acute, grave], umlauts)[1..]
+    == ["1 ROSE ROAD|HAM 11111", plain_clash("street", "ROSÈ ROAD", "ROSÉ ROAD")]
+}
+
+test "a name whose plain form is a neighbor's may lose a word, but an abbreviation won't do" {
+  streets = ["1 Old Müller Road, Ham 11111", "1 Old Mueller Road, Ham 11111"]
+  expect fitted(roomy, streets, umlauts)
+    == ["1 MUELLER ROAD|HAM 11111", "1 OLD MUELLER ROAD|HAM 11111"]
+
+  firms = ["Müller Company, 1 High St Ham 11111", "Mueller Company, 1 High St Ham 11111"]
+  expect fitted(roomy, firms, umlauts)[0]
+    == plain_clash("recipient", "MÜLLER COMPANY", "MUELLER COMPANY")
+}
+
+test "a name isn't shortened into its neighbor's plain name" {
+  own = "1 Old {each("Müller", "Mueller")} Road, Ham 11111"
+  neighbor = "2 Müller Road, Ham{each("", " 11111")}"
+  expect fitted(Layout { ..roomy, street: 12 }, [own, own, neighbor], umlauts)[0]
+    .ends_with("would be taken for \"MÜLLER ROAD\" once it's shortened")
+}
+
+test "a town isn't written as the plain name of another, even one with no address" {
+  towns = "{umlauts}[towns]\nOrléans\n{each("Orleans", "Ham = Orleans")}"
+  expect fitted(roomy, ["1 High St, Orléans 11111"], towns)[0].starts_with("clash: the town")
+  expect fitted(roomy, ["1 High St, Orléans 11111"], "{umlauts}[towns]\nOrléans = Orleans")
+    == ["1 HIGH ST|ORLEANS 11111"]
+  expect fitted(
+    Layout { ..roomy, town: 13 },
+    ["1 High St, The Orleans 11111"],
+    "{umlauts}[towns]\nOrléans\nThe Orleans",
+  )[0].starts_with("clash: the town")
+}
+
+test "a hand spelling can part two names with one plain form, but can't take that form" {
+  addresses = ["1 Müller Road, Ham 11111", "1 Mueller Road, Ham 11111"]
+  expect fitted(roomy, addresses, umlauts, "street,Ham,Müller Road,Muller Rd")
+    == ["1 MULLER RD|HAM 11111", "1 MUELLER ROAD|HAM 11111"]
+  expect fitted(roomy, addresses, umlauts, "street,Ham,Müller Road,Müller Rd")
+    == [taken_for("street", "MÜLLER ROAD", "MÜLLER RD", "MUELLER ROAD"), "1 MUELLER ROAD|HAM 11111"]
+}
+
+test "two hand spellings clash if they're the same once they're plain" {
+  by_hand = "street,Ham,Mill Road,Mü Rd\nstreet,Ham,Mall Road,Mue Rd"
+  expect fitted(roomy, ["1 Mill Road, Ham 11111", "1 Mall Road, Ham 11111"], umlauts, by_hand) == [
+    taken_for("street", "MILL ROAD", "MÜ RD", "MALL ROAD"),
+    taken_for("street", "MALL ROAD", "MUE RD", "MILL ROAD"),
+  ]
+}

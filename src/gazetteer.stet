@@ -47,22 +47,25 @@ fn name_shown(rules: Rulebook, address: Address, row: Row, field: Field) -> Word
 // Whether a row for `own` shows, in place of one of its names, that of a neighbor. Neighbors are
 // the streets of a town, the buildings at a house number, the units there and the recipients in
 // those.
-pub spec fn is_taken_for(lexicon: Lexicon, own: Path, shown: Path, other: Path) -> Bool {
+pub spec fn is_taken_for(rules: Rulebook, own: Path, shown: Path, other: Path) -> Bool {
   same_town = own.town == other.town
   same_door = same_town and own.street == other.street and own.house_number == other.house_number
   same_building = same_door and own.building == other.building
   same_unit = same_building and own.unit == other.unit
-  (same_town and passes_as(lexicon, :street, own.street, shown.street, other.street))
-    or (same_door and passes_as(lexicon, :building, own.building, shown.building, other.building))
-    or (same_building and passes_as(lexicon, :unit, own.unit, shown.unit, other.unit))
-    or (same_unit
-      and passes_as(lexicon, :recipient, own.recipient, shown.recipient, other.recipient))
+  (same_town and passes_as(rules, :street, own.street, shown.street, other.street))
+    or (same_door and passes_as(rules, :building, own.building, shown.building, other.building))
+    or (same_building and passes_as(rules, :unit, own.unit, shown.unit, other.unit))
+    or (same_unit and passes_as(rules, :recipient, own.recipient, shown.recipient, other.recipient))
 }
 
-// Once OLD NORTH ROAD has lost a word, it passes as NORTH ROAD even if it's written N RD.
-fn passes_as(lexicon: Lexicon, field: Field, own: [Text], shown: [Text], other: [Text]) -> Bool {
-  own != other
-    and (shown == other or (shown.size < own.size and lexicon.look_alike(field, shown, other)))
+// Once OLD NORTH ROAD has lost a word, it passes as NORTH ROAD even if it's written N RD. A
+// neighbor is known by its plain name, so MÜLLER passes as MUELLER. But ROSE is no more the name of
+// ROSÈ than of ROSÉ, so either may have it.
+fn passes_as(rules: Rulebook, field: Field, own: [Text], shown: [Text], other: [Text]) -> Bool {
+  if own == other or shown == own { return false }
+  plain = rules.letters.plain_words(other)
+  (shown == plain and (plain == other or plain != rules.letters.plain_words(own)))
+    or (shown.size < own.size and rules.lexicon.look_alike(field, shown, plain))
 }
 
 // Neighbors that may look alike are under one key.
@@ -70,12 +73,12 @@ pub type Gazetteer { names: Map<Text, List<Words>> = Map() }
 
 pub fn Gazetteer.new() -> Gazetteer { Gazetteer {} }
 
-pub spec fn Gazetteer.lists(self, lexicon: Lexicon, path: Path) -> Bool {
+pub spec fn Gazetteer.lists(self, rules: Rulebook, path: Path) -> Bool {
   opaque
-  @has(key(lexicon, path, :street, path.street), path.street)
-    and @has(key(lexicon, path, :building, path.building), path.building)
-    and @has(key(lexicon, path, :unit, path.unit), path.unit)
-    and @has(key(lexicon, path, :recipient, path.recipient), path.recipient)
+  @has(key_of(rules, path, :street, path.street), path.street)
+    and @has(key_of(rules, path, :building, path.building), path.building)
+    and @has(key_of(rules, path, :unit, path.unit), path.unit)
+    and @has(key_of(rules, path, :recipient, path.recipient), path.recipient)
 }
 
 // A name that's missing always counts.
@@ -84,16 +87,16 @@ spec fn Gazetteer.has(self, key: Text?, name: Words) -> Bool {
   @names.get(found) is some(names) and names.has(name)
 }
 
-pub fn Gazetteer.add(edit self, lexicon: Lexicon, path: Path) {
-  claim @lists(lexicon, path)
+pub fn Gazetteer.add(edit self, rules: Rulebook, path: Path) {
+  claim @lists(rules, path)
   claim every other: Path {
-    if (old self).lists(lexicon, other) { @lists(lexicon, other) }
+    if (old self).lists(rules, other) { @lists(rules, other) }
   }
 
-  @add_name(key(lexicon, path, :street, path.street), path.street)
-  @add_name(key(lexicon, path, :building, path.building), path.building)
-  @add_name(key(lexicon, path, :unit, path.unit), path.unit)
-  @add_name(key(lexicon, path, :recipient, path.recipient), path.recipient)
+  @add_name(key_of(rules, path, :street, path.street), path.street)
+  @add_name(key_of(rules, path, :building, path.building), path.building)
+  @add_name(key_of(rules, path, :unit, path.unit), path.unit)
+  @add_name(key_of(rules, path, :recipient, path.recipient), path.recipient)
 }
 
 fn Gazetteer.add_name(edit self, key: Text?, name: Words) {
@@ -105,35 +108,40 @@ fn Gazetteer.add_name(edit self, key: Text?, name: Words) {
   @names.get_or_insert(key else return, []).push_unique(name)
 }
 
-pub fn Gazetteer.is_misleading(self, lexicon: Lexicon, own: Path, shown: Path) -> Bool {
+pub fn Gazetteer.is_misleading(self, rules: Rulebook, own: Path, shown: Path) -> Bool {
   claim every other: Path {
-    if @lists(lexicon, other) and is_taken_for(lexicon, own, shown, other) { result }
+    if @lists(rules, other) and is_taken_for(rules, own, shown, other) { result }
   }
 
-  @misleads(lexicon, own, :street, own.street, shown.street)
-    or @misleads(lexicon, own, :building, own.building, shown.building)
-    or @misleads(lexicon, own, :unit, own.unit, shown.unit)
-    or @misleads(lexicon, own, :recipient, own.recipient, shown.recipient)
+  @misleads(rules, own, :street, own.street, shown.street)
+    or @misleads(rules, own, :building, own.building, shown.building)
+    or @misleads(rules, own, :unit, own.unit, shown.unit)
+    or @misleads(rules, own, :recipient, own.recipient, shown.recipient)
 }
 
 // Whether one of the path's names, when it's shown like this, vanishes or passes as a neighbor's.
 fn Gazetteer.misleads(
   self,
-  lexicon: Lexicon,
+  rules: Rulebook,
   path: Path,
   field: Field,
   own: Words,
   shown: Words,
 ) -> Bool {
   if shown == own { return false }
-  @names.get(key(lexicon, path, field, shown) else return true) is some(others)
-    and others.any(other => passes_as(lexicon, field, own, shown, other))
+  @names.get(key(rules, path, field, shown) else return true) is some(others)
+    and others.any(other => passes_as(rules, field, own, shown, other))
 }
 
-// The name's key in the Map, or none if it's missing.
-fn key(lexicon: Lexicon, path: Path, field: Field, name: [Text]) -> Text? {
+// The key that one of an address's own names is listed under.
+fn key_of(rules: Rulebook, path: Path, field: Field, name: [Text]) -> Text? {
+  key(rules, path, field, rules.letters.plain_words(name))
+}
+
+// A plain name's key in the Map, or none if it's missing.
+fn key(rules: Rulebook, path: Path, field: Field, name: [Text]) -> Text? {
   Path { town, street, house_number, building, unit, .. } = path
-  outline = lexicon.outline(field, name)
+  outline = rules.lexicon.outline(field, name)
   match field {
     :town => joined(field, [], [], "", [], [], outline)
     :street => joined(field, town, [], "", [], [], outline)

@@ -15,13 +15,13 @@ fn path(text: Str) -> Path {
   }
 }
 
-// `own` is shown without its OLD, and `other` is the only other address.
+// `own` is shown without its OLD and with é as e, and `other` is the only other address.
 fn misleads(own: Str, other: Str) -> Bool {
-  lexicon = rulebook.parse(example_rules).lexicon
+  rules = rulebook.parse(example_rules + "[letters]\nÉ = E\nÈ = E")
   var names = Gazetteer.new()
-  names.add(lexicon, path(own))
-  names.add(lexicon, path(other))
-  names.is_misleading(lexicon, path(own), path(own.replace("Old", "")))
+  names.add(rules, path(own))
+  names.add(rules, path(other))
+  names.is_misleading(rules, path(own), path(own.replace("Old", "").replace("é", "e")))
 }
 
 test "a name mustn't become its neighbor's, or vanish" {
@@ -60,4 +60,12 @@ test "a name may become one that's used somewhere else" {
     ),
     other,
   )
+}
+
+test "a name mustn't become its neighbor's plain name, unless they have an equal right to it" {
+  expect misleads("Ham|Rosé Road|1|||", "Ham|Rose Road|1|||")
+  expect misleads(each("Ham|Old Rose Road|1|||", "Ham|Old Rosé Road|1|||"), "Ham|Rosè Road|1|||")
+  expect misleads("Ham|Old Rose N Road|1|||", "Ham|Rosè North Road|1|||")
+
+  expect not misleads(each("Ham|Rose Road|1|||", "Ham|Rosé Road|1|||"), "Ham|Rosè Road|1|||")
 }

@@ -1,23 +1,26 @@
 // Chooses spellings for names that have to be told apart, such as the streets of one town or the
 // recipients at one door. Each name gets one spelling, for all the addresses that have it.
-import ./layout { Field, Layout }
+import ./layout { Field }
+import ./letters { Letters }
 import ./lexicon { Lexicon }
 import ./matching
 import ./problem { Problem }
 import ./rulebook { Rulebook }
-import ./spellings { Candidate, Spelling }
+import ./spellings { Candidate, Cost, Spelling }
 import ./words { Words }
 
 // What one address has left for a name. `number_length` is that of the house number or postal code
 // that shares the field, or 0.
 pub data Room { length: Int, number_length: Int = 0, spares: Int = 0 }
 
-// `rooms` has an item for each address with this name. `aliases` has the readings of a town's
-// listed names. A name that's spelled `by_hand` is written that way or not at all.
+// `addresses` counts all that have this name, and `rooms` has an item for each that isn't queued.
+// `aliases` has the readings of a town's listed names. A name that's spelled `by_hand` is written
+// that way or not at all. All of these still have their listed letters.
 pub data Name {
   written: Words,
   reading: Text,
   rooms: List<Room>,
+  addresses: Int = 0,
   aliases: List<Text> = [],
   by_hand: Words? = none,
 }
@@ -30,21 +33,21 @@ pub type Round =
   | by_stage       // The same, but a spare field is better than the removal of a word.
 
 // `served` is the number of the name's addresses that have room for the candidate. `resembles` is a
-// neighbor that it can be taken for, now that it has lost a word or is spelled by hand.
+// neighbor that it can be taken for, as `mark_look_alikes` and `settle_hand_spellings` find.
 type Option { candidate: Candidate, served: Int, resembles: Size? = none }
 
 // Returns an outcome for each room of each name.
 pub fn spell(rules: Rulebook, field: Field, names: [Name], round: Round) -> List<List<Outcome>> {
-  var options = names.map(name => ranked_options(rules, field, name, round))
+  var holders = owners_of_names(rules.letters, names)
+  var options = List.filled_by(names.size, at => {
+    if as_written(rules, field, names[at]) is some(option) and option.holder(holders) == at {
+      return [option]
+    }
 
-  // A name's own reading is kept for it, even if it turns out not to fit.
-  var holders = Map<Text, Size>()
-  for at, name in names {
-    holders[name.reading] = at
-    for alias in name.aliases { holders[alias] = at }
-  }
+    ranked_options(rules, field, names[at], round)
+  })
 
-  mark_look_alikes(rules.lexicon, field, holders, edit options)
+  mark_look_alikes(rules, field, names, holders, edit options)
   settle_hand_spellings(rules, field, names, edit holders, edit options)
   if round != :each_alone { share_readings(options, edit holders) }
 
@@ -54,26 +57,52 @@ pub fn spell(rules: Rulebook, field: Field, names: [Name], round: Round) -> List
       if usable.first_where(option => room.holds(option.candidate.spelling)) is some(option) {
         Outcome.spelled(option.candidate.spelling)
       } else {
-        Outcome.queued(explain(rules.layout, field, names, at, options[at], holders, room))
+        Outcome.queued(explain(rules, field, names, at, options[at], holders, room))
       }
     })
   })
 }
 
+// A name's own reading is kept for it in its plain form, even if it turns out not to fit. Where
+// several have one plain form, it goes to the one that's typed that way, as MUELLER is and MÜLLER
+// isn't, or else to the one with the most addresses. Every round comes to the same answer.
+fn owners_of_names(letters: Letters, names: [Name]) -> Map<Text, Size> {
+  var owners = Map<Text, Size>(), accented = List<(Text, Size)>()
+  for at, name in names {
+    for reading in [name.reading] + name.aliases {
+      plain = letters.plain(reading)
+      if plain == reading { owners[plain] = at } else { accented.push((plain, at)) }
+    }
+  }
+
+  accented.sort_by(((_, at)) => -names[at].addresses)
+  for (plain, at) in accented { _ = owners.get_or_insert(plain, at) }
+  owners
+}
+
 // A reading leaves some abbreviations as they are, so N ROAD isn't kept for NORTH ROAD. But once
-// OLD NORTH ROAD is written like that, nothing tells the two apart.
+// OLD NORTH ROAD is written like that, nothing tells the two apart. Nor can a name whose plain form
+// is a neighbor's get by on an abbreviation, as MÜLLER COMPANY would as MUELLER CO.
 fn mark_look_alikes(
-  lexicon: Lexicon,
+  rules: Rulebook,
   field: Field,
+  names: [Name],
   owners: Map<Text, Size>,
   edit options: [List<Option>],
 ) {
-  if options.all(own => own.all(option => option.candidate.cost.removed == 0)) { return }
+  is_displaced =
+    List.filled_by(names.size, at => owners.get(rules.letters.plain(names[at].reading)) != at)
+  if not is_displaced.has(true)
+      and options.all(own => own.all(option => option.candidate.cost.removed == 0)) {
+    return
+  }
 
+  lexicon = rules.lexicon
   outlines = Outlines.new(lexicon, field, owners)
   for at, edit own in options {
     for edit option in own {
-      if option.candidate.cost.removed == 0 or owners.has(option.candidate.reading) { continue }
+      may_resemble = option.candidate.cost.removed > 0 or is_displaced[at]
+      if not may_resemble or owners.has(option.candidate.reading) { continue }
       shown = split_words(option.candidate.reading)
       option.resembles = outlines.look_alike(lexicon, field, shown, at)
     }
@@ -166,17 +195,19 @@ fn Room.holds(self, spelling: Spelling) -> Bool {
   @number_length + gap + spelling.text.char_count() <= @length and spelling.spares.size <= @spares
 }
 
+// The name with nothing shortened, if that suits all of its addresses.
+fn as_written(rules: Rulebook, field: Field, name: Name) -> Option? {
+  plain = rules.letters.plain_words(name.written)
+  spelling = Spelling { text: plain.join(" ") }
+  if name.by_hand is not none or not name.rooms.all(room => room.holds(spelling)) { return none }
+
+  reading = rules.lexicon.reading(field, plain).join(" ")
+  Option { candidate: Candidate { spelling, reading }, served: name.rooms.size }
+}
+
 // Returns the options that serve any address, best first. Serving more addresses comes before the
 // stages, so one long house number can shorten a street for everyone on it.
 fn ranked_options(rules: Rulebook, field: Field, name: Name, round: Round) -> List<Option> {
-  as_written = Spelling { text: name.written.join(" ") }
-  if name.by_hand is none
-      and rules.letters.plain(as_written.text) == as_written.text
-      and name.rooms.all(room => room.holds(as_written)) {
-    candidate = Candidate { spelling: as_written, reading: name.reading }
-    return [Option { candidate, served: name.rooms.size }]
-  }
-
   candidates = if name.by_hand is some(spelling) {
     spellings.placements(rules, field, spelling)
   } else {
@@ -224,7 +255,7 @@ fn share_readings(options: [List<Option>], edit holders: Map<Text, Size>) {
 }
 
 fn explain(
-  layout: Layout,
+  rules: Rulebook,
   field: Field,
   names: [Name],
   at: Int,
@@ -232,15 +263,15 @@ fn explain(
   holders: Map<Text, Size>,
   room: Room,
 ) -> Problem {
-  (by_hand, when) = if names[at].by_hand is some(spelling) {
-    (", spelled \"{spelling.join(" ")}\" by hand,", "")
+  by_hand = if names[at].by_hand is some(spelling) {
+    ", spelled \"{spelling.join(" ")}\" by hand,"
   } else {
-    ("", " once it's shortened")
+    ""
   }
 
   subject = "the {field.name} \"{names[at].written.join(" ")}\"{by_hand}"
   best = options.first_where(option => room.holds(option.candidate.spelling)) else {
-    note = if room.spares < layout.spare_count {
+    note = if room.spares < rules.layout.spare_count {
       ", and another part needs a spare field"
     } else {
       ""
@@ -251,6 +282,15 @@ fn explain(
 
   if best.holder(holders) is some(holder) and holder != at {
     rival = names[holder].written.join(" ")
+    when = if names[at].by_hand is not none {
+      ""
+    } else if best.candidate.cost == Cost {}
+        or best.candidate.reading == rules.letters.plain(names[at].reading) {
+      " once letters are replaced"
+    } else {
+      " once it's shortened"
+    }
+
     Problem { reason: :clash, detail: "{subject} would be taken for \"{rival}\"{when}" }
   } else {
     Problem {

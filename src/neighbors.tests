@@ -1,3 +1,4 @@
+import ./layout { Layout }
 import ./rulebook
 import ./samples { example_rules }
 

@@ -98,6 +98,7 @@ fn spell_field(rules: Rulebook, edit plans: [Plan], order: [Int], field: Field, 
       written: fullest(plans, groups[at], field),
       reading: plans[groups[at][0]].reading(field),
       rooms: active[at].map(member => plans[member].room(rules, field)),
+      addresses: groups[at].size,
       by_hand: rules.hand_spellings.find(rules.lexicon, plans[groups[at][0]].address, field),
     })
 

@@ -13,7 +13,8 @@ pub data Rulebook {
   letters: Letters,
   postal_patterns: List<Words>,
   towns: Map<Words, Words>,  // From the reading of each of a town's names to its official name.
-  longest_town: Int,         // In words.
+  plain_towns: Map<Words, List<Words>>,  // The same, once the readings' letters are replaced.
+  longest_town: Int,  // In words.
   numbered_street_words: Set<Text>,
   hand_spellings: HandSpellings = HandSpellings.new(),  // These come from a file of their own.
 }
@@ -59,12 +60,22 @@ pub fn parse(text: Str) -> Rulebook {
   Rulebook {
     layout,
     longest_town: towns.map((name, _) => name.size).max() else panic("there's at least one town"),
+    plain_towns: plain_towns(parser.letters, towns),
     towns,
     lexicon: parser.lexicon,
     letters: parser.letters,
     postal_patterns: parser.postal_patterns,
     numbered_street_words: parser.numbered_street_words,
   }
+}
+
+fn plain_towns(letters: Letters, towns: Map<Words, Words>) -> Map<Words, List<Words>> {
+  var plain = Map<Words, List<Words>>()
+  for name, town in towns {
+    plain.get_or_insert(letters.plain_words(name), []).push(town)
+  }
+
+  plain
 }
 
 fn Parser.error(self, message: Str) -> InvalidRules { InvalidRules { line: @line, message } }
