@@ -128,7 +128,9 @@ Listed letters:
 - A line for a letter whose capital is already plain, such as ı or ﬁ, changes nothing, as for ß. But
   ß and ẞ are one letter, and its line does replace a typed ẞ.
 - A name is kept from its neighbors in its plain form, so Old Mueller Road can't be MUELLER RD
-  beside Müller Road. A row's abbreviations are read by the plain forms of the word lists.
+  beside Müller Road.
+- A row is read by the plain forms of the word lists. An abbreviation that has had a letter replaced
+  isn't a clear one, since the CHAT of `Château = Chât` may be a word of its own.
 - If neighbors have the same plain name, it goes to the one that's typed that way. Otherwise it goes
   to the one with more addresses, queued or not, and at a tie to the first in alphabetical order.
   The others have to lose an optional word or be spelled otherwise by hand, or they're queued as

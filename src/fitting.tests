@@ -583,3 +583,39 @@ test "two hand spellings clash if they're the same once they're plain" {
     taken_for("street", "MALL ROAD", "MUE RD", "MILL ROAD"),
   ]
 }
+
+const french =
+  "[street words]\nAllée\n[abbreviations]\nAllée = All\nChâteau = Chât\n[letters]\nÉ = E\nÂ = A"
+
+test "a row's abbreviations stand for the plain forms of their words" {
+  layout = Layout { ..roomy, street: 10 }
+  expect fitted(layout, ["1 Old Mill Allée, Ham 11111", "2 Mill Allée, Ham"], french)[0]
+    .starts_with("clash")
+  expect fitted(roomy, ["1 Mill Allée, Ham 11111", "2 Mill Allee, Ham 11111"], french)
+    == [plain_clash("street", "MILL ALLÉE", "MILL ALLEE"), "2 MILL ALLEE|HAM 11111"]
+  expect fitted(
+    roomy,
+    ["1 Mall Rd Ham 11111", "2 Mill Allée, Ham"],
+    french,
+    "street,Ham,Mall Rd,Mill All",
+  )[0] == taken_for("street", "MALL RD", "MILL ALL", "MILL ALLÉE")
+}
+
+test "a street word is still one in its plain form" {
+  streets = ["1 North Allée, Ham 11111", "2 N Allée, Ham 11111"]
+  expect fitted(Layout { ..roomy, street: 7 }, streets[..1], french) == ["1 N ALL|HAM 11111"]
+  expect fitted(Layout { ..roomy, street: 7 }, streets, french)[0].starts_with("clash")
+}
+
+test "an abbreviation that has lost its accent may be that word, or a word of its own" {
+  streets = ["1 Château Road, Ham 11111", "2 Chat Road, Ham 11111"]
+  expect fitted(roomy, streets, french) == ["1 CHATEAU ROAD|HAM 11111", "2 CHAT ROAD|HAM 11111"]
+
+  layout = Layout { ..roomy, street: 9 }
+  expect fitted(layout, streets[..1], french) == ["1 CHAT RD|HAM 11111"]
+  found = fitted(layout, streets, french)
+  expect found[0].starts_with("clash") and found[1] == "2 CHAT RD|HAM 11111"
+
+  own = "3 Old {each("Château", "Chat")} Road, Ham 11111"
+  expect fitted(layout, [own, "1 Château Road, Ham"], french)[0].starts_with("clash")
+}

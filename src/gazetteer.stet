@@ -41,7 +41,7 @@ pub fn path_shown(rules: Rulebook, address: Address, row: Row) -> Path {
 }
 
 fn name_shown(rules: Rulebook, address: Address, row: Row, field: Field) -> Words {
-  rules.lexicon.reading(field, row.name(rules.letters, address, field))
+  rules.plain_lexicon.reading(field, row.name(rules.letters, address, field))
 }
 
 // Whether a row for `own` shows, in place of one of its names, that of a neighbor. Neighbors are
@@ -65,7 +65,7 @@ fn passes_as(rules: Rulebook, field: Field, own: [Text], shown: [Text], other: [
   if own == other or shown == own { return false }
   plain = rules.letters.plain_words(other)
   (shown == plain and (plain == other or plain != rules.letters.plain_words(own)))
-    or (shown.size < own.size and rules.lexicon.look_alike(field, shown, plain))
+    or (shown.size < own.size and rules.plain_lexicon.look_alike(field, shown, plain))
 }
 
 // Neighbors that may look alike are under one key.
@@ -141,7 +141,7 @@ fn key_of(rules: Rulebook, path: Path, field: Field, name: [Text]) -> Text? {
 // A plain name's key in the Map, or none if it's missing.
 fn key(rules: Rulebook, path: Path, field: Field, name: [Text]) -> Text? {
   Path { town, street, house_number, building, unit, .. } = path
-  outline = rules.lexicon.outline(field, name)
+  outline = rules.plain_lexicon.outline(field, name)
   match field {
     :town => joined(field, [], [], "", [], [], outline)
     :street => joined(field, town, [], "", [], [], outline)

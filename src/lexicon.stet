@@ -44,6 +44,32 @@ fn Lexicon.add_change(edit self, field: Field, word: Str, text: Str) {
   @next_rank += 1
 }
 
+// The lists by which to read a row, since its listed letters are replaced.
+pub fn Lexicon.plain(self, letters: Letters) -> Lexicon {
+  var plain = Lexicon.new()
+  for field in Field.all {
+    lists = @fields[Int(field)]
+    for word in lists.markers { plain.add_marker(field, letters.plain(word)) }
+    for word, changes in lists.changes {
+      for change in changes {
+        plain.add_change(field, letters.plain(word), letters.plain(change.text))
+      }
+    }
+
+    for typed, full_words in lists.full_words {
+      short = letters.plain(typed)
+      for full in full_words {
+        plain.fields[Int(field)].add_meaning(short, letters.plain(full))
+      }
+
+      // CHÂT is always CHÂTEAU, but CHAT may be a word of its own.
+      if not lists.full_words.has(short) { plain.fields[Int(field)].add_meaning(short, short) }
+    }
+  }
+
+  plain
+}
+
 // Whether the word itself is listed as one of the field's markers.
 pub fn Lexicon.is_marker(self, field: Field, word: Str) -> Bool {
   @fields[Int(field)].markers.has(word)

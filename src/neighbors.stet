@@ -97,7 +97,7 @@ fn mark_look_alikes(
     return
   }
 
-  lexicon = rules.lexicon
+  lexicon = rules.plain_lexicon
   outlines = Outlines.new(lexicon, field, owners)
   for at, edit own in options {
     for edit option in own {
@@ -118,7 +118,7 @@ fn settle_hand_spellings(
   edit holders: Map<Text, Size>,
   edit options: [List<Option>],
 ) {
-  lexicon = rules.lexicon
+  lexicon = rules.plain_lexicon
   var users_by_reading = Map<Words, List<Size>>()
   for at, name in names {
     spelling = rules.letters.plain_words(name.by_hand else continue)
@@ -201,7 +201,7 @@ fn as_written(rules: Rulebook, field: Field, name: Name) -> Option? {
   spelling = Spelling { text: plain.join(" ") }
   if name.by_hand is not none or not name.rooms.all(room => room.holds(spelling)) { return none }
 
-  reading = rules.lexicon.reading(field, plain).join(" ")
+  reading = rules.plain_lexicon.reading(field, plain).join(" ")
   Option { candidate: Candidate { spelling, reading }, served: name.rooms.size }
 }
 

@@ -11,6 +11,7 @@ pub data Rulebook {
   layout: Layout,
   lexicon: Lexicon,
   letters: Letters,
+  plain_lexicon: Lexicon,  // For reading a row, where `lexicon` is for reading an address.
   postal_patterns: List<Words>,
   towns: Map<Words, Words>,  // From the reading of each of a town's names to its official name.
   plain_towns: Map<Words, List<Words>>,  // The same, once the readings' letters are replaced.
@@ -62,6 +63,7 @@ pub fn parse(text: Str) -> Rulebook {
     longest_town: towns.map((name, _) => name.size).max() else panic("there's at least one town"),
     plain_towns: plain_towns(parser.letters, towns),
     towns,
+    plain_lexicon: parser.lexicon.plain(parser.letters),
     lexicon: parser.lexicon,
     letters: parser.letters,
     postal_patterns: parser.postal_patterns,

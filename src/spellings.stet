@@ -58,7 +58,7 @@ pub fn placements(
   cost: Cost = Cost {},
 ) -> List<Candidate> {
   plain = rules.letters.plain_words(kept)
-  reading = rules.lexicon.reading(field, plain).join(" ")
+  reading = rules.plain_lexicon.reading(field, plain).join(" ")
   var found = List<Candidate>()
   for count in 0..=plain.size {
     text = plain[..count].join(" ")
