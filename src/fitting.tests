@@ -619,3 +619,24 @@ test "an abbreviation that has lost its accent may be that word, or a word of it
   own = "3 Old {each("Château", "Chat")} Road, Ham 11111"
   expect fitted(layout, [own, "1 Château Road, Ham"], french)[0].starts_with("clash")
 }
+
+test "a house number isn't written as another on its street, even if that one is queued" {
+  (accented, plain) = ("Rose House, 12ä High St, Ham 11111", "12ae High Street, Ham 11111")
+  clash = "clash: the house number 12Ä would be taken for 12AE once letters are replaced"
+  expect fitted(roomy, [accented, plain], umlauts) == [clash, "12AE HIGH STREET|HAM 11111"]
+  expect fitted(roomy, [accented, "12ae High Street, Ham"], umlauts)[0] == clash
+  expect fitted(roomy, ["1é High St Ham 11111", "1è High St Ham 11111"], umlauts)
+    .all(found => found.starts_with("clash: the house number"))
+
+  other = each(accented, plain.replace("High", "Mill"), plain.replace("Ham", "Ashford"))
+  expect fitted(roomy, [accented, other], umlauts)[0] == "ROSE HOUSE|12AE HIGH ST|HAM 11111"
+}
+
+test "two points that only a listed letter tells apart never come out identical" {
+  addresses = each(
+    ["1 High St, Ham É1", "1 High St, Ham E1"],
+    ["1 É Mill Rd, Ham 11111", "1 E Mill Rd, Ham 11111"],
+  )
+  expect fitted(roomy, addresses, "{umlauts}[postal codes]\nÉ9\nE9")[1]
+    == "clash: it would look the same as 0"
+}

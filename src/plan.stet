@@ -57,11 +57,39 @@ pub fn Plan.row(self, letters: Letters) -> Row {
 // lose an address, since what the second chose is still open to it.
 pub fn spell_all(rules: Rulebook, edit plans: [Plan]) {
   order = plans.sorted_indexes((a, b) => a.path() < b.path())
+  for street in order.chunks_by(at => (plans[at].reading(:town), plans[at].reading(:street))) {
+    queue_number_clashes(rules.letters, edit plans, street)
+  }
+
   for round in [Round.each_alone, Round.fewest_spares] {
     for field in reverse outermost_first { spell_field(rules, edit plans, order, field, round) }
   }
 
   for field in outermost_first { spell_field(rules, edit plans, order, field, :by_stage) }
+}
+
+// A house number has no other spelling, so 12Ä is queued if its street has a 12AE.
+fn queue_number_clashes(letters: Letters, edit plans: [Plan], street: [Int]) {
+  accented = street.filter(at => {
+    letters.plain(plans[at].address.house_number) != plans[at].address.house_number
+  })
+
+  if accented.is_empty() { return }
+
+  var by_plain_form = Map<Text, List<Text>>()
+  for at in street {
+    number = plans[at].address.house_number
+    by_plain_form.get_or_insert(letters.plain(number), []).push_unique(number)
+  }
+
+  for at in accented.filter(at => plans[at].problem is none) {
+    number = plans[at].address.house_number
+    rival = by_plain_form[letters.plain(number)].first_where(other => other != number) else continue
+    plans[at].problem = Problem {
+      reason: :clash,
+      detail: "the house number {number} would be taken for {rival} once letters are replaced",
+    }
+  }
 }
 
 fn Plan.path(self) -> [Str; 6] {
