@@ -6,6 +6,7 @@ import ./fitting { Fitted, Record }
 import ./layout { Field }
 import ./rulebook { Rulebook }
 import ./samples { with_spellings }
+import ./sheets
 
 const full_words: List<Text> = ["North", "Mill", "Mall", "Road", "Saint", "Flat", "Old", "Café"]
 const short_words: List<Text> = ["N", "Ml", "St", "1st", "9", "#", "&", "S:"]
@@ -15,7 +16,7 @@ const fields: List<Text> = ["recipient", "building", "unit", "street", "town"]
 fn one_of(edit rng: random.Rng, choices: [Text]) -> Text { choices[rng.below(choices.size)] }
 
 // Returns none if the rules are refused, as when two towns have one name.
-fn odd_rules(edit rng: random.Rng) -> Rulebook? {
+fn odd_rules(edit rng: random.Rng, has_accents: Bool = false) -> Rulebook? {
   var text = "[postal codes]\n999\n[fields]\n"
   for field in fields { text.add("{field} = {4 + rng.below(9)}\n") }
   text.add("spare = {3 + rng.below(8)}\nspare count = {rng.below(4)}\n")
@@ -32,7 +33,34 @@ fn odd_rules(edit rng: random.Rng) -> Rulebook? {
     text.add("[optional words{scope}]\n{one_of(edit rng, full_words + ["Ml", "St"])}\n")
   }
 
+  if has_accents {
+    text = "{with_accents(edit rng, text)}[towns]\nÖld Ham\n[letters]\n"
+    for (plain, accented) in accents + [('E', 'É'), ('B', 'Ḃ')] {
+      text.add("{accented} = {plain}{one_of(edit rng, ["", "", "", "L", "TH"])}\n")
+    }
+  }
+
   rulebook.parse(text) catch _ { none }
+}
+
+// Only capitals get accents, which leaves the headings of the rules alone.
+const accents: List<(Char, Char)> = [
+  ('M', 'Ṁ'),
+  ('M', 'Ṃ'),
+  ('N', 'Ñ'),
+  ('O', 'Ö'),
+  ('S', 'Ś'),
+  ('R', 'Ř'),
+]
+
+fn with_accents(edit rng: random.Rng, text: Str) -> Text {
+  var typed = ""
+  for c in text.chars {
+    choices = accents.filter(((plain, _)) => plain == c)
+    typed.push_char(choices.get(rng.below(3))?.1 else c)
+  }
+
+  typed
 }
 
 fn odd_records(edit rng: random.Rng) -> List<Record> {
@@ -85,6 +113,35 @@ test "nor does one with odd hand spellings" (seed: u64) {
   (records, plain) = odd_directory(seed) else return
   rules = with_odd_spellings(seed, records, plain.directory.rules)
   check_digits(records, fitting.fit(rules, records))
+}
+
+// Each word is typed with and without accents, so many neighbors have the same plain name.
+fn accented_directory(seed: u64) -> (List<Record>, Rulebook)? {
+  var rng = random.new(seed)
+  rules = try odd_rules(edit rng, has_accents: true)
+  records = odd_records(edit rng).map(record => {
+    typed = with_accents(edit rng, record.address).replace("b", one_of(edit rng, ["b", "ḃ"]))
+    Record { ..record, address: typed }
+  })
+
+  (records, rules)
+}
+
+test "nor does one with listed letters, and none of those is left" (seed: u64) {
+  (records, rules) = accented_directory(seed) else return
+  fitted = fitting.fit(each(rules, with_odd_spellings(seed, records, rules)), records)
+  check_digits(records, fitted)
+  expect sheets.fitted_sheet(fitted.directory).is_ascii()
+}
+
+test "the accented directories have plenty of rows, and of names with one plain form" {
+  outcomes = List
+    .filled_by(40, seed => accented_directory(u64(seed)))
+    .filter_map(given => given.map(((records, rules)) => fitting.fit(rules, records)))
+  expect outcomes.sum(fitted => fitted.directory.entries.size) > 100
+  expect outcomes.sum(fitted => {
+    fitted.queue.count(queued => queued.problem.detail.ends_with("once letters are replaced"))
+  }) > 20
 }
 
 // This goes from the typed text to the row, so it covers the splitting too.

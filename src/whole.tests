@@ -50,6 +50,7 @@ data Sample { names: [Text; 5], number: Text, code: Text }
 
 // The lengths are of the same five fields. `typed` has each sample as it stands in the input, and
 // `damaged` has the ids of those that can't be split. `by_hand` is by field, town and name.
+// If it `has_accents`, the program is given all of these through `accented`.
 data World {
   lengths: [Int; 5],
   spare: Int,
@@ -58,6 +59,7 @@ data World {
   typed: List<Text>,
   damaged: Set<Text> = Set(),
   by_hand: Map<(Int, Text, Text), Text> = Map(),
+  has_accents: Bool = false,
 }
 
 const fields: [Str; 5] = ["recipient", "building", "unit", "street", "town"]
@@ -228,10 +230,32 @@ fn World.fit_with(self, spellings: Str) -> Fitted {
   var text = "{lists}\n[fields]\nspare = {@spare}\nspare count = {@spare_count}\n"
   for at, name in fields { text.add("{name} = {@lengths[at]}\n") }
 
-  var rules = rulebook.parse(text)
-  rules.hand_spellings = sheets.read_spellings(rules, spellings)
-  records = List.filled_by(@typed.size, at => Record { id: "{at}", address: @typed[at] })
+  if @has_accents { text.add("[letters]\nÄ = AL\nÏ = IL\nÖ = OL\nǰ = U\n") }
+
+  var rules = rulebook.parse(@accented(text))
+  rules.hand_spellings = sheets.read_spellings(rules, @accented(spellings))
+  records = List.filled_by(@typed.size, at => Record { id: "{at}", address: @accented(@typed[at]) })
   fitting.fit(rules, records)
+}
+
+// Types some words with letters whose replacements give those words back. The capital of ǰ is two
+// characters, so that word is shorter once it's plain.
+fn World.accented(self, text: Str) -> Text {
+  var typed = copy text
+  if not @has_accents { return typed }
+  for (plain, with_accent) in [
+    ("MALL", "MÄL"),
+    ("MILL", "MÏL"),
+    ("OLD", "ÖD"),
+    ("HOUSE", "HOǰSE"),
+  ] {
+    capitalized = plain[..1] + plain[1..].lower_ascii()
+    for form in [plain, capitalized, plain.lower_ascii()] {
+      typed = typed.replace(form, with_accent)
+    }
+  }
+
+  typed
 }
 
 // Each row with its sample's position, as the equipment would read them from fitted.csv.
@@ -304,6 +328,15 @@ test "every rule holds when some addresses can't be split" (seed: u64) {
 test "every rule holds whatever the hand spellings say" (seed: u64) {
   given = world(seed, 25).retyped(seed).with_hand_spellings(seed)
   judge(each(given, given.with_damage(seed)))
+}
+
+test "a directory with listed letters comes out just as its plain form does" (seed: u64) {
+  given = world(seed, 25).retyped(seed).with_damage(seed)
+  plain = each(given, given.with_hand_spellings(seed))
+  (found, wanted) = (World { ..plain, has_accents: true }.fit(), plain.fit())
+  expect rows_in(found) == rows_in(wanted)
+  expect found.queue.map(queued => queued.problem.reason)
+    == wanted.queue.map(queued => queued.problem.reason)
 }
 
 fn judge(given: World) {
