@@ -94,8 +94,34 @@ matter. Only `[fields]` and `[towns]` are required.
 | `[numbered streets]` | Words of streets that may end in a number, such as `Highway`. |
 | `[abbreviations]` | One word and its short forms: `Avenue = Ave, Av`. Earlier ones are tried first. |
 | `[optional words]` | Words that may be removed. Earlier ones go first. |
+| `[letters]` | A letter that the equipment can't show, and what to write for it: `Ü = UE`. |
 
-The last two can be limited to some fields, as in `[abbreviations in street, town]`.
+Abbreviations and optional words can be limited to some fields, as in
+`[abbreviations in street, town]`.
+
+## Writing accented letters plain
+
+    [letters]
+    É = E
+    Ø = O
+    Ü = UE
+
+With these lines, Zoé Müller comes out as ZOE MUELLER. The example rules list the common letters.
+
+- **Each line has one letter other than A to Z, and one to three from A to Z.** Case doesn't matter,
+  nor whether an accent is typed as a separate mark. ß is always written SS, and needs no line. Any
+  other line, or a second, different replacement for a letter, refuses the rules file, with exit 2
+  and the line's number.
+- **A listed letter is replaced in the five fields and the spare fields,** hand spellings included.
+  Ids and unlisted letters stay as they are.
+- **A replacement counts at its full length,** so a name may need shortening, a spare field or the
+  queue.
+- **Only fitted.csv is written plain.** Addresses are read, and matched to word lists, towns and hand
+  spellings, with their accents, so Orleans isn't the listed town Orléans. The queue and the
+  worksheet keep their accents too.
+- **Neighbors still have to differ.** Beside Mueller Road, Müller Road is queued as `clash`, and so
+  is number 12Ä beside 12AE. If they're one street, type them alike. Otherwise spell Müller Road by
+  hand.
 
 ## Limits
 
@@ -131,8 +157,9 @@ The last two can be limited to some fields, as in `[abbreviations in street, tow
 - When two names are compared, no word is added, dropped or moved, and only listed abbreviations are
   spelled out.
 
-**Checked on every row of every run,** with a proof that no row gets into the directory otherwise:
-- No field is too long.
+**Checked on every row of every run,** with a proof that no row gets into the directory otherwise. A name
+or a number counts here as it's written once its listed letters are replaced.
+- No field is too long, or has a listed letter.
 - The house number and the postal code are there in full, and so are the unit's numbers and the
   numbers inside other names, as in 4 Rose Court or PO Box 123. A street's listed abbreviation, such
   as 1ST, may be spelled out, or replaced by a hand spelling of First. A lone letter counts as a
@@ -146,7 +173,8 @@ The last two can be limited to some fields, as in `[abbreviations in street, tow
   shortened into that of a neighbor in the input, whether that one is accepted or queued. If it
   can't be split, this only covers the names that were guessed for it. Once one of those four has
   lost a word, it can't be read as a neighbor's by any meaning of an abbreviation either. All this
-  goes for hand spellings too.
+  goes for hand spellings too, and for a name that only has letters replaced. But of two accented
+  neighbors with one plain name, such as Rosé and Rosè, either may have it.
 
 A row that would look like another is queued. A row that broke one of the other rules would be a
 bug, and would stop the run before anything is written. The checks are in src/row.stet,
@@ -164,6 +192,10 @@ src/gazetteer.stet and src/directory.stet, and their definitions are part of wha
 - That the stages come in order, that an address with no rivals is accepted if it can fit, and that
   no run is stopped by a check. These are tested against brute force, on generated directories whose
   names are typed in many ways, and with odd word lists.
+- Reading `[letters]`, that each letter gets its own replacement and the others stay, and the plain
+  forms of the word lists and towns. The checks above take those as given too.
+- Which of two accented neighbors gets their plain name, that the other can't get by on an
+  abbreviation, and queuing a house number that would be written as another.
 - Reading and refusing the spellings file, and finding the hand spelling that covers a name.
 - That a hand spelling with no fewer words than its name can't be read as a neighbor's by an unclear
   abbreviation, and who is queued when a hand spelling meets another spelling.

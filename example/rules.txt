@@ -113,3 +113,44 @@ Old, New, Royal
 
 [optional words in town]
 Upon
+
+// What the equipment is given in place of a letter that it can't show. ß is always written SS.
+[letters]
+À = A
+Á = A
+Â = A
+Ã = A
+Ä = AE
+Å = A
+Æ = AE
+Ç = C
+Č = C
+Ð = D
+È = E
+É = E
+Ê = E
+Ë = E
+Ì = I
+Í = I
+Î = I
+Ï = I
+Ł = L
+Ñ = N
+Ò = O
+Ó = O
+Ô = O
+Õ = O
+Ö = OE
+Ø = O
+Œ = OE
+Š = S
+Þ = TH
+Ù = U
+Ú = U
+Û = U
+Ü = UE
+Ŵ = W
+Ý = Y
+Ŷ = Y
+Ÿ = Y
+Ž = Z

@@ -1,4 +1,4 @@
-import ./samples { example_rules }
+import ./samples { whole_example }
 
 const lengths = "[fields]\nrecipient=1\nbuilding=2\nunit=3\nstreet=4\ntown=5\n"
 
@@ -75,9 +75,19 @@ test "any other line among the letters is refused" {
 }
 
 test "damaged rules are read or refused, and never crash" (position: u16, byte: u8) {
-  var text = copy example_rules.bytes
+  var text = copy whole_example.bytes
   text[Int(position) % text.size] = byte
   _ = parse(text.utf8_lossy()) catch _ { return }
 }
 
-test "the example is valid" { expect parse(example_rules).towns.size == 8 }
+test "the example is valid" { expect parse(whole_example).towns.size == 8 }
+
+test "the example lists every capital of Latin-1" {
+  letters = parse(whole_example).letters
+  for code in 0xc0..=0xde {
+    c = Char(u8(code))
+    expect c == '×' or letters.plain("{c}").is_ascii()
+  }
+
+  expect letters.plain("É Ø Ü") == "E O UE"
+}

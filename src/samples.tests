@@ -2,7 +2,10 @@
 import ./rulebook { Rulebook }
 import ./sheets
 
-pub const example_rules: Str = embed "../example/rules.txt"
+pub const whole_example: Str = embed "../example/rules.txt"
+
+// The example without its last section, so that a test lists its own letters, or none.
+pub const example_rules: Text = whole_example.cut_text("[letters]").0
 
 // `rows` is a file of hand spellings, without its header.
 pub fn with_spellings(rules: Rulebook, rows: Str) -> Rulebook {

@@ -3,6 +3,7 @@
 
 An argument sets the number of addresses.
 """
+import collections
 import csv
 import os
 import random
@@ -12,7 +13,8 @@ import time
 
 RULES = os.path.join(os.path.dirname(os.path.abspath(__file__)), "..", "example", "rules.txt")
 LENGTHS = {"recipient": 20, "building": 16, "unit": 8, "street": 18, "town": 22, "spare1": 16}
-SYLLABLES = "al ber cot dun el far glen har kin lor mar nor pem ros sel tor wick".split()
+SYLLABLES = "al ber cot dun dün el él far glen har kin lor lør mar nor pem ros sel tor wick".split()
+PLAIN = str.maketrans({"ü": "ue", "é": "e", "É": "E", "ø": "o"})
 KINDS = [("Street", "St."), ("Road", "Rd"), ("Avenue", "Ave"), ("Crescent", "Cres")]
 SHORTEST = {"Street": "St", "Road": "Rd", "Avenue": "Av", "Crescent": "Cres"}
 TOWNS = ["Ashford", "West Ham", "Kingston upon Thames", "Saint Albans"]
@@ -32,8 +34,8 @@ streets = [
     for _ in range(count // 40 + 1)
 ]
 
-given, easy = {}, set()
-with open("addresses.csv", "w", newline="") as file:
+given, recipients, easy = {}, {}, set()
+with open("addresses.csv", "w", encoding="utf-8", newline="") as file:
     sheet = csv.writer(file)
     sheet.writerow(["id", "address"])
     for at in range(count):
@@ -48,11 +50,12 @@ with open("addresses.csv", "w", newline="") as file:
         sheet.writerow([at, ", ".join(line for line in lines if line)])
         given[str(at)] = (street, number, building, unit, code)
 
-        # These fit by abbreviations alone, so nothing can keep them out.
+        # These fit by abbreviations alone, so only a neighbor's plain name can keep them out.
         shortest = f"{number} {name} {SHORTEST[kinds[0]]}".replace("Great North", "Gt N")
-        if (len(recipient.replace("Professor", "Prof")) <= 20 and not building
-                and len(shortest) <= 18 and town != "Kingston upon Thames"):
+        if (len(recipient.replace("Professor", "Prof").translate(PLAIN)) <= 20 and not building
+                and len(shortest.translate(PLAIN)) <= 18 and town != "Kingston upon Thames"):
             easy.add(str(at))
+        recipients[str(at)] = recipient
 
     # Each of these is queued, and may be the only address on its street.
     waiting = {}
@@ -63,13 +66,34 @@ with open("addresses.csv", "w", newline="") as file:
 
 known_streets = {point[0] for point in given.values()} | set(waiting.values())
 
+
+def plain(street):
+    town, name, kinds = street
+    return town, name.translate(PLAIN), kinds
+
+
+def plain_recipient(id):
+    return given[id][:4], recipients[id].translate(PLAIN)
+
+
+plain_streets = collections.Counter(plain(street) for street in known_streets)
+plain_recipients = collections.defaultdict(set)
+for id, recipient in recipients.items():
+    plain_recipients[plain_recipient(id)].add(recipient)
+
+easy = {
+    id for id in easy
+    if (given[id][0][1].isascii() or plain_streets[plain(given[id][0])] == 1)
+    and (recipients[id].isascii() or len(plain_recipients[plain_recipient(id)]) == 1)
+}
+
 started = time.monotonic()
 command = [os.environ["PROGRAM"], "addresses.csv", "--rules", RULES, "--out", "out"]
 subprocess.run(command, check=True)
 print(f"{count} addresses took {time.monotonic() - started:.1f} s")
 
 ids, points, spellings = [], {}, {}
-for row in csv.DictReader(open("out/fitted.csv", newline="")):
+for row in csv.DictReader(open("out/fitted.csv", encoding="ascii", newline="")):
     ids.append(row["id"])
     point = street, number, _, unit, code = given[row["id"]]
     tag, _, rest = row["spare1"].partition(":")
@@ -84,7 +108,7 @@ for row in csv.DictReader(open("out/fitted.csv", newline="")):
 
     town, name, kinds = street
     first, _, bare_name = name.partition(" ")
-    if first in ("Old", "New") and (town, bare_name, kinds) in known_streets:
+    if first in ("Old", "New") and plain((town, bare_name, kinds)) in plain_streets:
         assert first.upper() in spelling[0] + spelling[1].split(), row
 
 queue = list(csv.DictReader(open("out/queue.csv", encoding="utf-8-sig", newline="")))
