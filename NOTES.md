@@ -137,6 +137,9 @@ Listed letters:
   `clash`. An abbreviation isn't enough.
 - An address is queued as `clash` if its house number has a listed letter, and would be the same as
   another number on its street, as 12Ä and 12AE would.
+- A street isn't shortened to start with a letter that would then look like the house number's, as
+  `Östra = Ö` would give in 7 O MILL RD. One that's typed or hand-spelled that way is accepted,
+  unless its row would look the same as another. Then the later of the two is queued.
 
 Hand spellings:
 - A spelling that's nothing but dropped punctuation counts as blank. A row with a blank spelling

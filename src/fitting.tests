@@ -640,3 +640,13 @@ test "two points that only a listed letter tells apart never come out identical"
   expect fitted(roomy, addresses, "{umlauts}[postal codes]\nÉ9\nE9")[1]
     == "clash: it would look the same as 0"
 }
+
+test "a street isn't shortened so that it runs into its house number once it's plain" {
+  more_rules = "[abbreviations]\nÖstra = Ö\nÜber = Ü\n[letters]\nÖ = O\nÜ = UE"
+  addresses = ["7 Östra Mill Rd Ham 11111", "7 O Mill Rd Ham 11111", "7 Über Mill Rd Ham 11111"]
+  expect fitted(Layout { ..roomy, street: 12 }, addresses, more_rules) == [
+    "too_long: the street \"ÖSTRA MILL RD\" doesn't fit",
+    "7 O MILL RD|HAM 11111",
+    "7 UE MILL RD|HAM 11111",
+  ]
+}

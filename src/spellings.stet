@@ -31,18 +31,12 @@ pub fn Candidate.stage_order(self) -> (Int, Int, Int, Int, Int) {
 }
 
 pub fn candidates(rules: Rulebook, field: Field, name: [Text]) -> List<Candidate> {
-  lexicon = rules.lexicon
   var found = List<Candidate>()
   for draft in drafts(rules, field, name) {
     kept: Words = draft.text.words().map(word => copy word)
-    if draft.cost.removed > 0 and not is_still_a_name(lexicon, field, kept) { continue }
+    if draft.cost.removed > 0 and not is_still_a_name(rules.lexicon, field, kept) { continue }
 
-    // Number 7 on THE B MILL ROAD, without THE, would look like number 7 B on MILL ROAD.
-    if field == :street
-        and runs_into_number(lexicon, kept)
-        and not runs_into_number(lexicon, name) {
-      continue
-    }
+    if field == :street and newly_runs_into_number(rules, name, kept) { continue }
 
     found.append(placements(rules, field, kept, draft.cost))
   }
@@ -68,6 +62,16 @@ pub fn placements(
   }
 
   found
+}
+
+// Number 7 on THE B MILL ROAD, without THE, would look like number 7 B on MILL ROAD. So would an
+// abbreviation such as Ö, once it's written as an O that isn't one.
+fn newly_runs_into_number(rules: Rulebook, name: [Text], kept: [Text]) -> Bool {
+  Rulebook { lexicon, letters, .. } = rules
+  (runs_into_number(lexicon, kept) and not runs_into_number(lexicon, name))
+    or (not letters.replacements.is_empty()
+      and runs_into_number(lexicon, letters.plain_words(kept))
+      and not runs_into_number(lexicon, letters.plain_words(name)))
 }
 
 // NEW ROAD can't be just ROAD, even if NEW is optional.
