@@ -119,9 +119,9 @@ With these lines, Zoé Müller comes out as ZOE MUELLER. The example rules list 
 - **Only fitted.csv is written plain.** Addresses are read, and matched to word lists, towns and hand
   spellings, with their accents, so Orleans isn't the listed town Orléans. The queue and the
   worksheet keep their accents too.
-- **Neighbors still have to differ.** Beside Mueller Road, Müller Road is queued as `clash`, and so
-  is number 12Ä beside 12AE. If they're one street, type them alike. Otherwise spell Müller Road by
-  hand.
+- **Neighbors still have to differ.** Beside Mueller Road, Müller Road is queued as `clash`. If
+  they're one street, type them alike, and otherwise spell Müller Road by hand. Number 12Ä is queued
+  too, on a street that has a 12AE.
 
 ## Limits
 
@@ -157,13 +157,14 @@ With these lines, Zoé Müller comes out as ZOE MUELLER. The example rules list 
 - When two names are compared, no word is added, dropped or moved, and only listed abbreviations are
   spelled out.
 
-**Checked on every row of every run,** with a proof that no row gets into the directory otherwise. A name
-or a number counts here as it's written once its listed letters are replaced.
+**Checked on every row of every run,** with a proof that no row gets into the directory otherwise.
+A name or a number counts here as it's written once its listed letters are replaced.
 - No field is too long, or has a listed letter.
 - The house number and the postal code are there in full, and so are the unit's numbers and the
   numbers inside other names, as in 4 Rose Court or PO Box 123. A street's listed abbreviation, such
   as 1ST, may be spelled out, or replaced by a hand spelling of First. A lone letter counts as a
-  number. In a hand-spelled name it only does in a unit, or next to a building's building word.
+  number. In a hand-spelled name it only does in a unit, or in a building when it's next to a
+  building word.
 - Two delivery points differ even without their recipients, and two recipients at one point differ.
 - A street has one spelling within its town.
 - A name for which a hand spelling is found comes out in exactly that spelling.
@@ -173,8 +174,9 @@ or a number counts here as it's written once its listed letters are replaced.
   shortened into that of a neighbor in the input, whether that one is accepted or queued. If it
   can't be split, this only covers the names that were guessed for it. Once one of those four has
   lost a word, it can't be read as a neighbor's by any meaning of an abbreviation either. All this
-  goes for hand spellings too, and for a name that only has letters replaced. But of two accented
-  neighbors with one plain name, such as Rosé and Rosè, either may have it.
+  goes for hand spellings too.
+- Nor does replacing its letters turn a name into a neighbor's, as Müller into Mueller. But of two
+  accented neighbors with one plain name, such as Rosé and Rosè, either may have it.
 
 A row that would look like another is queued. A row that broke one of the other rules would be a
 bug, and would stop the run before anything is written. The checks are in src/row.stet,
