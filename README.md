@@ -146,46 +146,52 @@ With these lines, Zoé Müller comes out as ZOE MUELLER. The example rules list 
 
 ## What's proved, checked and tested
 
+**The proofs and checks apply to an address as the program has split it.** Splitting it, and deciding
+when two names are the same name, are only tested. So a number that isn't taken for the house number
+isn't checked as one. A street that's misspelled or split wrongly counts as another street, and may
+get a second spelling or miss its hand spelling. [REVIEWS.md](REVIEWS.md) has cases of this.
+
 **Proved:**
 - Every address ends up either in the fitted directory or in the queue, once.
 - An address of more than 500 characters is queued whole as `too_long`. It's never split into words,
   and no names are guessed for it.
-- Each row is checked against the address that was supplied under its id, by the supplied rules and
-  the hand spellings that were read.
-- The checks below only turn away a row that fails one of them. Finding a row for an address that
-  could fit is only tested.
+- Each row is checked against the address that was supplied under its id, using the rules and hand
+  spellings that were read.
+- The checks below never turn away a good row. For the checks against neighbors' names that's only
+  tested, and so is finding a row for an address that could fit.
 - When two names are compared, no word is added, dropped or moved, and only listed abbreviations are
   spelled out.
 
 **Checked on every row of every run,** with a proof that no row gets into the directory otherwise.
-A name or a number counts here as it's written once its listed letters are replaced.
+The checks look at the text after its listed letters are replaced.
 - No field is too long, or has a listed letter.
-- The house number and the postal code are there in full, and so are the unit's numbers and the
-  numbers inside other names, as in 4 Rose Court or PO Box 123. A street's listed abbreviation, such
-  as 1ST, may be spelled out, or replaced by a hand spelling of First. A lone letter counts as a
-  number. In a hand-spelled name it only does in a unit, or in a building when it's next to a
-  building word.
+- The house number and the postal code are there in full. So are the unit's numbers, and the numbers
+  inside other names, as in 4 Rose Court or PO Box 123.
+  - A street's listed abbreviation, such as 1ST, may still be spelled out, or replaced by a hand
+    spelling of First.
+  - A lone letter counts as a number. But a hand spelling only has to keep it in a unit, or next to
+    a building word in a building.
 - Two delivery points differ even without their recipients, and two recipients at one point differ.
 - A street has one spelling within its town.
 - A name for which a hand spelling is found comes out in exactly that spelling.
 - In any other name, each word is kept, spelled out or abbreviated as the lists allow, or removed
   because it's optional. Nothing is added or reordered.
-- No town is shortened into a name of another listed town. No street, building, unit or recipient is
-  shortened into that of a neighbor in the input, whether that one is accepted or queued. If it
-  can't be split, this only covers the names that were guessed for it. Once one of those four has
-  lost a word, it can't be read as a neighbor's by any meaning of an abbreviation either. All this
-  goes for hand spellings too.
-- Nor does replacing its letters turn a name into a neighbor's, as Müller into Mueller. But of two
-  accented neighbors with one plain name, such as Rosé and Rosè, either may have it.
+- No name is turned into a neighbor's, whether by shortening, by a hand spelling or by replacing
+  letters, as Müller into Mueller. Neighbors are the listed towns, the streets of a town, the
+  buildings at a house number, the units in a building and the recipients in a unit.
+  - Queued addresses count as neighbors. For one that couldn't be split, only the names that were
+    guessed for it count, and there are none if its town isn't listed.
+  - A street, building, unit or recipient that comes out with fewer words can't be read as a
+    neighbor's by any meaning of an abbreviation. So Old North Road can't be N RD beside North Road.
+  - If two accented neighbors have one plain name, as Rosé and Rosè do, either may have it.
 
-A row that would look like another is queued. A row that broke one of the other rules would be a
+A row that would look the same as another is queued. A row that failed any other check would be a
 bug, and would stop the run before anything is written. The checks are in src/row.stet,
 src/gazetteer.stet and src/directory.stet, and their definitions are part of what's claimed.
 
 **Only tested:**
-- Reading the rules file, splitting an address, and deciding which meaning an abbreviation has, and
-  so when two names are the same name. The checks above take those results as given, so a street
-  that's misspelled, or split wrongly, counts as another street.
+- Reading the rules file, splitting an address without losing a word, and deciding which meaning an
+  abbreviation has. The checks above take those results as given.
 - Queuing an address whose unit may be in its recipient or building, or whose lone letters may make
   it another street, and reading W.42nd Street as W 42nd Street.
 - Guessing the names in an address that can't be split. NOTES.md says how.
@@ -196,8 +202,9 @@ src/gazetteer.stet and src/directory.stet, and their definitions are part of wha
   names are typed in many ways, and with odd word lists.
 - Reading `[letters]`, that each letter gets its own replacement and the others stay, and the plain
   forms of the word lists and towns. The checks above take those as given too.
-- Which of two accented neighbors gets their plain name, that the other can't get by on an
-  abbreviation, and queuing a house number that would be written as another.
+- Which of two accented neighbors gets their plain name, and that an abbreviation doesn't get round
+  such a clash, as MUELLER CO would for Müller Company beside Mueller Company.
+- Queuing a house number that would be written as another, as 12Ä would be as 12AE.
 - Reading and refusing the spellings file, and finding the hand spelling that covers a name.
 - That a hand spelling with no fewer words than its name can't be read as a neighbor's by an unclear
   abbreviation, and who is queued when a hand spelling meets another spelling.
