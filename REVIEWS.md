@@ -88,3 +88,88 @@ These follow README.md or NOTES.md, or aren't ruled out by them, but could send 
   house becomes part of the recipient, and the row has no building or number.
 - **Should the guesses under Limits in README.md be queued?** Each is accepted as it says there, such
   as `1 High St New Ham` in Ham, and O Connell Street beside O'Connell Street.
+
+## 2027-01-09, at 86b0721
+
+The program hasn't changed since the review above, so its bugs are still open, and aren't repeated.
+
+**Tried,** on the built program:
+- About 300 addresses typed by hand, mostly with towns that have a comma, numbered streets, streets
+  with no street word, and units that are typed without a space.
+- 29,000 generated directories with crowded doors and odd word lists, each run again shuffled, and
+  again with its worksheet filled in. None stopped the run, and the order changed no row.
+- Odd CSV and rules files, a 1.2 GB input, a worksheet of 13,000 spellings, and four runs at once
+  into one folder. Nothing was lost or misread.
+
+Below, the rules are example/rules.txt, and an address that has no postal code ends in
+`, Ham TW10 5EE`. Every run exits with 0.
+
+### Bugs, worst first
+
+**1. A listed town with a comma in it is missed if no comma comes before it, so mail can go to
+another town or street.** `123 Main St Springfield, IL 62704` is a usual way to write a US address.
+- Input: `12 Broadway Albany, New York 12207`, with `Albany, New York` and `New York` added to
+  `[towns]`. Right: 12 Broadway in Albany, as it is with no commas, or the queue. By NOTES.md the
+  longest town that fits is taken. Got: street `12 BROADWAY ALBANY` and town `NEW YORK 12207`.
+- Input: `1 Old Gloucester Road, Ashford TN23 1AA` and `1 Gloucester Road Ashford, Kent TN23 1AA`,
+  with `spare count = 0`. Right: the first is queued as `clash`, by rule 7 of NOTES.md, since the
+  second names a listed town. Got: the first is accepted as `1 GLOUCESTER ROAD`, which is the second
+  one's door. The second is queued as `unknown_town`.
+- Input: `123 Main St Springfield, IL 62704`. Right: accepted, as it is with no comma or with two.
+  Got: queued as `unknown_town`, though Springfield IL is listed.
+
+**2. A district or a name that starts with St or Dr is accepted as the street.**
+- Input: `Ann Lee, 12 Kingsway, St Margarets`, where St Margarets is a district.
+- Right: queued as `no_street`, as it is when typed with Saint. By NOTES.md, ST is Saint at the start
+  of a name, and a street with no house number needs a street word.
+- Got: building `12 KINGSWAY`, and street `ST MARGARETS` with no number.
+- `Ann Lee, St Mary's Hospital` and `Acme Ltd, Dr Ann Lee` have no street at all, and are accepted on
+  the streets `ST MARYS HOSPITAL` and `DR ANN LEE`.
+
+**3. A road's or a box's number is moved to the unit if it's typed with # or No.**
+- Input: `Ann, 100 County Road #12` and `Bo, 102 County Road 12`.
+- Right: one spelling of the street, by SPEC.md, or the queue. County is in `[numbered streets]`.
+- Got: street `100 COUNTY ROAD` with unit `# 12`, beside `102 COUNTY ROAD 12`. A hand spelling of
+  County Road 12 misses the first, and `100 County Road #14` gets the same street field as it.
+- `PO Box #123`, `PO Box No. 123` and `100 Highway #7` go the same way, to `PO BOX` and `100 HIGHWAY`.
+
+**4. A unit that's joined to its number is filed as the recipient, so two flats get one delivery
+point.**
+- Input: `Mrs Ann Lee Flat-2, 12 High Street` and `Mr Bo Ray Flat-3, 12 High Street`.
+- Right: flats 2 and 3 in the unit field, or the queue. By NOTES.md, two points differ even without
+  their recipients, and a recipient with a unit word is queued.
+- Got: recipients `MRS ANN LEE FLAT-2` and `MR BO RAY FLAT-3`, no units, and the other fields alike.
+- `Flat:2`, `Flat-B`, `Apt4` and `Apt(4)` go the same way, even as a part of their own, as in
+  `Flat:2, 12 High Street`. After a recipient and a comma, `Flat-2` becomes the building.
+
+**5. A unit with no digit becomes part of a street that doesn't end in a street word.**
+- Input: `Ann, 12 Kingsway Ground Floor` and `Bo, 14 Kingsway`.
+- Right: unit `GND FLR` at `12 KINGSWAY`, as for `12 High Street Ground Floor`, or the queue. A street
+  has one spelling, and this isn't among README.md's guesses at addresses without commas.
+- Got: no unit, and `12 KINGSWAY GROUND` with `S:FLOOR`, beside `14 KINGSWAY`.
+- `Ann, 12 Broadway Apt PH` is on the street `BROADWAY APT PH`. `Ann, 12 Avenue of the Americas
+  Basement` is `12 AVE OF AMERICAS` with `S:BASEMENT`, beside `14 AVENUE OF THE` with `S:AMERICAS`.
+
+**6. A lettered county road is taken for another road, and two doors come out identical.**
+- Input: `1 County Road E` and `1 County Road East`.
+- Right: the first is queued, as `1 Avenue N` is beside Avenue North. By NOTES.md, a letter next to
+  the street word is the street's name, and a numbered street may end in a letter.
+- Got: both are `1 COUNTY ROAD EAST`.
+
+### For the owner to decide
+
+- **Should a numbered part before the street send the address to the queue?** `Ann, 12 Kingsway, Mill
+  Hill` and `Ann, 12 Kingsway, Rose Court` get the building `12 KINGSWAY`, on the street `MILL HILL`
+  or `ROSE COURT`. This follows NOTES.md, but the carrier gets the wrong street.
+- **Should East be shortened just after a house number?** `12 East Chestnut Road` becomes
+  `12 E CHESTNUT ROAD`, one space away from the door `12E CHESTNUT ROAD`.
+- **Should a spaced dash always join two numbers?** `Studio 5 - 14 High Street` is for `STUDIO` at
+  `5-14 HIGH STREET`.
+- **Should these house numbers be known?** `Ann, No. 12, High Street` has the unit `NO 12` and no
+  house number. `Ann, One Canada Square` and `Ann, 12 bis Mill Road` each get a street of their own.
+- **Should a person be filed as a building?** `Ann Ho, 12 High Street` has the building `ANN HO`, and
+  `Rose House, Ann Lee, 12 High Street` has `ROSE HSE ANN LEE`. Neither has a recipient.
+- **Is "under 3 GB" a promise?** A million addresses that each have a recipient, a unit and a building
+  (112 MB) took 78 s and 3.6 GB.
+- **Should an empty `--out` folder keep its sharing?** One with mode 2770 was left with 750, under a
+  umask of 022, so its group can't save the worksheet there.
