@@ -385,3 +385,87 @@ test "hand spellings are written plain, but ids aren't, and towns match as befor
       == ["street,HAM,FEATHERSTONEHAUGH WAY,FTHRSTNHÜGH WAY,1", "street,ORLÉANS,MILL ROAD,MLL RD,0"]
   })
 }
+
+// The owner's cases for how an address is read.
+const reading_rules = """
+  [fields]
+  recipient = 20
+  building = 16
+  unit = 8
+  street = 18
+  town = 22
+  [postal codes]
+  AA9 9AA
+  AA99 9AA
+  99999
+  [towns]
+  Ashford = Ashford, Kent
+  Ham
+  West Ham
+  Springfield IL
+  Albany, New York
+  New York
+  [recipient words]
+  Mr, Mrs, Doctor, Limited
+  [building words]
+  House, Court
+  [unit words]
+  Flat, Apartment, Unit, Room
+  [street words]
+  Street, Road, Avenue, Drive, Court, Hill
+  [numbered streets]
+  County
+  [abbreviations in street]
+  Street = St
+  Road = Rd
+  Drive = Dr
+  South = S
+  East = E
+  West = W
+  [abbreviations in unit]
+  Apartment = Apt
+  Room = Rm
+  [abbreviations in recipient]
+  Doctor = Dr
+  Limited = Ltd
+  [optional words in street]
+  Old
+  """
+
+fn check_reading(listed: Str, spellings: Str, stdout: Str, rows: [Text]) {
+  with_files(listed, spellings, reading_rules, () => {
+    if not spellings.is_empty() { return check_hand_run(stdout, rows) }
+    expect run_command(plain_command) == CommandResult { stdout }
+    expect rows_of("out/fitted.csv") == rows
+  })
+}
+
+test "a town with a comma in it needs none before it" with scenarios {
+  listed = """
+    1,"123 Main St Springfield, IL 62704"
+    2,"12 Broadway Albany, New York 12207"
+    3,"1 High Street West, Ham TW10 5EE"
+    """
+  spellings = """
+    street,"Albany, New York",Broadway,Bway
+    street,Ham,High Street West,High St W
+    """
+  stdout = "3 fitted, 0 queued for hand editing\n2 of 2 hand spellings used\n"
+  check_reading(listed, spellings, stdout, [
+    "1,,,,123 MAIN ST,SPRINGFIELD IL 62704",
+    "2,,,,12 BWAY,ALBANY NEW YORK 12207",
+    "3,,,,1 HIGH ST W,HAM TW10 5EE",
+  ])
+}
+
+test "a street before such a town is kept from its neighbors" with scenarios {
+  listed = """
+    1,"1 Old Gloucester Road, Ashford TN23 1AA"
+    2,"1 Gloucester Road Ashford, Kent TN23 1AA"
+    3,"2 Gloucester Road Ashford, Kent TN23 1AA"
+    """
+  check_reading(listed, "", "2 fitted, 1 queued for hand editing\n", [
+    "2,,,,1 GLOUCESTER ROAD,ASHFORD TN23 1AA",
+    "3,,,,2 GLOUCESTER ROAD,ASHFORD TN23 1AA",
+  ])
+}
