@@ -1,9 +1,10 @@
+import random
 import ./samples { example_rules }
 import ./spellings
 
 // Shows what's left, the town and the postal code.
-fn ending(address: Str) -> Text {
-  rules = rulebook.parse(example_rules)
+fn ending(address: Str, more_towns: Str = "") -> Text {
+  rules = rulebook.parse("{example_rules}[towns]\n{more_towns}")
   var lines = words.lines_of(address)
   code = take_postal_code(rules, edit lines)
   town = take_town(rules, edit lines)
@@ -46,4 +47,37 @@ test "no postal code is needed if the rules have no pattern for one" {
   var lines = words.lines_of("x, Ham")
   rules = Rulebook { ..rulebook.parse(example_rules), postal_patterns: [] }
   expect take_postal_code(rules, edit lines) == "" and lines.size == 2
+}
+
+const nested_towns: List<Text> = [
+  "YORK",
+  "NEW YORK",
+  "ALBANY, NEW YORK",
+  "WEST ALBANY, NEW YORK",
+  "OLD YORK, KENT",
+  "YORK, KENT",
+  "TROY NY",
+]
+
+test "an address is in the town that it names, with or without a comma before it" (seed: u64) {
+  var rng = random.new(seed)
+  listed = nested_towns.filter(_ => rng.below(3) > 0)
+  for town in listed {
+    // One that's listed without a comma may be typed with one.
+    typed = town.replace(" NY", ", NY").replace(",", [",", ";", "\n"][rng.below(3)])
+    before = ["1 MAIN ST", "1 MAIN ST,", "1 MAIN ST WEST,", "1 MAIN ST NEW,"][rng.below(4)]
+    expect ending("{before} {typed} 12345", listed.join("\n"))
+      == "{before}|{town}|12345".replace(",", "")
+  }
+}
+
+test "a letter before a town is in the same doubt if that town has a comma" {
+  rules = rulebook.parse(example_rules + "[towns]\nWest Springfield IL")
+  comma = each("", ",")
+  expect check_letter_before_town(
+    rules,
+    words.lines_of("1 Main St W Springfield{comma} IL"),
+  ) fails Problem { reason: :unclear, .. }
+  check_letter_before_town(rules, words.lines_of("1 Main St W, Springfield{comma} IL"))
+  check_letter_before_town(rules, words.lines_of("1 Main St, W Springfield{comma} IL"))
 }

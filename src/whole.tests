@@ -189,9 +189,6 @@ fn typed_somehow(edit rng: random.Rng, sample: Sample) -> Text {
 
     // Nor does anything else tell a block's number from the house number, so it would be queued.
     if typed.ends_with(" 4") { typed.add(",") }
-
-    // A town's name can only cross a comma if it starts a line.
-    if part == names[4] and not county.is_empty() { typed.add(",") }
     typed.add("{pick(edit rng, " | |  |, |,|; |\n")}{part}")
   }
 
