@@ -40,6 +40,9 @@ Reading an address:
 - It has to end with a listed town, and then a postal code if the rules have patterns for one. A
   district, county or state has to be part of one of the town's listed names. The longest town
   that fits is taken, but `High St W Ham` is queued if both Ham and West Ham are listed.
+- A town may be typed with commas, with or without one before it. But if it has none before it, and
+  the words after one of its commas are a listed town too, it has to be listed with that comma. So
+  `1 High St West, Ham` is in Ham, and `1 High St, West, Ham` is in West Ham.
 - Commas, semicolons and line breaks separate parts. Without them, only a unit or a house number
   does, so `Ann Lee Rose House 12 High St` is for a building called ANN LEE ROSE HOUSE.
   README.md lists the other guesses at an address without commas.

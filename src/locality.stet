@@ -1,7 +1,7 @@
 // Takes the postal code and the town off the end of an address.
 import ./problem { Problem, unclear }
 import ./rulebook { Rulebook }
-import ./words { Words, is_letter }
+import ./words { Words, is_letter, line_starts }
 
 // Returns the code, spaced as its pattern is. It's empty if the rules have no patterns.
 pub fn take_postal_code(rules: Rulebook, edit lines: List<Words>) -> Text {
@@ -38,10 +38,14 @@ fn as_postal_code(typed: Str, pattern: [Text]) -> Text? {
 
 // Without a comma, the W of "High St W Ham" is as likely to be the street's as the town's.
 pub fn check_letter_before_town(rules: Rulebook, lines: [Words]) {
-  line = lines.last() else return
-  for at in max(line.size - rules.longest_town, 1)..line.size {
-    if is_letter(line[at]) and is_town(rules, line[at..]) and is_town(rules, line[at + 1..]) {
-      fail unclear("{line[at]} may belong to the street or to the town")
+  all_words = lines.flatten()
+  for count in reverse 2..=min(rules.longest_town, all_words.size) {
+    first = all_words[all_words.size - count]
+    if is_letter(first)
+        and not line_starts(lines).has(count)
+        and town_at_end(rules, lines, all_words.last_items(count)) is not none
+        and town_at_end(rules, lines, all_words.last_items(count - 1)) is not none {
+      fail unclear("{first} may belong to the street or to the town")
     }
   }
 }
@@ -53,8 +57,8 @@ fn is_town(rules: Rulebook, name: [Text]) -> Bool {
 // Returns the official name of the longest listed town that the address ends with.
 pub fn take_town(rules: Rulebook, edit lines: List<Words>) -> Words {
   all_words = lines.flatten()
-  for count in town_sizes(lines, rules.longest_town) {
-    town = rules.towns.get(rules.lexicon.reading(:town, all_words.last_items(count))) else continue
+  for count in reverse 1..=min(rules.longest_town, all_words.size) {
+    town = town_at_end(rules, lines, all_words.last_items(count)) else continue
     remove_last_words(edit lines, count)
     return town
   }
@@ -78,20 +82,22 @@ pub fn take_town_and_rest(rules: Rulebook, edit lines: List<Words>) -> Words? {
   none
 }
 
-// How many words the town may have, most first. A town that crosses a comma has to take whole
-// lines, or "High Street West, Ham" would be in West Ham.
-fn town_sizes(lines: [Words], longest: Int) -> List<Int> {
-  var sizes = List<Int>(), count = 0
-  for at, line in reverse lines {
-    if at == lines.size - 1 {
-      for partial in 1..line.size { sizes.push(partial) }
-    }
+// The town that `name`, the last words of the lines, stands for. One that starts inside a line
+// can't cross a comma that another town follows, unless it's listed with that comma. Otherwise
+// "High Street West, Ham" would be in West Ham.
+fn town_at_end(rules: Rulebook, lines: [Words], name: [Text]) -> Words? {
+  reading = rules.lexicon.reading(:town, name)
+  town = try rules.towns.get(reading)
+  starts = line_starts(lines)
+  if starts.has(name.size) { return town }
 
-    count += line.size
-    sizes.push(count)
+  for count in starts.filter(start => start < name.size) {
+    if is_town(rules, name.last_items(count)) and not rules.town_commas.has((reading, count)) {
+      return none
+    }
   }
 
-  sizes.filter(size => size <= longest).reversed()
+  town
 }
 
 fn remove_last_words(edit lines: List<Words>, count: Int) {

@@ -26,6 +26,15 @@ test "the longest town wins, but doesn't reach into the line before" {
   expect ending("1 High St West, Ham 12345") == "1 HIGH ST WEST|HAM|12345"
 }
 
+test "a town before the comma of another has to be listed with it, or start a line" {
+  expect ending("1 Broadway Albany, New York 12345", "Albany New York\nNew York")
+    == "1 BROADWAY ALBANY|NEW YORK|12345"
+  expect ending("1 Broadway St Paul, New York 12345", "Paul = Saint Paul, New York\nNew York")
+    == "1 BROADWAY|PAUL|12345"
+  expect ending("1 Broadway, Albany, New York 12345", "Albany New York\nNew York")
+    == "1 BROADWAY|ALBANY NEW YORK|12345"
+}
+
 test "a town gets its official name" {
   expect ending("x, Ashford, Kent, 12345") == "X|ASHFORD|12345"
   expect ending("x, St. Albans 12345") == "X|SAINT ALBANS|12345"

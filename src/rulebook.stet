@@ -15,6 +15,7 @@ pub data Rulebook {
   postal_patterns: List<Words>,
   towns: Map<Words, Words>,  // From the reading of each of a town's names to its official name.
   plain_towns: Map<Words, List<Words>>,  // The same, once the readings' letters are replaced.
+  town_commas: Set<(Words, Int)>,  // A name's reading, and how many words follow a comma in it.
   longest_town: Int,  // In words.
   numbered_street_words: Set<Text>,
   hand_spellings: HandSpellings = HandSpellings.new(),  // These come from a file of their own.
@@ -40,6 +41,7 @@ type Parser {
   settings: Map<Text, Int> = Map(),
   postal_patterns: List<Words> = [],
   town_lines: List<(Int, List<Words>)> = [],  // These can't be read until the abbreviations are.
+  town_commas: List<(Words, Int)> = [],       // Nor can these.
   numbered_street_words: Set<Text> = Set(),
 }
 
@@ -63,6 +65,9 @@ pub fn parse(text: Str) -> Rulebook {
     longest_town: towns.map((name, _) => name.size).max() else panic("there's at least one town"),
     plain_towns: plain_towns(parser.letters, towns),
     towns,
+    town_commas: Set.of(
+      parser.town_commas.map(((name, count)) => (parser.lexicon.reading(:town, name), count))
+    ),
     plain_lexicon: parser.lexicon.plain(parser.letters),
     lexicon: parser.lexicon,
     letters: parser.letters,
@@ -110,7 +115,7 @@ fn Parser.add(edit self, section: Section, line: Str) {
   match section {
     :fields => @add_setting(line)
     :postal_codes => @postal_patterns.push(@name(line))
-    :towns => @town_lines.push((@line, line.split('=').map(name => @name(name))))
+    :towns => @add_town(line)
     :numbered_streets => @numbered_street_words.extend(@word_list(line))
     :letters => @add_letter(line)
     :markers(field) => for word in @word_list(line) { @lexicon.add_marker(field, word) }
@@ -135,6 +140,20 @@ fn Parser.add_setting(edit self, line: Str) {
   }
 
   if @settings.put(name, number) is not none { fail @error("{name} is given twice") }
+}
+
+fn Parser.add_town(edit self, line: Str) {
+  var names = List<Words>()
+  for typed in line.split('=') {
+    name = @name(typed)
+    for count in words.line_starts(words.lines_of(typed)) {
+      if count < name.size { @town_commas.push((name, count)) }
+    }
+
+    names.push(name)
+  }
+
+  @town_lines.push((@line, names))
 }
 
 fn Parser.add_letter(edit self, line: Str) {

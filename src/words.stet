@@ -15,6 +15,17 @@ pub fn lines_of(text: Str) -> List<Words> {
   lines.map(line => words_of(line)).filter(words => not words.is_empty())
 }
 
+// Where each line starts, as the number of words from there to the end of the last line.
+pub fn line_starts(lines: [Words]) -> List<Int> {
+  var starts = List<Int>(), count = 0
+  for line in reverse lines {
+    count += line.size
+    starts.push(count)
+  }
+
+  starts
+}
+
 fn ends_line(c: Char) -> Bool {
   c is ',' | ';' | '\n'..='\r' | '\u{85}' | '\u{2028}' | '\u{2029}'
 }
