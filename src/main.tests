@@ -469,3 +469,19 @@ test "a street before such a town is kept from its neighbors" with scenarios {
     "3,,,,2 GLOUCESTER ROAD,ASHFORD TN23 1AA",
   ])
 }
+
+test "a district isn't taken for the street, with the real one in the recipient" with scenarios {
+  listed = """
+    1,"Ann Lee, 12 Mill Dr, Mill Hill, Ham TW10 5EE"
+    2,"16 Mill Dr, Mill Hill, Ham TW10 5EE"
+    3,"Ann 12 High St, Mill Hill, Ham TW10 5EE"
+    4,"Dr Ann Lee, 14 Mill Dr, Ham TW10 5EE"
+    5,"Ann Lee, 4 Rose Court, High Street, Ham TW10 5EE"
+    6,"21 Mill Street Ltd, 21 Mill Street, Ham TW10 5EE"
+    """
+  check_reading(listed, "", "3 fitted, 3 queued for hand editing\n", [
+    "4,DR ANN LEE,,,14 MILL DR,HAM TW10 5EE",
+    "5,ANN LEE,4 ROSE COURT,,HIGH STREET,HAM TW10 5EE",
+    "6,21 MILL STREET LTD,,,21 MILL STREET,HAM TW10 5EE",
+  ])
+}
