@@ -196,6 +196,40 @@ test "all of a unit is filed as the unit, or else the address is refused" (seed:
   }
 }
 
+// A street address with something else that may be the street after it. `_` is the street word.
+fn address_and_more(edit rng: random.Rng, more: Str) -> Text {
+  name = pick(edit rng, "|ANN LEE|MRS LEE|DR ANN LEE|ACME LTD|ANN LEE, C/O|ANN, BO RAY|FLAT GF")
+  number = pick(edit rng, "12|12B|12 A|12 & 14")
+  street = pick(edit rng, "MILL _|OLD MILL _|MILL _ NORTH|DR KING _|PROFESSOR _|_ OF THE ELMS")
+  unit = pick(edit rng, "||FLAT 2,")
+  "{name}{pick(edit rng, "|,")} {number} {street}, {unit} {pick(edit rng, more)},"
+}
+
+fn recipient_in(typed: Str) -> Text {
+  found = parts(typed)
+  if found.has('|') { found.cut('|').0 } else { "" }
+}
+
+test "the house number isn't filed in the recipient if a district follows the street" (seed: u64) {
+  var rng = random.new(seed)
+  for _ in 0..10 {
+    street_word = pick(edit rng, "STREET|ST|DRIVE|DR|COURT|CT")
+    typed = address_and_more(edit rng, "MILL HILL|ELM GARDENS").replace("_", street_word)
+    expect (typed, recipient_in(typed).contains("12")) == (typed, false)
+  }
+}
+
+test "abbreviating a street word never moves a house number into the recipient" (seed: u64) {
+  var rng = random.new(seed)
+  for _ in 0..10 {
+    drawn = address_and_more(edit rng, "|MILL HILL|4 HIGH STREET|PO BOX 4")
+    typed = drawn.replace(" MILL _", pick(edit rng, " MILL _|, MILL _"))
+    if recipient_in(typed.replace("_", "DRIVE")).contains("12") { continue }
+
+    expect (typed, recipient_in(typed.replace("_", "DR")).contains("12")) == (typed, false)
+  }
+}
+
 test "a street keeps its name, whatever is typed before it" (seed: u64) {
   var rng = random.new(seed)
   number = pick(edit rng, "12|12 A|12 ½|12 -14|12, 14|1,000|12 A to C|12 A-C")
