@@ -22,6 +22,7 @@
    other rules hold whatever the spellings say.
 9. No letter that's listed in [letters] appears in a field of the fitted directory. Replacing one
    isn't a change under rules 2, 6 and 8, and the other rules hold of the text once it's replaced.
+10. Writing a street word as its listed abbreviation never moves a house number into the recipient.
 
 ## Other rules
 The fields:
@@ -61,6 +62,11 @@ Reading an address:
 - A part that ends in a building word is a building, unless it has a recipient word. A part that no
   list explains is the recipient if it comes first and doesn't begin with a number, and otherwise a
   building.
+- If the street has no house number, an address is queued if a part that would be its recipient has
+  a number and then a street word, as in `Ann Lee 12 High Street, Mill Hill`. That's fine in a part
+  that ends in a recipient word, as `21 Mill Street Ltd` does.
+- An abbreviation of a street word, such as Dr, doesn't count as a recipient word after a number or
+  at the end of a name. If nothing else makes that part the recipient, the address is queued.
 - An address is queued if a part that would be its recipient or building has a unit word, or an
   abbreviation of one that isn't a lone letter, as in `Flat GF 25 Mill Lane`. That's fine in a part
   that ends in a recipient or building word, as `Ground Force Ltd` and `Pump Room Cottage` do.

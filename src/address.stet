@@ -174,27 +174,54 @@ fn Address.add_name(edit self, lexicon: Lexicon, name: [Text], is_first: Bool) {
     else => lexicon.marks(:building, name[name.size - 1])
   }
 
-  if name.any(word => lexicon.marks(:recipient, word)) {
-    // DR GREGORY HOUSE is too short to hold both.
-    if is_building and name.size > 3 {
-      fail unclear("\"{name.join(" ")}\" may be a recipient and a building")
+  has_recipient_word = name.any(word => lexicon.marks(:recipient, word))
+
+  // DR GREGORY HOUSE is too short to hold both.
+  if has_recipient_word and is_building and name.size > 3 {
+    fail unclear("\"{name.join(" ")}\" may be a recipient and a building")
+  }
+
+  if (is_first and not is_building and not is_number(name[0]))
+      or has_clear_recipient_word(lexicon, name) {
+    if @house_number.is_empty() and may_be_street_address(lexicon, name) {
+      fail second_street(name)
     }
 
     @recipient.extend(name)
-  } else if is_first and not is_building and not is_number(name[0]) {
-    @recipient.extend(name)
-  } else if not is_building and looks_like_street(lexicon, name) {
-    fail unclear("\"{name.join(" ")}\" may be a second street")
+  } else if has_recipient_word or (not is_building and looks_like_street(lexicon, name)) {
+    fail second_street(name)
   } else {
     @building.extend(name)
   }
+}
+
+fn second_street(name: [Text]) -> Problem { unclear("\"{name.join(" ")}\" may be a second street") }
+
+// DR is DOCTOR in DR ANN LEE, but after a number or at the end of a name it may be DRIVE.
+fn has_clear_recipient_word(lexicon: Lexicon, name: [Text]) -> Bool {
+  for at, word in name {
+    if not lexicon.marks(:recipient, word) { continue }
+    may_be_street_word = lexicon.is_abbreviation(:street, word)
+      and lexicon.marks(:street, word)
+      and ((at > 0 and at == name.size - 1) or name[..at].any(before => is_number(before)))
+    if not may_be_street_word { return true }
+  }
+
+  false
+}
+
+// True of ANN LEE 12 HIGH STREET, but the last word shows what 21 MILL STREET LTD is.
+fn may_be_street_address(lexicon: Lexicon, name: [Text]) -> Bool {
+  number_at = name.find_where(word => is_number(word)) else return false
+  name[number_at + 1..].any(word => lexicon.may_be_marker(:street, word))
+    and not is_only_recipient_word(lexicon, name[name.size - 1])
 }
 
 // FLAT GF may be a unit, but the last word shows what GROUND FORCE LTD and PUMP ROOM COTTAGE are.
 fn check_unit_words(lexicon: Lexicon, name: [Text]) {
   last = name[name.size - 1]
   if name.any(word => lexicon.marks(:unit, word))
-      and not lexicon.marks(:recipient, last)
+      and not is_only_recipient_word(lexicon, last)
       and not lexicon.marks(:building, last) {
     fail unclear("\"{name.join(" ")}\" may have a unit in it")
   }
@@ -203,6 +230,10 @@ fn check_unit_words(lexicon: Lexicon, name: [Text]) {
 fn looks_like_street(lexicon: Lexicon, name: [Text]) -> Bool {
   lexicon.marks(:street, name[name.size - 1])
     or (is_number(name[0]) and name.any(word => lexicon.marks(:street, word)))
+}
+
+fn is_only_recipient_word(lexicon: Lexicon, word: Str) -> Bool {
+  lexicon.marks(:recipient, word) and not lexicon.marks(:street, word)
 }
 
 fn is_only_building_word(lexicon: Lexicon, word: Str) -> Bool {

@@ -62,6 +62,20 @@ test "the street is never guessed" {
   expect parts("1 Old St Mary Road") == "unclear: ST may be STREET or SAINT"
 }
 
+test "a recipient that may be the real street is refused" {
+  (typed, doubt) = each(
+    ("Ann Lee, 12 Mill Dr, Mill Hill,", "12 MILL DR"),
+    ("Ann Lee, 12 Mill Dr, 4 High St,", "12 MILL DR"),
+    ("Ann Lee 12, Mill Dr, Mill Hill,", "MILL DR"),
+    ("Ann Lee 12 High Street, Mill Hill,", "ANN LEE 12 HIGH STREET"),
+  )
+  expect parts(typed) == "unclear: \"{doubt}\" may be a second street"
+
+  expect parts("Acme Ltd, Attn Dr Ann Hill, Mill Dr,") == "ACME LTD ATTN DR ANN HILL||||MILL DR"
+  expect parts("21 Mill Street Ltd, Mill Street,") == "21 MILL STREET LTD||||MILL STREET"
+  expect parts("Class 3 St Marys School, 1 High St") == "CLASS 3 ST MARYS SCHOOL|||1|HIGH ST"
+}
+
 test "a house number before a comma isn't taken for part of another name" {
   before = each("ANN LEE 12", "ROSE HOUSE 12", "12 A", "12 & 14")
   expect parts("{before}, High St") == "unclear: \"{before}\" may have the house number in it"
