@@ -485,3 +485,19 @@ test "a district isn't taken for the street, with the real one in the recipient"
     "6,21 MILL STREET LTD,,,21 MILL STREET,HAM TW10 5EE",
   ])
 }
+
+test "a lettered county road isn't taken for another road" with scenarios {
+  listed = """
+    1,"1 County Road E, Ham TW10 5EE"
+    2,"1 County Road East, Ham TW10 5EE"
+    3,"1 County Road E, Ashford TN23 1AA"
+    4,"2 High Street E, Ham TW10 5EE"
+    5,"3 High Street East, Ham TW10 5EE"
+    """
+  check_reading(listed, "", "4 fitted, 1 queued for hand editing\n", [
+    "2,,,,1 COUNTY ROAD EAST,HAM TW10 5EE",
+    "3,,,,1 COUNTY ROAD E,ASHFORD TN23 1AA",
+    "4,,,,2 HIGH STREET EAST,HAM TW10 5EE",
+    "5,,,,3 HIGH STREET EAST,HAM TW10 5EE",
+  ])
+}
