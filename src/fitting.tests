@@ -128,6 +128,26 @@ test "a street that's also typed without lone letters has one spelling in its to
   }
 }
 
+// `_` is the letter.
+const streets_with_own_letter: List<Text> = [
+  "|Old|Upper + County + Road|Rd|Highway|Trunk| + _ + |Lower",
+  "|State|Old + Highway|Hwy|Route + _ + |Lower",
+  "Avenue|Av + _",
+  "_ + Street|St",
+]
+
+test "a street with a letter of its own is never taken for one that has a word there" (seed: u64) {
+  var rng = random.new(seed)
+  street = typed_somehow(edit rng, streets_with_own_letter[rng.below(streets_with_own_letter.size)])
+  (letter, word) = [("N", "North"), ("S", "South"), ("E", "East"), ("W", "West")][rng.below(4)]
+  (lettered, named) = (street.replace("_", letter), street.replace("_", word))
+  addresses = ["1 {lettered}, Ham 11111", "1 {named}, Ham 11111"]
+  layout = Layout { ..roomy, street: 10 + rng.below(20) }
+  found = fitted(layout, addresses.map(text => text[..]), "[numbered streets]\nRoute")
+  expect found[0].starts_with("unclear: the street")
+  expect not found[1].replace("|", " ").contains(" {letter} ")
+}
+
 test "a bracket around a unit isn't part of its number" {
   expect fitted(roomy, ["12 High St (Flat 2), Ham 11111"]) == ["FLAT 2|12 HIGH ST|HAM 11111"]
 }
