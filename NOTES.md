@@ -88,7 +88,10 @@ When two names are the same:
   and Street at its end or where the street has no other street word. So Mount St John is queued,
   for the JOHN after its street word. If the position doesn't settle it, the address is queued.
 - A letter next to the street word is the street's name, so E Street isn't East Street, and
-  N Broadway isn't North Broadway if Broadway is a street word.
+  N Broadway isn't North Broadway if Broadway is a street word. After the street word, that only
+  goes for a street that starts with it, as Avenue N does, so High Street E is High Street East.
+- A numbered street's letter is its name too, so County Road E isn't County Road East. But
+  County Road 12 E is County Road 12 East.
 - An address is queued if its street is typed with lone letters that give another street of its town
   when they're spelled out or run together with each other: N Road beside North Road, or J. F.
   Kennedy Road beside J.F. Kennedy Road. A letter between the house number and the street counts as

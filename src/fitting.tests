@@ -128,6 +128,12 @@ test "a street that's also typed without lone letters has one spelling in its to
   }
 }
 
+test "a letter after a numbered street's own number or letter is still an abbreviation" {
+  street = each("COUNTY ROAD 12", "COUNTY ROAD B", "HIGHWAY 61")
+  expect fitted(roomy, ["1 {street} E, Ham 11111", "2 {street} East, Ham 11111"])
+    == ["1 {street} EAST|HAM 11111", "2 {street} EAST|HAM 11111"]
+}
+
 // `_` is the letter.
 const streets_with_own_letter: List<Text> = [
   "|Old|Upper + County + Road|Rd|Highway|Trunk| + _ + |Lower",
@@ -145,7 +151,11 @@ test "a street with a letter of its own is never taken for one that has a word t
   layout = Layout { ..roomy, street: 10 + rng.below(20) }
   found = fitted(layout, addresses.map(text => text[..]), "[numbered streets]\nRoute")
   expect found[0].starts_with("unclear: the street")
-  expect not found[1].replace("|", " ").contains(" {letter} ")
+
+  // The other may only get the letter if it has lost a word, and so still differs.
+  if found[1].cut('|') is (field, some(_)) and field.words().has(letter) {
+    expect named.starts_with("Old") and not field.contains("OLD")
+  }
 }
 
 test "a bracket around a unit isn't part of its number" {

@@ -18,8 +18,11 @@ type FieldWords {
     every word in words { @abbreviated.has(word) }
   }
 
-pub type Lexicon { fields: List<FieldWords>, next_rank: Int = 0 }
-  where fields.size == Field.all.size
+pub type Lexicon {
+  fields: List<FieldWords>,
+  pub numbered_street_words: Set<Text> = Set(),
+  next_rank: Int = 0,
+} where fields.size == Field.all.size
 
 pub fn Lexicon.new() -> Lexicon { Lexicon { fields: Field.all.map(_ => FieldWords {}) } }
 
@@ -47,6 +50,7 @@ fn Lexicon.add_change(edit self, field: Field, word: Str, text: Str) {
 // The lists by which to read a row, since its listed letters are replaced.
 pub fn Lexicon.plain(self, letters: Letters) -> Lexicon {
   var plain = Lexicon.new()
+  for word in @numbered_street_words { plain.numbered_street_words.add(letters.plain(word)) }
   for field in Field.all {
     lists = @fields[Int(field)]
     for word in lists.markers { plain.add_marker(field, letters.plain(word)) }
@@ -199,11 +203,25 @@ fn Lexicon.meanings(self, field: Field, name: [Text], at: Int) -> Words {
   }
 }
 
-// A letter is the street's own name in E STREET and AVENUE N, but not in N MAIN STREET.
+// A letter is the street's own name in E STREET, AVENUE N and COUNTY ROAD E, but not in
+// N MAIN STREET or HIGH STREET E.
 fn Lexicon.is_lettered(self, street: [Text], at: Int) -> Bool {
   if not is_letter(street[at]) { return false }
+  if @street_number_at(street) == at { return true }
   marker = street.find_last_where(word => @marks(:street, word)) else return street.size == 1
   at == marker - 1 or (marker == 0 and at == 1)
+}
+
+// Where a numbered street has its number or letter. That's the 12 of COUNTY ROAD 12 E.
+fn Lexicon.street_number_at(self, street: [Text]) -> Int? {
+  numbered_at = try street.find_last_where(word => {
+    @numbered_street_words.has(word)
+      or @full_words(:street, word).any(full => @numbered_street_words.has(full))
+  })
+
+  marker = street.find_last_where(word => @marks(:street, word)) else 0
+  start = max(numbered_at, marker) + 1
+  start + try street[start..].find_where(word => is_label(word))
 }
 
 // ST is SAINT at the start of a name. It's STREET at the end, or if the street has no other marker.

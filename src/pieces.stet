@@ -163,7 +163,7 @@ pub fn runs_into_number(lexicon: Lexicon, street: [Text]) -> Bool {
 }
 
 pub fn is_numbered_street(rules: Rulebook, street: [Text]) -> Bool {
-  rules.lexicon.reading(:street, street).any(word => rules.numbered_street_words.has(word))
+  rules.lexicon.reading(:street, street).any(word => rules.lexicon.numbered_street_words.has(word))
 }
 
 // True of 12 and 12B, but not of 12TH.

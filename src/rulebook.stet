@@ -17,7 +17,6 @@ pub data Rulebook {
   plain_towns: Map<Words, List<Words>>,  // The same, once the readings' letters are replaced.
   town_commas: Set<(Words, Int)>,  // A name's reading, and how many words follow a comma in it.
   longest_town: Int,  // In words.
-  numbered_street_words: Set<Text>,
   hand_spellings: HandSpellings = HandSpellings.new(),  // These come from a file of their own.
 }
 
@@ -42,7 +41,6 @@ type Parser {
   postal_patterns: List<Words> = [],
   town_lines: List<(Int, List<Words>)> = [],  // These can't be read until the abbreviations are.
   town_commas: List<(Words, Int)> = [],       // Nor can these.
-  numbered_street_words: Set<Text> = Set(),
 }
 
 pub fn parse(text: Str) -> Rulebook {
@@ -72,7 +70,6 @@ pub fn parse(text: Str) -> Rulebook {
     lexicon: parser.lexicon,
     letters: parser.letters,
     postal_patterns: parser.postal_patterns,
-    numbered_street_words: parser.numbered_street_words,
   }
 }
 
@@ -116,7 +113,7 @@ fn Parser.add(edit self, section: Section, line: Str) {
     :fields => @add_setting(line)
     :postal_codes => @postal_patterns.push(@name(line))
     :towns => @add_town(line)
-    :numbered_streets => @numbered_street_words.extend(@word_list(line))
+    :numbered_streets => @lexicon.numbered_street_words.extend(@word_list(line))
     :letters => @add_letter(line)
     :markers(field) => for word in @word_list(line) { @lexicon.add_marker(field, word) }
     :abbreviations(fields) => @add_abbreviations(fields, line)
