@@ -501,3 +501,48 @@ test "a lettered county road isn't taken for another road" with scenarios {
     "5,,,,3 HIGH STREET EAST,HAM TW10 5EE",
   ])
 }
+
+test "a street's initial isn't taken for the house number's letter" with scenarios {
+  listed = """
+    1,"123 J F Kennedy Road, Ham TW10 5EE"
+    2,"Rose House, J F Kennedy Road, Ham TW10 5EE"
+    3,"5 C S Lewis Rd, Ham TW10 5EE"
+    4,"7 South Lewis Rd, Ham TW10 5EE"
+    5,"12 A Mill Road, Ham TW10 5EE"
+    6,"14 Mill Road, Ham TW10 5EE"
+    7,"6 W Main St, Ham TW10 5EE"
+    8,"Rose House, W Main St, Ham TW10 5EE"
+    9,"12 K Street, Ham TW10 5EE"
+    10,"Rose House, K Street, Ham TW10 5EE"
+    11,"1 J F Kennedy Road, Ashford TN23 1AA"
+    12,"123 J F Kennedy Road, Ashford TN23 1AA"
+    13,"5 C S Lewis Rd, Ashford TN23 1AA"
+    """
+  check_reading(listed, "", "11 fitted, 2 queued for hand editing\n", [
+    "2,,ROSE HOUSE,,J F KENNEDY ROAD,HAM TW10 5EE",
+    "4,,,,7 SOUTH LEWIS RD,HAM TW10 5EE",
+    "5,,,,12 A MILL ROAD,HAM TW10 5EE",
+    "6,,,,14 MILL ROAD,HAM TW10 5EE",
+    "7,,,,6 W MAIN ST,HAM TW10 5EE",
+    "8,,ROSE HOUSE,,W MAIN ST,HAM TW10 5EE",
+    "9,,,,12 K STREET,HAM TW10 5EE",
+    "10,,ROSE HOUSE,,K STREET,HAM TW10 5EE",
+    "11,,,,1 J F KENNEDY RD,ASHFORD TN23 1AA",
+    "12,,,,123 J F KENNEDY RD,ASHFORD TN23 1AA",
+    "13,,,,5 C S LEWIS RD,ASHFORD TN23 1AA",
+  ])
+}
+
+test "a street with an initial doesn't miss its hand spelling" with scenarios {
+  listed = """
+    1,"1 J F Kennedy Road, Ham TW10 5EE"
+    2,"3 J F Kennedy Road, Ham TW10 5EE"
+    3,"5 J.F. Kennedy Road, Ashford TN23 1AA"
+    """
+  spellings = """
+    street,Ham,J F Kennedy Road,JFK Rd
+    street,Ashford,J.F. Kennedy Road,JFK Rd
+    """
+  stdout = "1 fitted, 2 queued for hand editing\n1 of 2 hand spellings used\n"
+  check_reading(listed, spellings, stdout, ["3,,,,5 JFK RD,ASHFORD TN23 1AA"])
+}
