@@ -128,6 +128,40 @@ test "a street that's also typed without lone letters has one spelling in its to
   }
 }
 
+test "a street with an initial has one spelling, which is its own or its hand spelling" (
+  seed: u64,
+) {
+  var rng = random.new(seed)
+  initials = typed_somehow(edit rng, "J|J F|C S|C E|J R R")
+  name = "{initials} {typed_somehow(edit rng, "Lewis|Saint John")}"
+  by_hand = typed_somehow(edit rng, "||street,Ham,{name} Road,Hand Rd")
+  numbers = List.filled_by(4, _ => typed_somehow(edit rng, "|1 |123 |1B |1 B |1 1/2 "))
+  own = numbers.map(number => {
+    typed = name.replace("Saint", typed_somehow(edit rng, "Saint|St"))
+    "Al, {number}{typed} {typed_somehow(edit rng, "Road|Rd")}, Ham 11111"
+  })
+
+  // The neighbor is on the street that's left without the initial.
+  rest = name[2..].replace("S ", "South ").replace("E ", "East ")
+  neighbor = "7 {rest} Road, Ham{typed_somehow(edit rng, "| 11111|, Petersham 11111")}"
+  layout = Layout { ..roomy, street: 16 + rng.below(15) }
+  found = fitted(layout, (own + [neighbor]).map(text => text[..]), by_hand: by_hand)
+
+  var spellings = Set<Text>()
+  for at, number in numbers {
+    if found[at].strip_prefix("AL|{number}") is some(row) { spellings.add(row.cut('|').0) }
+  }
+
+  expect spellings.size <= 1
+  for spelling in spellings {
+    if by_hand.is_empty() {
+      expect spelling.starts_with("{initials} ")
+    } else {
+      expect spelling == "HAND RD"
+    }
+  }
+}
+
 test "a letter after a numbered street's own number or letter is still an abbreviation" {
   street = each("COUNTY ROAD 12", "COUNTY ROAD B", "HIGHWAY 61")
   expect fitted(roomy, ["1 {street} E, Ham 11111", "2 {street} East, Ham 11111"])
