@@ -23,6 +23,8 @@
 9. No letter that's listed in [letters] appears in a field of the fitted directory. Replacing one
    isn't a change under rules 2, 6 and 8, and the other rules hold of the text once it's replaced.
 10. Writing a street word as its listed abbreviation never moves a house number into the recipient.
+11. A street with an initial has one spelling in its town, even if that letter is taken for the house
+    number's.
 
 ## Other rules
 The fields:
@@ -97,6 +99,10 @@ When two names are the same:
   Kennedy Road beside J.F. Kennedy Road. A letter between the house number and the street counts as
   one of them. The other street may be queued, or only guessed, and may have fewer addresses. The
   queued address keeps all its names from its neighbors. A lone letter isn't joined to a whole word.
+- The street that shows a house number's letter to be an initial may be in the queue. If its address
+  can't be split, it only counts where the letter follows a comma, and not just a number before that.
+- `5 C S Lewis Rd` is queued if its town has South Lewis Road typed with SOUTH, even where that would
+  be shortened to S again. So it is if that street has a hand spelling that doesn't start with S.
 - A town is known by its name alone, whatever its postal codes.
 
 Shortening a name that has no hand spelling:

@@ -134,6 +134,17 @@ With these lines, Zoé Müller comes out as ZOE MUELLER. The example rules list 
   - `1 High St West Ham` is in West Ham. `1 High St New Ham`, if New Ham isn't listed, is on High St
     New in Ham.
   - `12 E High St` is number 12 on East High Street, and not number 12E.
+- **A lone letter after a house number is taken as the number's,** as in `12 A Mill Road`, unless
+  it's a listed abbreviation or is next to the street word, as in `6 N Main St` and `12 K Street`.
+  But it may be the street's initial, as in `123 J F Kennedy Road`. So the address is queued as
+  `unclear` if:
+  - the street with that letter has a hand spelling;
+  - that street is also typed without the doubt in its town, as in `Rose House, J F Kennedy Road`;
+  - or a lone letter just after that one would be spelled out, as in `5 C S Lewis Rd` beside South
+    Lewis Road.
+
+  Otherwise it's accepted as number 123 J on F Kennedy Road. To settle it, type the number as
+  `12A`, or the street as `J.F. Kennedy Road` or `John F Kennedy Road` in all its addresses.
 - **A town with both an E Street and an East Street** needs `East = E` taken off the list of street
   abbreviations. Until then, every address on E Street is queued, since it may be on East Street.
 - **O Connell Street is accepted beside O'Connell Street,** as another street, since a lone letter

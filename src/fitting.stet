@@ -202,7 +202,7 @@ fn propose(rules: Rulebook, splits: [Split], guessed: Set<Address>) -> List<Prop
   var plans = List<Plan>()
   for split in splits {
     if split is :parts(parts) {
-      plans.push(Plan.new(rules.lexicon, parts, known.doubt(rules.lexicon, parts)))
+      plans.push(Plan.new(rules.lexicon, parts, known.doubt(rules, parts)))
     }
   }
 

@@ -162,6 +162,24 @@ test "a street with an initial has one spelling, which is its own or its hand sp
   }
 }
 
+test "a queued address only shows that a letter is an initial if it's typed without that doubt" {
+  own = "1 J F Kennedy Road, Ham 11111"
+  ending = each("Ham", "Petersham, Ham 11111")
+  clear = "{each("", "Rose House, ", "Flat 2, ")}J F Kennedy Road, {ending}"
+  expect fitted(roomy, [own, clear])[0].starts_with("unclear: the street may be")
+
+  in_doubt = "{each("3", "3,", "Flat")} J F Kennedy Road, {ending}"
+  expect fitted(roomy, [own, in_doubt])[0] == "1 J F KENNEDY ROAD|HAM 11111"
+}
+
+test "a second initial isn't replaced by another street's hand spelling" {
+  own = "5 C S Lewis Rd, Ham 11111"
+  expect fitted(roomy, [own], by_hand: "street,Ham,South Lewis Rd,{each("South", "Sth")} Lws Rd")[0]
+    .starts_with("unclear: the street may be")
+  expect fitted(roomy, [own], by_hand: "street,Ham,S Lewis Rd,S Lws Rd")
+    == ["5 C S LWS RD|HAM 11111"]
+}
+
 test "a letter after a numbered street's own number or letter is still an abbreviation" {
   street = each("COUNTY ROAD 12", "COUNTY ROAD B", "HIGHWAY 61")
   expect fitted(roomy, ["1 {street} E, Ham 11111", "2 {street} East, Ham 11111"])

@@ -6,7 +6,7 @@ import ./lexicon { Lexicon }
 import ./locality
 import ./pieces { is_number, is_number_part, space_after_stops }
 import ./rulebook { Rulebook }
-import ./words { Words }
+import ./words { Words, is_letter }
 
 // In words. Without a limit, the guesses for one long line would take cubic space.
 const longest_guessed_street = 8
@@ -21,14 +21,20 @@ pub fn of(rules: Rulebook, text: Str) -> List<Address> {
   var lines = words.lines_of(text)
   town = locality.take_town_and_rest(rules, edit lines) else return []
   whole = address.split_lines(rules, lines, town, postal_code: "") catch _ {
-    var streets = List<Words>(), after_number = false
+    var guessed = List<Address>(), after_number = false, starts_part = true
     for typed in lines {
       line = space_after_stops(rules.lexicon, typed)
-      streets.append(possible_streets(rules.lexicon, line, after_number))
+      for street in take possible_streets(rules.lexicon, line, after_number) {
+        is_initial_in_doubt =
+          is_letter(street[0]) and not (starts_part and line.starts_with(street))
+        guessed.push(Address { street, town, postal_code: "", is_initial_in_doubt })
+      }
+
       after_number = line.last() is some(word) and is_number_part(word)
+      starts_part = not (line is [only] and is_number(only))
     }
 
-    return streets.map(street => Address { street, town, postal_code: "" })
+    return guessed
   }
 
   [whole]

@@ -3,6 +3,7 @@
 import ./address { Address }
 import ./lexicon { Lexicon }
 import ./problem { Problem, unclear }
+import ./rulebook { Rulebook }
 import ./words { Words, is_letter }
 
 // A tree of words, since a street with n lone letters can be read in 2^n ways. From the root, a
@@ -10,6 +11,8 @@ import ./words { Words, is_letter }
 pub type Streets {
   children: Map<(Node, Text), Node> = Map(),
   names: Map<Node, Words> = Map(),  // Each street as it was first typed.
+  with_initial: Set<Node> = Set(),  // Those typed with a first letter that's clearly their own.
+  spelled_out: Set<Node> = Set(),   // Those typed with a first word that could be abbreviated.
 }
 
 type Node = Int
@@ -19,8 +22,15 @@ pub fn Streets.new() -> Streets { Streets {} }
 
 pub fn Streets.add(edit self, lexicon: Lexicon, address: Address) {
   var node = @add_child(root, address.town.join(" "))
-  for word in lexicon.reading(:street, address.street) { node = @add_child(node, word) }
+  reading = lexicon.reading(:street, address.street)
+  for word in reading { node = @add_child(node, word) }
   _ = @names.get_or_insert(node, address.street)
+
+  if is_letter(address.street[0]) {
+    if not address.is_initial_in_doubt { @with_initial.add(node) }
+  } else if lexicon.has_abbreviation(:street, reading[0]) {
+    @spelled_out.add(node)
+  }
 }
 
 fn Streets.add_child(edit self, parent: Node, word: Str) -> Node {
@@ -28,16 +38,59 @@ fn Streets.add_child(edit self, parent: Node, word: Str) -> Node {
   @children.get_or_insert((parent, word), unused)
 }
 
-// Returns a problem if the lone letters of the address's street can make it another street.
-pub fn Streets.doubt(self, lexicon: Lexicon, address: Address) -> Problem? {
+fn Streets.find(self, town: [Text], reading: [Text]) -> Node? {
+  var node = try @children.get((root, town.join(" ")))
+  for word in reading { node = try @children.get((node, word)) }
+  node
+}
+
+// Returns a problem if the address's lone letters leave its street in doubt.
+pub fn Streets.doubt(self, rules: Rulebook, address: Address) -> Problem? {
+  @doubt_about_letters(rules.lexicon, address) else @doubt_about_initial(rules, address)
+}
+
+// 1 J F KENNEDY ROAD is split as number 1 J, but the J may be the street's.
+fn number_letter(address: Address) -> Text? {
+  last = try address.house_number.cut_last(' ').1
+  if is_letter(last) { copy last } else { none }
+}
+
+// If the house number's letter is the street's initial, the street mustn't get a second spelling,
+// miss its hand spelling, or have its next initial spelled out.
+fn Streets.doubt_about_initial(self, rules: Rulebook, address: Address) -> Problem? {
+  letter = try number_letter(address)
+  reading = rules.lexicon.reading(:street, address.street)
+  with_letter = "{letter} {address.street.join(" ")}"
+
+  // The letter can change how an abbreviation after it is read, as in J ST MARY ROAD.
+  var other = copy address
+  for rest in [address.street[..], reading] {
+    other.street = [letter] + rest.list()
+    if rules.hand_spellings.find(rules.lexicon, other, :street) is not none
+        or (@find(other.town, rules.lexicon.reading(:street, other.street)) is some(node)
+          and @with_initial.has(node)) {
+      return unclear("the street may be \"{with_letter}\", or {letter} may be the house number's")
+    }
+  }
+
+  next = address.street[0]
+  if not is_letter(next) or reading[0] == next { return none }
+
+  by_hand = rules.hand_spellings.find(rules.lexicon, address, :street)
+  if (by_hand is some(spelling) and spelling[0] != next)
+      or (@find(address.town, reading) is some(node) and @spelled_out.has(node)) {
+    return unclear("the street may be \"{with_letter}\" or \"{reading.join(" ")}\"")
+  }
+
+  none
+}
+
+// Whether the lone letters of the address's street can make it another street.
+fn Streets.doubt_about_letters(self, lexicon: Lexicon, address: Address) -> Problem? {
   if not address.street.any(word => is_letter(word)) { return none }
 
   var forms: List<Words> = [address.street]
-
-  // 1 J F KENNEDY ROAD is split as number 1 J, but the J may be the street's.
-  if address.house_number.cut_last(' ').1 is some(letter) and is_letter(letter) {
-    forms.insert(0, [letter] + address.street)
-  }
+  if number_letter(address) is some(letter) { forms.insert(0, [letter] + address.street) }
 
   own_readings = forms.map(form => lexicon.reading(:street, form))
   for form in forms {

@@ -1,9 +1,8 @@
 import random
-import ./rulebook
 import ./samples { example_rules }
 
-fn sample_lexicon() -> Lexicon {
-  rulebook.parse(example_rules + "[abbreviations in street]\nNortheast = NE").lexicon
+fn sample_rules() -> Rulebook {
+  rulebook.parse(example_rules + "[abbreviations in street]\nNortheast = NE")
 }
 
 fn in_ham(house_number: Str, street: Str) -> Address {
@@ -11,11 +10,11 @@ fn in_ham(house_number: Str, street: Str) -> Address {
 }
 
 fn detail(own: Address, others: [Text]) -> Text? {
-  lexicon = sample_lexicon()
+  rules = sample_rules()
   var known = Streets.new()
-  known.add(lexicon, own)
-  for other in others { known.add(lexicon, in_ham("1", other)) }
-  known.doubt(lexicon, own)?.detail
+  known.add(rules.lexicon, own)
+  for other in others { known.add(rules.lexicon, in_ham("1", other)) }
+  known.doubt(rules, own)?.detail
 }
 
 test "letters that are run together may be an abbreviation" {
@@ -23,9 +22,15 @@ test "letters that are run together may be an abbreviation" {
     == "the street \"N E ROAD\" may be \"NORTHEAST RD\""
 }
 
-test "a house number's letter only counts if it changes the street" {
-  expect detail(in_ham("1 J", "F Kennedy Road"), ["J F Kennedy Road"]) is none
-  expect detail(in_ham("1 J", "N Main St"), ["J North Main St"]) is none
+test "a house number's letter only counts if it may be a street's initial" {
+  expect detail(in_ham("1 J", "F Kennedy Road"), ["J F Kennedy Road"])
+    == "the street may be \"J F KENNEDY ROAD\", or J may be the house number's"
+  expect detail(in_ham("1 J", "N Main St"), ["J North Main St"]) is not none
+  expect detail(in_ham("5 C", "S Lewis Rd"), ["S Lewis Rd", "South Lewis Road"])
+    == "the street may be \"C S LEWIS RD\" or \"SOUTH LEWIS ROAD\""
+
+  expect detail(in_ham("5 C", "S Lewis Rd"), ["S Lewis Road"]) is none
+  expect detail(in_ham("5 C", "South Lewis Rd"), ["S Lewis Road"]) is none
   expect detail(in_ham("1 A", "Bridge Road"), ["Abridge Road"]) is none
   expect detail(in_ham("1J", "F Kennedy Road"), ["JF Kennedy Road"]) is none
 }
@@ -62,7 +67,7 @@ fn drawn_street(edit rng: random.Rng, choices: Str) -> Text {
 
 test "a street is in doubt just when a way to read its letters gives another" (seed: u64) {
   var rng = random.new(seed)
-  lexicon = sample_lexicon()
+  lexicon = sample_rules().lexicon
   own = in_ham("1", drawn_street(edit rng, "N|N|E|E|J|North|NE|Mill"))
   others = List.filled_by(30, _ => drawn_street(edit rng, "N|E|J|North|East|NE|NJ|Northeast|Mill"))
   readings = others
