@@ -546,3 +546,31 @@ test "a street with an initial doesn't miss its hand spelling" with scenarios {
   stdout = "1 fitted, 2 queued for hand editing\n1 of 2 hand spellings used\n"
   check_reading(listed, spellings, stdout, ["3,,,,5 JFK RD,ASHFORD TN23 1AA"])
 }
+
+test "a unit that's joined to its number is filed as the unit" with scenarios {
+  listed = """
+    1,"Mrs Ann Lee Flat-2, 12 High Street, Ham TW10 5EE"
+    2,"Flat:3, 12 High Street, Ham TW10 5EE"
+    3,"Ann, 14 High Street Apt4, Ham TW10 5EE"
+    4,"Apt(5), 14 High Street, Ham TW10 5EE"
+    5,"Ann, Flat-B, 16 High Street, Ham TW10 5EE"
+    6,"Unit4 Ltd, 18 High Street, Ham RM1 1AA"
+    """
+  spellings = """
+    unit,Ham,Flat 2,Fl 2
+    unit,Ham,Flat 3,Fl 3
+    unit,Ham,Apartment 4,Ap 4
+    unit,Ham,Apartment 5,Ap 5
+    unit,Ham,Flat B,Fl B
+    recipient,Ham,Unit4 Ltd,Unit4 UK
+    """
+  stdout = "6 fitted, 0 queued for hand editing\n6 of 6 hand spellings used\n"
+  check_reading(listed, spellings, stdout, [
+    "1,MRS ANN LEE,,FL 2,12 HIGH STREET,HAM TW10 5EE",
+    "2,,,FL 3,12 HIGH STREET,HAM TW10 5EE",
+    "3,ANN,,AP 4,14 HIGH STREET,HAM TW10 5EE",
+    "4,,,AP 5,14 HIGH STREET,HAM TW10 5EE",
+    "5,ANN,,FL B,16 HIGH STREET,HAM TW10 5EE",
+    "6,UNIT4 UK,,,18 HIGH STREET,HAM RM1 1AA",
+  ])
+}
