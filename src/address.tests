@@ -210,6 +210,23 @@ test "all of a unit is filed as the unit, or else the address is refused" (seed:
   }
 }
 
+test "a unit is read the same with or without a space before its number" (seed: u64) {
+  var rng = random.new(seed)
+  for _ in 0..10 {
+    (number, joints) = [
+      (pick(edit rng, "2|4B|1-2|1.2|1/2"), "_|-_|:_|(_)|[_]"),
+      (pick(edit rng, "B|É|B2"), "-_|:_|(_)"),
+    ][rng.below(2)]
+    unit = pick(edit rng, "Flat|apt|Room|Rm|Ground Floor Flat|Ground-Floor-Flat|Flat No")
+    street = pick(edit rng, "12 High St|12 Mill Dr|12 Rose Court|Mill Dr|12, Broadway")
+    name = pick(edit rng, "|Ann|Mrs Ann Lee|Acme Ltd|Unit4 Ltd|Rose House")
+    order: [Str; 3] = if rng.below(2) == 0 { [name, "*", street] } else { [name, street, "*"] }
+    typed = order.map(part => part + pick(edit rng, " |, ")).join("")
+    joined = typed.replace("*", unit + pick(edit rng, joints).replace("_", number))
+    expect (joined, parts(joined)) == (joined, parts(typed.replace("*", "{unit} {number}")))
+  }
+}
+
 // A street address with something else that may be the street after it. `_` is the street word.
 fn address_and_more(edit rng: random.Rng, more: Str) -> Text {
   name = pick(edit rng, "|ANN LEE|MRS LEE|DR ANN LEE|ACME LTD|ANN LEE, C/O|ANN, BO RAY|FLAT GF")
