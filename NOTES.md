@@ -72,7 +72,12 @@ Reading an address:
 - An address is queued if a part that would be its recipient or building has a unit word, or an
   abbreviation of one that isn't a lone letter, as in `Flat GF 25 Mill Lane`. That's fine in a part
   that ends in a recipient or building word, as `Ground Force Ltd` and `Pump Room Cottage` do.
-- It's also queued if a recipient or building of one word is followed by a unit in the same part,
+- A unit word, or an abbreviation of one that isn't a lone letter, is read as if a space followed it
+  where it's joined to a number, directly or by a hyphen, colon or bracket: `Apt4`, `Flat-2`,
+  `Flat:2`, `Apt(4)`. So is one that's joined by such a mark to a lone letter, as in `Flat-B`, and
+  `2nd-Floor` is 2nd Floor. That isn't done in a postal code, or in a part that ends in a recipient
+  or building word, as `Unit4 Ltd` and `Flat-2 Rose House` do.
+- An address is queued if a recipient or building of one word is followed by a unit in the same part,
   as in `First Floor Flat 3`. One word after a unit, as in `Flat 3 Rear`, is a building.
 - Full stops, colons, apostrophes, quotes, brackets and hyphens between words are dropped.
   Punctuation inside a number is kept, and so is a hyphen after a first letter or before a last one,
@@ -166,6 +171,8 @@ Hand spellings:
 - The words that have to stay are those of the name as its row gives it, or of a town's first listed
   name. So a row for 1st Avenue has to keep 1ST, and one for First Avenue needn't. Words may be
   added.
+- A unit's row for `Flat-2` covers Flat 2, and its spelling is then spaced in the same way. No other
+  spelling is, so `Flat2` is refused for Flat 2, as it changes the 2.
 - In a building's name, a lone letter just before or after a building word, or an abbreviation of
   one, has to stay as a number does. Other lone letters may go, except a unit's.
 - A street's spelling looks like part of a house number if it starts as `2 Mill Rd`, `B Mill Rd` or

@@ -1,5 +1,6 @@
 // Splits a free-form address into its parts. Where that would take a guess about the street, it
 // fails with a Problem, since a wrong street sends mail to the wrong place.
+import ./joints
 import ./layout { Field }
 import ./lexicon { Lexicon }
 import ./locality
@@ -62,6 +63,7 @@ pub fn split(rules: Rulebook, text: Str) -> Address {
   postal_code = locality.take_postal_code(rules, edit lines)
   locality.check_letter_before_town(rules, lines)
   town = locality.take_town(rules, edit lines)
+  joints.space_units(rules, edit lines)
   split_lines(rules, lines, town, postal_code)
 }
 
@@ -222,12 +224,14 @@ fn may_be_street_address(lexicon: Lexicon, name: [Text]) -> Bool {
 
 // FLAT GF may be a unit, but the last word shows what GROUND FORCE LTD and PUMP ROOM COTTAGE are.
 fn check_unit_words(lexicon: Lexicon, name: [Text]) {
-  last = name[name.size - 1]
-  if name.any(word => lexicon.marks(:unit, word))
-      and not is_only_recipient_word(lexicon, last)
-      and not lexicon.marks(:building, last) {
+  if name.any(word => lexicon.marks(:unit, word)) and not ends_name(lexicon, name[name.size - 1]) {
     fail unclear("\"{name.join(" ")}\" may have a unit in it")
   }
+}
+
+// Whether a part that ends in this word is a recipient or a building.
+pub fn ends_name(lexicon: Lexicon, word: Str) -> Bool {
+  is_only_recipient_word(lexicon, word) or lexicon.marks(:building, word)
 }
 
 fn looks_like_street(lexicon: Lexicon, name: [Text]) -> Bool {

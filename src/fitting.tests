@@ -456,6 +456,12 @@ test "each of the five fields can be spelled by hand" {
     == ["SMITHS|RS|A 2|1 FRST|HM 11111", "J SMITH LIMITED|RS|A 2|1 FRST|HM 11111"]
 }
 
+test "a unit's hand spelling covers it, whether or not either has a space before the number" {
+  address = "{each("Flat 2", "Flat-2", "Flat2")}, 1 High St, Ham 11111"
+  row = each("Flat 2,Apt 2", "Flat-2,Apt 2", "Flat2,Apt2")
+  expect fitted(roomy, [address], by_hand: "unit,Ham,{row}") == ["APT 2|1 HIGH ST|HAM 11111"]
+}
+
 test "a hand spelling may continue in a spare field, but is never shortened" {
   addresses = ["1 Mill Rd Ham 11111", "100 Mill Rd Ham 11111"]
   (layout, by_hand) = (Layout { ..roomy, street: 15 }, "street,Ham,Mill Rd,The Mill Road")

@@ -2,6 +2,7 @@
 // and meanwhile its mail mustn't go to a neighbor that was shortened into its name. A guess is
 // never written out, so a wrong one can only keep a name longer or queue it.
 import ./address { Address }
+import ./joints
 import ./lexicon { Lexicon }
 import ./locality
 import ./pieces { is_number, is_number_part, space_after_stops }
@@ -20,6 +21,7 @@ pub fn of(rules: Rulebook, text: Str) -> List<Address> {
 
   var lines = words.lines_of(text)
   town = locality.take_town_and_rest(rules, edit lines) else return []
+  joints.space_units(rules, edit lines)
   whole = address.split_lines(rules, lines, town, postal_code: "") catch _ {
     var guessed = List<Address>(), after_number = false, starts_part = true
     for typed in lines {

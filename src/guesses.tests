@@ -36,6 +36,11 @@ test "the guesses are the same with or without a space after an abbreviation's f
     == guessed("2 {street.replace(".", ". ")}, Petersham, Ham")
 }
 
+test "the guesses are the same with or without a space after a unit word" {
+  rest = each(", 2 Mill Road, Ham", " Broadway, Ham 12345")
+  expect guessed("Flat-2{rest}") == guessed("Flat 2{rest}")
+}
+
 test "a street isn't guessed without its optional words" {
   expect guessed("Flat 2 Old Mill Road, Ham").filter(guess => guess.starts_with("MILL")).is_empty()
 }

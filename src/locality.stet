@@ -19,6 +19,14 @@ pub fn take_postal_code(rules: Rulebook, edit lines: List<Words>) -> Text {
   fail Problem { reason: :no_postal_code, detail: "the address doesn't end in a postal code" }
 }
 
+pub fn starts_with_postal_code(rules: Rulebook, line: [Text]) -> Bool {
+  rules.postal_patterns.any(pattern => {
+    [pattern.size, 1].any(
+      count => as_postal_code(line.first_items(count).join(""), pattern) is not none
+    )
+  })
+}
+
 fn as_postal_code(typed: Str, pattern: [Text]) -> Text? {
   var rest = typed, code = ""
   for wanted in pattern.join(" ").chars {

@@ -178,7 +178,7 @@ pub fn is_number_part(word: Str) -> Bool {
 
 fn is_joiner(word: Str) -> Bool { word is "&" | "/" | "AND" | "TO" }
 
-fn is_ordinal(word: Str) -> Bool {
+pub fn is_ordinal(word: Str) -> Bool {
   suffix = word.trim_start_chars(digits)
   suffix.size < word.size and suffix is "ST" | "ND" | "RD" | "TH"
 }

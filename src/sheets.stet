@@ -5,6 +5,7 @@ import ./address { LocalName }
 import ./directory { Directory }
 import ./fitting { Queued, Record }
 import ./hand { HandSpelling, HandSpellings }
+import ./joints { spaced_unit }
 import ./layout { Field }
 import ./lexicon { Lexicon }
 import ./rulebook { Rulebook }
@@ -90,11 +91,19 @@ fn spelling_in(rules: Rulebook, cells: [Text]) -> HandSpelling? {
   name_words = if field == :town { town } else { words_in(rules.lexicon, field, name) }
   if name_words.is_empty() { fail hand.InvalidSpelling { message: "the name is missing" } }
 
-  HandSpelling {
+  var given = HandSpelling {
     name: LocalName { field, town, words: name_words },
     spelling: words_in(rules.lexicon, field, spelling),
     cells: (tidied(rules.lexicon, field, typed_name), tidied(rules.lexicon, field, spelling)),
   }
+
+  // A row for FLAT-2 is for FLAT 2, as in an address. Its spelling may join that number too.
+  if field == :unit and spaced_unit(rules.lexicon, name_words) != name_words {
+    given.name.words = spaced_unit(rules.lexicon, name_words)
+    given.spelling = spaced_unit(rules.lexicon, given.spelling)
+  }
+
+  given
 }
 
 // A cell is left as it is if tidying it again would change it, as it would the ʼN that ŉ becomes.
