@@ -1,10 +1,10 @@
 # Notes
 
 ## Open questions
-- **Are Müller Road and Mueller Road one street, once Ü is listed?** Addresses are read as before,
-  so they're two, and can't both be MUELLER ROAD. The one that's typed plain keeps that name, even
-  with fewer addresses. The other is queued as `clash`, unless it has an optional word to lose. If
-  they're one street, the addresses have to be typed alike. The same goes for the other fields.
+- **Is `15 C S Lewis Rd` queued beside South Lewis Road, if SOUTH would be shortened to S again?**
+  It is. The S would come out as it was typed, but the row would be that of 15 C South Lewis Road.
+- **Is `1 High St, West, Ham` in West Ham, which isn't listed with that comma?** It is, since the
+  town has a comma before it too. Otherwise WEST would be left over, and the address queued.
 
 ## Rules that must always hold
 1. No field is longer than the equipment allows.
@@ -104,10 +104,10 @@ When two names are the same:
   Kennedy Road beside J.F. Kennedy Road. A letter between the house number and the street counts as
   one of them. The other street may be queued, or only guessed, and may have fewer addresses. The
   queued address keeps all its names from its neighbors. A lone letter isn't joined to a whole word.
-- The street that shows a house number's letter to be an initial may be in the queue. If its address
-  can't be split, it only counts where the letter follows a comma, and not just a number before that.
-- `5 C S Lewis Rd` is queued if its town has South Lewis Road typed with SOUTH, even where that would
-  be shortened to S again. So it is if that street has a hand spelling that doesn't start with S.
+- The address that shows a house number's letter to be an initial may be in the queue. If it can't be
+  split, it only counts where the initial starts a line, and the line before isn't just a number.
+- `5 C S Lewis Rd` is queued if its town has South Lewis Road typed with SOUTH, or if that street has
+  a hand spelling that doesn't start with S.
 - A town is known by its name alone, whatever its postal codes.
 
 Shortening a name that has no hand spelling:
@@ -154,6 +154,7 @@ Listed letters:
   beside Müller Road.
 - A row is read by the plain forms of the word lists. An abbreviation that has had a letter replaced
   isn't a clear one, since the CHAT of `Château = Chât` may be a word of its own.
+- Müller Road and Mueller Road are two streets, and the same goes for the other fields.
 - If neighbors have the same plain name, it goes to the one that's typed that way. Otherwise it goes
   to the one with more addresses, queued or not, and at a tie to the first in alphabetical order.
   The others have to lose an optional word or be spelled otherwise by hand, or they're queued as

@@ -32,7 +32,12 @@ empty folder, which gets all three of these files or none:
 - **names.csv**, a worksheet of the names that are too long or clash, and of your hand spellings.
 
 It exits with 0 if it wrote the files, even if some addresses are queued, with 2 for bad arguments
-or input, and with 3 if it couldn't save. A million addresses take about a minute and under 3 GB.
+or input, and with 3 if it couldn't save.
+
+A million addresses take about a minute, and 2 to 4 GB: about 3.7 if each has a recipient, a unit
+and a building. Addresses that have no commas and can't be split take far more, since many names are
+guessed for each. A million with an unlisted district took 3 minutes and 12 GB, and longer street
+names take more still. So try a sample first, and list its districts.
 
 ## Spelling names by hand
 
@@ -125,6 +130,9 @@ With these lines, Zoé Müller comes out as ZOE MUELLER. The example rules list 
 
 ## Limits
 
+Many of these can misdirect mail, since the address is accepted as it's described, and isn't queued.
+The examples use the example rules.
+
 - **Without commas, some addresses are still guessed at,** and may be accepted with the wrong split.
   A comma between the parts avoids each guess: the address is then split there, or queued.
   - In `Ann Lee First Floor Flat 3`, the recipient is ANN LEE FIRST. In `Flat 3 Rear` the building is
@@ -145,6 +153,37 @@ With these lines, Zoé Müller comes out as ZOE MUELLER. The example rules list 
 
   Otherwise it's accepted as number 123 J on F Kennedy Road. To settle it, type the number as
   `12A`, or the street as `J.F. Kennedy Road` or `John F Kennedy Road` in all its addresses.
+- **A district or a name may be taken for the street,** even with commas.
+  - It may if it has a street word, and the real street has none or ends in a building word.
+    `Ann, 12 Kingsway, Mill Hill` is for the building 12 KINGSWAY on Mill Hill, and likewise with
+    Rose Court in either place. In `Ann 12 Kingsway, Mill Hill`, the number stays in the recipient.
+  - A first St or Dr counts as a street word, so `Ann, 12 Kingsway, St Margarets` is on St Margarets,
+    and `Acme Ltd, Dr Ann Lee` is on Dr Ann Lee.
+- **Some numbers go to the wrong field,** and their street may then get a second spelling.
+  - `100 - 1st Avenue`, `3-Chestnut Avenue` and `4.Chestnut Avenue` are each on Avenue, with the
+    street's name in the house number. `Studio 5 - 14 High Street` is for STUDIO at number 5-14.
+  - `Rose House, West 42 Street` is for ROSE HOUSE WEST at number 42, on Street.
+  - A number after # or No is a unit, even in `100 County Road #12`, `PO Box No123` and
+    `No. 12, High Street`.
+  - `One Canada Square` and `12 bis Mill Road` are each on a street of their own.
+- **Some units aren't found.**
+  - One with no digit joins a street that doesn't end in a street word, as in
+    `12 Kingsway Ground Floor` and `12 Broadway Apt PH`.
+  - `Flat-A-B` stays one word. So does the `Flat-2` of `Flat-2 Acme Ltd` or `Flat-2 Rose Court`,
+    since that part ends in a recipient or building word.
+- **A building may be taken for the recipient,** and is then no part of the delivery point. That
+  goes for `Dr Johnson House`, and for `Rose Villa` or `Block-C` if it comes first. Another building
+  may then be shortened into its name. A person may be taken for a building, as in `Ann Ho` and
+  `Rose House, Ann Lee`.
+- **A row may look like another door's.**
+  - `12 East Chestnut Road` may be shortened to 12 E CHESTNUT ROAD, one space away from number 12E.
+  - An address with an unlisted town, or of more than 500 characters, keeps no names. So Old
+    Gloucester Road may become GLOUCESTER ROAD, if that street's only address is in "Hamm".
+  - A name can get round an accent clash by losing an optional word. Beside Old Cafe Road, Old Café
+    Road is CAFE ROAD, and beside Flat E, Flat É is E.
+  - The doubt about lone letters doesn't see through accents. Müller N Road is accepted beside
+    Mueller North Road, and `1 É Mill Rd` as 1 E MILL RD beside East Mill Road.
+  - A hand spelling may drop the C of the building `Block-C`, or the B of `Block A & B`.
 - **A town with both an E Street and an East Street** needs `East = E` taken off the list of street
   abbreviations. Until then, every address on E Street is queued, since it may be on East Street.
 - **O Connell Street is accepted beside O'Connell Street,** as another street, since a lone letter
@@ -160,7 +199,7 @@ With these lines, Zoé Müller comes out as ZOE MUELLER. The example rules list 
 **The proofs and checks apply to an address as the program has split it.** Splitting it, and deciding
 when two names are the same name, are only tested. So a number that isn't taken for the house number
 isn't checked as one. A street that's misspelled or split wrongly counts as another street, and may
-get a second spelling or miss its hand spelling. [REVIEWS.md](REVIEWS.md) has cases of this.
+get a second spelling or miss its hand spelling. [Limits](#limits) has cases of this.
 
 **Proved:**
 - Every address ends up either in the fitted directory or in the queue, once.
@@ -205,6 +244,10 @@ src/gazetteer.stet and src/directory.stet, and their definitions are part of wha
   abbreviation has. The checks above take those results as given.
 - Queuing an address whose unit may be in its recipient or building, or whose lone letters may make
   it another street, and reading W.42nd Street as W 42nd Street.
+- Finding a town across its comma, reading Flat-2 as Flat 2, and telling County Road E from County
+  Road East.
+- That a street with an initial has one spelling, and that abbreviating a street word never moves a
+  house number into the recipient.
 - Guessing the names in an address that can't be split. NOTES.md says how.
 - That a town that has lost a word can't be read as another by an abbreviation.
 - That a street's start never looks like part of its house number after it's shortened.
