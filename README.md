@@ -265,4 +265,4 @@ src/gazetteer.stet and src/directory.stet, and their definitions are part of wha
 - The worksheet, that it gives the same run when it's passed back, and the count of spellings used.
 - Reading and writing the files, including crashes and a failing disk.
 
-[NOTES.md](NOTES.md) has the open questions and the finer rules.
+[NOTES.md](NOTES.md) has the rules that must always hold, and the finer ones.
