@@ -1,4 +1,5 @@
 import random
+import ./drawing { pick }
 import ./samples { example_rules }
 
 // Shows the recipient, building, unit, house number and street of an address in Ham.
@@ -154,11 +155,6 @@ test "a street that may end in a number can't end in just anything" {
   expect parts("12 Box Lane") == "|||12|BOX LANE"
   expect parts("12 Highway 61 North") == "|||12|HIGHWAY 61 NORTH"
   expect parts("12 County Road B") == "|||12|COUNTY ROAD B"
-}
-
-fn pick(edit rng: random.Rng, choices: Str) -> Text {
-  all = choices.split('|').list()
-  all[rng.below(all.size)]
 }
 
 // Types an address from known parts, and returns it with those parts as `parts` would show them.

@@ -1,4 +1,5 @@
 import random
+import ./drawing { one_of, pick, pick_each_word }
 import ./layout { Layout }
 import ./samples { example_rules, with_spellings }
 
@@ -102,20 +103,15 @@ const lettered_streets: List<Text> = [
   "CS|C S + Road + South|S",
 ]
 
-fn typed_somehow(edit rng: random.Rng, street: Str) -> Text {
-  choices = street.split_text(" + ").map(word => word.split('|').list())
-  choices.map(ways => ways[rng.below(ways.size)]).join(" ")
-}
-
 test "a street that's also typed without lone letters has one spelling in its town" (seed: u64) {
   var rng = random.new(seed)
-  street = lettered_streets[rng.below(lettered_streets.size)]
+  street = one_of(edit rng, lettered_streets)
   plain = street.split_text(" + ").map(word => word.cut('|').0).join(" ")
 
   // A letter next to the street word is the street's name, so 1 B Avenue East is on B Avenue.
   lettered = if plain.starts_with("Avenue") { "1B " } else { "1 B " }
   numbers = List.filled_by(6, _ => ["", "1 ", lettered, "1 1/2 "][rng.below(4)])
-  addresses = numbers.map(number => "Al, {number}{typed_somehow(edit rng, street)}, Ham 11111")
+  addresses = numbers.map(number => "Al, {number}{pick_each_word(edit rng, street)}, Ham 11111")
   beside = fitted(roomy, (addresses + ["Al, {plain}, Ham 11111"]).map(text => text[..]))
 
   spelling = beside[6].strip_prefix("AL|") else panic("the plain one is accepted")
@@ -132,18 +128,18 @@ test "a street with an initial has one spelling, which is its own or its hand sp
   seed: u64,
 ) {
   var rng = random.new(seed)
-  initials = typed_somehow(edit rng, "J|J F|C S|C E|J R R")
-  name = "{initials} {typed_somehow(edit rng, "Lewis|Saint John")}"
-  by_hand = typed_somehow(edit rng, "||street,Ham,{name} Road,Hand Rd")
-  numbers = List.filled_by(4, _ => typed_somehow(edit rng, "|1 |123 |1B |1 B |1 1/2 "))
+  initials = pick(edit rng, "J|J F|C S|C E|J R R")
+  name = "{initials} {pick(edit rng, "Lewis|Saint John")}"
+  by_hand = pick(edit rng, "||street,Ham,{name} Road,Hand Rd")
+  numbers = List.filled_by(4, _ => pick(edit rng, "|1 |123 |1B |1 B |1 1/2 "))
   own = numbers.map(number => {
-    typed = name.replace("Saint", typed_somehow(edit rng, "Saint|St"))
-    "Al, {number}{typed} {typed_somehow(edit rng, "Road|Rd")}, Ham 11111"
+    typed = name.replace("Saint", pick(edit rng, "Saint|St"))
+    "Al, {number}{typed} {pick(edit rng, "Road|Rd")}, Ham 11111"
   })
 
   // The neighbor is on the street that's left without the initial.
   rest = name[2..].replace("S ", "South ").replace("E ", "East ")
-  neighbor = "7 {rest} Road, Ham{typed_somehow(edit rng, "| 11111|, Petersham 11111")}"
+  neighbor = "7 {rest} Road, Ham{pick(edit rng, "| 11111|, Petersham 11111")}"
   layout = Layout { ..roomy, street: 16 + rng.below(15) }
   found = fitted(layout, (own + [neighbor]).map(text => text[..]), by_hand: by_hand)
 
@@ -196,7 +192,7 @@ const streets_with_own_letter: List<Text> = [
 
 test "a street with a letter of its own is never taken for one that has a word there" (seed: u64) {
   var rng = random.new(seed)
-  street = typed_somehow(edit rng, streets_with_own_letter[rng.below(streets_with_own_letter.size)])
+  street = pick_each_word(edit rng, one_of(edit rng, streets_with_own_letter))
   (letter, word) = [("N", "North"), ("S", "South"), ("E", "East"), ("W", "West")][rng.below(4)]
   (lettered, named) = (street.replace("_", letter), street.replace("_", word))
   addresses = ["1 {lettered}, Ham 11111", "1 {named}, Ham 11111"]
@@ -430,7 +426,7 @@ test "jumbled addresses are fitted or queued, and never crash" (seed: u64) {
   }
 
   addresses = List.filled_by(40, _ => {
-    picks = List.filled_by(6, _ => jumble[rng.below(jumble.size)])
+    picks = List.filled_by(6, _ => one_of(edit rng, jumble))
     "{picks[..3].join(" ")}, {rng.below(2)} {picks[3..].join(" ")} Rd, Ham 11111"
   })
 

@@ -2,6 +2,7 @@
 // these find where the planner and the checks disagree.
 import random
 import ./address
+import ./drawing { one_of }
 import ./fitting { Fitted, Record }
 import ./layout { Field }
 import ./rulebook { Rulebook }
@@ -12,8 +13,6 @@ const full_words: List<Text> = ["North", "Mill", "Mall", "Road", "Saint", "Flat"
 const short_words: List<Text> = ["N", "Ml", "St", "1st", "9", "#", "&", "S:"]
 const numbers: List<Text> = ["7", "7b", "7/7", "7th", "b"]
 const fields: List<Text> = ["recipient", "building", "unit", "street", "town"]
-
-fn one_of(edit rng: random.Rng, choices: [Text]) -> Text { choices[rng.below(choices.size)] }
 
 // Returns none if the rules are refused, as when two towns have one name.
 fn odd_rules(edit rng: random.Rng, has_accents: Bool = false) -> Rulebook? {

@@ -21,9 +21,10 @@ test "a postal code is spaced as its pattern is" {
   }
 }
 
-test "the longest town wins, but doesn't reach into the line before" {
+test "the longest town wins, but West, Ham is only West Ham with a comma before it" {
   expect ending("1 High St West Ham 12345") == "1 HIGH ST|WEST HAM|12345"
   expect ending("1 High St West, Ham 12345") == "1 HIGH ST WEST|HAM|12345"
+  expect ending("1 High St, West, Ham 12345") == "1 HIGH ST|WEST HAM|12345"
 }
 
 test "a town before the comma of another has to be listed with it, or start a line" {

@@ -1,4 +1,5 @@
 import random
+import ./drawing { pick }
 import ./samples { example_rules }
 
 fn sample_rules() -> Rulebook {
@@ -61,8 +62,7 @@ fn variants(street: [Text]) -> List<Words> {
 }
 
 fn drawn_street(edit rng: random.Rng, choices: Str) -> Text {
-  all = choices.split('|').list()
-  List.filled_by(1 + rng.below(3), _ => all[rng.below(all.size)]).join(" ") + " Road"
+  List.filled_by(1 + rng.below(3), _ => pick(edit rng, choices)).join(" ") + " Road"
 }
 
 test "a street is in doubt just when a way to read its letters gives another" (seed: u64) {

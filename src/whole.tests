@@ -2,6 +2,7 @@
 // none of the program's helpers.
 import csv
 import random
+import ./drawing { pick }
 import ./fitting { Fitted, Record }
 import ./row { Row }
 import ./rulebook
@@ -65,11 +66,6 @@ data World {
 const fields: [Str; 5] = ["recipient", "building", "unit", "street", "town"]
 const tags: [Str; 5] = ["R:", "B:", "U:", "S:", "T:"]
 
-fn pick(edit rng: random.Rng, choices: Str) -> Text {
-  all = choices.split('|').list()
-  all[rng.below(all.size)]
-}
-
 // Most of the addresses are at a few doors, so that names at every level meet their rivals.
 fn world(seed: u64, size: Int) -> World {
   var rng = random.new(seed)
@@ -102,7 +98,7 @@ fn world(seed: u64, size: Int) -> World {
 // The same addresses, as many different people might type them.
 fn World.retyped(self, seed: u64) -> World {
   var rng = random.new(~seed)
-  World { ..self, typed: @samples.map(sample => typed_somehow(edit rng, sample)) }
+  World { ..self, typed: @samples.map(sample => address_somehow(edit rng, sample)) }
 }
 
 // Damages every address that has one of the names that others may shrink into, so that only the
@@ -166,7 +162,7 @@ fn World.forms(self, sample: Sample, field: Int) -> List<Text> {
   }
 }
 
-fn typed_somehow(edit rng: random.Rng, sample: Sample) -> Text {
+fn address_somehow(edit rng: random.Rng, sample: Sample) -> Text {
   // A recipient's abbreviation would make it another recipient, and these have none to use.
   names = sample.names.map(name => name_somehow(edit rng, name))
   number = sample.number.replace("-", pick(edit rng, "-| - |–"))
@@ -488,7 +484,8 @@ table fields_above(field: Int) -> List<Int> {
   else => []
 }
 
-// The ticket's rule for when a hand spelling clashes.
+// A hand spelling clashes if it can be read as a neighbor's name, or is a neighbor's hand spelling,
+// unless it still reads as its own name.
 fn World.clashes(self, sample: Sample, field: Int) -> Bool {
   (name, spelling) = (sample.names[field], @hand_spelling(sample, field) else return false)
   if clearly(field, spelling) == name { return false }

@@ -1,4 +1,5 @@
 import random
+import ./drawing { pick }
 
 fn plain(text: Str) -> Text { words_of(text).join("|") }
 
@@ -24,16 +25,11 @@ test "commas, semicolons and line breaks end a line" {
   expect lines_of("a b,, c;d\r\n.\ne").map(line => line.join(" ")) == ["A B", "C", "D", "E"]
 }
 
-fn pick(edit rng: random.Rng, choices: Str) -> Text {
-  all = choices.split('|').list()
-  all[rng.below(all.size)]
-}
-
 // Each of these is a few words, in which a space may be typed as a hyphen and ' as any apostrophe.
 const phrases =
   "ROAD|JOHN'S|O'HARA|MILL HILL|PEN Y BRYN|STOKE ON TRENT|P.O. BOX|12|4B|42ND|1.2|1-2|12(A)|A-B|C"
 
-fn typed_somehow(edit rng: random.Rng, phrase: Str) -> Text {
+fn with_odd_punctuation(edit rng: random.Rng, phrase: Str) -> Text {
   typed = phrase
     .replace("'", pick(edit rng, "|'|’|`|´|ʼ"))
     .replace(". ", pick(edit rng, ". |."))
@@ -46,7 +42,7 @@ test "however an address is punctuated, it has the same lines and words" (seed: 
   for _ in 0..4 {
     line = List.filled_by(3, _ => pick(edit rng, phrases))
     expected.push(line.join(" ").replace("'", "").replace("P.O.", "PO"))
-    typed.add(line.map(phrase => typed_somehow(edit rng, phrase)).join(" "))
+    typed.add(line.map(phrase => with_odd_punctuation(edit rng, phrase)).join(" "))
     typed.add(pick(edit rng, ",|;|\n|\r\n|\u{b}|\u{c}|\u{85}|\u{2028}|\u{2029}| -,| --,"))
   }
 

@@ -1,5 +1,6 @@
 import csv
 import random
+import ./drawing { one_of }
 import ./fitting { Record }
 import ./layout { Layout }
 import ./rulebook { Rulebook }
@@ -82,7 +83,7 @@ const scraps: List<Text> = [
 ]
 
 fn odd_text(edit rng: random.Rng) -> Text {
-  List.filled_by(1 + rng.below(9), _ => scraps[rng.below(scraps.size)]).join("")
+  List.filled_by(1 + rng.below(9), _ => one_of(edit rng, scraps)).join("")
 }
 
 test "the worksheet gives back the same hand spellings, however they're punctuated" (seed: u64) {
