@@ -46,3 +46,8 @@ pub fn fitted(
 pub fn may_be(typed: Str, other: Str) -> Text {
   "unclear: the street \"{typed}\" may be \"{other}\""
 }
+
+// How `fitted` shows a hand spelling that clashes.
+pub fn taken_for(field: Str, name: Str, spelling: Str, rival: Str) -> Text {
+  "clash: the {field} \"{name}\", spelled \"{spelling}\" by hand, would be taken for \"{rival}\""
+}
