@@ -1,5 +1,3 @@
-import random
-import ./drawing { one_of }
 import ./layout { Layout }
 import ./samples { fitted, roomy }
 
@@ -7,36 +5,6 @@ test "a street has one spelling in its town, however it's typed" {
   addresses = ["1 High St Ham 11111", "2 High Street Ham 22222", "3 High St Ashford 33333"]
   expect fitted(roomy, addresses)
     == ["1 HIGH STREET|HAM 11111", "2 HIGH STREET|HAM 22222", "3 HIGH ST|ASHFORD 33333"]
-}
-
-test "punctuation doesn't give a street a second spelling" {
-  (plain, typed) = each(
-    ("Ann, 1 Pen y Bryn Road", "Ann, 1 Pen-y-Bryn Road"),
-    ("Ann, 1 St John's Road", "Ann, 1 St John´s Road"),
-    ("Ann, 1 St John's Road", "Ann, 1 St.-Johns Road:"),
-    ("Ann, 1 High Street", "Ann, \"1 High St\""),
-    ("P.O. Box 1", "P.O.Box 1"),
-  )
-  found = fitted(roomy, ["{plain}, Ham 11111", "{typed}, Ham 11111"])
-  expect found[0] == found[1]
-}
-
-test "a full stop between a compass point and a number doesn't make another street" {
-  expect fitted(roomy, ["1 W.42nd Street, Ham 11111", "2 W 42nd Street, Ham 11111"])
-    == ["1 W 42ND STREET|HAM 11111", "2 W 42ND STREET|HAM 11111"]
-
-  neighbor = each("1 W.42nd Street, Ham 11111", "1 W.42nd Street, Petersham, Ham 11111")
-  expect fitted(Layout { ..roomy, street: 12 }, ["2 Old West 42nd Street, Ham 11111", neighbor])[0]
-    .starts_with("clash")
-}
-
-test "a bracket around a unit isn't part of its number" {
-  expect fitted(roomy, ["12 High St (Flat 2), Ham 11111"]) == ["FLAT 2|12 HIGH ST|HAM 11111"]
-}
-
-test "a word processor's line break parts a recipient from a building" {
-  expect fitted(roomy, ["Ann\u{b}Rose House\u{b}12 High St\u{b}Ham 11111"])
-    == ["ANN|ROSE HOUSE|12 HIGH ST|HAM 11111"]
 }
 
 test "a long house number shortens its street for everyone, and is itself kept" {
@@ -50,12 +18,6 @@ test "a long house number shortens its street for everyone, and is itself kept" 
     "100-102 HIGH ST|HAM 11111",
     "too_long: the street \"HIGH STREET\" doesn't fit",
   ]
-}
-
-test "a town is known by its approved abbreviation, even if that's one letter" {
-  expect fitted(roomy, ["1 High St, W. Ham 11111"]) == ["1 HIGH ST|WEST HAM 11111"]
-  expect fitted(roomy, ["1 High St W Ham 11111"])
-    == ["unclear: W may belong to the street or to the town"]
 }
 
 test "the town gives way to the postal code" {
@@ -114,39 +76,6 @@ test "a number in a building or a street is kept, or else the address is queued"
     == ["4 ROSE CT|MILL ROAD|HAM 11111", "too_long: the street \"PO BOX 123\" doesn't fit"]
   expect fitted(Layout { ..roomy, street: 9, spare_count: 1 }, addresses)[1]
     == "PO BOX|HAM 11111|S:123"
-}
-
-test "a street isn't shortened into one whose only address can't be split" {
-  neighbor = each(
-    "2 Gloucester Road, Ham",
-    "2 Gloucester Rd, Ham TW10 6F",
-    "2 Gloucester Road Petersham, Ham TW10 6FF",
-    "2 Gloucester Road, Petersham, Ham TW10 6FF",
-    "Flat 2 Gloucester Road, Ham TW10 6FF",
-  )
-  found = fitted(Layout { ..roomy, street: 18 }, ["5 Old Gloucester Road, Ham TW10 6FF", neighbor])
-  expect found[0].starts_with("clash: the street \"OLD GLOUCESTER ROAD\" would be taken for")
-}
-
-test "a queued address keeps its street's name when a comma or a letter follows its number" {
-  neighbor = each("2, Broadway, Petersham, Ham 11111", "2 A Broadway, Petersham, Ham 11111")
-  expect fitted(Layout { ..roomy, street: 11 }, ["5 Old Broadway, Ham 11111", neighbor])[0]
-    .starts_with("clash")
-}
-
-test "an address that can't be split doesn't hold back its own street, or another town's" {
-  other = each(
-    "2 Old Gloucester Road, Ham",
-    "Flat 2 Old Gloucester Road, Ham TW10 6FF",
-    "2 Gloucester Road, Ashford",
-  )
-  expect fitted(Layout { ..roomy, street: 18 }, ["5 Old Gloucester Road, Ham TW10 6FF", other])[0]
-    == "5 GLOUCESTER ROAD|HAM TW10 6FF"
-}
-
-test "a building isn't shortened into one whose address has no postal code" {
-  addresses = ["Old Mill House, 1 High St, Ham 11111", "Mill House, 1 High St, Ham"]
-  expect fitted(Layout { ..roomy, building: 10 }, addresses)[0].starts_with("clash")
 }
 
 test "a town may be shortened into one of its own names, but not into another town's" {
@@ -229,30 +158,4 @@ test "a duplicate is accepted, and an address that can't be split keeps its plac
     "1 HIGH ST|HAM 11111",
   ]
   expect fitted(roomy, []).is_empty()
-}
-
-const jumble: List<Text> = [
-  "", "", ",", "1", "2b", "1/2", "1st", "First", "&", "b", "N", "North", "The", "Old", "Mill", "Mé",
-  "Ho", "Ct", "Flat", "Apt", "No", "#", "St", "Saint", "Rd", "Hwy", "S:", "U:1",
-]
-
-// The directory refuses a row that breaks a rule, and that's a panic.
-test "jumbled addresses are fitted or queued, and never crash" (seed: u64) {
-  var rng = random.new(seed)
-  layout = Layout {
-    recipient: 1 + rng.below(9),
-    building: 1 + rng.below(9),
-    unit: 1 + rng.below(9),
-    street: 1 + rng.below(14),
-    town: 9,
-    spare: 1 + rng.below(9),
-    spare_count: u8(rng.below(4)),
-  }
-
-  addresses = List.filled_by(40, _ => {
-    picks = List.filled_by(6, _ => one_of(edit rng, jumble))
-    "{picks[..3].join(" ")}, {rng.below(2)} {picks[3..].join(" ")} Rd, Ham 11111"
-  })
-
-  expect fitted(layout, addresses.map(text => text[..])).size == 40
 }

@@ -1,5 +1,6 @@
+import ./layout { Layout }
 import ./rulebook
-import ./samples { example_rules }
+import ./samples { example_rules, fitted, roomy }
 
 // Shows the parts of each guess that aren't empty.
 fn guessed(text: Str) -> List<Text> {
@@ -54,3 +55,36 @@ test "a very long line gives a few guesses for each word" {
 }
 
 test "guessing never crashes" (before: Text, after: Text) { _ = guessed("{before} Ham {after}") }
+
+test "a street isn't shortened into one whose only address can't be split" {
+  neighbor = each(
+    "2 Gloucester Road, Ham",
+    "2 Gloucester Rd, Ham TW10 6F",
+    "2 Gloucester Road Petersham, Ham TW10 6FF",
+    "2 Gloucester Road, Petersham, Ham TW10 6FF",
+    "Flat 2 Gloucester Road, Ham TW10 6FF",
+  )
+  found = fitted(Layout { ..roomy, street: 18 }, ["5 Old Gloucester Road, Ham TW10 6FF", neighbor])
+  expect found[0].starts_with("clash: the street \"OLD GLOUCESTER ROAD\" would be taken for")
+}
+
+test "a queued address keeps its street's name when a comma or a letter follows its number" {
+  neighbor = each("2, Broadway, Petersham, Ham 11111", "2 A Broadway, Petersham, Ham 11111")
+  expect fitted(Layout { ..roomy, street: 11 }, ["5 Old Broadway, Ham 11111", neighbor])[0]
+    .starts_with("clash")
+}
+
+test "an address that can't be split doesn't hold back its own street, or another town's" {
+  other = each(
+    "2 Old Gloucester Road, Ham",
+    "Flat 2 Old Gloucester Road, Ham TW10 6FF",
+    "2 Gloucester Road, Ashford",
+  )
+  expect fitted(Layout { ..roomy, street: 18 }, ["5 Old Gloucester Road, Ham TW10 6FF", other])[0]
+    == "5 GLOUCESTER ROAD|HAM TW10 6FF"
+}
+
+test "a building isn't shortened into one whose address has no postal code" {
+  addresses = ["Old Mill House, 1 High St, Ham 11111", "Mill House, 1 High St, Ham"]
+  expect fitted(Layout { ..roomy, building: 10 }, addresses)[0].starts_with("clash")
+}

@@ -4,7 +4,7 @@ import random
 import ./address
 import ./drawing { one_of }
 import ./fitting { Fitted, Record }
-import ./layout { Field }
+import ./layout { Field, Layout }
 import ./rulebook { Rulebook }
 import ./samples { with_spellings }
 import ./sheets
@@ -157,4 +157,30 @@ test "the odd directories have plenty of rows, and of clashes" {
   outcomes = List.filled_by(40, seed => odd_directory(u64(seed))).filter_map(outcome => outcome?.1)
   expect outcomes.sum(fitted => fitted.directory.entries.size) > 200
   expect outcomes.sum(fitted => fitted.queue.count(queued => queued.problem.reason == :clash)) > 20
+}
+
+const jumble: List<Text> = [
+  "", "", ",", "1", "2b", "1/2", "1st", "First", "&", "b", "N", "North", "The", "Old", "Mill", "Mé",
+  "Ho", "Ct", "Flat", "Apt", "No", "#", "St", "Saint", "Rd", "Hwy", "S:", "U:1",
+]
+
+// The directory refuses a row that breaks a rule, and that's a panic.
+test "jumbled addresses are fitted or queued, and never crash" (seed: u64) {
+  var rng = random.new(seed)
+  layout = Layout {
+    recipient: 1 + rng.below(9),
+    building: 1 + rng.below(9),
+    unit: 1 + rng.below(9),
+    street: 1 + rng.below(14),
+    town: 9,
+    spare: 1 + rng.below(9),
+    spare_count: u8(rng.below(4)),
+  }
+
+  addresses = List.filled_by(40, _ => {
+    picks = List.filled_by(6, _ => one_of(edit rng, jumble))
+    "{picks[..3].join(" ")}, {rng.below(2)} {picks[3..].join(" ")} Rd, Ham 11111"
+  })
+
+  expect samples.fitted(layout, addresses.map(text => text[..])).size == 40
 }

@@ -1,5 +1,5 @@
 import random
-import ./samples { example_rules }
+import ./samples { example_rules, fitted, roomy }
 import ./spellings
 
 // Shows what's left, the town and the postal code.
@@ -90,4 +90,10 @@ test "a letter before a town is in the same doubt if that town has a comma" {
   ) fails Problem { reason: :unclear, .. }
   check_letter_before_town(rules, words.lines_of("1 Main St W, Springfield{comma} IL"))
   check_letter_before_town(rules, words.lines_of("1 Main St, W Springfield{comma} IL"))
+}
+
+test "a town is known by its approved abbreviation, even if that's one letter" {
+  expect fitted(roomy, ["1 High St, W. Ham 11111"]) == ["1 HIGH ST|WEST HAM 11111"]
+  expect fitted(roomy, ["1 High St W Ham 11111"])
+    == ["unclear: W may belong to the street or to the town"]
 }

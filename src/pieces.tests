@@ -1,4 +1,5 @@
-import ./samples { example_rules }
+import ./layout { Layout }
+import ./samples { example_rules, fitted, roomy }
 
 // Shows each unit in brackets.
 fn cut(address: Str) -> Text {
@@ -46,4 +47,13 @@ test "a number or a letter in the street's name isn't the house number" {
 
 test "two house numbers are for a person to sort out" {
   expect house_number("3 Rose Court 12 High St") fails problem.Problem { reason: :unclear, .. }
+}
+
+test "a full stop between a compass point and a number doesn't make another street" {
+  expect fitted(roomy, ["1 W.42nd Street, Ham 11111", "2 W 42nd Street, Ham 11111"])
+    == ["1 W 42ND STREET|HAM 11111", "2 W 42ND STREET|HAM 11111"]
+
+  neighbor = each("1 W.42nd Street, Ham 11111", "1 W.42nd Street, Petersham, Ham 11111")
+  expect fitted(Layout { ..roomy, street: 12 }, ["2 Old West 42nd Street, Ham 11111", neighbor])[0]
+    .starts_with("clash")
 }

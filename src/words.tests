@@ -1,5 +1,6 @@
 import random
 import ./drawing { pick }
+import ./samples { fitted, roomy }
 
 fn plain(text: Str) -> Text { words_of(text).join("|") }
 
@@ -54,4 +55,25 @@ test "no word is empty or holds a space, and no digit is lost" (text: Text) {
   expect words.all(word => not word.is_empty() and not word.has(' '))
   joined = words.join("")
   expect joined.bytes.filter(byte => byte.is_digit()) == text.bytes.filter(byte => byte.is_digit())
+}
+
+test "punctuation doesn't give a street a second spelling" {
+  (plain, typed) = each(
+    ("Ann, 1 Pen y Bryn Road", "Ann, 1 Pen-y-Bryn Road"),
+    ("Ann, 1 St John's Road", "Ann, 1 St John´s Road"),
+    ("Ann, 1 St John's Road", "Ann, 1 St.-Johns Road:"),
+    ("Ann, 1 High Street", "Ann, \"1 High St\""),
+    ("P.O. Box 1", "P.O.Box 1"),
+  )
+  found = fitted(roomy, ["{plain}, Ham 11111", "{typed}, Ham 11111"])
+  expect found[0] == found[1]
+}
+
+test "a bracket around a unit isn't part of its number" {
+  expect fitted(roomy, ["12 High St (Flat 2), Ham 11111"]) == ["FLAT 2|12 HIGH ST|HAM 11111"]
+}
+
+test "a word processor's line break parts a recipient from a building" {
+  expect fitted(roomy, ["Ann\u{b}Rose House\u{b}12 High St\u{b}Ham 11111"])
+    == ["ANN|ROSE HOUSE|12 HIGH ST|HAM 11111"]
 }
