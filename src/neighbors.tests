@@ -1,6 +1,6 @@
 import ./layout { Layout }
 import ./rulebook
-import ./samples { example_rules }
+import ./samples { example_rules, fitted, roomy }
 
 // Each name comes with the lengths that its addresses have for it. Shows each address's outcome.
 fn outcomes(field: Field, typed: [(Str, List<Int>)]) -> List<Text> {
@@ -53,4 +53,39 @@ test "the name with more addresses wins, and the loser keeps those that it can" 
   found = outcomes(:street, [("New Mill Road", [7, 11]), ("Old Mill Road", [7, 7, 7])])
   expect found[0].starts_with("clash")
   expect found[1..] == ["NEW MILL RD", "MILL RD", "MILL RD", "MILL RD"]
+}
+
+test "a town may be shortened into one of its own names, but not into another town's" {
+  layout = Layout { ..roomy, town: 21 }
+  address = "1 High St, Kingston upon Thames 11111"
+  expect fitted(layout, [address], "[towns]\nKingston upon Thames = Kingston Thames")
+    == ["1 HIGH ST|KINGSTON THAMES 11111"]
+  expect fitted(layout, [address], "[towns]\nHam = Kingston Thames")
+    == ["clash: the town \"KINGSTON UPON THAMES\" would be taken for \"HAM\" once it's shortened"]
+}
+
+test "a name isn't shortened into an abbreviation of its neighbor's" {
+  streets = ["500 Old North Road, Ham 11111", "5 North Road, Ham 11111"]
+  expect fitted(Layout { ..roomy, street: 10 }, streets) == [
+    "clash: the street \"OLD NORTH ROAD\" would be taken for \"NORTH ROAD\" once it's shortened",
+    "5 NORTH RD|HAM 11111",
+  ]
+}
+
+test "a name that loses a word doesn't push out the neighbor that it then looks like" {
+  streets = ["5 Old Upper Saint John Road, Ham 11111", "5 Upper Saint John Road, Ham 11111"]
+  found = fitted(Layout { ..roomy, street: 18 }, streets)
+  expect found[0].starts_with("clash") and found[1] == "5 UPPER ST JOHN RD|HAM 11111"
+
+  firms = ["Acme Engineering Limited, 1 High St Ham 11111", "Acme Engineering, 1 High St Ham 11111"]
+  expect fitted(Layout { ..roomy, recipient: 11 }, firms)[0].starts_with("clash")
+  expect fitted(Layout { ..roomy, recipient: 11 }, [firms[0], firms[0], firms[1]])[2]
+    == "ACME ENG|1 HIGH ST|HAM 11111"
+}
+
+test "a town isn't shortened into an abbreviation of another" {
+  towns = "[towns]\nThe Great North\nGreat North"
+  expect fitted(Layout { ..roomy, town: 10 }, ["1 High St, The Great North 11111"], towns) == [
+    "clash: the town \"THE GREAT NORTH\" would be taken for \"GREAT NORTH\" once it's shortened",
+  ]
 }
