@@ -2,22 +2,111 @@
 import server/scenarios {
   CommandResult, check_all_or_nothing, check_concurrent, read_file, run_command, write_file,
 }
-import ./samples { example_rules }
 
-const addresses = "id,address\n1,Al 1 High St Ham 12345\n2,Bo 2 High St Rye 12345\n"
+const word_lists = """
+  [fields]
+  recipient = 20
+  building = 16
+  unit = 8
+  street = 18
+  town = 22
+  [postal codes]
+  AA9 9AA
+  AA99 9AA
+  99999
+  [towns]
+  Ashford = Ashford, Kent
+  Ham
+  West Ham
+  Kingston upon Thames
+  Orléans
+  Springfield IL
+  Albany, New York
+  New York
+  [recipient words]
+  Mr, Mrs, Doctor, Limited, Company
+  [building words]
+  House, Court, Block, Tower
+  [unit words]
+  Flat, Apartment, Unit, Room
+  [street words]
+  Street, Road, Avenue, Drive, Court, Hill, Way, Highway, Box
+  [numbered streets]
+  County, Highway, Box
+  [abbreviations in street]
+  Street = St
+  Road = Rd
+  Avenue = Ave
+  Drive = Dr
+  South = S
+  East = E
+  West = W
+  [abbreviations in building]
+  House = Ho
+  [abbreviations in unit]
+  Apartment = Apt
+  Room = Rm
+  [abbreviations in recipient]
+  Doctor = Dr
+  Limited = Ltd
+  [optional words in street, building]
+  The, Of, Old, New
+  """
 
-fn with_tool(scene: fn()) {
-  files: [(Str, [u8])] = [("in", addresses), ("rules", example_rules), ("empty", "id,address\n")]
+const spare_field = "[fields]\nspare = 16\n"
+
+// The rows of a.csv and s.csv, and the sections that rules.txt has before `word_lists`.
+data Inputs { listed: Text, spellings: Text = "", more_rules: Text = "" }
+
+const plain_command = "a.csv --rules rules.txt --out out"
+const hand_command = "a.csv --rules rules.txt --out out --spellings s.csv"
+
+fn with_inputs(inputs: Inputs, scene: fn()) {
+  files: [(Str, [u8])] = [
+    ("a.csv", "id,address\n{inputs.listed}"),
+    ("s.csv", "field,town,name,spelling\n{inputs.spellings}"),
+    ("rules.txt", inputs.more_rules + word_lists),
+  ]
   scenarios.run(main, autostart: false, files: files, scene)
+}
+
+// Checks what's printed and the rows of fitted.csv.
+fn check_run(stdout: Str, rows: [Text]) {
+  expect run_command(plain_command) == CommandResult { stdout }
+  expect rows_of("out/fitted.csv") == rows
+}
+
+// The same with the hand spellings. It also checks that names.csv gives the same run again.
+fn check_hand_run(stdout: Str, rows: [Text]) {
+  expect run_command(hand_command) == CommandResult { stdout }
+  expect rows_of("out/fitted.csv") == rows
+  expect run_command("a.csv --rules rules.txt --out again --spellings out/names.csv")
+    == CommandResult { stdout }
+  expect files_in("again") == files_in("out")
+}
+
+fn rows_of(path: Str) -> List<Text> {
+  (read_file(path) else "").lines()[1..].map(line => copy line)
+}
+
+fn files_in(folder: Str) -> List<Text?> {
+  ["fitted", "queue", "names"].map(name => read_file("{folder}/{name}.csv"))
 }
 
 fn refused(exit_code: u8, message: Str) -> CommandResult {
   CommandResult { exit_code, stderr: "addrfit: {message}\n" }
 }
 
+// The files and the exit codes.
+
+const two_addresses = Inputs {
+  listed: "1,Al 1 High St Ham 12345\n2,Bo 2 High St Rye 12345\n",
+  more_rules: spare_field,
+}
+
 test "it writes the fitted directory, the queue and the worksheet" with scenarios {
-  with_tool(() => {
-    expect run_command("in --rules rules --out out")
+  with_inputs(two_addresses, () => {
+    expect run_command(plain_command)
       == CommandResult { stdout: "1 fitted, 1 queued for hand editing\n" }
     expect read_file("out/fitted.csv")
       == "id,recipient,building,unit,street,town,spare1\n1,AL,,,1 HIGH ST,HAM 12345,\n"
@@ -29,116 +118,63 @@ test "it writes the fitted directory, the queue and the worksheet" with scenario
 }
 
 test "bad input is reported, and nothing is written" with scenarios {
-  with_tool(() => {
+  with_inputs(two_addresses, () => {
     write_file("latin1", [u8(0xe9)])
-    expect run_command("x --rules rules --out out") == refused(2, "x: no such file or folder")
-    expect run_command("in --rules in --out out")
-      == refused(2, "in, line 1: expected a heading, such as [fields]")
-    expect run_command("rules --rules rules --out out")
-      == refused(2, "rules, line 1: the header needs the columns id and address")
-    expect run_command("latin1 --rules rules --out out").exit_code == 2
-    expect run_command("in --out out").exit_code == 2
+    expect run_command("x --rules rules.txt --out out") == refused(2, "x: no such file or folder")
+    expect run_command("a.csv --rules a.csv --out out")
+      == refused(2, "a.csv, line 1: expected a heading, such as [fields]")
+    expect run_command("rules.txt --rules rules.txt --out out")
+      == refused(2, "rules.txt, line 1: the header needs the columns id and address")
+    expect run_command("latin1 --rules rules.txt --out out").exit_code == 2
+    expect run_command("a.csv --out out").exit_code == 2
     expect read_file("out/fitted.csv") is none
   })
 }
 
 test "a spellings file that can't be read is reported, and nothing is written" with scenarios {
-  with_tool(() => {
-    command = "in --rules rules --out out --spellings"
+  with_inputs(two_addresses, () => {
+    command = "{plain_command} --spellings"
     write_file("latin1", [u8(0xe9)])
     expect run_command("{command} x") == refused(2, "x: no such file or folder")
-    expect run_command("{command} in")
-      == refused(2, "in, line 1: the header needs the column field")
+    expect run_command("{command} a.csv")
+      == refused(2, "a.csv, line 1: the header needs the column field")
     expect run_command("{command} latin1").exit_code == 2
-    expect ["fitted", "queue", "names"].all(name => read_file("out/{name}.csv") is none)
+    expect files_in("out") == [none, none, none]
   })
 }
 
 test "neither an earlier queue nor an input is overwritten" with scenarios {
-  with_tool(() => {
-    expect run_command("in --rules rules --out out").exit_code == 0
+  with_inputs(two_addresses, () => {
+    expect run_command(plain_command).exit_code == 0
     write_file("out/queue.csv", "half edited")
-    expect run_command("in --rules rules --out out")
-      == refused(3, "out is already there: name a new folder")
-    expect run_command("in --rules rules --out in")
-      == refused(3, "in is already there: name a new folder")
-    expect read_file("out/queue.csv") == "half edited" and read_file("in") == addresses
+    expect run_command(plain_command) == refused(3, "out is already there: name a new folder")
+    expect run_command("a.csv --rules rules.txt --out a.csv")
+      == refused(3, "a.csv is already there: name a new folder")
+    expect read_file("out/queue.csv") == "half edited"
+    expect read_file("a.csv") == "id,address\n{two_addresses.listed}"
   })
 }
 
 test "the working folder is refused, and the user is told what to do" with scenarios {
-  with_tool(() => {
-    expect run_command("in --rules rules --out .")
+  with_inputs(two_addresses, () => {
+    expect run_command("a.csv --rules rules.txt --out .")
       == refused(3, "the output can't go in . itself: name a new folder")
     expect read_file("fitted.csv") is none and read_file("queue.csv") is none
   })
 }
 
 test "whatever fails, all three files are written or none is" with scenarios {
-  with_tool(() => check_all_or_nothing("in --rules rules --out out"))
+  with_inputs(two_addresses, () => check_all_or_nothing(plain_command))
 }
 
 test "two runs into one folder don't mix their files" with scenarios {
-  with_tool(() => {
-    check_concurrent("in --rules rules --out out", "empty --rules rules --out out", busy: [
-      "in progress",
-    ])
+  with_inputs(two_addresses, () => {
+    write_file("empty.csv", "id,address\n")
+    check_concurrent(plain_command, "empty.csv --rules rules.txt --out out", busy: ["in progress"])
   })
 }
 
-// The owner's cases for hand spellings.
-const hand_rules = """
-  [fields]
-  recipient = 20
-  building = 16
-  unit = 8
-  street = 18
-  town = 22
-  [postal codes]
-  AA99 9AA
-  [towns]
-  Ham
-  Ashford = Ashford, Kent
-  Kingston upon Thames
-  [recipient words]
-  Company
-  [building words]
-  House
-  [unit words]
-  Flat
-  [street words]
-  Road, Way
-  [abbreviations in street]
-  Road = Rd
-  [optional words in street]
-  Old, New
-  """
-
-const hand_command = "a.csv --rules rules.txt --out out --spellings s.csv"
-
-fn with_spellings(listed: Str, spellings: Str, more_rules: Str, scene: fn()) {
-  with_files(listed, spellings, hand_rules + more_rules, scene)
-}
-
-fn with_files(listed: Str, spellings: Str, rules: Str, scene: fn()) {
-  files: [(Str, [u8])] = [
-    ("a.csv", "id,address\n{listed}"),
-    ("s.csv", "field,town,name,spelling\n{spellings}"),
-    ("rules.txt", rules),
-  ]
-  scenarios.run(main, autostart: false, files: files, scene)
-}
-
-// Checks what's printed and the rows of fitted.csv, and that names.csv gives the same run again.
-fn check_hand_run(stdout: Str, rows: [Text]) {
-  expect run_command(hand_command) == CommandResult { stdout }
-  expect rows_of("out/fitted.csv") == rows
-  expect run_command("a.csv --rules rules.txt --out again --spellings out/names.csv")
-    == CommandResult { stdout }
-  for name in ["fitted", "queue", "names"] {
-    expect read_file("again/{name}.csv") == read_file("out/{name}.csv")
-  }
-}
+// Hand spellings.
 
 test "a street is spelled once for its town, and may continue in a spare field" with scenarios {
   listed = """
@@ -154,7 +190,7 @@ test "a street is spelled once for its town, and may continue in a spare field" 
     street,Ham,Nowhere Road,Nwhr Rd
     street,Ashford,Featherstonehaugh Way,
     """
-  with_spellings(listed, spellings, "\n[fields]\nspare = 16", () => {
+  with_inputs(Inputs { listed, spellings, more_rules: spare_field }, () => {
     check_hand_run("4 fitted, 1 queued for hand editing\n1 of 2 hand spellings used\n", [
       "1,,,,4 FTHRSTNHGH,HAM TW10 5EE,S:WAY",
       "2,,,,6 FTHRSTNHGH,HAM TW10 5EE,S:WAY",
@@ -176,7 +212,7 @@ test "an address that has no room for its hand spelling is queued" with scenario
     street,Ham,Mill Rd,The Long Mill Road
     town,Kingston upon Thames,,Kingston
     """
-  with_spellings(listed, spellings, "", () => {
+  with_inputs(Inputs { listed, spellings }, () => {
     check_hand_run("2 fitted, 2 queued for hand editing\n2 of 3 hand spellings used\n", [
       "1,,,,4 FTHRSTNHGH ROAD,HAM TW10 5EE",
       "4,,,,2 MILL ROAD,KINGSTON KT12 4DD",
@@ -195,7 +231,7 @@ test "a hand spelling can't take a neighbor's name" with scenarios {
     street,Ham,Gloucestershire Road,Gloucester Rd
     street,"Ashford, Kent",Gloucestershire Road,Gloucester Rd
     """
-  with_spellings(listed, spellings, "", () => {
+  with_inputs(Inputs { listed, spellings }, () => {
     check_hand_run("3 fitted, 1 queued for hand editing\n1 of 2 hand spellings used\n", [
       "2,,,,2 GLOUCESTER ROAD,HAM TW10 5EE",
       "3,,,,3 GLOUCESTER ROAD,HAM TW10 5EE",
@@ -217,7 +253,7 @@ test "a hand spelling beats an automatic one" with scenarios {
     street,Ham,New Gloucester Road,Gloucester Rd
     street,Ashford,New Gloucester Road,Nw Gloucester Rd
     """
-  with_spellings(listed, spellings, "", () => {
+  with_inputs(Inputs { listed, spellings }, () => {
     check_hand_run("4 fitted, 2 queued for hand editing\n2 of 2 hand spellings used\n", [
       "3,,,,5 GLOUCESTER RD,HAM TW10 5EE",
       "4,,,,1 GLOUCESTER ROAD,ASHFORD TN23 1AA",
@@ -237,7 +273,7 @@ test "two recipients at one door can't share a hand spelling" with scenarios {
     recipient,Ham,Wilkinson Engineering Company,Wilkinson Eng Co
     recipient,Ham,Wilkinson England Company,Wilkinson Eng. Co.
     """
-  with_spellings(listed, spellings, "", () => {
+  with_inputs(Inputs { listed, spellings }, () => {
     check_hand_run("1 fitted, 2 queued for hand editing\n1 of 2 hand spellings used\n", [
       "3,WILKINSON ENG CO,,,11 MILL ROAD,HAM TW10 5EE",
     ])
@@ -252,7 +288,7 @@ test "a spelling that shortens a unit's number refuses the file" with scenarios 
     street,Ham,Mill Road,Ml Rd
     unit,Ham,Flat 12B,F 12
     """
-  with_spellings(listed, spellings, "", () => {
+  with_inputs(Inputs { listed, spellings }, () => {
     expect run_command(hand_command)
       == refused(2, "s.csv, line 3: the spelling drops, changes or moves 12B")
     expect read_file("out/fitted.csv") is none
@@ -268,35 +304,12 @@ test "a second spelling of one name refuses the file" with scenarios {
     street,Ham,Mill Road,Mll Rd
     street,"Ashford, Kent",mill rd.,Mll Rd
     """
-  with_spellings(listed, spellings, "", () => {
+  with_inputs(Inputs { listed, spellings }, () => {
     expect run_command(hand_command)
       == refused(2, "s.csv, line 4: \"MILL RD\" is already spelled \"ML RD\"")
     expect read_file("out/fitted.csv") is none
   })
 }
-
-// The owner's cases for listed letters, and for a building's letter.
-const letter_rules = """
-  [fields]
-  recipient = 20
-  building = 16
-  unit = 8
-  street = 18
-  town = 22
-  [postal codes]
-  AA99 9AA
-  [towns]
-  Ham
-  Orléans
-  [building words]
-  House, Block
-  [unit words]
-  Flat
-  [street words]
-  Road, Way
-  [abbreviations in street]
-  Road = Rd
-  """
 
 test "a spelling that drops a block's letter refuses the file" with scenarios {
   spellings = """
@@ -304,12 +317,14 @@ test "a spelling that drops a block's letter refuses the file" with scenarios {
     building,Ham,Block D,Blk D
     building,Ham,Block C,Blk
     """
-  with_files(`1,"Block C, 5 Mill Road, Ham TW10 5EE"`, spellings, letter_rules, () => {
+  with_inputs(Inputs { listed: `1,"Block C, 5 Mill Road, Ham TW10 5EE"`, spellings }, () => {
     expect run_command(hand_command)
       == refused(2, "s.csv, line 4: the spelling drops, changes or moves C")
     expect read_file("out/fitted.csv") is none
   })
 }
+
+// Listed letters.
 
 const accented = """
   1,"Zoé Müller, 4 Mill Road, Ham TW10 5EE"
@@ -319,34 +334,26 @@ const accented = """
   5,"12 Sølvbjørnen Way, Ham TW10 5EE"
   """
 
-const plain_command = "a.csv --rules rules.txt --out out"
-
 test "a second replacement, or one for a plain letter, refuses the rules" with scenarios {
   (lines, message) = each(
-    ("Ü = UE\nÉ = E\nü = U", "line 23: ü is already written UE"),
-    ("É = E\nW = VV", `line 22: expected one letter other than A to Z, but found "W"`),
+    ("Ü = UE\nÉ = E\nü = U", "line 4: ü is already written UE"),
+    ("É = E\nW = VV", `line 3: expected one letter other than A to Z, but found "W"`),
   )
-  with_files(accented, "", "{letter_rules}\n[letters]\n{lines}", () => {
+  with_inputs(Inputs { listed: accented, more_rules: "[letters]\n{lines}\n" }, () => {
     expect run_command(plain_command) == refused(2, "rules.txt, {message}")
     expect read_file("out/fitted.csv") is none
   })
 }
 
-const letter_lines = "\n[letters]\nÉ = E\nü = ue\nÜ = UE\nß = SS\n"
-
-fn rows_of(path: Str) -> List<Text> {
-  (read_file(path) else "").lines()[1..].map(line => copy line)
-}
+const letter_lines = "[letters]\nÉ = E\nü = ue\nÜ = UE\nß = SS\n"
 
 test "listed letters are written plain, and the queue and worksheet keep them" with scenarios {
-  with_files(accented, "", letter_rules + letter_lines, () => {
-    expect run_command(plain_command)
-      == CommandResult { stdout: "3 fitted, 2 queued for hand editing\n" }
-    expect rows_of("out/fitted.csv") == [
+  with_inputs(Inputs { listed: accented, more_rules: letter_lines }, () => {
+    check_run("3 fitted, 2 queued for hand editing\n", [
       "1,ZOE MUELLER,,,4 MILL ROAD,HAM TW10 5EE",
       "3,,,,12 GRUENMUEHLEN RD,HAM TW10 5EE",
       "5,,,,12 SØLVBJØRNEN WAY,HAM TW10 5EE",
-    ]
+    ])
     expect rows_of("out/queue.csv")[0].contains("12 Grünmühlen Way, Ham TW10 5EE")
     expect rows_of("out/names.csv")
       == ["street,HAM,GRÜNMÜHLEN WAY,,1", "street,HAM,SÜDBRÜCKEN WAY,,1"]
@@ -356,9 +363,9 @@ test "listed letters are written plain, and the queue and worksheet keep them" w
 test "those addresses all fit without the section, or with a spare field" with scenarios {
   (more_rules, row) = each(
     ("", "2,,,,12 GRÜNMÜHLEN WAY,HAM TW10 5EE"),
-    ("\n[fields]\nspare = 16{letter_lines}", "2,,,,12 GRUENMUEHLEN,HAM TW10 5EE,S:WAY"),
+    ("{spare_field}{letter_lines}", "2,,,,12 GRUENMUEHLEN,HAM TW10 5EE,S:WAY"),
   )
-  with_files(accented, "", letter_rules + more_rules, () => {
+  with_inputs(Inputs { listed: accented, more_rules }, () => {
     expect run_command(plain_command)
       == CommandResult { stdout: "5 fitted, 0 queued for hand editing\n" }
     expect rows_of("out/fitted.csv")[1] == row
@@ -376,7 +383,7 @@ test "hand spellings are written plain, but ids aren't, and towns match as befor
     street,Ham,Featherstonehaugh Way,Fthrstnhügh Way
     street,Orléans,Mill Road,Mll Rd
     """
-  with_files(listed, spellings, letter_rules + letter_lines, () => {
+  with_inputs(Inputs { listed, spellings, more_rules: letter_lines }, () => {
     check_hand_run("2 fitted, 2 queued for hand editing\n2 of 2 hand spellings used\n", [
       "1,,,,4 FTHRSTNHUEGH WAY,HAM TW10 5EE",
       "É3,,,,1 MLL RD,ORLEANS TW11 5EE",
@@ -386,59 +393,7 @@ test "hand spellings are written plain, but ids aren't, and towns match as befor
   })
 }
 
-// The owner's cases for how an address is read.
-const reading_rules = """
-  [fields]
-  recipient = 20
-  building = 16
-  unit = 8
-  street = 18
-  town = 22
-  [postal codes]
-  AA9 9AA
-  AA99 9AA
-  99999
-  [towns]
-  Ashford = Ashford, Kent
-  Ham
-  West Ham
-  Springfield IL
-  Albany, New York
-  New York
-  [recipient words]
-  Mr, Mrs, Doctor, Limited
-  [building words]
-  House, Court
-  [unit words]
-  Flat, Apartment, Unit, Room
-  [street words]
-  Street, Road, Avenue, Drive, Court, Hill
-  [numbered streets]
-  County
-  [abbreviations in street]
-  Street = St
-  Road = Rd
-  Drive = Dr
-  South = S
-  East = E
-  West = W
-  [abbreviations in unit]
-  Apartment = Apt
-  Room = Rm
-  [abbreviations in recipient]
-  Doctor = Dr
-  Limited = Ltd
-  [optional words in street]
-  Old
-  """
-
-fn check_reading(listed: Str, spellings: Str, stdout: Str, rows: [Text]) {
-  with_files(listed, spellings, reading_rules, () => {
-    if not spellings.is_empty() { return check_hand_run(stdout, rows) }
-    expect run_command(plain_command) == CommandResult { stdout }
-    expect rows_of("out/fitted.csv") == rows
-  })
-}
+// How an address is read.
 
 test "a town with a comma in it needs none before it" with scenarios {
   listed = """
@@ -451,11 +406,13 @@ test "a town with a comma in it needs none before it" with scenarios {
     street,Ham,High Street West,High St W
     """
   stdout = "3 fitted, 0 queued for hand editing\n2 of 2 hand spellings used\n"
-  check_reading(listed, spellings, stdout, [
-    "1,,,,123 MAIN ST,SPRINGFIELD IL 62704",
-    "2,,,,12 BWAY,ALBANY NEW YORK 12207",
-    "3,,,,1 HIGH ST W,HAM TW10 5EE",
-  ])
+  with_inputs(Inputs { listed, spellings }, () => {
+    check_hand_run(stdout, [
+      "1,,,,123 MAIN ST,SPRINGFIELD IL 62704",
+      "2,,,,12 BWAY,ALBANY NEW YORK 12207",
+      "3,,,,1 HIGH ST W,HAM TW10 5EE",
+    ])
+  })
 }
 
 test "a street before such a town is kept from its neighbors" with scenarios {
@@ -464,10 +421,12 @@ test "a street before such a town is kept from its neighbors" with scenarios {
     2,"1 Gloucester Road Ashford, Kent TN23 1AA"
     3,"2 Gloucester Road Ashford, Kent TN23 1AA"
     """
-  check_reading(listed, "", "2 fitted, 1 queued for hand editing\n", [
-    "2,,,,1 GLOUCESTER ROAD,ASHFORD TN23 1AA",
-    "3,,,,2 GLOUCESTER ROAD,ASHFORD TN23 1AA",
-  ])
+  with_inputs(Inputs { listed }, () => {
+    check_run("2 fitted, 1 queued for hand editing\n", [
+      "2,,,,1 GLOUCESTER ROAD,ASHFORD TN23 1AA",
+      "3,,,,2 GLOUCESTER ROAD,ASHFORD TN23 1AA",
+    ])
+  })
 }
 
 test "a district isn't taken for the street, with the real one in the recipient" with scenarios {
@@ -479,11 +438,13 @@ test "a district isn't taken for the street, with the real one in the recipient"
     5,"Ann Lee, 4 Rose Court, High Street, Ham TW10 5EE"
     6,"21 Mill Street Ltd, 21 Mill Street, Ham TW10 5EE"
     """
-  check_reading(listed, "", "3 fitted, 3 queued for hand editing\n", [
-    "4,DR ANN LEE,,,14 MILL DR,HAM TW10 5EE",
-    "5,ANN LEE,4 ROSE COURT,,HIGH STREET,HAM TW10 5EE",
-    "6,21 MILL STREET LTD,,,21 MILL STREET,HAM TW10 5EE",
-  ])
+  with_inputs(Inputs { listed }, () => {
+    check_run("3 fitted, 3 queued for hand editing\n", [
+      "4,DR ANN LEE,,,14 MILL DR,HAM TW10 5EE",
+      "5,ANN LEE,4 ROSE COURT,,HIGH STREET,HAM TW10 5EE",
+      "6,21 MILL STREET LTD,,,21 MILL STREET,HAM TW10 5EE",
+    ])
+  })
 }
 
 test "a lettered county road isn't taken for another road" with scenarios {
@@ -494,12 +455,14 @@ test "a lettered county road isn't taken for another road" with scenarios {
     4,"2 High Street E, Ham TW10 5EE"
     5,"3 High Street East, Ham TW10 5EE"
     """
-  check_reading(listed, "", "4 fitted, 1 queued for hand editing\n", [
-    "2,,,,1 COUNTY ROAD EAST,HAM TW10 5EE",
-    "3,,,,1 COUNTY ROAD E,ASHFORD TN23 1AA",
-    "4,,,,2 HIGH STREET EAST,HAM TW10 5EE",
-    "5,,,,3 HIGH STREET EAST,HAM TW10 5EE",
-  ])
+  with_inputs(Inputs { listed }, () => {
+    check_run("4 fitted, 1 queued for hand editing\n", [
+      "2,,,,1 COUNTY ROAD EAST,HAM TW10 5EE",
+      "3,,,,1 COUNTY ROAD E,ASHFORD TN23 1AA",
+      "4,,,,2 HIGH STREET EAST,HAM TW10 5EE",
+      "5,,,,3 HIGH STREET EAST,HAM TW10 5EE",
+    ])
+  })
 }
 
 test "a street's initial isn't taken for the house number's letter" with scenarios {
@@ -518,19 +481,21 @@ test "a street's initial isn't taken for the house number's letter" with scenari
     12,"123 J F Kennedy Road, Ashford TN23 1AA"
     13,"5 C S Lewis Rd, Ashford TN23 1AA"
     """
-  check_reading(listed, "", "11 fitted, 2 queued for hand editing\n", [
-    "2,,ROSE HOUSE,,J F KENNEDY ROAD,HAM TW10 5EE",
-    "4,,,,7 SOUTH LEWIS RD,HAM TW10 5EE",
-    "5,,,,12 A MILL ROAD,HAM TW10 5EE",
-    "6,,,,14 MILL ROAD,HAM TW10 5EE",
-    "7,,,,6 W MAIN ST,HAM TW10 5EE",
-    "8,,ROSE HOUSE,,W MAIN ST,HAM TW10 5EE",
-    "9,,,,12 K STREET,HAM TW10 5EE",
-    "10,,ROSE HOUSE,,K STREET,HAM TW10 5EE",
-    "11,,,,1 J F KENNEDY RD,ASHFORD TN23 1AA",
-    "12,,,,123 J F KENNEDY RD,ASHFORD TN23 1AA",
-    "13,,,,5 C S LEWIS RD,ASHFORD TN23 1AA",
-  ])
+  with_inputs(Inputs { listed }, () => {
+    check_run("11 fitted, 2 queued for hand editing\n", [
+      "2,,ROSE HOUSE,,J F KENNEDY ROAD,HAM TW10 5EE",
+      "4,,,,7 SOUTH LEWIS RD,HAM TW10 5EE",
+      "5,,,,12 A MILL ROAD,HAM TW10 5EE",
+      "6,,,,14 MILL ROAD,HAM TW10 5EE",
+      "7,,,,6 W MAIN ST,HAM TW10 5EE",
+      "8,,ROSE HOUSE,,W MAIN ST,HAM TW10 5EE",
+      "9,,,,12 K STREET,HAM TW10 5EE",
+      "10,,ROSE HOUSE,,K STREET,HAM TW10 5EE",
+      "11,,,,1 J F KENNEDY RD,ASHFORD TN23 1AA",
+      "12,,,,123 J F KENNEDY RD,ASHFORD TN23 1AA",
+      "13,,,,5 C S LEWIS RD,ASHFORD TN23 1AA",
+    ])
+  })
 }
 
 test "a street with an initial doesn't miss its hand spelling" with scenarios {
@@ -544,7 +509,9 @@ test "a street with an initial doesn't miss its hand spelling" with scenarios {
     street,Ashford,J.F. Kennedy Road,JFK Rd
     """
   stdout = "1 fitted, 2 queued for hand editing\n1 of 2 hand spellings used\n"
-  check_reading(listed, spellings, stdout, ["3,,,,5 JFK RD,ASHFORD TN23 1AA"])
+  with_inputs(Inputs { listed, spellings }, () => {
+    check_hand_run(stdout, ["3,,,,5 JFK RD,ASHFORD TN23 1AA"])
+  })
 }
 
 test "a unit that's joined to its number is filed as the unit" with scenarios {
@@ -565,12 +532,14 @@ test "a unit that's joined to its number is filed as the unit" with scenarios {
     recipient,Ham,Unit4 Ltd,Unit4 UK
     """
   stdout = "6 fitted, 0 queued for hand editing\n6 of 6 hand spellings used\n"
-  check_reading(listed, spellings, stdout, [
-    "1,MRS ANN LEE,,FL 2,12 HIGH STREET,HAM TW10 5EE",
-    "2,,,FL 3,12 HIGH STREET,HAM TW10 5EE",
-    "3,ANN,,AP 4,14 HIGH STREET,HAM TW10 5EE",
-    "4,,,AP 5,14 HIGH STREET,HAM TW10 5EE",
-    "5,ANN,,FL B,16 HIGH STREET,HAM TW10 5EE",
-    "6,UNIT4 UK,,,18 HIGH STREET,HAM RM1 1AA",
-  ])
+  with_inputs(Inputs { listed, spellings }, () => {
+    check_hand_run(stdout, [
+      "1,MRS ANN LEE,,FL 2,12 HIGH STREET,HAM TW10 5EE",
+      "2,,,FL 3,12 HIGH STREET,HAM TW10 5EE",
+      "3,ANN,,AP 4,14 HIGH STREET,HAM TW10 5EE",
+      "4,,,AP 5,14 HIGH STREET,HAM TW10 5EE",
+      "5,ANN,,FL B,16 HIGH STREET,HAM TW10 5EE",
+      "6,UNIT4 UK,,,18 HIGH STREET,HAM RM1 1AA",
+    ])
+  })
 }
