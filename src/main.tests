@@ -174,6 +174,55 @@ test "two runs into one folder don't mix their files" with scenarios {
   })
 }
 
+test "a repeated id refuses the file, and nothing is written" with scenarios {
+  listed = """
+    a,"1 High St, Ham TW10 5EE"
+    b,"2 High St, Ham TW10 5EE"
+    a,"3 High St, Ham TW10 5EE"
+    """
+  with_inputs(Inputs { listed }, () => {
+    expect run_command(plain_command) == refused(2, "a.csv, line 4: the id a is also on line 2")
+    expect files_in("out") == [none, none, none]
+  })
+}
+
+// Shortening.
+
+test "neighbors that would shrink to one name are shortened differently, or queued" with scenarios {
+  listed = """
+    1,"Old Harbourside House, 1 High St, Ham TW10 5EE"
+    2,"New Harbourside House, 1 High St, Ham TW10 5EE"
+    3,"Old Harbourside House, 2 High St, Ham TW10 5EE"
+    4,"1 The Old Millpond Road, Ham TW10 5EE"
+    5,"1 Old Millpond Road, Ham TW10 5EE"
+    6,"1 Millpond Road, Ham TW10 5EE"
+    7,"100 New Millpond Road, Ham TW10 5EE"
+    """
+  with_inputs(Inputs { listed }, () => {
+    check_run("5 fitted, 2 queued for hand editing\n", [
+      "2,,HARBOURSIDE HO,,1 HIGH ST,HAM TW10 5EE",
+      "3,,HARBOURSIDE HO,,2 HIGH ST,HAM TW10 5EE",
+      "4,,,,1 THE MILLPOND RD,HAM TW10 5EE",
+      "5,,,,1 OLD MILLPOND RD,HAM TW10 5EE",
+      "6,,,,1 MILLPOND ROAD,HAM TW10 5EE",
+    ])
+  })
+}
+
+test "an address is queued if two of its names need the one spare field" with scenarios {
+  listed = """
+    1,"Evangeline Hartley Montgomery, 1 Featherstone Bridge Road, Ham TW10 5EE"
+    2,"Evangeline Hartley Montgomery, 1 High St, Ham TW10 5EE"
+    3,"Al, 2 Featherstone Bridge Road, Ham TW10 5EE"
+    """
+  with_inputs(Inputs { listed, more_rules: spare_field }, () => {
+    check_run("2 fitted, 1 queued for hand editing\n", [
+      "2,EVANGELINE HARTLEY,,,1 HIGH ST,HAM TW10 5EE,R:MONTGOMERY",
+      "3,AL,,,2 FEATHERSTONE,HAM TW10 5EE,S:BRIDGE ROAD",
+    ])
+  })
+}
+
 // Hand spellings.
 
 test "a street is spelled once for its town, and may continue in a spare field" with scenarios {
@@ -277,6 +326,26 @@ test "two recipients at one door can't share a hand spelling" with scenarios {
     check_hand_run("1 fitted, 2 queued for hand editing\n1 of 2 hand spellings used\n", [
       "3,WILKINSON ENG CO,,,11 MILL ROAD,HAM TW10 5EE",
     ])
+  })
+}
+
+test "a joined unit's spelling is spaced, and a later run leaves those files alone" with scenarios {
+  listed = """
+    1,"Flat 2, 1 High St, Ham TW10 5EE"
+    2,"Flat2, 3 High St, Ham TW10 5EE"
+    """
+  spellings = """
+    unit,Ham,Flat-2,Apt2
+    """
+  with_inputs(Inputs { listed, spellings }, () => {
+    check_hand_run("2 fitted, 0 queued for hand editing\n1 of 1 hand spellings used\n", [
+      "1,,,APT 2,1 HIGH ST,HAM TW10 5EE",
+      "2,,,APT 2,3 HIGH ST,HAM TW10 5EE",
+    ])
+
+    written = files_in("out")
+    expect run_command(plain_command) == refused(3, "out is already there: name a new folder")
+    expect files_in("out") == written
   })
 }
 
@@ -540,6 +609,73 @@ test "a unit that's joined to its number is filed as the unit" with scenarios {
       "4,,,AP 5,14 HIGH STREET,HAM TW10 5EE",
       "5,ANN,,FL B,16 HIGH STREET,HAM TW10 5EE",
       "6,UNIT4 UK,,,18 HIGH STREET,HAM RM1 1AA",
+    ])
+  })
+}
+
+test "the word lists decide which part is a recipient and which is a building" with scenarios {
+  listed = """
+    1,"Dr Gregory House, 1 High St, Ham TW10 5EE"
+    2,"Mr Lee Rose House 2 High St, Ham TW10 5EE"
+    3,"Block C, Acme Ltd, 3 High St, Ham TW10 5EE"
+    4,"Ann Lee, Dunroamin, High St, Ham TW10 5EE"
+    5,"Rose House 12, High St, Ham TW10 5EE"
+    6,"Block 12, High St, Ham TW10 5EE"
+    """
+  spellings = """
+    recipient,Ham,Dr Gregory House,Dr G House
+    building,Ham,Block C,Blk C
+    recipient,Ham,Acme Ltd,Acme
+    building,Ham,Dunroamin,Dunrmn
+    recipient,Ham,Block 12,Blk 12
+    """
+  with_inputs(Inputs { listed, spellings }, () => {
+    check_hand_run("4 fitted, 2 queued for hand editing\n4 of 5 hand spellings used\n", [
+      "1,DR G HOUSE,,,1 HIGH ST,HAM TW10 5EE",
+      "3,ACME,BLK C,,3 HIGH ST,HAM TW10 5EE",
+      "4,ANN LEE,DUNRMN,,HIGH ST,HAM TW10 5EE",
+      "6,,BLOCK 12,,HIGH ST,HAM TW10 5EE",
+    ])
+  })
+}
+
+test "a street may start with its street word or a number, or end in its own number"
+    with scenarios {
+  listed = """
+    1,"1 Avenue of the Americas, Ham TW10 5EE"
+    2,"PO Box 123, Ham TW10 5EE"
+    3,"12 Highway 61, Ham TW10 5EE"
+    4,"12 Highway 61 Petersham, Ham TW10 5EE"
+    5,"12 Tower Bridge Road, Ham TW10 5EE"
+    6,"12 Rose House High St, Ham TW10 5EE"
+    7,"12 ½ High St, Ham TW10 5EE"
+    8,"7 42 Street, Ham TW10 5EE"
+    """
+  with_inputs(Inputs { listed }, () => {
+    check_run("5 fitted, 3 queued for hand editing\n", [
+      "1,,,,1 AVE OF AMERICAS,HAM TW10 5EE",
+      "2,,,,PO BOX 123,HAM TW10 5EE",
+      "3,,,,12 HIGHWAY 61,HAM TW10 5EE",
+      "5,,,,12 TOWER BRIDGE RD,HAM TW10 5EE",
+      "8,,,,7 42 STREET,HAM TW10 5EE",
+    ])
+  })
+}
+
+test "a street that's only guessed can show an initial, and keeps its name" with scenarios {
+  listed = """
+    1,"1 J F Kennedy Road, Ham TW10 5EE"
+    2,"Rose House, J F Kennedy Road, Petersham, Ham TW10 5EE"
+    3,"1 J F Kennedy Road, Ashford TN23 1AA"
+    4,"3 J F Kennedy Road, Petersham, Ashford TN23 1AA"
+    5,"5 Old Gloucester Road, Ham TW10 5EE"
+    6,"2 Gloucester Road, Petersham, Ham TW10 5EE"
+    7,"5 Old Gloucester Road, Ashford TN23 1AA"
+    """
+  with_inputs(Inputs { listed }, () => {
+    check_run("2 fitted, 5 queued for hand editing\n", [
+      "3,,,,1 J F KENNEDY ROAD,ASHFORD TN23 1AA",
+      "7,,,,5 GLOUCESTER ROAD,ASHFORD TN23 1AA",
     ])
   })
 }

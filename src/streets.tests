@@ -195,6 +195,14 @@ test "a queued address only shows that a letter is an initial if it's typed with
   expect fitted(roomy, [own, in_doubt])[0] == "1 J F KENNEDY ROAD|HAM 11111"
 }
 
+test "a second initial is in doubt even where the other street would be shortened to it" {
+  (layout, neighbor) = (Layout { ..roomy, street: 15 }, "15 C South Lewis Road, Ham 11111")
+  expect fitted(layout, ["15 C S Lewis Rd, Ham 11111", neighbor]) == [
+    "unclear: the street may be \"C S LEWIS RD\" or \"SOUTH LEWIS ROAD\"",
+    "15 C S LEWIS RD|HAM 11111",
+  ]
+}
+
 test "a second initial isn't replaced by another street's hand spelling" {
   own = "5 C S Lewis Rd, Ham 11111"
   expect fitted(roomy, [own], by_hand: "street,Ham,South Lewis Rd,{each("South", "Sth")} Lws Rd")[0]
