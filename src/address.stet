@@ -4,10 +4,10 @@ import ./joints
 import ./layout { Field }
 import ./lexicon { Lexicon }
 import ./locality
-import ./pieces { Piece, is_number, is_number_part, is_numbered_street, space_after_stops }
+import ./pieces { Piece, is_numbered_street, space_after_stops }
 import ./problem { Problem, unclear }
 import ./rulebook { Rulebook }
-import ./words { Words, has_digit, is_label, is_letter }
+import ./words { Words, has_digit, is_label, is_letter, is_number, is_number_part }
 
 // The parts are as they were written, apart from the town, which has its official name.
 pub data Address {

@@ -5,9 +5,9 @@ import ./address { Address }
 import ./joints
 import ./lexicon { Lexicon }
 import ./locality
-import ./pieces { is_number, is_number_part, space_after_stops }
+import ./pieces { space_after_stops }
 import ./rulebook { Rulebook }
-import ./words { Words, is_letter }
+import ./words { Words, is_letter, is_number, is_number_part }
 
 // In words. Without a limit, the guesses for one long line would take cubic space.
 const longest_guessed_street = 8

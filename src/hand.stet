@@ -2,8 +2,8 @@
 import ./address { Address, LocalName }
 import ./layout { Field }
 import ./lexicon { Lexicon }
-import ./pieces { is_number_part, runs_into_number }
-import ./words { Words, has_digit, is_letter }
+import ./pieces { runs_into_number }
+import ./words { Words, has_digit, is_letter, is_number_part }
 
 // `cells` has the name and the spelling as the worksheet is to show them.
 pub data HandSpelling { name: LocalName, spelling: Words, cells: (Text, Text) }

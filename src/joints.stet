@@ -3,9 +3,9 @@ import unicode
 import ./address { ends_name }
 import ./lexicon { Lexicon }
 import ./locality { starts_with_postal_code }
-import ./pieces { cut_at_units, is_number, is_ordinal }
+import ./pieces { cut_at_units }
 import ./rulebook { Rulebook }
-import ./words { Words, has_digit, is_label, words_of }
+import ./words { Words, has_digit, is_label, is_number, is_ordinal, words_of }
 
 // `lines` are those that stand before the town.
 pub fn space_units(rules: Rulebook, edit lines: [Words]) {

@@ -4,7 +4,7 @@ import unicode
 import ./lexicon { Lexicon }
 import ./problem { unclear }
 import ./rulebook { Rulebook }
-import ./words { Words, is_label, is_letter, words_of }
+import ./words { Words, is_joiner, is_label, is_letter, is_number, is_ordinal, words_of }
 
 pub data Piece { words: Words, is_unit: Bool, starts_line: Bool }
 
@@ -165,23 +165,3 @@ pub fn runs_into_number(lexicon: Lexicon, street: [Text]) -> Bool {
 pub fn is_numbered_street(rules: Rulebook, street: [Text]) -> Bool {
   rules.lexicon.reading(:street, street).any(word => rules.lexicon.numbered_street_words.has(word))
 }
-
-// True of 12 and 12B, but not of 12TH.
-pub fn is_number(word: Str) -> Bool { word[0].is_digit() and not is_ordinal(word) }
-
-// Whether the word may be part of a number of several words, as 14, ½, &, TO, B or A-B may.
-pub fn is_number_part(word: Str) -> Bool {
-  starts_with_letter = word.char_list().first() is some(first) and unicode.is_letter(first)
-  if not starts_with_letter { return not is_ordinal(word) }
-  is_joiner(word) or word.split_in(range_marks).all(part => is_letter(part))
-}
-
-fn is_joiner(word: Str) -> Bool { word is "&" | "/" | "AND" | "TO" }
-
-pub fn is_ordinal(word: Str) -> Bool {
-  suffix = word.trim_start_chars(digits)
-  suffix.size < word.size and suffix is "ST" | "ND" | "RD" | "TH"
-}
-
-const digits = ascii_set("0123456789")
-const range_marks = ascii_set("-/&")

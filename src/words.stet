@@ -1,5 +1,6 @@
 // Turns typed text into plain words, so that case, spacing and punctuation don't make one name
-// look like two. The addresses and the word lists both go through here.
+// look like two. The addresses and the word lists both go through here. It also says which words
+// are numbers or letters, which takes no word list.
 import unicode
 
 pub type Words = List<Text>
@@ -8,6 +9,8 @@ const separators = ascii_set(".:()\"")
 const openers = ascii_set("(\"'")
 const closers = ascii_set(".:)\"")
 const closers_after_quote = ascii_set(".:)\"'")  // Otherwise a ' may be a prime, as in 2'.
+const digits = ascii_set("0123456789")
+const range_marks = ascii_set("-/&")
 
 // Returns the words of each line of an address. A comma or a semicolon ends a line too.
 pub fn lines_of(text: Str) -> List<Words> {
@@ -62,6 +65,24 @@ pub fn is_label(word: Str) -> Bool { has_digit(word) or is_letter(word) }
 
 pub fn is_letter(word: Str) -> Bool {
   word.char_count() == 1 and word.chars.all(c => unicode.is_letter(c))
+}
+
+// True of 12 and 12B, but not of 12TH.
+pub fn is_number(word: Str) -> Bool { word[0].is_digit() and not is_ordinal(word) }
+
+// Whether the word may be part of a number of several words, as 14, ½, &, TO, B or A-B may.
+pub fn is_number_part(word: Str) -> Bool {
+  starts_with_letter = word.char_list().first() is some(first) and unicode.is_letter(first)
+  if not starts_with_letter { return not is_ordinal(word) }
+  is_joiner(word) or word.split_in(range_marks).all(part => is_letter(part))
+}
+
+// A joiner makes one number of two, as in 12 & 14.
+pub fn is_joiner(word: Str) -> Bool { word is "&" | "/" | "AND" | "TO" }
+
+pub fn is_ordinal(word: Str) -> Bool {
+  suffix = word.trim_start_chars(digits)
+  suffix.size < word.size and suffix is "ST" | "ND" | "RD" | "TH"
 }
 
 // Orders the ways to write one name, with the longest last.
