@@ -4,7 +4,7 @@ import ./joints
 import ./layout { Field }
 import ./lexicon { Lexicon }
 import ./locality
-import ./pieces { Piece, is_numbered_street, space_after_stops }
+import ./pieces { Piece, space_after_stops }
 import ./problem { Problem, unclear }
 import ./rulebook { Rulebook }
 import ./words { Words, has_digit, is_label, is_letter, is_number, is_number_part }
@@ -98,7 +98,7 @@ pub fn split_lines(rules: Rulebook, lines: [Words], town: Words, postal_code: St
 
 // Takes the house number and the street from the piece, and returns the words before them.
 fn Address.take_street(edit self, rules: Rulebook, piece: Piece) -> Words {
-  number = pieces.find_house_number(rules, piece.words) else {
+  number = pieces.find_house_number(rules.lexicon, piece.words) else {
     check_street_without_number(rules.lexicon, piece)
     @street = street_without_number(rules.lexicon, piece.words)
     return []
@@ -113,7 +113,7 @@ fn Address.take_street(edit self, rules: Rulebook, piece: Piece) -> Words {
   @street = space_after_stops(rules.lexicon, piece.words[number.end..])
   if number.end + @street.size > piece.words.size {
     // This fails for "1 E.8 Mile Road", which now has two house numbers, as "1 E. 8 Mile Road" has.
-    _ = pieces.find_house_number(rules, piece.words[..number.end].list() + @street)
+    _ = pieces.find_house_number(rules.lexicon, piece.words[..number.end].list() + @street)
   }
 
   before.list()
@@ -122,24 +122,28 @@ fn Address.take_street(edit self, rules: Rulebook, piece: Piece) -> Words {
 // The E.12 of "E.12 High Street" may be a house number, unlike the W.42 of "W.42 Street".
 pub fn street_without_number(lexicon: Lexicon, typed: [Text]) -> Words {
   street = space_after_stops(lexicon, typed)
-  marker = street.find_last_where(word => lexicon.marks(:street, word)) else 0
-  if street[0] != typed[0] and is_number(street[1]) and marker > 2 { typed.list() } else { street }
+  may_be_house_number = street[0] != typed[0]
+    and is_number(street[1])
+    and lexicon.street_shape(street).has_street_after(1)
+  if may_be_house_number { typed.list() } else { street }
 }
 
 // Without a house number, only a comma shows where the street begins.
 fn check_street_without_number(lexicon: Lexicon, piece: Piece) {
   text = piece.words.join(" ")
-  marker = piece.words.find_last_where(word => lexicon.marks(:street, word)) else fail Problem {
-    reason: :no_street,
-    detail: "\"{text}\" has no house number or street word",
+  shape = lexicon.street_shape(piece.words)
+  if shape.street_word_at is none {
+    fail Problem { reason: :no_street, detail: "\"{text}\" has no house number or street word" }
   }
 
   if not piece.starts_line {
     fail unclear("the unit before \"{text}\" may have the house number")
   }
 
-  if piece.words[..max(marker - 1, 0)].any(word => is_only_building_word(lexicon, word)) {
-    fail unclear("\"{text}\" may be a building and a street")
+  for at, word in piece.words {
+    if shape.has_street_after(at) and is_only_building_word(lexicon, word) {
+      fail unclear("\"{text}\" may be a building and a street")
+    }
   }
 }
 
@@ -248,7 +252,7 @@ fn is_only_building_word(lexicon: Lexicon, word: Str) -> Bool {
 }
 
 fn Address.check(self, rules: Rulebook) {
-  is_numbered = is_numbered_street(rules, @street) and @street.any(word => is_label(word))
+  is_numbered = rules.lexicon.is_numbered_street(@street) and @street.any(word => is_label(word))
   check_street_start(rules.lexicon, @street)
   check_street_ending(rules.lexicon, @street, is_numbered)
   if not is_numbered
@@ -274,9 +278,11 @@ fn check_street_start(lexicon: Lexicon, street: [Text]) {
   }
 
   // A building has a name or a letter, which the TOWER of TOWER BRIDGE ROAD lacks.
-  marker = street.find_last_where(word => lexicon.marks(:street, word)) else 0
-  for at in 0..marker - 1 {
-    if is_only_building_word(lexicon, street[at]) and (at > 0 or is_label(second)) {
+  shape = lexicon.street_shape(street)
+  for at, word in street {
+    if shape.has_street_after(at)
+        and is_only_building_word(lexicon, word)
+        and (at > 0 or is_label(second)) {
       fail unclear("\"{street.join(" ")}\" may be a building and a street")
     }
   }
@@ -287,13 +293,14 @@ pub fn starts_with_number_part(lexicon: Lexicon, street: [Text]) -> Bool {
   street is [first, _, ..]
     and is_number_part(first)
     and not is_letter(first)
-    and street.find_last_where(word => lexicon.marks(:street, word)) != 1
+    and not lexicon.street_shape(street).is_just_before_street_word(0)
 }
 
 // A district or a unit that was taken for part of a street would make it look like another street.
 fn check_street_ending(lexicon: Lexicon, street: [Text], is_numbered: Bool) {
-  last_of_name = match street.find_last_where(word => lexicon.marks(:street, word)) {
-    some(marker) if marker > 0 => marker
+  shape = lexicon.street_shape(street)
+  last_of_name = match shape.street_word_at {
+    some(at) if not shape.has_street_word_first() => at
     // The name follows the street word, as in AVENUE OF THE AMERICAS, so only a number can end it.
     else => street.find_where(word => is_numbered and is_label(word)) else return
   }

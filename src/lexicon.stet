@@ -1,5 +1,7 @@
 // The word lists, and what they say about a name: what its abbreviations stand for, and how each
 // of its words may be shortened.
+part street_shape
+
 import ./layout { Field }
 import ./letters { Letters }
 import ./words { Words, is_label, is_letter }
@@ -199,29 +201,8 @@ fn Lexicon.meanings(self, field: Field, name: [Text], at: Int) -> Words {
     }
     :building => if is_label(word) { [] } else { @by_position(field, name, at, full_words) }
     :town => @by_position(field, name, at, full_words)
-    :street => if @is_lettered(name, at) { [] } else { @by_position(field, name, at, full_words) }
+    :street => if @is_own_letter(name, at) { [] } else { @by_position(field, name, at, full_words) }
   }
-}
-
-// A letter is the street's own name in E STREET, AVENUE N and COUNTY ROAD E, but not in
-// N MAIN STREET or HIGH STREET E.
-fn Lexicon.is_lettered(self, street: [Text], at: Int) -> Bool {
-  if not is_letter(street[at]) { return false }
-  if @street_number_at(street) == at { return true }
-  marker = street.find_last_where(word => @marks(:street, word)) else return street.size == 1
-  at == marker - 1 or (marker == 0 and at == 1)
-}
-
-// Where a numbered street has its number or letter. That's the 12 of COUNTY ROAD 12 E.
-fn Lexicon.street_number_at(self, street: [Text]) -> Int? {
-  numbered_at = try street.find_last_where(word => {
-    @numbered_street_words.has(word)
-      or @full_words(:street, word).any(full => @numbered_street_words.has(full))
-  })
-
-  marker = street.find_last_where(word => @marks(:street, word)) else 0
-  start = max(numbered_at, marker) + 1
-  start + try street[start..].find_where(word => is_label(word))
 }
 
 // ST is SAINT at the start of a name. It's STREET at the end, or if the street has no other marker.

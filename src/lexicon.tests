@@ -62,3 +62,13 @@ test "a word may be changed to what's approved and shorter, unless it's a unit's
   expect lexicon.changes(letters, :unit, "UPPER", "UPPER").is_empty()
   expect lexicon.changes(letters, :street, "1ST", "FIRST").is_empty()
 }
+
+test "an unclear abbreviation keeps a street's letter, but doesn't make the street a numbered one" {
+  var lexicon = sample()
+  lexicon.numbered_street_words.add("COURT")
+  expect lexicon.reading(:street, ["ROSE", "CT", "E"]) == ["ROSE", "CT", "E"]
+  expect not lexicon.is_numbered_street(["ROSE", "CT", "E"])
+
+  expect lexicon.is_numbered_street(["ROSE", "COURT", "E"])
+  expect read(:street, "Rose Ct E") == "ROSE CT EAST"
+}

@@ -1,9 +1,8 @@
 // Cuts an address into pieces at its units and its house number, which needn't have commas around
 // them.
 import unicode
-import ./lexicon { Lexicon }
+import ./lexicon { Lexicon, StreetShape }
 import ./problem { unclear }
-import ./rulebook { Rulebook }
 import ./words { Words, is_joiner, is_label, is_letter, is_number, is_ordinal, words_of }
 
 pub data Piece { words: Words, is_unit: Bool, starts_line: Bool }
@@ -85,8 +84,8 @@ fn ends_place(lexicon: Lexicon, word: Str) -> Bool {
 }
 
 // Finds the house number in the piece that has the street.
-pub fn find_house_number(rules: Rulebook, piece: [Text]) -> Span? {
-  marker = piece.find_last_where(word => rules.lexicon.marks(:street, word))
+pub fn find_house_number(lexicon: Lexicon, piece: [Text]) -> Span? {
+  shape = lexicon.street_shape(piece)
   var numbers = List<Span>(), at = 0
   while at < piece.size {
     if not is_number(piece[at]) {
@@ -94,31 +93,32 @@ pub fn find_house_number(rules: Rulebook, piece: [Text]) -> Span? {
       continue
     }
 
-    end = number_end(rules.lexicon, piece, at, marker)
+    end = number_end(lexicon, piece, at, shape)
     if end < piece.size { numbers.push(Span { start: at, end }) }
     at = end
   }
 
   // The best sign is a name and a street word after it, which the 42 of 100 WEST 42 STREET lacks.
-  match numbers.filter(number => marker is some(position) and number.end < position) {
+  match numbers.filter(number => shape.has_street_after(number.end - 1)) {
     [only] => only
     [] => {
       first = try numbers.first()
-      if is_numbered_street(rules, piece[..first.start]) { none } else { first }
+      if lexicon.is_numbered_street(piece[..first.start]) { none } else { first }
     }
     else => fail unclear("\"{piece.join(" ")}\" has more than one house number")
   }
 }
 
 // A house number can be several words, as in 12 1/2, 12 & 14 or 12 A.
-fn number_end(lexicon: Lexicon, piece: [Text], start: Int, marker: Int?) -> Int {
+fn number_end(lexicon: Lexicon, piece: [Text], start: Int, shape: StreetShape) -> Int {
   var end = start + 1
   loop {
     match piece[end..] {
       [fraction, ..] if is_number(fraction) and fraction.has('/') => end += 1
       [joiner, other, ..] if is_joiner(joiner) and is_number(other) => end += 2
       [letter, _, ..] if is_letter(letter) => {
-        is_in_name = marker == end + 1 or lexicon.is_abbreviation(:street, letter)
+        is_in_name =
+          shape.is_just_before_street_word(end) or lexicon.is_abbreviation(:street, letter)
         return if is_in_name { end } else { end + 1 }
       }
       else => return end
@@ -158,10 +158,5 @@ pub fn runs_into_number(lexicon: Lexicon, street: [Text]) -> Bool {
   if is_number(first) { return true }
 
   numbered: Words = ["1"] + street.list()
-  marker = numbered.find_last_where(word => lexicon.marks(:street, word))
-  number_end(lexicon, numbered, 0, marker) > 1
-}
-
-pub fn is_numbered_street(rules: Rulebook, street: [Text]) -> Bool {
-  rules.lexicon.reading(:street, street).any(word => rules.lexicon.numbered_street_words.has(word))
+  number_end(lexicon, numbered, 0, lexicon.street_shape(numbered)) > 1
 }

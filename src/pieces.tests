@@ -1,5 +1,6 @@
 import ./layout { Layout }
 import ./samples { example_rules, fitted, roomy }
+import ./rulebook
 
 // Shows each unit in brackets.
 fn cut(address: Str) -> Text {
@@ -14,7 +15,7 @@ fn cut(address: Str) -> Text {
 
 fn house_number(piece: Str) -> Text? {
   all_words = words.words_of(piece)
-  span = try find_house_number(rulebook.parse(example_rules), all_words)
+  span = try find_house_number(rulebook.parse(example_rules).lexicon, all_words)
   all_words[span.start..span.end].join(" ")
 }
 
