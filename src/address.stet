@@ -273,7 +273,7 @@ fn Address.check(self, rules: Rulebook) {
 // The rest of a house number, or a building, would make a street look like another street.
 fn check_street_start(lexicon: Lexicon, street: [Text]) {
   [first, second, ..] = street else return
-  if starts_with_number_part(lexicon, street) {
+  if lexicon.street_start(street).is_doubtful {
     fail unclear("\"{first}\" may be part of the house number")
   }
 
@@ -286,14 +286,6 @@ fn check_street_start(lexicon: Lexicon, street: [Text]) {
       fail unclear("\"{street.join(" ")}\" may be a building and a street")
     }
   }
-}
-
-// Just before the street word it's the street's name, as in 42 STREET.
-pub fn starts_with_number_part(lexicon: Lexicon, street: [Text]) -> Bool {
-  street is [first, _, ..]
-    and is_number_part(first)
-    and not is_letter(first)
-    and not lexicon.street_shape(street).is_just_before_street_word(0)
 }
 
 // A district or a unit that was taken for part of a street would make it look like another street.

@@ -2,8 +2,7 @@
 import ./address { Address, LocalName }
 import ./layout { Field }
 import ./lexicon { Lexicon }
-import ./pieces { runs_into_number }
-import ./words { Words, has_digit, is_letter, is_number_part }
+import ./words { Words, has_digit, is_letter }
 
 // `cells` has the name and the spelling as the worksheet is to show them.
 pub data HandSpelling { name: LocalName, spelling: Words, cells: (Text, Text) }
@@ -27,10 +26,7 @@ pub fn HandSpellings.add(edit self, lexicon: Lexicon, given: HandSpelling) {
     fail InvalidSpelling { message: "the spelling drops, changes or moves {word}" }
   }
 
-  // 42 STREET already starts like that, and its spelling has to keep the 42.
-  if name.field == :street
-      and starts_like_number(lexicon, spelling)
-      and not (spelling[0] == name.words[0] and starts_like_number(lexicon, name.words)) {
+  if name.field == :street and not has_acceptable_start(lexicon, name.words, spelling) {
     fail InvalidSpelling { message: "{spelling[0]} would look like part of the house number" }
   }
 
@@ -67,9 +63,8 @@ fn has_to_stay(lexicon: Lexicon, name: LocalName, at: Int) -> Bool {
   }
 }
 
-// A person can write starts that no shortening gives, as in 7 ½ MILL RD, or in just 7 M.
-fn starts_like_number(lexicon: Lexicon, street: [Text]) -> Bool {
-  runs_into_number(lexicon, street)
-    or address.starts_with_number_part(lexicon, street)
-    or (street is [only] and is_number_part(only))
+// 42 STREET already starts like a number, and its spelling has to keep the 42.
+fn has_acceptable_start(lexicon: Lexicon, street: [Text], spelling: [Text]) -> Bool {
+  lexicon.street_start(spelling) == :clear
+    or (spelling[0] == street[0] and lexicon.street_start(street) != :clear)
 }

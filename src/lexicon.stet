@@ -4,7 +4,7 @@ part street_shape
 
 import ./layout { Field }
 import ./letters { Letters }
-import ./words { Words, is_label, is_letter }
+import ./words { Words, is_joiner, is_label, is_letter, is_number, is_number_part }
 
 // An approved way to shorten a word. `text` is empty if it removes the word. Of two changes, the
 // one with the lower `rank` is tried first.

@@ -72,3 +72,13 @@ test "an unclear abbreviation keeps a street's letter, but doesn't make the stre
   expect lexicon.is_numbered_street(["ROSE", "COURT", "E"])
   expect read(:street, "Rose Ct E") == "ROSE CT EAST"
 }
+
+fn start_of(street: Str) -> StreetStart { sample().street_start(words.words_of(street)) }
+
+test "a street's start is told from a house number by what follows it" {
+  expect start_of(each("", "Mill Road", "N Mill Road", "K Street", "2nd Road", "½ Road")) == :clear
+  expect start_of(each("42 Street", "42", "B Mill Road")) == :number_or_name
+  expect start_of(each("14 Mill Road", "& 14 Mill Road", "1/2 Broadway")) == :number
+  expect start_of(each("½ Mill Road", "A-B Mill Road", "& Mill Road")) == :fragment
+  expect start_of(each("M", "½")) == :lone_fragment
+}

@@ -1,7 +1,7 @@
 // Cuts an address into pieces at its units and its house number, which needn't have commas around
 // them.
 import unicode
-import ./lexicon { Lexicon, StreetShape }
+import ./lexicon { Lexicon }
 import ./problem { unclear }
 import ./words { Words, is_joiner, is_label, is_letter, is_number, is_ordinal, words_of }
 
@@ -93,7 +93,7 @@ pub fn find_house_number(lexicon: Lexicon, piece: [Text]) -> Span? {
       continue
     }
 
-    end = number_end(lexicon, piece, at, shape)
+    end = lexicon.house_number_end(piece, shape, rest_at: at + 1)
     if end < piece.size { numbers.push(Span { start: at, end }) }
     at = end
   }
@@ -106,23 +106,6 @@ pub fn find_house_number(lexicon: Lexicon, piece: [Text]) -> Span? {
       if lexicon.is_numbered_street(piece[..first.start]) { none } else { first }
     }
     else => fail unclear("\"{piece.join(" ")}\" has more than one house number")
-  }
-}
-
-// A house number can be several words, as in 12 1/2, 12 & 14 or 12 A.
-fn number_end(lexicon: Lexicon, piece: [Text], start: Int, shape: StreetShape) -> Int {
-  var end = start + 1
-  loop {
-    match piece[end..] {
-      [fraction, ..] if is_number(fraction) and fraction.has('/') => end += 1
-      [joiner, other, ..] if is_joiner(joiner) and is_number(other) => end += 2
-      [letter, _, ..] if is_letter(letter) => {
-        is_in_name =
-          shape.is_just_before_street_word(end) or lexicon.is_abbreviation(:street, letter)
-        return if is_in_name { end } else { end + 1 }
-      }
-      else => return end
-    }
   }
 }
 
@@ -150,13 +133,4 @@ fn cut_at_stops(lexicon: Lexicon, word: Str) -> Words {
 
   retyped = parts.join(".")
   if retyped == word { [word] } else { words_of(retyped) }
-}
-
-// Whether the start of this street would be taken for a house number, or for the end of one.
-pub fn runs_into_number(lexicon: Lexicon, street: [Text]) -> Bool {
-  first = street.first() else return false
-  if is_number(first) { return true }
-
-  numbered: Words = ["1"] + street.list()
-  number_end(lexicon, numbered, 0, lexicon.street_shape(numbered)) > 1
 }

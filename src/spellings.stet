@@ -2,7 +2,6 @@
 import ./layout { Field, Layout }
 import ./letters { Letters }
 import ./lexicon { Change, Lexicon }
-import ./pieces { runs_into_number }
 import ./rulebook { Rulebook }
 import ./words { Words, spaced }
 
@@ -36,7 +35,7 @@ pub fn candidates(rules: Rulebook, field: Field, name: [Text]) -> List<Candidate
     kept: Words = draft.text.words().map(word => copy word)
     if draft.cost.removed > 0 and not is_still_a_name(rules.lexicon, field, kept) { continue }
 
-    if field == :street and newly_runs_into_number(rules, name, kept) { continue }
+    if field == :street and spoils_street_start(rules, name, kept) { continue }
 
     found.append(placements(rules, field, kept, draft.cost))
   }
@@ -66,12 +65,12 @@ pub fn placements(
 
 // Number 7 on THE B MILL ROAD, without THE, would look like number 7 B on MILL ROAD. So would an
 // abbreviation such as Ö, once it's written as an O that isn't one.
-fn newly_runs_into_number(rules: Rulebook, name: [Text], kept: [Text]) -> Bool {
+fn spoils_street_start(rules: Rulebook, name: [Text], kept: [Text]) -> Bool {
   Rulebook { lexicon, letters, .. } = rules
-  (runs_into_number(lexicon, kept) and not runs_into_number(lexicon, name))
+  (lexicon.street_start(kept).runs_into_number and not lexicon.street_start(name).runs_into_number)
     or (not letters.replacements.is_empty()
-      and runs_into_number(lexicon, letters.plain_words(kept))
-      and not runs_into_number(lexicon, letters.plain_words(name)))
+      and lexicon.street_start(letters.plain_words(kept)).runs_into_number
+      and not lexicon.street_start(letters.plain_words(name)).runs_into_number)
 }
 
 // NEW ROAD can't be just ROAD, even if NEW is optional.

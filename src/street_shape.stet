@@ -1,5 +1,6 @@
-// The shape of a street: where its street word is, and whether it has a number or letter of its
-// own. This is part of the lexicon because a street's shape and its reading depend on each other.
+// The shape of a street: where its street word is, whether it has a number or letter of its own,
+// and where a house number ends before it. This is part of the lexicon because a street's shape and
+// its reading depend on each other.
 part of lexicon
 
 // A street's own street word is its last, as in HILL ROAD. BROADWAY has none.
@@ -52,4 +53,50 @@ fn Lexicon.is_own_letter(self, street: [Text], at: Int) -> Bool {
     or shape.is_just_before_street_word(at)
     or (shape.has_street_word_first() and at == 1)
     or @own_number_at(street, shape) == at
+}
+
+// A house number can be several words, as in 12 1/2, 12 & 14 or 12 A. Returns where it ends, if its
+// first word stands just before `rest_at`.
+pub fn Lexicon.house_number_end(self, piece: [Text], shape: StreetShape, rest_at: Int) -> Int {
+  var end = rest_at
+  loop {
+    match piece[end..] {
+      [fraction, ..] if is_number(fraction) and fraction.has('/') => end += 1
+      [joiner, other, ..] if is_joiner(joiner) and is_number(other) => end += 2
+      [letter, _, ..] if is_letter(letter) => {
+        is_in_name = shape.is_just_before_street_word(end) or @is_abbreviation(:street, letter)
+        return if is_in_name { end } else { end + 1 }
+      }
+      else => return end
+    }
+  }
+}
+
+// How much a street's start looks like a house number, or like the rest of one. An address is
+// queued if its street's start `is_doubtful`, shortening mustn't give one that `runs_into_number`,
+// and a hand spelling's has to be clear.
+pub table StreetStart | runs_into_number: Bool | is_doubtful: Bool {
+  clear               | false                  | false  // MILL ROAD, N MILL ROAD, K STREET
+  number_or_name      | true                   | false  // 42 STREET, B MILL ROAD
+  number              | true                   | true   // 14 MILL ROAD, & 14 MILL ROAD
+  fragment            | false                  | true   // ½ MILL ROAD, A-B MILL ROAD
+  lone_fragment       | false                  | false  // M, with nothing after it
+}
+
+pub fn Lexicon.street_start(self, street: [Text]) -> StreetStart {
+  first = street.first() else return :clear
+  if not is_number_part(first) { return :clear }
+  if street.size == 1 {
+    return if is_number(first) { :number_or_name } else { :lone_fragment }
+  }
+
+  shape = @street_shape(street)
+  runs_into_number = is_number(first) or @house_number_end(street, shape, rest_at: 0) > 0
+  may_be_name = is_letter(first) or shape.is_just_before_street_word(0)
+  match (runs_into_number, may_be_name) {
+    (true, true) => :number_or_name
+    (true, false) => :number
+    (false, true) => :clear
+    (false, false) => :fragment
+  }
 }

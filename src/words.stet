@@ -72,7 +72,7 @@ pub fn is_number(word: Str) -> Bool { word[0].is_digit() and not is_ordinal(word
 
 // Whether the word may be part of a number of several words, as 14, ½, &, TO, B or A-B may.
 pub fn is_number_part(word: Str) -> Bool {
-  starts_with_letter = word.char_list().first() is some(first) and unicode.is_letter(first)
+  starts_with_letter = word.chars.first() is some(first) and unicode.is_letter(first)
   if not starts_with_letter { return not is_ordinal(word) }
   is_joiner(word) or word.split_in(range_marks).all(part => is_letter(part))
 }
