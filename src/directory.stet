@@ -1,10 +1,11 @@
 // The fitted directory. Whatever proposes a row, it only gets in through `admit`, so the rules that
 // the equipment depends on are all here, as claims on Directory.
-import ./address { Address, LocalName }
+import ./address { Address }
 import ./gazetteer { Gazetteer, Path, is_taken_for, path_of, path_shown }
 import ./layout { Field }
 import ./letters { Letters }
 import ./lexicon { Lexicon }
+import ./local_name { LocalName }
 import ./row { Row }
 import ./rulebook { Rulebook }
 import ./words { Words }

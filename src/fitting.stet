@@ -7,6 +7,7 @@ import ./plan { Plan }
 import ./problem { Problem, unclear }
 import ./row { Row }
 import ./rulebook { Rulebook }
+import ./splitting
 import ./streets { Streets }
 
 // An address as it was supplied.
@@ -97,7 +98,7 @@ spec fn is_supplied(rules: Rulebook, records: [Record], entry: Entry) -> Bool {
 
 spec fn splits_into(rules: Rulebook, record: Record, parts: Address) -> Bool {
   opaque
-  address.split(rules, record.address) returns found and found == parts
+  splitting.split(rules, record.address) returns found and found == parts
 }
 
 // If the record can't be split, it may stand for any of its guesses.
@@ -111,7 +112,7 @@ spec fn may_stand_for(rules: Rulebook, record: Record, other: Address) -> Bool {
 
 spec fn can_split(rules: Rulebook, record: Record) -> Bool {
   opaque
-  not (address.split(rules, record.address) fails _)
+  not (splitting.split(rules, record.address) fails _)
 }
 
 spec fn is_guess(rules: Rulebook, record: Record, other: Address) -> Bool {
@@ -135,7 +136,7 @@ fn split_all(rules: Rulebook, records: [Record]) -> List<Split> {
 
   var splits = List<Split>()
   for record in records {
-    parts = address.split(rules, record.address) catch problem {
+    parts = splitting.split(rules, record.address) catch problem {
       splits.push(:unsplit(problem))
       continue
     }

@@ -7,6 +7,7 @@ import ./lexicon { Lexicon }
 import ./locality
 import ./pieces { space_after_stops }
 import ./rulebook { Rulebook }
+import ./splitting
 import ./words { Words, is_letter, is_number, is_number_part }
 
 // In words. Without a limit, the guesses for one long line would take cubic space.
@@ -17,12 +18,12 @@ pub fn of(rules: Rulebook, text: Str) -> List<Address> {
   // An address of more than 500 characters isn't read here either, so it keeps no names.
   claim if text.char_count() > 500 { result.is_empty() and words.lines_of never called }
 
-  if address.is_too_long(text) { return [] }
+  if splitting.is_too_long(text) { return [] }
 
   var lines = words.lines_of(text)
   town = locality.take_town_and_rest(rules, edit lines) else return []
   joints.space_units(rules, edit lines)
-  whole = address.split_lines(rules, lines, town, postal_code: "") catch _ {
+  whole = splitting.split_lines(rules, lines, town, postal_code: "") catch _ {
     var guessed = List<Address>(), after_number = false, starts_part = true
     for typed in lines {
       line = space_after_stops(rules.lexicon, typed)

@@ -1,7 +1,8 @@
 // The spellings that a person has chosen, each for one name in one town.
-import ./address { Address, LocalName }
+import ./address { Address }
 import ./layout { Field }
 import ./lexicon { Lexicon }
+import ./local_name { LocalName }
 import ./words { Words, has_digit, is_letter }
 
 // `cells` has the name and the spelling as the worksheet is to show them.

@@ -1,10 +1,10 @@
 // Reads a unit word that's joined to its number, as in APT4 or FLAT-B, as if a space came between.
 import unicode
-import ./address { ends_name }
 import ./lexicon { Lexicon }
 import ./locality { starts_with_postal_code }
 import ./pieces { cut_at_units }
 import ./rulebook { Rulebook }
+import ./splitting { ends_name }
 import ./words { Words, has_digit, is_label, is_number, is_ordinal, words_of }
 
 // `lines` are those that stand before the town.

@@ -1,13 +1,13 @@
 // Odd word lists and odd addresses together. The directory stops the run if a row breaks a rule, so
 // these find where the planner and the checks disagree.
 import random
-import ./address
 import ./drawing { one_of }
 import ./fitting { Fitted, Record }
 import ./layout { Field, Layout }
 import ./rulebook { Rulebook }
 import ./samples { with_spellings }
 import ./sheets
+import ./splitting
 
 const full_words: List<Text> = ["North", "Mill", "Mall", "Road", "Saint", "Flat", "Old", "Café"]
 const short_words: List<Text> = ["N", "Ml", "St", "1st", "9", "#", "&", "S:"]
@@ -89,7 +89,7 @@ fn odd_directory(seed: u64) -> (List<Record>, Fitted)? {
 fn with_odd_spellings(seed: u64, records: [Record], rules: Rulebook) -> Rulebook {
   var rng = random.new(~seed), rows = ""
   for record in records {
-    parts = address.split(rules, record.address) catch _ { continue }
+    parts = splitting.split(rules, record.address) catch _ { continue }
     field = Field.all[rng.below(5)]
     name = parts.name(field)
     kept = name.filter(_ => rng.below(3) > 0)

@@ -120,6 +120,15 @@ pub fn space_after_stops(lexicon: Lexicon, street: [Text]) -> Words {
   spaced
 }
 
+// The E.12 of "E.12 High Street" may be a house number, unlike the W.42 of "W.42 Street".
+pub fn street_without_number(lexicon: Lexicon, typed: [Text]) -> Words {
+  street = space_after_stops(lexicon, typed)
+  may_be_house_number = street[0] != typed[0]
+    and is_number(street[1])
+    and lexicon.street_shape(street).has_street_after(1)
+  if may_be_house_number { typed.list() } else { street }
+}
+
 fn cut_at_stops(lexicon: Lexicon, word: Str) -> Words {
   var parts = word.split('.').map(part => copy part)
   for at in 1..parts.size {

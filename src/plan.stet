@@ -3,10 +3,11 @@
 // The addresses form a tree: towns, their streets, the buildings at each house number, their units
 // and the recipients there. Two different addresses part at some branch, so they come out different
 // if the names at every branch do. And a street is one node of the tree, so it has one spelling.
-import ./address { Address, LocalName }
+import ./address { Address }
 import ./layout { Field }
 import ./letters { Letters }
 import ./lexicon { Lexicon }
+import ./local_name { LocalName }
 import ./neighbors { Name, Room, Round }
 import ./problem { Problem }
 import ./row { Row }

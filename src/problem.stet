@@ -1,5 +1,5 @@
 // Why an address is in the queue for hand editing.
-import ./address { LocalName }
+import ./local_name { LocalName }
 
 pub type Reason = no_postal_code | unknown_town | no_street | unclear | too_long | clash
 

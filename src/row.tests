@@ -1,10 +1,11 @@
 import ./rulebook
 import ./samples { example_rules, with_spellings }
+import ./splitting
 
 // An address in Ham, and a row for it. `fields` has the recipient, building, unit and street, and
 // then any spare fields.
 fn pair(rules: rulebook.Rulebook, typed: Str, fields: Str) -> (Address, Row) {
-  parts = address.split(rules, "{typed}, Ham 12345") catch e { panic("{e.detail}") }
+  parts = splitting.split(rules, "{typed}, Ham 12345") catch e { panic("{e.detail}") }
   cells: List<Text> = fields.split('|').map(cell => copy cell)
   row = Row {
     recipient: cells[0],

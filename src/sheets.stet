@@ -1,13 +1,14 @@
 // The CSV files: the addresses and hand spellings that come in, and the fitted directory, the queue
 // and the worksheet that go out.
 import csv
-import ./address { LocalName }
 import ./directory { Directory }
 import ./fitting { Queued, Record }
 import ./hand { HandSpelling, HandSpellings }
 import ./joints { spaced_unit }
 import ./layout { Field }
 import ./lexicon { Lexicon }
+import ./local_name { LocalName }
+import ./pieces { street_without_number }
 import ./rulebook { Rulebook }
 import ./words { Words, as_typed }
 import ./worksheet
@@ -117,7 +118,7 @@ fn tidied(lexicon: Lexicon, field: Field, cell: Str) -> Text {
 fn words_in(lexicon: Lexicon, field: Field, cell: Str) -> Words {
   typed = words.lines_of(cell).flatten()
   if field != :street or typed.is_empty() { return typed }
-  address.street_without_number(lexicon, typed)
+  street_without_number(lexicon, typed)
 }
 
 // This is for the equipment, so nothing is added to a cell to protect a spreadsheet.

@@ -1,7 +1,7 @@
 // The names that are spelled by hand or may need to be, with the most troublesome first.
-import ./address { LocalName }
 import ./fitting { Fitted }
 import ./hand { HandSpelling }
+import ./local_name { LocalName }
 import ./words { fullness }
 
 // `queued` counts the addresses that the name is blamed for.
