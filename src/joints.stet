@@ -3,8 +3,8 @@ import unicode
 import ./lexicon { Lexicon }
 import ./locality { starts_with_postal_code }
 import ./pieces { cut_at_units }
+import ./roles { is_recipient_or_building_word }
 import ./rulebook { Rulebook }
-import ./splitting { ends_name }
 import ./words { Words, has_digit, is_label, is_number, is_ordinal, words_of }
 
 // `lines` are those that stand before the town.
@@ -29,7 +29,7 @@ pub fn space_units(rules: Rulebook, edit lines: [Words]) {
 fn spaced_piece(rules: Rulebook, piece: [Text], may_have_street: Bool) -> Words {
   var backward = List<Words>(), ends_part = true, stays = false
   for at, word in reverse piece {
-    if ends_part { stays = ends_name(rules.lexicon, word) }
+    if ends_part { stays = is_recipient_or_building_word(rules.lexicon, word) }
     cut: Words = if stays or starts_with_postal_code(rules, piece[at..]) {
       [word]
     } else {

@@ -148,6 +148,11 @@ pub fn Lexicon.marks(self, field: Field, word: Str) -> Bool {
     and full_words.any(full => lists.markers.has(full))
 }
 
+// False of a word such as COURT or DR, which may be a street's as well as this field's.
+pub fn Lexicon.marks_but_not_street(self, field: Field, word: Str) -> Bool {
+  @marks(field, word) and not @marks(:street, word)
+}
+
 // Whether the word has to be kept as it is. All of a unit but its unit words is its number, so
 // that covers the TWO of FLAT TWO.
 pub fn Lexicon.is_fixed(self, field: Field, word: Str) -> Bool {

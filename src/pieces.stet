@@ -62,7 +62,11 @@ fn unit_end(lexicon: Lexicon, line: [Text], start: Int) -> Int? {
   if at == start { return none }
   if at == line.size {
     // Without a number it's only a unit after a whole name, unlike in 12 RECREATION GROUND.
-    return if start == 0 or ends_place(lexicon, line[start - 1]) { at } else { none }
+    return if start == 0 or is_street_or_building_word(lexicon, line[start - 1]) {
+      at
+    } else {
+      none
+    }
   }
 
   if not is_label(line[at]) or is_ordinal(line[at]) { return none }
@@ -75,11 +79,13 @@ fn unit_end(lexicon: Lexicon, line: [Text], start: Int) -> Int? {
 fn other_piece(lexicon: Lexicon, words: [Text], starts_line: Bool) -> Piece {
   is_unit = (lexicon.marks(:unit, words[0]) or lexicon.marks(:unit, words[words.size - 1]))
     and not is_number(words[0])
-    and not words.any(word => ends_place(lexicon, word) or lexicon.marks(:recipient, word))
+    and not words.any(
+      word => is_street_or_building_word(lexicon, word) or lexicon.marks(:recipient, word)
+    )
   Piece { words: words.list(), is_unit, starts_line }
 }
 
-fn ends_place(lexicon: Lexicon, word: Str) -> Bool {
+fn is_street_or_building_word(lexicon: Lexicon, word: Str) -> Bool {
   lexicon.marks(:street, word) or lexicon.marks(:building, word)
 }
 

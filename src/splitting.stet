@@ -7,6 +7,7 @@ import ./lexicon { Lexicon }
 import ./locality
 import ./pieces { Piece, space_after_stops, street_without_number }
 import ./problem { Problem, unclear }
+import ./roles
 import ./rulebook { Rulebook }
 import ./words { Words, has_digit, is_label, is_letter, is_number, is_number_part }
 
@@ -40,7 +41,8 @@ pub fn split_lines(rules: Rulebook, lines: [Words], town: Words, postal_code: St
 
   var address = Address { town, postal_code }
   before_street = take_street(rules.lexicon, edit address, all_pieces[street_at])
-  if address.house_number.is_empty()
+  has_house_number = not address.house_number.is_empty()
+  if not has_house_number
       and all_pieces[..street_at].last_where(piece => not piece.is_unit) is some(piece) {
     check_piece_before_street(rules.lexicon, piece)
   }
@@ -49,11 +51,19 @@ pub fn split_lines(rules: Rulebook, lines: [Words], town: Words, postal_code: St
     if at > 0 and all_pieces[at - 1].is_unit and not piece.is_unit { check_piece_after_unit(piece) }
     if at != street_at and all_pieces.get(at + 1) is some(next) { check_lone_word(piece, next) }
 
-    name = if at == street_at { before_street } else { piece.words }
+    part = if at == street_at { before_street } else { piece.words }
+    if part.is_empty() { continue }
     if piece.is_unit {
-      address.unit.extend(name)
-    } else if not name.is_empty() {
-      add_name(rules.lexicon, edit address, name, is_first: at == 0)
+      address.unit.extend(part)
+    } else if roles.is_recipient(
+      rules.lexicon,
+      part,
+      is_first: at == 0,
+      has_house_number: has_house_number,
+    ) {
+      address.recipient.extend(part)
+    } else {
+      address.building.extend(part)
     }
   }
 
@@ -97,7 +107,7 @@ fn check_street_without_number(lexicon: Lexicon, piece: Piece) {
   }
 
   for at, word in piece.words {
-    if shape.has_street_after(at) and is_only_building_word(lexicon, word) {
+    if shape.has_street_after(at) and lexicon.marks_but_not_street(:building, word) {
       fail unclear("\"{text}\" may be a building and a street")
     }
   }
@@ -128,83 +138,6 @@ fn check_lone_word(piece: Piece, next: Piece) {
   if piece.words is [word] and not piece.is_unit and next.is_unit and not next.starts_line {
     fail unclear("\"{word}\" may be part of the unit after it")
   }
-}
-
-// Adds what stands before the street. A name that no list explains is the recipient if it comes
-// first, and otherwise a building, so that it counts as part of the delivery point.
-fn add_name(lexicon: Lexicon, edit address: Address, name: [Text], is_first: Bool) {
-  check_unit_words(lexicon, name)
-  is_building = match name {
-    [.., word, label] if is_label(label) => lexicon.marks(:building, word)
-    else => lexicon.marks(:building, name[name.size - 1])
-  }
-
-  has_recipient_word = name.any(word => lexicon.marks(:recipient, word))
-
-  // DR GREGORY HOUSE is too short to hold both.
-  if has_recipient_word and is_building and name.size > 3 {
-    fail unclear("\"{name.join(" ")}\" may be a recipient and a building")
-  }
-
-  if (is_first and not is_building and not is_number(name[0]))
-      or has_clear_recipient_word(lexicon, name) {
-    if address.house_number.is_empty() and may_be_street_address(lexicon, name) {
-      fail second_street(name)
-    }
-
-    address.recipient.extend(name)
-  } else if has_recipient_word or (not is_building and looks_like_street(lexicon, name)) {
-    fail second_street(name)
-  } else {
-    address.building.extend(name)
-  }
-}
-
-fn second_street(name: [Text]) -> Problem { unclear("\"{name.join(" ")}\" may be a second street") }
-
-// DR is DOCTOR in DR ANN LEE, but after a number or at the end of a name it may be DRIVE.
-fn has_clear_recipient_word(lexicon: Lexicon, name: [Text]) -> Bool {
-  for at, word in name {
-    if not lexicon.marks(:recipient, word) { continue }
-    may_be_street_word = lexicon.is_abbreviation(:street, word)
-      and lexicon.marks(:street, word)
-      and ((at > 0 and at == name.size - 1) or name[..at].any(before => is_number(before)))
-    if not may_be_street_word { return true }
-  }
-
-  false
-}
-
-// True of ANN LEE 12 HIGH STREET, but the last word shows what 21 MILL STREET LTD is.
-fn may_be_street_address(lexicon: Lexicon, name: [Text]) -> Bool {
-  number_at = name.find_where(word => is_number(word)) else return false
-  name[number_at + 1..].any(word => lexicon.may_be_marker(:street, word))
-    and not is_only_recipient_word(lexicon, name[name.size - 1])
-}
-
-// FLAT GF may be a unit, but the last word shows what GROUND FORCE LTD and PUMP ROOM COTTAGE are.
-fn check_unit_words(lexicon: Lexicon, name: [Text]) {
-  if name.any(word => lexicon.marks(:unit, word)) and not ends_name(lexicon, name[name.size - 1]) {
-    fail unclear("\"{name.join(" ")}\" may have a unit in it")
-  }
-}
-
-// Whether a part that ends in this word is a recipient or a building.
-pub fn ends_name(lexicon: Lexicon, word: Str) -> Bool {
-  is_only_recipient_word(lexicon, word) or lexicon.marks(:building, word)
-}
-
-fn looks_like_street(lexicon: Lexicon, name: [Text]) -> Bool {
-  lexicon.marks(:street, name[name.size - 1])
-    or (is_number(name[0]) and name.any(word => lexicon.marks(:street, word)))
-}
-
-fn is_only_recipient_word(lexicon: Lexicon, word: Str) -> Bool {
-  lexicon.marks(:recipient, word) and not lexicon.marks(:street, word)
-}
-
-fn is_only_building_word(lexicon: Lexicon, word: Str) -> Bool {
-  lexicon.marks(:building, word) and not lexicon.marks(:street, word)
 }
 
 fn check_address(lexicon: Lexicon, address: Address) {
@@ -240,7 +173,7 @@ fn check_street_start(lexicon: Lexicon, street: [Text]) {
   shape = lexicon.street_shape(street)
   for at, word in street {
     if shape.has_street_after(at)
-        and is_only_building_word(lexicon, word)
+        and lexicon.marks_but_not_street(:building, word)
         and (at > 0 or is_label(second)) {
       fail unclear("\"{street.join(" ")}\" may be a building and a street")
     }
