@@ -23,7 +23,7 @@ pub fn of(rules: Rulebook, text: Str) -> List<Address> {
   var lines = words.lines_of(text)
   town = locality.take_town_and_rest(rules, edit lines) else return []
   joints.space_units(rules, edit lines)
-  whole = splitting.split_lines(rules, lines, town, postal_code: "") catch _ {
+  whole = splitting.split_lines(rules.lexicon, lines, town, postal_code: "") catch _ {
     var guessed = List<Address>(), after_number = false, starts_part = true
     for typed in lines {
       line = space_after_stops(rules.lexicon, typed)

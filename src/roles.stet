@@ -23,8 +23,8 @@ table role_by_words(recipient_word: RecipientWord, is_building: Bool, leads: Boo
 pub fn is_recipient(
   lexicon: Lexicon,
   part: [Text],
-  is_first: Bool,
   has_house_number: Bool,
+  is_first: Bool,
 ) -> Bool {
   // FLAT GF may be a unit, but the last word shows what GROUND FORCE LTD and PUMP ROOM COTTAGE are.
   if part.any(word => lexicon.marks(:unit, word))
