@@ -12,9 +12,6 @@ pub data Address {
   street: Words = [],
   town: Words,
   postal_code: Text,
-
-  // Only for a guess, whose street may start with a letter that belongs to what's before it.
-  is_initial_in_doubt: Bool = false,
 }
 
 pub fn Address.name(self, field: Field) -> [Text] {

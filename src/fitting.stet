@@ -2,7 +2,7 @@
 import ./address { Address }
 import ./directory { Directory, Entry, Refusal, passes_for }
 import ./gazetteer { Gazetteer, path_of }
-import ./guesses
+import ./guesses { Guess }
 import ./plan { Plan }
 import ./problem { Problem, unclear }
 import ./row { Row }
@@ -59,7 +59,9 @@ pub fn fit(rules: Rulebook, records: [Record]) -> Fitted {
     if may_stand_for(rules, record, other) { names.lists(rules, path_of(rules.lexicon, other)) }
   } by {
     prove if splits[at] is :parts(parts) { parts == other }
-    prove if splits[at] is :unsplit(_) { guessed.has(other) }
+    prove if splits[at] is :unsplit(_) {
+      any guess in guessed { guess.address == other }
+    }
   }
 
   spec listed = names
@@ -116,7 +118,7 @@ spec fn can_split(rules: Rulebook, record: Record) -> Bool {
 }
 
 spec fn is_guess(rules: Rulebook, record: Record, other: Address) -> Bool {
-  guesses.of(rules, record.address).has(other)
+  any guess in guesses.of(rules, record.address) { guess.address == other }
 }
 
 type Split = parts(Address) | unsplit(Problem)
@@ -148,17 +150,19 @@ fn split_all(rules: Rulebook, records: [Record]) -> List<Split> {
 }
 
 // What the addresses that couldn't be split may stand for.
-fn guess_all(rules: Rulebook, records: [Record], splits: [Split]) -> Set<Address> {
+fn guess_all(rules: Rulebook, records: [Record], splits: [Split]) -> Set<Guess> {
   proved require splits.size == records.size
-  claim every at, record in records, other: Address {
-    if splits[at] is :unsplit(_) and is_guess(rules, record, other) { result.has(other) }
+  claim every at, record in records, guess: Guess {
+    if splits[at] is :unsplit(_) and guesses.of(rules, record.address).has(guess) {
+      result.has(guess)
+    }
   }
 
-  var guessed = Set<Address>()
+  var guessed = Set<Guess>()
   for at, record in records {
-    invariant every done in 0..at, other: Address {
-      if splits[done] is :unsplit(_) and is_guess(rules, records[done], other) {
-        guessed.has(other)
+    invariant every done in 0..at, guess: Guess {
+      if splits[done] is :unsplit(_) and guesses.of(rules, records[done].address).has(guess) {
+        guessed.has(guess)
       }
     }
 
@@ -168,12 +172,12 @@ fn guess_all(rules: Rulebook, records: [Record], splits: [Split]) -> Set<Address
   guessed
 }
 
-fn list_names(rules: Rulebook, splits: [Split], guessed: Set<Address>) -> Gazetteer {
+fn list_names(rules: Rulebook, splits: [Split], guessed: Set<Guess>) -> Gazetteer {
   claim every split in splits {
     if split is :parts(parts) { result.lists(rules, path_of(rules.lexicon, parts)) }
   }
 
-  claim every guess in guessed { result.lists(rules, path_of(rules.lexicon, guess)) }
+  claim every guess in guessed { result.lists(rules, path_of(rules.lexicon, guess.address)) }
 
   var names = Gazetteer.new()
   for at, split in splits {
@@ -186,10 +190,10 @@ fn list_names(rules: Rulebook, splits: [Split], guessed: Set<Address>) -> Gazett
 
   for guess in guessed {
     invariant every done in guessed {
-      _rest.has(done) or names.lists(rules, path_of(rules.lexicon, done))
+      _rest.has(done) or names.lists(rules, path_of(rules.lexicon, done.address))
     }
 
-    names.add(rules, path_of(rules.lexicon, guess))
+    names.add(rules, path_of(rules.lexicon, guess.address))
   }
 
   names
@@ -198,7 +202,7 @@ fn list_names(rules: Rulebook, splits: [Split], guessed: Set<Address>) -> Gazett
 type Proposal = planned(Row) | queued(Problem)
 
 // Returns a proposal for each address. Nothing here is proved, since each row is checked.
-fn propose(rules: Rulebook, splits: [Split], guessed: Set<Address>) -> List<Proposal> {
+fn propose(rules: Rulebook, splits: [Split], guessed: Set<Guess>) -> List<Proposal> {
   known = list_streets(rules, splits, guessed)
   var plans = List<Plan>()
   for split in splits {
@@ -208,7 +212,7 @@ fn propose(rules: Rulebook, splits: [Split], guessed: Set<Address>) -> List<Prop
   }
 
   for guess in guessed {
-    plans.push(Plan.new(rules.lexicon, guess, unclear("it's only a guess")))
+    plans.push(Plan.new(rules.lexicon, guess.address, unclear("it's only a guess")))
   }
 
   plan.spell_all(rules, edit plans)
@@ -225,13 +229,15 @@ fn propose(rules: Rulebook, splits: [Split], guessed: Set<Address>) -> List<Prop
   })
 }
 
-fn list_streets(rules: Rulebook, splits: [Split], guessed: Set<Address>) -> Streets {
+fn list_streets(rules: Rulebook, splits: [Split], guessed: Set<Guess>) -> Streets {
   var known = Streets.new()
   for split in splits {
     if split is :parts(parts) { known.add(rules.lexicon, parts) }
   }
 
-  for guess in guessed { known.add(rules.lexicon, guess) }
+  for guess in guessed {
+    known.add(rules.lexicon, guess.address, guess.is_initial_in_doubt)
+  }
 
   known
 }

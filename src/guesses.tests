@@ -5,7 +5,7 @@ import ./samples { example_rules, fitted, roomy }
 // Shows the parts of each guess that aren't empty.
 fn guessed(text: Str) -> List<Text> {
   of(rulebook.parse(example_rules), text).map(guess => {
-    Address { recipient, building, unit, house_number, street, town, .. } = guess
+    Address { recipient, building, unit, house_number, street, town, .. } = guess.address
     names = [recipient, building, unit, [house_number], street, town]
     names.map(name => name.join(" ")).filter(name => not name.is_empty()).join("|")
   })

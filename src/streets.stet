@@ -20,14 +20,20 @@ const root: Node = 0
 
 pub fn Streets.new() -> Streets { Streets {} }
 
-pub fn Streets.add(edit self, lexicon: Lexicon, address: Address) {
+// Only a guess can have its initial in doubt.
+pub fn Streets.add(
+  edit self,
+  lexicon: Lexicon,
+  address: Address,
+  is_initial_in_doubt: Bool = false,
+) {
   var node = @add_child(root, address.town.join(" "))
   reading = lexicon.reading(:street, address.street)
   for word in reading { node = @add_child(node, word) }
   _ = @names.get_or_insert(node, address.street)
 
   if is_letter(address.street[0]) {
-    if not address.is_initial_in_doubt { @with_initial.add(node) }
+    if not is_initial_in_doubt { @with_initial.add(node) }
   } else if lexicon.has_abbreviation(:street, reading[0]) {
     @spelled_out.add(node)
   }
