@@ -3,9 +3,8 @@ import ./address { Address }
 import ./directory { Directory, Entry, Refusal, passes_for }
 import ./gazetteer { Gazetteer, path_of }
 import ./guesses { Guess }
-import ./plan { Plan }
-import ./problem { Problem, unclear }
-import ./row { Row }
+import ./plan { Plan, Proposal }
+import ./problem { Problem }
 import ./rulebook { Rulebook }
 import ./splitting
 import ./streets { Streets }
@@ -77,14 +76,17 @@ pub fn fit(rules: Rulebook, records: [Record]) -> Fitted {
     invariant every entry in directory.entries { is_supplied(rules, records, entry) }
     invariant identical(directory.gazetteer, listed)
 
-    match (splits[at], proposals[at]) {
-      (:unsplit(problem), _) | (_, :queued(problem)) => queue.push(Queued { record, problem })
-      (:parts(parts), :planned(row)) => directory.admit(Entry {
-        id: record.id,
-        address: parts,
-        row,
-      }) catch refusal {
-        queue.push(Queued { record, problem: problem_for(refusal) })
+    match splits[at] {
+      :unsplit(problem) => queue.push(Queued { record, problem })
+      :parts(parts) => match proposals[at] {
+        :queued(problem) => queue.push(Queued { record, problem })
+        :planned(row) => directory.admit(Entry {
+          id: record.id,
+          address: parts,
+          row,
+        }) catch refusal {
+          queue.push(Queued { record, problem: problem_for(refusal) })
+        }
       }
     }
   }
@@ -199,34 +201,27 @@ fn list_names(rules: Rulebook, splits: [Split], guessed: Set<Guess>) -> Gazettee
   names
 }
 
-type Proposal = planned(Row) | queued(Problem)
-
-// Returns a proposal for each address. Nothing here is proved, since each row is checked.
-fn propose(rules: Rulebook, splits: [Split], guessed: Set<Guess>) -> List<Proposal> {
+// Returns a proposal for each address that was split, by its position. Nothing here is proved,
+// since each row is checked.
+fn propose(rules: Rulebook, splits: [Split], guessed: Set<Guess>) -> Map<Size, Proposal> {
   known = list_streets(rules, splits, guessed)
   var plans = List<Plan>()
-  for split in splits {
+  for at, split in splits {
     if split is :parts(parts) {
-      plans.push(Plan.new(rules.lexicon, parts, known.doubt(rules, parts)))
+      plans.push(Plan.new(rules.lexicon, at, parts, known.doubt(rules, parts)))
     }
   }
 
-  for guess in guessed {
-    plans.push(Plan.new(rules.lexicon, guess.address, unclear("it's only a guess")))
-  }
+  for guess in guessed { plans.push(Plan.for_guess(rules.lexicon, guess.address)) }
 
   plan.spell_all(rules, edit plans)
 
-  plans.reverse()
-  splits.map(split => {
-    if split is :unsplit(problem) { return Proposal.queued(problem) }
-    planned = plans.pop() else panic("each address that was split has a plan")
-    if planned.problem is some(problem) {
-      Proposal.queued(problem)
-    } else {
-      Proposal.planned(planned.row(rules.letters))
-    }
-  })
+  var proposals = Map<Size, Proposal>()
+  for planned in take plans {
+    if planned.record is some(at) { proposals[at] = planned.proposal(rules.letters) }
+  }
+
+  proposals
 }
 
 fn list_streets(rules: Rulebook, splits: [Split], guessed: Set<Guess>) -> Streets {

@@ -17,17 +17,20 @@ import ./words { fullness, spaced }
 
 // An address, and how it's to be written. The lists have an item for each Field.
 pub type Plan {
+  pub readonly record: Size?,  // The address's position in the input, or none if it's a guess.
   address: read Address,
   readings: List<Text>,
   spellings: List<Spelling>,
-  pub readonly problem: Problem?,
+  problem: Problem?,
 }
+
+pub type Proposal = planned(Row) | queued(Problem)
 
 const outermost_first: [Field; 5] = [:town, :street, :building, :unit, :recipient]
 
-// A plan that starts with a problem is never spelled, but its names are kept from its neighbors.
-pub fn Plan.new(lexicon: Lexicon, address: Address, take problem: Problem? = none) -> Plan {
+pub fn Plan.new(lexicon: Lexicon, record: Size?, address: Address, take problem: Problem?) -> Plan {
   Plan {
+    record,
     readings: Field.all.map(field => lexicon.reading(field, address.name(field)).join(" ")),
     spellings: Field.all.map(_ => Spelling {}),
     address,
@@ -35,11 +38,22 @@ pub fn Plan.new(lexicon: Lexicon, address: Address, take problem: Problem? = non
   }
 }
 
+pub fn Plan.for_guess(lexicon: Lexicon, address: Address) -> Plan {
+  Plan.new(lexicon, record: none, address: address, problem: none)
+}
+
+// A guess or a queued address isn't spelled, but its names are still kept from its neighbors.
+fn Plan.needs_spelling(self) -> Bool { @record is not none and @problem is none }
+
 fn Plan.reading(self, field: Field) -> Str { @readings[Int(field)] }
 
 fn Plan.spelling(self, field: Field) -> read Spelling { @spellings[Int(field)] }
 
-pub fn Plan.row(self, letters: Letters) -> Row {
+pub fn Plan.proposal(self, letters: Letters) -> Proposal {
+  if @problem is some(problem) { :queued(problem) } else { :planned(@row(letters)) }
+}
+
+fn Plan.row(self, letters: Letters) -> Row {
   Row {
     recipient: @spelling(:recipient).text,
     building: @spelling(:building).text,
@@ -83,7 +97,7 @@ fn queue_number_clashes(letters: Letters, edit plans: [Plan], street: [Int]) {
     by_plain_form.get_or_insert(letters.plain(number), []).push_unique(number)
   }
 
-  for at in accented.filter(at => plans[at].problem is none) {
+  for at in accented.filter(at => plans[at].needs_spelling()) {
     number = plans[at].address.house_number
     rival = by_plain_form[letters.plain(number)].first_where(other => other != number) else continue
     plans[at].problem = Problem {
@@ -122,7 +136,7 @@ fn Plan.branch(self, field: Field) -> [Str; 6] {
 fn spell_field(rules: Rulebook, edit plans: [Plan], order: [Int], field: Field, round: Round) {
   for branch in order.chunks_by(at => plans[at].branch(field)) {
     groups = branch.chunks_by(at => plans[at].reading(field))
-    active = groups.map(group => group.filter(at => plans[at].problem is none))
+    active = groups.map(group => group.filter(at => plans[at].needs_spelling()))
     var names = List.filled_by(groups.size, at => Name {
       written: fullest(plans, groups[at], field),
       reading: plans[groups[at][0]].reading(field),
