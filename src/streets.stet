@@ -52,7 +52,9 @@ fn Streets.find(self, town: [Text], reading: [Text]) -> Node? {
 
 // Returns a problem if the address's lone letters leave its street in doubt.
 pub fn Streets.doubt(self, rules: Rulebook, address: Address) -> Problem? {
-  @doubt_about_letters(rules.lexicon, address) else @doubt_about_initial(rules, address)
+  @doubt_about_letters(rules.lexicon, address)
+    else @doubt_about_initial(rules, address)
+    else @doubt_about_second_initial(rules, address)
 }
 
 // 1 J F KENNEDY ROAD is split as number 1 J, but the J may be the street's.
@@ -61,12 +63,11 @@ fn number_letter(address: Address) -> Text? {
   if is_letter(last) { copy last } else { none }
 }
 
-// If the house number's letter is the street's initial, the street mustn't get a second spelling,
-// miss its hand spelling, or have its next initial spelled out.
+// If the house number's letter is the street's initial, the street mustn't get a second spelling or
+// miss its hand spelling.
 fn Streets.doubt_about_initial(self, rules: Rulebook, address: Address) -> Problem? {
   letter = try number_letter(address)
   reading = rules.lexicon.reading(:street, address.street)
-  with_letter = "{letter} {address.street.join(" ")}"
 
   // The letter can change how an abbreviation after it is read, as in J ST MARY ROAD.
   var other = copy address
@@ -75,17 +76,28 @@ fn Streets.doubt_about_initial(self, rules: Rulebook, address: Address) -> Probl
     if rules.hand_spellings.find(rules.lexicon, other, :street) is not none
         or (@find(other.town, rules.lexicon.reading(:street, other.street)) is some(node)
           and @with_initial.has(node)) {
-      return unclear("the street may be \"{with_letter}\", or {letter} may be the house number's")
+      typed = "{letter} {address.street.join(" ")}"
+      return unclear("the street may be \"{typed}\", or {letter} may be the house number's")
     }
   }
 
-  next = address.street[0]
-  if not is_letter(next) or reading[0] == next { return none }
+  none
+}
+
+// The S of 5 C S LEWIS ROAD may be a second initial, so it mustn't come out as SOUTH, or as
+// whatever else SOUTH LEWIS ROAD starts with by hand.
+fn Streets.doubt_about_second_initial(self, rules: Rulebook, address: Address) -> Problem? {
+  letter = try number_letter(address)
+  initial = address.street[0]
+  if not is_letter(initial) { return none }
+  reading = rules.lexicon.reading(:street, address.street)
+  if reading[0] == initial { return none }
 
   by_hand = rules.hand_spellings.find(rules.lexicon, address, :street)
-  if (by_hand is some(spelling) and spelling[0] != next)
+  if (by_hand is some(spelling) and spelling[0] != initial)
       or (@find(address.town, reading) is some(node) and @spelled_out.has(node)) {
-    return unclear("the street may be \"{with_letter}\" or \"{reading.join(" ")}\"")
+    typed = "{letter} {address.street.join(" ")}"
+    return unclear("the street may be \"{typed}\" or \"{reading.join(" ")}\"")
   }
 
   none
