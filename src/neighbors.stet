@@ -32,32 +32,33 @@ pub type Round =
   | fewest_spares  // Each name gets one spelling of its own, with as few spare fields as it can.
   | by_stage       // The same, but a spare field is better than the removal of a word.
 
-// `served` is the number of the name's addresses that have room for the candidate. `resembles` is a
-// neighbor that it can be taken for, as `mark_look_alikes` and `settle_hand_spellings` find.
-type Option { candidate: Candidate, served: Int, resembles: Size? = none }
+// The names that are spelled together. `owners` has only their own readings, each with the name
+// that it's kept for, and never changes. What's settled after that goes in each option's standing.
+type Neighborhood { rules: read Rulebook, field: Field, names: [Name], owners: Map<Text, Size> }
+
+// `served` is the number of the name's addresses that have room for the candidate.
+type Option { candidate: Candidate, served: Int, standing: Standing = :free }
+
+type Standing =
+  | free           // Nobody has its reading yet.
+  | won            // Its reading has gone to the name that it spells.
+  | lost_to(Size)  // It would be taken for this neighbor.
 
 // Returns an outcome for each room of each name.
 pub fn spell(rules: Rulebook, field: Field, names: [Name], round: Round) -> List<List<Outcome>> {
-  var holders = owners_of_names(rules.letters, names)
-  var options = List.filled_by(names.size, at => {
-    if as_written(rules, field, names[at]) is some(option) and option.holder(holders) == at {
-      return [option]
-    }
-
-    ranked_options(rules, field, names[at], round)
-  })
-
-  mark_look_alikes(rules, field, names, holders, edit options)
-  settle_hand_spellings(rules, field, names, edit holders, edit options)
-  if round != :each_alone { share_readings(options, edit holders) }
+  neighborhood = Neighborhood { rules, field, names, owners: owners_of_names(rules.letters, names) }
+  var options = List.filled_by(names.size, at => neighborhood.options(at, round))
+  neighborhood.mark_look_alikes(edit options)
+  neighborhood.settle_hand_spellings(edit options)
+  if round != :each_alone { share_readings(edit options) }
 
   List.filled_by(names.size, at => {
-    usable = usable_options(options[at], at, holders, round)
+    usable = usable_options(options[at], round)
     names[at].rooms.map(room => {
       if usable.first_where(option => room.holds(option.candidate.spelling)) is some(option) {
         Outcome.spelled(option.candidate.spelling)
       } else {
-        Outcome.queued(explain(rules, field, names, at, options[at], holders, room))
+        Outcome.queued(neighborhood.explain(names[at], options[at], room))
       }
     })
   })
@@ -80,67 +81,98 @@ fn owners_of_names(letters: Letters, names: [Name]) -> Map<Text, Size> {
   owners
 }
 
+// A name's options, best first.
+fn Neighborhood.options(self, at: Size, round: Round) -> List<Option> {
+  if @as_written(at) is some(option) { return [option] }
+
+  var options = ranked_options(@rules, @field, @names[at], round)
+  for edit option in options { option.settle(at, @owners) }
+  options
+}
+
+// The name with nothing shortened, if that suits all of its addresses and its reading is kept for
+// it.
+fn Neighborhood.as_written(self, at: Size) -> Option? {
+  name = @names[at]
+  plain = @rules.letters.plain_words(name.written)
+  spelling = Spelling { text: plain.join(" ") }
+  if name.by_hand is not none or not name.rooms.all(room => room.holds(spelling)) { return none }
+
+  reading = @rules.plain_lexicon.reading(@field, plain).join(" ")
+  if @owners.get(reading) != at { return none }
+  Option { candidate: Candidate { spelling, reading }, served: name.rooms.size, standing: :won }
+}
+
+// Records who has the reading of this option of `name`, if it was free and `winners` has it.
+fn Option.settle(edit self, name: Size, winners: Map<Text, Size>) {
+  if @standing == :free and winners.get(@candidate.reading) is some(winner) {
+    @standing = if winner == name { :won } else { :lost_to(winner) }
+  }
+}
+
+fn settle_all(edit options: [List<Option>], winners: Map<Text, Size>) {
+  for at, edit own in options {
+    for edit option in own { option.settle(at, winners) }
+  }
+}
+
+fn Option.is_open(self) -> Bool { @standing is :free | :won }
+
 // A reading leaves some abbreviations as they are, so N ROAD isn't kept for NORTH ROAD. But once
 // OLD NORTH ROAD is written like that, nothing tells the two apart. Nor can a name whose plain form
 // is a neighbor's get by on an abbreviation, as MÜLLER COMPANY would as MUELLER CO.
-fn mark_look_alikes(
-  rules: Rulebook,
-  field: Field,
-  names: [Name],
-  owners: Map<Text, Size>,
-  edit options: [List<Option>],
-) {
+fn Neighborhood.mark_look_alikes(self, edit options: [List<Option>]) {
   is_displaced =
-    List.filled_by(names.size, at => owners.get(rules.letters.plain(names[at].reading)) != at)
+    List.filled_by(@names.size, at => @owners.get(@rules.letters.plain(@names[at].reading)) != at)
   if not is_displaced.has(true)
       and options.all(own => own.all(option => option.candidate.cost.removed == 0)) {
     return
   }
 
-  lexicon = rules.plain_lexicon
-  outlines = Outlines.new(lexicon, field, owners)
+  lexicon = @rules.plain_lexicon
+  outlines = Outlines.new(lexicon, @field, @owners)
   for at, edit own in options {
     for edit option in own {
       may_resemble = option.candidate.cost.removed > 0 or is_displaced[at]
-      if not may_resemble or owners.has(option.candidate.reading) { continue }
+      if not may_resemble or option.standing != :free { continue }
       shown = split_words(option.candidate.reading)
-      option.resembles = outlines.look_alike(lexicon, field, shown, at)
+      option.standing = :lost_to(outlines.look_alike(lexicon, @field, shown, at) else continue)
     }
   }
 }
 
 // Keeps each hand spelling from the automatic ones, unless it clashes with a neighbor's name or
 // hand spelling. That doesn't depend on the room for it, so every round comes to the same answer.
-fn settle_hand_spellings(
-  rules: Rulebook,
-  field: Field,
-  names: [Name],
-  edit holders: Map<Text, Size>,
-  edit options: [List<Option>],
-) {
-  lexicon = rules.plain_lexicon
+fn Neighborhood.settle_hand_spellings(self, edit options: [List<Option>]) {
+  lexicon = @rules.plain_lexicon
   var users_by_reading = Map<Words, List<Size>>()
-  for at, name in names {
-    spelling = rules.letters.plain_words(name.by_hand else continue)
-    users_by_reading.get_or_insert(lexicon.reading(field, spelling), []).push(at)
+  for at, name in @names {
+    spelling = @rules.letters.plain_words(name.by_hand else continue)
+    users_by_reading.get_or_insert(lexicon.reading(@field, spelling), []).push(at)
   }
 
   if users_by_reading.is_empty() { return }
 
-  outlines = Outlines.new(lexicon, field, holders)
+  outlines = Outlines.new(lexicon, @field, @owners)
+  var winners = Map<Text, Size>()
   for shown, users in users_by_reading {
     reading = shown.join(" ")
-    owner = holders.get(reading)
+    owner = @owners.get(reading)
 
     // MILL ROAD may always be MILL RD, whatever its neighbors are spelled as.
     for at in users.filter(user => owner != user) {
       rival = owner
-        else outlines.look_alike(lexicon, field, shown, at)
+        else outlines.look_alike(lexicon, @field, shown, at)
         else users.first_where(user => user != at)
-      if rival is none { holders[reading] = at }
-      for edit option in options[at] { option.resembles = rival }
+      if rival is some(neighbor) {
+        for edit option in options[at] { option.standing = :lost_to(neighbor) }
+      } else {
+        winners[reading] = at
+      }
     }
   }
+
+  settle_all(edit options, winners)
 }
 
 // The neighbors' own names and their owners. Those that may look alike are under one key.
@@ -165,44 +197,20 @@ fn Outlines.look_alike(self, lexicon: Lexicon, field: Field, shown: Words, own: 
 fn split_words(text: Str) -> Words { text.words().map(word => copy word) }
 
 // The options that this name's addresses may choose among, best first.
-fn usable_options(
-  options: [Option],
-  name: Int,
-  holders: Map<Text, Size>,
-  round: Round,
-) -> List<Option> {
+fn usable_options(options: [Option], round: Round) -> List<Option> {
   match round {
     :each_alone => options
-      .filter(option => option.is_open_to(name, holders))
+      .filter(option => option.is_open())
       .sorted_by(option => option.candidate.spelling.spares.size)
-    :fewest_spares | :by_stage => {
-      held = options.first_where(option => option.holder(holders) == name) else return []
-      [held]
-    }
+    :fewest_spares | :by_stage => [
+      options.first_where(option => option.standing == :won) else return [],
+    ]
   }
-}
-
-fn Option.is_open_to(self, name: Int, holders: Map<Text, Size>) -> Bool {
-  (@holder(holders) else name) == name
-}
-
-fn Option.holder(self, holders: Map<Text, Size>) -> Size? {
-  @resembles else holders.get(@candidate.reading)
 }
 
 fn Room.holds(self, spelling: Spelling) -> Bool {
   gap = if @number_length > 0 and not spelling.text.is_empty() { 1 } else { 0 }
   @number_length + gap + spelling.text.char_count() <= @length and spelling.spares.size <= @spares
-}
-
-// The name with nothing shortened, if that suits all of its addresses.
-fn as_written(rules: Rulebook, field: Field, name: Name) -> Option? {
-  plain = rules.letters.plain_words(name.written)
-  spelling = Spelling { text: plain.join(" ") }
-  if name.by_hand is not none or not name.rooms.all(room => room.holds(spelling)) { return none }
-
-  reading = rules.plain_lexicon.reading(field, plain).join(" ")
-  Option { candidate: Candidate { spelling, reading }, served: name.rooms.size }
 }
 
 // Returns the options that serve any address, best first. Serving more addresses comes before the
@@ -230,72 +238,67 @@ fn ranked_options(rules: Rulebook, field: Field, name: Name, round: Round) -> Li
 
 // Decides which name may use which reading. It shares out readings and not spellings, because
 // MILL ROAD and MILL RD are different texts, but anyone would take them for one street.
-fn share_readings(options: [List<Option>], edit holders: Map<Text, Size>) {
+fn share_readings(edit options: [List<Option>]) {
   // Where some have to lose, it should be those with the fewest addresses.
   order = List
     .filled_by(options.size, at => at)
     .filter(at => not options[at].is_empty())
     .sorted_by(at => -options[at][0].served)
   wishes = order.map(at => {
-    open = options[at].filter(option => option.is_open_to(at, holders))
+    open = options[at].filter(option => option.is_open())
     open.filter(option => option.served == open[0].served).map(option => option.candidate.reading)
   })
 
-  var is_served = List.filled(options.size, false)
+  var winners = Map<Text, Size>(), is_served = List.filled(options.size, false)
   for reading, turn in matching.share_out(wishes) {
-    holders[reading] = order[turn]
+    winners[reading] = order[turn]
     is_served[order[turn]] = true
   }
 
   // A name that lost may still have a spelling that suits some of its addresses.
   for at in order.filter(at => not is_served[at]) {
-    free = options[at].first_where(option => option.is_open_to(at, holders))
-    if free is some(option) { holders[option.candidate.reading] = at }
+    for option in options[at] {
+      if option.is_open() and not winners.has(option.candidate.reading) {
+        winners[option.candidate.reading] = at
+        break
+      }
+    }
   }
+
+  settle_all(edit options, winners)
 }
 
-fn explain(
-  rules: Rulebook,
-  field: Field,
-  names: [Name],
-  at: Int,
-  options: [Option],
-  holders: Map<Text, Size>,
-  room: Room,
-) -> Problem {
-  by_hand = if names[at].by_hand is some(spelling) {
+// Why an address got none of its name's options, going by the best that it has room for.
+fn Neighborhood.explain(self, name: Name, options: [Option], room: Room) -> Problem {
+  by_hand = if name.by_hand is some(spelling) {
     ", spelled \"{spelling.join(" ")}\" by hand,"
   } else {
     ""
   }
 
-  subject = "the {field.name} \"{names[at].written.join(" ")}\"{by_hand}"
+  subject = "the {@field.name} \"{name.written.join(" ")}\"{by_hand}"
   best = options.first_where(option => room.holds(option.candidate.spelling)) else {
-    note = if room.spares < rules.layout.spare_count {
-      ", and another part needs a spare field"
-    } else {
-      ""
-    }
-
+    lacks_spare = room.spares < @rules.layout.spare_count
+    note = if lacks_spare { ", and another part needs a spare field" } else { "" }
     return Problem { reason: :too_long, detail: "{subject} doesn't fit{note}" }
   }
 
-  if best.holder(holders) is some(holder) and holder != at {
-    rival = names[holder].written.join(" ")
-    when = if names[at].by_hand is not none {
-      ""
-    } else if best.candidate.cost == Cost {}
-        or best.candidate.reading == rules.letters.plain(names[at].reading) {
-      " once letters are replaced"
-    } else {
-      " once it's shortened"
+  match best.standing {
+    :lost_to(neighbor) => {
+      rival = @names[neighbor].written.join(" ")
+      change = change_made(@rules.letters, name, best.candidate)
+      Problem { reason: :clash, detail: "{subject} would be taken for \"{rival}\"{change}" }
     }
-
-    Problem { reason: :clash, detail: "{subject} would be taken for \"{rival}\"{when}" }
-  } else {
-    Problem {
+    :free | :won => Problem {
       reason: :too_long,
       detail: "{subject} doesn't fit as it's spelled in other addresses",
     }
   }
+}
+
+// The end of a clash's sentence, which says what the candidate does to the name.
+fn change_made(letters: Letters, name: Name, candidate: Candidate) -> Str {
+  if name.by_hand is not none { return "" }
+  is_same_name = candidate.cost == Cost {} or candidate.reading == letters.plain(name.reading)
+  if is_same_name { " once letters are replaced" } else { " once it's shortened" }
 }
