@@ -5,6 +5,7 @@ import ./letters { Letters }
 import ./lexicon { Lexicon }
 import ./matching
 import ./problem { Problem }
+import ./reading_key { ReadingKey }
 import ./rulebook { Rulebook }
 import ./spellings { Candidate, Cost, Spelling }
 import ./words { Words }
@@ -18,10 +19,10 @@ pub data Room { length: Int, number_length: Int = 0, spares: Int = 0 }
 // that way or not at all. All of these still have their listed letters.
 pub data Name {
   written: Words,
-  reading: Text,
+  reading: ReadingKey,
   rooms: List<Room>,
   addresses: Int = 0,
-  aliases: List<Text> = [],
+  aliases: List<ReadingKey> = [],
   by_hand: Words? = none,
 }
 
@@ -34,7 +35,12 @@ pub type Round =
 
 // The names that are spelled together. `owners` has only their own readings, each with the name
 // that it's kept for, and never changes. What's settled after that goes in each option's standing.
-type Neighborhood { rules: read Rulebook, field: Field, names: [Name], owners: Map<Text, Size> }
+type Neighborhood {
+  rules: read Rulebook,
+  field: Field,
+  names: [Name],
+  owners: Map<ReadingKey, Size>,
+}
 
 // `served` is the number of the name's addresses that have room for the candidate.
 type Option { candidate: Candidate, served: Int, standing: Standing = :free }
@@ -67,11 +73,11 @@ pub fn spell(rules: Rulebook, field: Field, names: [Name], round: Round) -> List
 // A name's own reading is kept for it in its plain form, even if it turns out not to fit. Where
 // several have one plain form, it goes to the one that's typed that way, as MUELLER is and MÜLLER
 // isn't, or else to the one with the most addresses. Every round comes to the same answer.
-fn owners_of_names(letters: Letters, names: [Name]) -> Map<Text, Size> {
-  var owners = Map<Text, Size>(), accented = List<(Text, Size)>()
+fn owners_of_names(letters: Letters, names: [Name]) -> Map<ReadingKey, Size> {
+  var owners = Map<ReadingKey, Size>(), accented = List<(ReadingKey, Size)>()
   for at, name in names {
     for reading in [name.reading] + name.aliases {
-      plain = letters.plain(reading)
+      plain = reading.plain(letters)
       if plain == reading { owners[plain] = at } else { accented.push((plain, at)) }
     }
   }
@@ -98,19 +104,19 @@ fn Neighborhood.as_written(self, at: Size) -> Option? {
   spelling = Spelling { text: plain.join(" ") }
   if name.by_hand is not none or not name.rooms.all(room => room.holds(spelling)) { return none }
 
-  reading = @rules.plain_lexicon.reading(@field, plain).join(" ")
+  reading = ReadingKey.of(@rules.plain_lexicon, @field, plain)
   if @owners.get(reading) != at { return none }
   Option { candidate: Candidate { spelling, reading }, served: name.rooms.size, standing: :won }
 }
 
 // Records who has the reading of this option of `name`, if it was free and `winners` has it.
-fn Option.settle(edit self, name: Size, winners: Map<Text, Size>) {
+fn Option.settle(edit self, name: Size, winners: Map<ReadingKey, Size>) {
   if @standing == :free and winners.get(@candidate.reading) is some(winner) {
     @standing = if winner == name { :won } else { :lost_to(winner) }
   }
 }
 
-fn settle_all(edit options: [List<Option>], winners: Map<Text, Size>) {
+fn settle_all(edit options: [List<Option>], winners: Map<ReadingKey, Size>) {
   for at, edit own in options {
     for edit option in own { option.settle(at, winners) }
   }
@@ -123,7 +129,7 @@ fn Option.is_open(self) -> Bool { @standing is :free | :won }
 // is a neighbor's get by on an abbreviation, as MÜLLER COMPANY would as MUELLER CO.
 fn Neighborhood.mark_look_alikes(self, edit options: [List<Option>]) {
   is_displaced =
-    List.filled_by(@names.size, at => @owners.get(@rules.letters.plain(@names[at].reading)) != at)
+    List.filled_by(@names.size, at => @owners.get(@names[at].reading.plain(@rules.letters)) != at)
   if not is_displaced.has(true)
       and options.all(own => own.all(option => option.candidate.cost.removed == 0)) {
     return
@@ -135,8 +141,8 @@ fn Neighborhood.mark_look_alikes(self, edit options: [List<Option>]) {
     for edit option in own {
       may_resemble = option.candidate.cost.removed > 0 or is_displaced[at]
       if not may_resemble or option.standing != :free { continue }
-      shown = split_words(option.candidate.reading)
-      option.standing = :lost_to(outlines.look_alike(lexicon, @field, shown, at) else continue)
+      rival = outlines.look_alike(lexicon, @field, option.candidate.reading, at) else continue
+      option.standing = :lost_to(rival)
     }
   }
 }
@@ -145,24 +151,23 @@ fn Neighborhood.mark_look_alikes(self, edit options: [List<Option>]) {
 // hand spelling. That doesn't depend on the room for it, so every round comes to the same answer.
 fn Neighborhood.settle_hand_spellings(self, edit options: [List<Option>]) {
   lexicon = @rules.plain_lexicon
-  var users_by_reading = Map<Words, List<Size>>()
+  var users_by_reading = Map<ReadingKey, List<Size>>()
   for at, name in @names {
     spelling = @rules.letters.plain_words(name.by_hand else continue)
-    users_by_reading.get_or_insert(lexicon.reading(@field, spelling), []).push(at)
+    users_by_reading.get_or_insert(ReadingKey.of(lexicon, @field, spelling), []).push(at)
   }
 
   if users_by_reading.is_empty() { return }
 
   outlines = Outlines.new(lexicon, @field, @owners)
-  var winners = Map<Text, Size>()
-  for shown, users in users_by_reading {
-    reading = shown.join(" ")
+  var winners = Map<ReadingKey, Size>()
+  for reading, users in users_by_reading {
     owner = @owners.get(reading)
 
     // MILL ROAD may always be MILL RD, whatever its neighbors are spelled as.
     for at in users.filter(user => owner != user) {
       rival = owner
-        else outlines.look_alike(lexicon, @field, shown, at)
+        else outlines.look_alike(lexicon, @field, reading, at)
         else users.first_where(user => user != at)
       if rival is some(neighbor) {
         for edit option in options[at] { option.standing = :lost_to(neighbor) }
@@ -178,23 +183,29 @@ fn Neighborhood.settle_hand_spellings(self, edit options: [List<Option>]) {
 // The neighbors' own names and their owners. Those that may look alike are under one key.
 type Outlines { names: Map<Words, List<(Words, Size)>> }
 
-fn Outlines.new(lexicon: Lexicon, field: Field, owners: Map<Text, Size>) -> Outlines {
+fn Outlines.new(lexicon: Lexicon, field: Field, owners: Map<ReadingKey, Size>) -> Outlines {
   var names = Map<Words, List<(Words, Size)>>()
   for reading, owner in owners {
-    name = split_words(reading)
+    name = reading.words()
     names.get_or_insert(lexicon.outline(field, name), []).push((name, owner))
   }
 
   Outlines { names }
 }
 
-// A neighbor of `own` whose name `shown` can be read as, by any meaning of their abbreviations.
-fn Outlines.look_alike(self, lexicon: Lexicon, field: Field, shown: Words, own: Size) -> Size? {
+// A neighbor of `own` whose name this reading can be taken for, by any meaning of their
+// abbreviations.
+fn Outlines.look_alike(
+  self,
+  lexicon: Lexicon,
+  field: Field,
+  reading: ReadingKey,
+  own: Size,
+) -> Size? {
+  shown = reading.words()
   others = try @names.get(lexicon.outline(field, shown))
   others.first_where(((name, owner)) => owner != own and lexicon.look_alike(field, shown, name))?.1
 }
-
-fn split_words(text: Str) -> Words { text.words().map(word => copy word) }
 
 // The options that this name's addresses may choose among, best first.
 fn usable_options(options: [Option], round: Round) -> List<Option> {
@@ -249,7 +260,7 @@ fn share_readings(edit options: [List<Option>]) {
     open.filter(option => option.served == open[0].served).map(option => option.candidate.reading)
   })
 
-  var winners = Map<Text, Size>(), is_served = List.filled(options.size, false)
+  var winners = Map<ReadingKey, Size>(), is_served = List.filled(options.size, false)
   for reading, turn in matching.share_out(wishes) {
     winners[reading] = order[turn]
     is_served[order[turn]] = true
@@ -299,6 +310,6 @@ fn Neighborhood.explain(self, name: Name, options: [Option], room: Room) -> Prob
 // The end of a clash's sentence, which says what the candidate does to the name.
 fn change_made(letters: Letters, name: Name, candidate: Candidate) -> Str {
   if name.by_hand is not none { return "" }
-  is_same_name = candidate.cost == Cost {} or candidate.reading == letters.plain(name.reading)
+  is_same_name = candidate.cost == Cost {} or candidate.reading == name.reading.plain(letters)
   if is_same_name { " once letters are replaced" } else { " once it's shortened" }
 }

@@ -7,7 +7,7 @@ fn outcomes(field: Field, typed: [(Str, List<Int>)]) -> List<Text> {
   rules = rulebook.parse(example_rules)
   names = typed.map(((text, lengths)) => {
     written = words.words_of(text)
-    reading = rules.lexicon.reading(field, written).join(" ")
+    reading = ReadingKey.of(rules.lexicon, field, written)
     Name { written, reading, rooms: lengths.map(length => Room { length }) }
   })
 

@@ -10,6 +10,7 @@ import ./lexicon { Lexicon }
 import ./local_name { LocalName }
 import ./neighbors { Name, Room, Round }
 import ./problem { Problem }
+import ./reading_key { ReadingKey }
 import ./row { Row }
 import ./rulebook { Rulebook }
 import ./spellings { Spelling }
@@ -19,7 +20,7 @@ import ./words { fullness, spaced }
 pub type Plan {
   pub readonly record: Size?,  // The address's position in the input, or none if it's a guess.
   address: read Address,
-  readings: List<Text>,
+  readings: List<ReadingKey>,
   spellings: List<Spelling>,
   problem: Problem?,
 }
@@ -31,7 +32,7 @@ const outermost_first: [Field; 5] = [:town, :street, :building, :unit, :recipien
 pub fn Plan.new(lexicon: Lexicon, record: Size?, address: Address, take problem: Problem?) -> Plan {
   Plan {
     record,
-    readings: Field.all.map(field => lexicon.reading(field, address.name(field)).join(" ")),
+    readings: Field.all.map(field => ReadingKey.of(lexicon, field, address.name(field))),
     spellings: Field.all.map(_ => Spelling {}),
     address,
     problem,
@@ -45,7 +46,7 @@ pub fn Plan.for_guess(lexicon: Lexicon, address: Address) -> Plan {
 // A guess or a queued address isn't spelled, but its names are still kept from its neighbors.
 fn Plan.needs_spelling(self) -> Bool { @record is not none and @problem is none }
 
-fn Plan.reading(self, field: Field) -> Str { @readings[Int(field)] }
+fn Plan.reading(self, field: Field) -> read ReadingKey { @readings[Int(field)] }
 
 fn Plan.spelling(self, field: Field) -> read Spelling { @spellings[Int(field)] }
 
@@ -72,7 +73,9 @@ fn Plan.row(self, letters: Letters) -> Row {
 // lose an address, since what the second chose is still open to it.
 pub fn spell_all(rules: Rulebook, edit plans: [Plan]) {
   order = plans.sorted_indexes((a, b) => a.path() < b.path())
-  for street in order.chunks_by(at => (plans[at].reading(:town), plans[at].reading(:street))) {
+  for street in order.chunks_by(
+    at => (plans[at].reading(:town).text[..], plans[at].reading(:street).text[..])
+  ) {
     queue_number_clashes(rules.letters, edit plans, street)
   }
 
@@ -109,12 +112,12 @@ fn queue_number_clashes(letters: Letters, edit plans: [Plan], street: [Int]) {
 
 fn Plan.path(self) -> [Str; 6] {
   [
-    @reading(:town),
-    @reading(:street),
+    @reading(:town).text,
+    @reading(:street).text,
     @address.house_number,
-    @reading(:building),
-    @reading(:unit),
-    @reading(:recipient),
+    @reading(:building).text,
+    @reading(:unit).text,
+    @reading(:recipient).text,
   ]
 }
 
@@ -135,7 +138,7 @@ fn Plan.branch(self, field: Field) -> [Str; 6] {
 
 fn spell_field(rules: Rulebook, edit plans: [Plan], order: [Int], field: Field, round: Round) {
   for branch in order.chunks_by(at => plans[at].branch(field)) {
-    groups = branch.chunks_by(at => plans[at].reading(field))
+    groups = branch.chunks_by(at => plans[at].reading(field).text[..])
     active = groups.map(group => group.filter(at => plans[at].needs_spelling()))
     var names = List.filled_by(groups.size, at => Name {
       written: fullest(plans, groups[at], field),
@@ -164,17 +167,17 @@ fn spell_field(rules: Rulebook, edit plans: [Plan], order: [Int], field: Field, 
 
 // A listed town keeps all of its names from the others, even if it has no address.
 fn add_listed_towns(rules: Rulebook, edit names: List<Name>) {
-  var positions = Map<Text, Int>()
+  var positions = Map<ReadingKey, Int>()
   for at, name in names { positions[name.reading] = at }
   for alias, town in rules.towns {
-    reading = rules.lexicon.reading(:town, town).join(" ")
+    reading = ReadingKey.of(rules.lexicon, :town, town)
     at = positions.get_or_insert(reading, names.size)
     if at == names.size {
       by_hand = rules.hand_spellings.find(rules.lexicon, Address { town, postal_code: "" }, :town)
       names.push(Name { written: town, reading, rooms: [], by_hand })
     }
 
-    names[at].aliases.push(alias.join(" "))
+    names[at].aliases.push(ReadingKey.new(alias))
   }
 }
 

@@ -2,6 +2,7 @@
 import ./layout { Field, Layout }
 import ./letters { Letters }
 import ./lexicon { Change, Lexicon }
+import ./reading_key { ReadingKey }
 import ./rulebook { Rulebook }
 import ./words { Words, spaced }
 
@@ -13,7 +14,7 @@ pub data Spelling { text: Text = "", spares: List<Text> = [] }
 pub data Cost { removed: Int = 0, abbreviated: Int = 0, rank: Int = 0 }
 
 // `reading` is the name that someone who saw this spelling would take it for.
-pub data Candidate { spelling: Spelling, reading: Text, cost: Cost = Cost {} }
+pub data Candidate { spelling: Spelling, reading: ReadingKey, cost: Cost = Cost {} }
 
 // `text` still has its listed letters, and `length` is what it takes once they're replaced.
 type Draft { text: Text, length: Int, cost: Cost }
@@ -51,7 +52,7 @@ pub fn placements(
   cost: Cost = Cost {},
 ) -> List<Candidate> {
   plain = rules.letters.plain_words(kept)
-  reading = rules.plain_lexicon.reading(field, plain).join(" ")
+  reading = ReadingKey.of(rules.plain_lexicon, field, plain)
   var found = List<Candidate>()
   for count in 0..=plain.size {
     text = plain[..count].join(" ")
