@@ -25,7 +25,7 @@ pub fn of(rules: Rulebook, text: Str) -> List<Guess> {
 
   var lines = words.lines_of(text)
   town = locality.take_town_and_rest(rules, edit lines) else return []
-  joints.space_units(rules, edit lines)
+  joints.space_units(rules.lexicon, rules.postal_patterns, edit lines)
   whole = splitting.split_lines(rules.lexicon, lines, town, postal_code: "") catch _ {
     return street_guesses(rules.lexicon, lines, town)
   }

@@ -1,21 +1,19 @@
 // Reads a unit word that's joined to its number, as in APT4 or FLAT-B, as if a space came between.
 import unicode
 import ./lexicon { Lexicon }
-import ./locality { starts_with_postal_code }
 import ./pieces { cut_at_units }
+import ./postal
 import ./roles { is_recipient_or_building_word }
-import ./rulebook { Rulebook }
 import ./words { Words, has_digit, is_label, is_number, is_ordinal, words_of }
 
 // `lines` are those that stand before the town.
-pub fn space_units(rules: Rulebook, edit lines: [Words]) {
-  lexicon = rules.lexicon
+pub fn space_units(lexicon: Lexicon, postal_patterns: [Words], edit lines: [Words]) {
   if lines.all(line => line.all(word => cut_at_joints(lexicon, word) is none)) { return }
 
   var is_before_street = false
   for at in reverse 0..lines.size {
     lines[at] = cut_at_units(lexicon, lines[at..=at]).flat_map(piece => {
-      spaced_piece(rules, piece.words, may_have_street: not is_before_street)
+      spaced_piece(lexicon, postal_patterns, piece.words, may_have_street: not is_before_street)
     })
 
     if cut_at_units(lexicon, lines[at..=at]).any(piece => not piece.is_unit) {
@@ -26,14 +24,19 @@ pub fn space_units(rules: Rulebook, edit lines: [Words]) {
 
 // A part that ends in a recipient or building word stays as it is, as UNIT4 LTD does. A unit or the
 // house number ends a part, so in APT4 12 ROSE COURT the APT4 is one.
-fn spaced_piece(rules: Rulebook, piece: [Text], may_have_street: Bool) -> Words {
+fn spaced_piece(
+  lexicon: Lexicon,
+  postal_patterns: [Words],
+  piece: [Text],
+  may_have_street: Bool,
+) -> Words {
   var backward = List<Words>(), ends_part = true, stays = false
   for at, word in reverse piece {
-    if ends_part { stays = is_recipient_or_building_word(rules.lexicon, word) }
-    cut: Words = if stays or starts_with_postal_code(rules, piece[at..]) {
+    if ends_part { stays = is_recipient_or_building_word(lexicon, word) }
+    cut: Words = if stays or postal.starts_with_code(postal_patterns, piece[at..]) {
       [word]
     } else {
-      spaced_unit(rules.lexicon, [word])
+      spaced_unit(lexicon, [word])
     }
 
     ends_part = cut.size > 1 or (may_have_street and is_number(word))

@@ -1,8 +1,10 @@
+import ./rulebook
 import ./samples { example_rules }
 
 fn spaced(text: Str) -> Text {
   var lines = words.lines_of(text)
-  space_units(rulebook.parse(example_rules), edit lines)
+  rules = rulebook.parse(example_rules)
+  space_units(rules.lexicon, rules.postal_patterns, edit lines)
   lines.map(line => line.join(" ")).join(", ")
 }
 

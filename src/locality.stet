@@ -1,4 +1,5 @@
 // Takes the postal code and the town off the end of an address.
+import ./postal
 import ./problem { Problem, unclear }
 import ./rulebook { Rulebook }
 import ./words { Words, is_letter, line_starts }
@@ -10,38 +11,13 @@ pub fn take_postal_code(rules: Rulebook, edit lines: List<Words>) -> Text {
   line = lines.last() else []
   for pattern in rules.postal_patterns {
     for count in [pattern.size, 1] {
-      code = as_postal_code(line.last_items(count).join(""), pattern) else continue
+      code = postal.as_code(line.last_items(count).join(""), pattern) else continue
       remove_last_words(edit lines, min(count, line.size))
       return code
     }
   }
 
   fail Problem { reason: :no_postal_code, detail: "the address doesn't end in a postal code" }
-}
-
-pub fn starts_with_postal_code(rules: Rulebook, line: [Text]) -> Bool {
-  rules.postal_patterns.any(pattern => {
-    [pattern.size, 1].any(
-      count => as_postal_code(line.first_items(count).join(""), pattern) is not none
-    )
-  })
-}
-
-fn as_postal_code(typed: Str, pattern: [Text]) -> Text? {
-  var rest = typed, code = ""
-  for wanted in pattern.join(" ").chars {
-    found = if wanted == ' ' { ' ' } else { try rest.next_char() }
-    is_match = match wanted {
-      '9' => found is '0'..='9'
-      'A' => found is 'A'..='Z'
-      else => found == wanted
-    }
-
-    if not is_match { return none }
-    code.push_char(found)
-  }
-
-  if rest.is_empty() { code } else { none }
 }
 
 // Without a comma, the W of "High St W Ham" is as likely to be the street's as the town's.

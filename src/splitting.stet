@@ -30,7 +30,7 @@ pub fn split(rules: Rulebook, text: Str) -> Address {
   postal_code = locality.take_postal_code(rules, edit lines)
   locality.check_letter_before_town(rules, lines)
   town = locality.take_town(rules, edit lines)
-  joints.space_units(rules, edit lines)
+  joints.space_units(rules.lexicon, rules.postal_patterns, edit lines)
   split_lines(rules.lexicon, lines, town, postal_code)
 }
 
