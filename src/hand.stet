@@ -1,9 +1,14 @@
 // The spellings that a person has chosen, each for one name in one town.
 import ./address { Address }
+import ./joints { spaced_unit }
 import ./layout { Field }
 import ./lexicon { Lexicon }
 import ./local_name { LocalName }
-import ./words { Words, has_digit, is_letter }
+import ./pieces { street_without_number }
+import ./words { Words, as_typed, has_digit, is_letter }
+
+// A row of the spellings file, as a person typed it.
+pub data TypedSpelling { field: Text, town: Text, name: Text, spelling: Text }
 
 // `cells` has the name and the spelling as the worksheet is to show them.
 pub data HandSpelling { name: LocalName, spelling: Words, cells: (Text, Text) }
@@ -21,7 +26,18 @@ pub fn HandSpellings.find(self, lexicon: Lexicon, address: Address, field: Field
   @by_name.get(address.local_name(field).reading(lexicon))?.spelling
 }
 
-pub fn HandSpellings.add(edit self, lexicon: Lexicon, given: HandSpelling) {
+// A row with a blank spelling is ignored, whatever else it has. `towns` is the rulebook's.
+pub fn HandSpellings.add_typed(
+  edit self,
+  lexicon: Lexicon,
+  towns: Map<Words, Words>,
+  typed: TypedSpelling,
+) {
+  if words.lines_of(typed.spelling).is_empty() { return }
+  @add(lexicon, interpret(lexicon, towns, typed))
+}
+
+fn HandSpellings.add(edit self, lexicon: Lexicon, given: HandSpelling) {
   HandSpelling { name, spelling, .. } = given
   if lost_word(lexicon, name, spelling) is some(word) {
     fail InvalidSpelling { message: "the spelling drops, changes or moves {word}" }
@@ -37,6 +53,43 @@ pub fn HandSpellings.add(edit self, lexicon: Lexicon, given: HandSpelling) {
       message: "\"{name.words.join(" ")}\" is already spelled \"{first.join(" ")}\"",
     }
   }
+}
+
+fn interpret(lexicon: Lexicon, towns: Map<Words, Words>, typed: TypedSpelling) -> HandSpelling {
+  field = Field.from_name(typed.field.trim().lower_ascii())
+    else fail InvalidSpelling { message: "there's no field called \"{typed.field}\"" }
+  town = towns.get(lexicon.reading(:town, words_in(lexicon, :town, typed.town)))
+    else fail InvalidSpelling { message: "\"{typed.town}\" isn't a listed town" }
+  name_cell = if field == :town { as_typed(town) } else { typed.name }
+  name = if field == :town { town } else { words_in(lexicon, field, typed.name) }
+  if name.is_empty() { fail InvalidSpelling { message: "the name is missing" } }
+
+  // A row for FLAT-2 is for FLAT 2, as in an address. Its spelling may join that number too.
+  is_joined_unit = field == :unit and spaced_unit(lexicon, name) != name
+  spelling = words_in(lexicon, field, typed.spelling)
+  HandSpelling {
+    name: LocalName {
+      field,
+      town,
+      words: if is_joined_unit { spaced_unit(lexicon, name) } else { name },
+    },
+    spelling: if is_joined_unit { spaced_unit(lexicon, spelling) } else { spelling },
+    cells: (tidied(lexicon, field, name_cell), tidied(lexicon, field, typed.spelling)),
+  }
+}
+
+// A cell is left as it is if tidying it again would change it, as it would the ʼN that ŉ becomes.
+fn tidied(lexicon: Lexicon, field: Field, cell: Str) -> Text {
+  found = words_in(lexicon, field, cell)
+  tidy = as_typed(found)
+  if words_in(lexicon, field, tidy) == found { tidy } else { cell }
+}
+
+// The words that this would be in an address.
+fn words_in(lexicon: Lexicon, field: Field, cell: Str) -> Words {
+  typed = words.lines_of(cell).flatten()
+  if field != :street or typed.is_empty() { return typed }
+  street_without_number(lexicon, typed)
 }
 
 // The first of the name's numbers that the spelling doesn't have in its turn.

@@ -3,14 +3,11 @@
 import csv
 import ./directory { Directory }
 import ./fitting { Queued, Record }
-import ./hand { HandSpelling, HandSpellings }
-import ./joints { spaced_unit }
+import ./hand { HandSpellings, TypedSpelling }
 import ./layout { Field }
-import ./lexicon { Lexicon }
 import ./local_name { LocalName }
-import ./pieces { street_without_number }
 import ./rulebook { Rulebook }
-import ./words { Words, as_typed }
+import ./words { as_typed }
 import ./worksheet
 
 pub data InvalidSheet { line: Int, message: Text }
@@ -69,56 +66,13 @@ fn read_spelling_rows(rules: Rulebook, text: Str) -> HandSpellings {
   var spellings = HandSpellings.new()
   while reader.next() {
     cells = columns.map(at => csv.unescape_formula(reader.row[at]))
-    {
-      if spelling_in(rules, cells) is some(given) { spellings.add(rules.lexicon, given) }
-    } catch hand.InvalidSpelling(e) {
+    typed = TypedSpelling { field: cells[0], town: cells[1], name: cells[2], spelling: cells[3] }
+    spellings.add_typed(rules.lexicon, rules.towns, typed) catch hand.InvalidSpelling(e) {
       fail InvalidSheet { line: reader.line, message: e.message }
     }
   }
 
   spellings
-}
-
-// Returns none if the spelling is blank.
-fn spelling_in(rules: Rulebook, cells: [Text]) -> HandSpelling? {
-  [field_name, town_name, name, spelling] = cells else panic("there's a cell for each column")
-  if words.lines_of(spelling).is_empty() { return none }
-
-  field = Field.from_name(field_name.trim().lower_ascii())
-    else fail hand.InvalidSpelling { message: "there's no field called \"{field_name}\"" }
-  town = rules.towns.get(rules.lexicon.reading(:town, words_in(rules.lexicon, :town, town_name)))
-    else fail hand.InvalidSpelling { message: "\"{town_name}\" isn't a listed town" }
-  typed_name = if field == :town { as_typed(town) } else { name }
-  name_words = if field == :town { town } else { words_in(rules.lexicon, field, name) }
-  if name_words.is_empty() { fail hand.InvalidSpelling { message: "the name is missing" } }
-
-  var given = HandSpelling {
-    name: LocalName { field, town, words: name_words },
-    spelling: words_in(rules.lexicon, field, spelling),
-    cells: (tidied(rules.lexicon, field, typed_name), tidied(rules.lexicon, field, spelling)),
-  }
-
-  // A row for FLAT-2 is for FLAT 2, as in an address. Its spelling may join that number too.
-  if field == :unit and spaced_unit(rules.lexicon, name_words) != name_words {
-    given.name.words = spaced_unit(rules.lexicon, name_words)
-    given.spelling = spaced_unit(rules.lexicon, given.spelling)
-  }
-
-  given
-}
-
-// A cell is left as it is if tidying it again would change it, as it would the ʼN that ŉ becomes.
-fn tidied(lexicon: Lexicon, field: Field, cell: Str) -> Text {
-  found = words_in(lexicon, field, cell)
-  tidy = as_typed(found)
-  if words_in(lexicon, field, tidy) == found { tidy } else { cell }
-}
-
-// The words that this would be in an address.
-fn words_in(lexicon: Lexicon, field: Field, cell: Str) -> Words {
-  typed = words.lines_of(cell).flatten()
-  if field != :street or typed.is_empty() { return typed }
-  street_without_number(lexicon, typed)
 }
 
 // This is for the equipment, so nothing is added to a cell to protect a spreadsheet.

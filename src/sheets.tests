@@ -1,3 +1,4 @@
+import ./hand { HandSpelling }
 import ./rulebook
 import ./samples { example_rules }
 
