@@ -12,33 +12,49 @@ import ./worksheet
 
 pub data InvalidSheet { line: Int, message: Text }
 
-// Columns other than `id` and `address` are ignored.
-pub fn read_records(text: Str) -> List<Record> {
-  {
-    read_rows(text)
-  } catch csv.ParseError(e) {
-    fail InvalidSheet { line: e.line, message: "{e.kind.message()}" }
-  }
+// A file that comes in. Its columns are found by name, whatever their case and order.
+type Input { reader: csv.Reader }
+
+fn Input.new(text: Str) -> Input {
+  var reader = csv.named_reader(text, ',') catch e { fail broken_csv(e) }
+  reader.rename_columns(name => name.trim().lower_ascii()) catch e { fail broken_csv(e) }
+  Input { reader }
 }
 
-fn read_rows(text: Str) -> List<Record> {
-  var reader = csv.named_reader(text, ',')
-  reader.rename_columns(name => name.trim().lower_ascii())
-  (some(id_column), some(address_column)) = (reader.names.find("id"), reader.names.find("address"))
-    else fail InvalidSheet { line: 1, message: "the header needs the columns id and address" }
+fn Input.column(self, name: Str) -> Size? { @reader.names.find(name) }
+
+// Moves to the next row, or returns false at the end.
+fn Input.next(edit self) -> Bool {
+  @reader.next() catch e { fail broken_csv(e) }
+}
+
+fn Input.cell(self, column: Size) -> Str { @reader.row[column] }
+
+fn Input.line(self) -> Int { @reader.line }
+
+fn broken_csv(error: csv.ParseError) -> InvalidSheet {
+  InvalidSheet { line: error.line, message: "{error.kind.message()}" }
+}
+
+fn header_lacks(columns: Str) -> InvalidSheet {
+  InvalidSheet { line: 1, message: "the header needs the {columns}" }
+}
+
+// Columns other than `id` and `address` are ignored.
+pub fn read_records(text: Str) -> List<Record> {
+  var input = Input.new(text)
+  (some(id_column), some(address_column)) =
+    (input.column("id"), input.column("address")) else fail header_lacks("columns id and address")
 
   var records = List<Record>(), lines = Map<Text, Int>()
-  while reader.next() {
-    id = reader.row[id_column]
-    if id.is_blank() {
-      fail InvalidSheet { line: reader.line, message: "the id is missing" }
+  while input.next() {
+    (id, line) = (input.cell(id_column), input.line())
+    if id.is_blank() { fail InvalidSheet { line, message: "the id is missing" } }
+    if lines.put(id, line) is some(first) {
+      fail InvalidSheet { line, message: "the id {id} is also on line {first}" }
     }
 
-    if lines.put(id, reader.line) is some(first) {
-      fail InvalidSheet { line: reader.line, message: "the id {id} is also on line {first}" }
-    }
-
-    records.push(Record { id, address: reader.row[address_column] })
+    records.push(Record { id, address: input.cell(address_column) })
   }
 
   records
@@ -46,29 +62,17 @@ fn read_rows(text: Str) -> List<Record> {
 
 const spelling_columns: [Str; 4] = ["field", "town", "name", "spelling"]
 
-// Other columns are ignored, and so are rows with a blank spelling.
+// Other columns are ignored.
 pub fn read_spellings(rules: Rulebook, text: Str) -> HandSpellings {
-  {
-    read_spelling_rows(rules, text)
-  } catch csv.ParseError(e) {
-    fail InvalidSheet { line: e.line, message: "{e.kind.message()}" }
-  }
-}
-
-fn read_spelling_rows(rules: Rulebook, text: Str) -> HandSpellings {
-  var reader = csv.named_reader(text, ',')
-  reader.rename_columns(name => name.trim().lower_ascii())
-  columns = spelling_columns.map(name => {
-    reader.names.find(name)
-      else fail InvalidSheet { line: 1, message: "the header needs the column {name}" }
-  })
+  var input = Input.new(text)
+  columns = spelling_columns.map(name => input.column(name) else fail header_lacks("column {name}"))
 
   var spellings = HandSpellings.new()
-  while reader.next() {
-    cells = columns.map(at => csv.unescape_formula(reader.row[at]))
+  while input.next() {
+    cells = columns.map(column => csv.unescape_formula(input.cell(column)))
     typed = TypedSpelling { field: cells[0], town: cells[1], name: cells[2], spelling: cells[3] }
-    spellings.add_typed(rules.lexicon, rules.towns, typed) catch hand.InvalidSpelling(e) {
-      fail InvalidSheet { line: reader.line, message: e.message }
+    spellings.add_typed(rules.lexicon, rules.towns, typed) catch e {
+      fail InvalidSheet { line: input.line(), message: e.message }
     }
   }
 
