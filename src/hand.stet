@@ -8,7 +8,7 @@ import ./pieces { street_without_number }
 import ./words { Words, as_typed, has_digit, is_letter }
 
 // A row of the spellings file, as a person typed it.
-pub data TypedSpelling { field: Text, town: Text, name: Text, spelling: Text }
+pub data TypedSpelling { field: Str, town: Str, name: Str, spelling: Str }
 
 // `cells` has the name and the spelling as the worksheet is to show them.
 pub data HandSpelling { name: LocalName, spelling: Words, cells: (Text, Text) }

@@ -213,9 +213,10 @@ fn usable_options(options: [Option], round: Round) -> List<Option> {
     :each_alone => options
       .filter(option => option.is_open())
       .sorted_by(option => option.candidate.spelling.spares.size)
-    :fewest_spares | :by_stage => [
-      options.first_where(option => option.standing == :won) else return [],
-    ]
+    :fewest_spares | :by_stage => {
+      won = options.first_where(option => option.standing == :won) else return []
+      [won]
+    }
   }
 }
 
@@ -255,10 +256,7 @@ fn share_readings(edit options: [List<Option>]) {
     .filled_by(options.size, at => at)
     .filter(at => not options[at].is_empty())
     .sorted_by(at => -options[at][0].served)
-  wishes = order.map(at => {
-    open = options[at].filter(option => option.is_open())
-    open.filter(option => option.served == open[0].served).map(option => option.candidate.reading)
-  })
+  wishes = order.map(at => best_open_readings(options[at]))
 
   var winners = Map<ReadingKey, Size>(), is_served = List.filled(options.size, false)
   for reading, turn in matching.share_out(wishes) {
@@ -277,6 +275,14 @@ fn share_readings(edit options: [List<Option>]) {
   }
 
   settle_all(edit options, winners)
+}
+
+// The readings of the open options that serve the most addresses, best first.
+fn best_open_readings(options: [Option]) -> List<ReadingKey> {
+  best = options.first_where(option => option.is_open()) else return []
+  options.filter_map(option => {
+    if option.is_open() and option.served == best.served { option.candidate.reading } else { none }
+  })
 }
 
 // Why an address got none of its name's options, going by the best that it has room for.
