@@ -26,10 +26,10 @@ These are the rules that neither SPEC.md nor README.md gives.
 The fields:
 - The house number begins the street field, and the postal code ends the town field.
 - Everything is written in capitals, and lengths count Unicode characters.
-- Any of the five fields can continue in a spare field. Its tag ends in a colon, so the equipment has
-  to accept one.
-- A missing or repeated id, or broken CSV, refuses the whole file of addresses. The same address under
-  two ids is accepted twice, with the same fields.
+- Any of the five fields can continue in a spare field. Its tag ends in a colon, so the equipment
+  has to accept one.
+- A missing or repeated id, or broken CSV, refuses the whole file of addresses. The same address
+  under two ids is accepted twice, with the same fields.
 
 Words and punctuation:
 - Commas, semicolons and line breaks separate parts. Without them, only a unit or a house number
@@ -44,8 +44,8 @@ Words and punctuation:
 
 Finding the town:
 - An address has to end with a listed town, and then a postal code if the rules have patterns for
-  one. A district, county or state has to be part of one of the town's listed names. The longest town
-  that fits is taken, but `High St W Ham` is queued if both Ham and West Ham are listed.
+  one. A district, county or state has to be part of one of the town's listed names. The longest
+  town that fits is taken, but `High St W Ham` is queued if both Ham and West Ham are listed.
 - A town may be typed with commas, with or without one before it. But if it has none before it, and
   the words after one of its commas are a listed town too, it has to be listed with that comma. So
   `1 High St West, Ham` is in Ham, and `1 High St, West, Ham` is in West Ham.
@@ -53,17 +53,18 @@ Finding the town:
 Finding the street and the house number:
 - The street is the last part before the town, apart from units. It needs a house number before its
   name, or else a street word and a line of its own.
-- Unlisted words after its street word send it to the queue, apart from a numbered street's number or
-  letter. If the street word comes first, as in Avenue of the Americas, the rest is its name, which
-  only a numbered street's number can end.
+- Unlisted words after its street word send it to the queue, apart from a numbered street's number
+  or letter. If the street word comes first, as in Avenue of the Americas, the rest is its name,
+  which only a numbered street's number can end.
 - A street that may begin with a building is queued, as in `12 Rose House High St`. `12 Manor House
   Lane` and `12 Tower Bridge Road` are fine. To accept `12 Old Tower Bridge Road`, list Tower as a
   street word too.
-- A house number may be `12 A`, `12 1/2` or `12 & 14`, and a unit's `4 B` or `1 & 2`. If what follows
-  may be more of the number, as in `12 ½ High St` or `Flat 4 B Rose House`, the address is queued.
+- A house number may be `12 A`, `12 1/2` or `12 & 14`, and a unit's `4 B` or `1 & 2`. If what
+  follows may be more of the number, as in `12 ½ High St` or `Flat 4 B Rose House`, the address is
+  queued.
 - If the street has no house number, the address is queued where another part may have it:
-  - if the part before the street, apart from units, ends in a number, as in `Rose House 12, High St`.
-    A building word with just a number is fine there, as in `Block 12`;
+  - if the part before the street, apart from units, ends in a number, as in
+    `Rose House 12, High St`. A building word with just a number is fine there, as in `Block 12`;
   - or if a part that would be the recipient has a number and then a street word, as in
     `Ann Lee 12 High Street, Mill Hill`. That's fine in a part that ends in a recipient word, as
     `21 Mill Street Ltd` does.
@@ -82,8 +83,8 @@ Finding the recipient, the building and the unit:
   `Flat GF 25 Mill Lane`.
 - Neither of those two rules applies to a part that ends in a recipient or building word, as
   `Unit4 Ltd`, `Ground Force Ltd` and `Pump Room Cottage` do.
-- An address is queued if a recipient or building of one word is followed by a unit in the same part,
-  as in `First Floor Flat 3`.
+- An address is queued if a recipient or building of one word is followed by a unit in the same
+  part, as in `First Floor Flat 3`.
 
 When two names are the same:
 - They're the same if they differ only in case, dropped punctuation and approved abbreviations.
@@ -92,18 +93,19 @@ When two names are the same:
 - An abbreviation with several meanings is read by its position: ST is Saint at the start of a name,
   and Street at its end or where the street has no other street word. So Mount St John is queued,
   for the JOHN after its street word. If the position doesn't settle it, the address is queued.
-- A letter is the street's name, and not an abbreviation, if it's just before the street word, follows
-  a street word that comes first, or is a numbered street's letter. That goes for E Street, Avenue N
-  and County Road E, and for N Broadway if Broadway is a street word. But High Street E and
+- A letter is the street's name, and not an abbreviation, if it's just before the street word,
+  follows a street word that comes first, or is a numbered street's letter. That goes for E Street,
+  Avenue N and County Road E, and for N Broadway if Broadway is a street word. But High Street E and
   County Road 12 E both end in East.
 - An address is queued if its street is typed with lone letters that give another street of its town
   when they're spelled out or run together with each other: N Road beside North Road, or J. F.
   Kennedy Road beside J.F. Kennedy Road. A letter between the house number and the street counts as
   one of them. The other street may be queued, or only guessed, and may have fewer addresses.
-- The address that shows a house number's letter to be an initial may be in the queue. If it can't be
-  split, it only counts where the initial starts a line, and the line before isn't just a number.
-- `15 C S Lewis Rd` is queued if its town has South Lewis Road typed with SOUTH, even if SOUTH would be
-  shortened to S again. It's also queued if that street has a hand spelling that doesn't start with S.
+- The address that shows a house number's letter to be an initial may be in the queue. If it can't
+  be split, it only counts where the initial starts a line, and the line before isn't just a number.
+- `15 C S Lewis Rd` is queued if its town has South Lewis Road typed with SOUTH, even if SOUTH would
+  be shortened to S again. It's also queued if that street has a hand spelling that doesn't start
+  with S.
 
 Shortening a name that has no hand spelling:
 - It starts from the longest way in which the directory writes a name, and from a town's first
@@ -125,8 +127,8 @@ Choosing among spellings:
   breaks into a spare field at the same word in every address.
 - The spelling that suits the most of a name's addresses wins, even if it comes from a later stage,
   and so does the place where a hand spelling breaks. The addresses that it doesn't suit are queued.
-- A spare field that isn't needed elsewhere goes to the town first, and then to the street, building,
-  unit and recipient.
+- A spare field that isn't needed elsewhere goes to the town first, and then to the street,
+  building, unit and recipient.
 - Clashes are settled one field at a time, among the 16 best spellings of each length. So in a
   crowded directory a person may find a fit that the program missed.
 - Spellings depend on the whole directory, so adding an address can change its neighbors' rows.
@@ -153,15 +155,15 @@ Listed letters:
   to the one with more addresses, queued or not, and at a tie to the first in alphabetical order.
   The others have to lose an optional word or be spelled otherwise by hand, or they're queued as
   `clash`. An abbreviation isn't enough.
-- If house numbers on one street have the same plain form, each that has a listed letter is queued as
-  `clash`, so both 1É and 1È are.
+- If house numbers on one street have the same plain form, each that has a listed letter is queued
+  as `clash`, so both 1É and 1È are.
 - A street that's typed or hand-spelled with a first letter that looks like the house number's, once
-  it's replaced, is accepted unless its row would look the same as another. Then the later of the two
-  is queued.
+  it's replaced, is accepted unless its row would look the same as another. Then the later of the
+  two is queued.
 
 Hand spellings:
-- A spelling that's nothing but dropped punctuation counts as blank, and two that differ only in case
-  or dropped punctuation are an exact repeat. A town's row isn't checked for its `name`.
+- A spelling that's nothing but dropped punctuation counts as blank, and two that differ only in
+  case or dropped punctuation are an exact repeat. A town's row isn't checked for its `name`.
 - The words that have to stay are those of the name as its row gives it, or of a town's first listed
   name. So a row for 1st Avenue has to keep 1ST, and one for First Avenue needn't. Words may be
   added.

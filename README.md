@@ -1,68 +1,100 @@
 # addrfit
 
-Fits free-form postal addresses into a sorting system's short fixed fields. It splits each address
-into recipient, building, unit, street and town, using your word lists. If a part is too long, it
-tries approved abbreviations, then spare fields, then the removal of optional words. If two names
-would shrink to the same text, it backs up and shortens them differently. What it can't fit safely
-goes in a queue for hand editing, and you can hand back a spelling for each name.
+addrfit is a command for a mail sorting center whose equipment accepts only a few short fields for
+each address. It takes a directory of free-form postal addresses, and writes one that fits.
 
-## Running it
+It splits each address into recipient, building, unit, street and town, using your word lists. If a
+part is too long, it tries approved abbreviations, then spare fields, then the removal of optional
+words. If two names would shrink to the same text, it backs up and shortens them differently. What
+it can't fit safely goes in a queue for hand editing, and you can hand back a spelling for each
+name.
 
-    stet build
-    tmp/main example/addresses.csv --rules example/rules.txt --out tmp/fitted
+Some addresses are misread and still accepted, so read [Limits](#limits) before you load a
+directory.
 
-The addresses are a UTF-8 CSV file with the columns `id` and `address`. `--out` names a new or
-empty folder, which gets all three of these files or none:
+## Fitting a directory
 
-- **fitted.csv**, for the equipment. A spare field begins with the initial of the field that it
-  continues.
+Run `stet build` in this folder, which writes the program to tmp/main. Then give it your addresses,
+your [rules file](#the-rules-file) and a new or empty folder for its output:
 
-      id,recipient,building,unit,street,town,spare1
-      3,CY DALE,,,3 CHESTNUT AVE,ASHFORD TN23 2BB,
-      4,DI FOX,,,118A CHESTNUT AVE,ASHFORD TN23 2BB,
-      5,PROFESSOR EVANGELINE,,APT 12B,7 ST JOHNS ST,SAINT ALBANS AL1 3CC,R:HARTLEY WOOD
-      7,WILKINSON ENG CO,,,9 MILL LANE,HAM TW10 5EE,
-      8,WILKINSON ENGLAND CO,,,9 MILL LANE,HAM TW10 5EE,
+    $ tmp/main example/addresses.csv --rules example/rules.txt --out tmp/fitted
+    9 fitted, 3 queued for hand editing
 
-- **queue.csv**, for a person. It has each address as it was given, a sentence on what's wrong, and
-  a reason: `no_postal_code`, `unknown_town`, `no_street`, `unclear`, `too_long` or `clash`. Mend
-  the address or the word lists, or spell the name by hand. Then run the whole directory again, so
-  that the edits are checked against the rest.
+The addresses are a UTF-8 CSV file with the columns `id` and `address`:
 
-- **names.csv**, a worksheet of the names that are too long or clash, and of your hand spellings.
+    $ head -n 3 example/addresses.csv
+    id,address
+    1,"Ann Lee, Flat 2, Rose House, 12 High Street, Ashford, Kent TN23 1AA"
+    2,mr bo ray 14 high st. ashford tn231aa
 
-It exits with 0 if it wrote the files, even if some addresses are queued, with 2 for bad arguments
-or input, and with 3 if it couldn't save.
+The folder gets three files, or none if the run fails. **fitted.csv** is for the equipment. A spare
+field begins with the initial of the field that it continues.
 
-A million addresses take about a minute, and 2 to 4 GB: about 3.7 if each has a recipient, a unit
-and a building. Addresses that have no commas and can't be split take far more, since many names are
-guessed for each. A million with an unlisted district took 3 minutes and 12 GB, and longer street
-names take more still. So try a sample first, and list its districts.
+    $ cat tmp/fitted/fitted.csv
+    id,recipient,building,unit,street,town,spare1
+    1,ANN LEE,ROSE HOUSE,FLAT 2,12 HIGH STREET,ASHFORD TN23 1AA,
+    2,MR BO RAY,,,14 HIGH STREET,ASHFORD TN23 1AA,
+    3,CY DALE,,,3 CHESTNUT AVE,ASHFORD TN23 2BB,
+    4,DI FOX,,,118A CHESTNUT AVE,ASHFORD TN23 2BB,
+    5,PROFESSOR EVANGELINE,,APT 12B,7 ST JOHNS ST,SAINT ALBANS AL1 3CC,R:HARTLEY WOOD
+    6,FLO GILL,,,1 INFIRMARY GDNS,KINGSTON UPON KT1 4DD,T:THAMES
+    7,WILKINSON ENG CO,,,9 MILL LANE,HAM TW10 5EE,
+    8,WILKINSON ENGLAND CO,,,9 MILL LANE,HAM TW10 5EE,
+    10,HAL IVES,,,2 GLOUCESTER ROAD,HAM TW10 6FF,
 
-## Spelling names by hand
+**queue.csv** is for a person. It has each address as it was given, a reason, and a sentence on
+what's wrong. The reason is `no_postal_code`, `unknown_town`, `no_street`, `unclear`, `too_long` or
+`clash`. Mend the address or the word lists, or spell the name by hand. Then run the whole directory
+again, so that the edits are checked against the rest.
 
-The run above writes this names.csv. `queued` counts the addresses that each name is blamed for, and
-the largest count comes first.
+    $ cat tmp/fitted/queue.csv
+    id,address,reason,detail
+    9,"Gus Hartley-Montgomery, 5 Old Gloucester Road, Ham TW10 6FF",clash,"the street ""OLD GLOUCESTER ROAD"" would be taken for ""GLOUCESTER ROAD"" once it's shortened"
+    11,"Ida Jones, 4 Featherstonehaugh Way, Ham TW10 7GG",too_long,"the street ""FEATHERSTONEHAUGH WAY"" doesn't fit"
+    "12","Jo King, 8 Station Road, Petersham TW10 8HH","unknown_town","""PETERSHAM"" doesn't end in a listed town"
 
+**names.csv** is a worksheet of the names that are too long or clash, and of your hand spellings.
+`queued` counts the addresses that each name is blamed for, and the largest count comes first.
+
+    $ cat tmp/fitted/names.csv
     field,town,name,spelling,queued
     street,HAM,FEATHERSTONEHAUGH WAY,,1
     street,HAM,OLD GLOUCESTER ROAD,,1
 
-Fill in the blanks, in a spreadsheet if you like, and save it as UTF-8 CSV:
+queue.csv and names.csv are meant for a spreadsheet, so they put a ' before a cell that could run as
+a formula, such as one that starts with = or @. The ' is taken off again when you pass names.csv
+back. fitted.csv never gets one.
 
+The program exits with 0 if it wrote the files, even if some addresses are queued. It exits with 2
+for bad arguments or input, and with 3 if it couldn't save.
+
+A million addresses take about a minute, and 2 to 4 GB of memory. They take about 3.7 GB if each has
+a recipient, a unit and a building. Addresses that have no commas and can't be split take far more,
+since many names are guessed for each. A million with an unlisted district took 3 minutes and 12 GB,
+and longer street names take more still. So try a sample first, and list its districts.
+
+## Spelling names by hand
+
+Fill in the blank spellings in names.csv, and save it as UTF-8 CSV. You can do that in a
+spreadsheet, but this example uses sed:
+
+    $ sed -e 's/WAY,,/WAY,Fthrstnhgh Way,/' -e 's/ROAD,,/ROAD,Old Glos Rd,/' \
+        tmp/fitted/names.csv >tmp/filled.csv
+    $ cat tmp/filled.csv
     field,town,name,spelling,queued
     street,HAM,FEATHERSTONEHAUGH WAY,Fthrstnhgh Way,1
     street,HAM,OLD GLOUCESTER ROAD,Old Glos Rd,1
 
-Pass it to the next run, with a new folder:
+Pass that file to the next run, with a new folder:
 
     $ tmp/main example/addresses.csv --rules example/rules.txt --out tmp/again \
-        --spellings tmp/fitted/names.csv
+        --spellings tmp/filled.csv
     11 fitted, 1 queued for hand editing
     2 of 2 hand spellings used
 
 The new names.csv keeps every hand spelling, used or not, and adds any names that are still blamed.
-So it's the file to fill in and pass next time. Unchanged, it gives the same directory and queue.
+So it's the file to fill in and pass next time. If you pass it unchanged, you get the same directory
+and queue.
 
 - **You can add rows.** `field` is any of the five, and `town` is any listed name of a town. `name`
   has no house number or postal code, and isn't needed for a town. Other columns, and rows with a
@@ -90,7 +122,7 @@ So it's the file to fill in and pass next time. Unchanged, it gives the same dir
 [example/rules.txt](example/rules.txt) is one to start from. `//` begins a comment, and case doesn't
 matter. Only `[fields]` and `[towns]` are required.
 
-| Section | Its lines |
+| Section | What each line has |
 |-|-|
 | `[fields]` | `street = 18`, for each of the five fields. `spare = 16` adds a spare field, and `spare count = 2` several, up to 255. |
 | `[postal codes]` | A pattern, such as `AA9 9AA`, where 9 is a digit and A is a letter. |
@@ -105,6 +137,8 @@ Abbreviations and optional words can be limited to some fields, as in
 `[abbreviations in street, town]`.
 
 ## Writing accented letters plain
+
+If the equipment can't show a letter, list it in the rules file with what to write in its place:
 
     [letters]
     É = E
@@ -121,8 +155,8 @@ With these lines, Zoé Müller comes out as ZOE MUELLER. The example rules list 
   Ids and unlisted letters stay as they are.
 - **A replacement counts at its full length,** so a name may need shortening, a spare field or the
   queue.
-- **Only fitted.csv is written plain.** Addresses are read, and matched to word lists, towns and hand
-  spellings, with their accents, so Orleans isn't the listed town Orléans. The queue and the
+- **Only fitted.csv is written plain.** Addresses are read, and matched to word lists, towns and
+  hand spellings, with their accents, so Orleans isn't the listed town Orléans. The queue and the
   worksheet keep their accents too.
 - **Neighbors still have to differ.** Beside Mueller Road, Müller Road is queued as `clash`. If
   they're one street, type them alike, and otherwise spell Müller Road by hand. Number 12Ä is queued
@@ -130,13 +164,13 @@ With these lines, Zoé Müller comes out as ZOE MUELLER. The example rules list 
 
 ## Limits
 
-Many of these can misdirect mail, since the address is accepted as it's described, and isn't queued.
-The examples use the example rules.
+Many of these limits can misdirect mail, since the address is accepted as described and isn't
+queued. The examples use the example rules, and most leave out the town and the postal code.
 
 - **Without commas, some addresses are still guessed at,** and may be accepted with the wrong split.
   A comma between the parts avoids each guess: the address is then split there, or queued.
-  - In `Ann Lee First Floor Flat 3`, the recipient is ANN LEE FIRST. In `Flat 3 Rear` the building is
-    REAR, and `Flat GF Acme Ltd` is all recipient.
+  - In `Ann Lee First Floor Flat 3`, the recipient is ANN LEE FIRST. In `Flat 3 Rear` the building
+    is REAR, and `Flat GF Acme Ltd` is all recipient.
   - `12 Rose Court High Street`, `12 High Street Mill Hill` and `Ann, A12 High Street` are each on a
     street of their own, and `12 High St First Floor Flat 3` is on High St First.
   - `1 High St West Ham` is in West Ham. `1 High St New Ham`, if New Ham isn't listed, is on High St
@@ -157,17 +191,17 @@ The examples use the example rules.
   - It may if it has a street word, and the real street has none or ends in a building word.
     `Ann, 12 Kingsway, Mill Hill` is for the building 12 KINGSWAY on Mill Hill, and likewise with
     Rose Court in either place. In `Ann 12 Kingsway, Mill Hill`, the number stays in the recipient.
-  - A first St or Dr counts as a street word, so `Ann, 12 Kingsway, St Margarets` is on St Margarets,
-    and `Acme Ltd, Dr Ann Lee` is on Dr Ann Lee.
+  - A first St or Dr counts as a street word, so `Ann, 12 Kingsway, St Margarets` is on St
+    Margarets, and `Acme Ltd, Dr Ann Lee` is on Dr Ann Lee.
 - **Some numbers go to the wrong field,** and their street may then get a second spelling.
   - `100 - 1st Avenue`, `3-Chestnut Avenue` and `4.Chestnut Avenue` are each on Avenue, with the
     street's name in the house number. `Studio 5 - 14 High Street` is for STUDIO at number 5-14.
   - `Rose House, West 42 Street` is for ROSE HOUSE WEST at number 42, on Street.
   - A number after # or No is a unit, even in `100 County Road #12`, `PO Box No123` and
     `No. 12, High Street`.
-  - `One Canada Square` and `12 bis Mill Road` are each on a street of their own.
+  - `Ann, One Canada Square` and `12 bis Mill Road` are each on a street of their own.
 - **Some units aren't found.**
-  - One with no digit joins a street that doesn't end in a street word, as in
+  - A unit with no digit joins a street that doesn't end in a street word, as in
     `12 Kingsway Ground Floor` and `12 Broadway Apt PH`.
   - `Flat-A-B` stays one word. So does the `Flat-2` of `Flat-2 Acme Ltd` or `Flat-2 Rose Court`,
     since that part ends in a recipient or building word.
@@ -189,19 +223,24 @@ The examples use the example rules.
 - **O Connell Street is accepted beside O'Connell Street,** as another street, since a lone letter
   is never joined to a whole word. If they're one street, it gets two spellings until the addresses
   are typed alike.
-- **An address may have 500 characters,** counted as it's given. A longer one is queued as `too_long`
-  without being read.
-- **`--out` refuses** a file, a folder that isn't empty, a link, and a path that is or ends in `.` or
-  `..`, even if that leads to an empty folder. It exits with 3 and writes nothing. Name a new folder.
+- **An address may have 500 characters,** counting its spaces and punctuation. A longer one is
+  queued whole as `too_long`, without being read.
+- **`--out` refuses** a file, a folder that isn't empty, a link, and a path that is or ends in `.`
+  or `..`, even if that leads to an empty folder. It exits with 3 and writes nothing. Name a new
+  folder.
+- **An empty `--out` folder doesn't keep its permissions,** since it's replaced by a new one. If a
+  group could write there before, it may not be able to afterward, so set them again after the run.
 
 ## What's proved, checked and tested
 
-**The proofs and checks apply to an address as the program has split it.** Splitting it, and deciding
-when two names are the same name, are only tested. So a number that isn't taken for the house number
-isn't checked as one. A street that's misspelled or split wrongly counts as another street, and may
-get a second spelling or miss its hand spelling. [Limits](#limits) has cases of this.
+**The proofs and checks apply to an address as the program has split it.** Splitting it, and
+deciding when two names are the same name, are only tested. So a number that isn't taken for the
+house number isn't checked as one. A street that's misspelled or split wrongly counts as another
+street, and may get a second spelling or miss its hand spelling. [Limits](#limits) has cases of
+this.
 
-**Proved:**
+### Proved
+
 - Every address ends up either in the fitted directory or in the queue, once.
 - An address of more than 500 characters is queued whole as `too_long`. It's never split into words,
   and no names are guessed for it.
@@ -212,8 +251,11 @@ get a second spelling or miss its hand spelling. [Limits](#limits) has cases of 
 - When two names are compared, no word is added, dropped or moved, and only listed abbreviations are
   spelled out.
 
-**Checked on every row of every run,** with a proof that no row gets into the directory otherwise.
-The checks look at the text after its listed letters are replaced.
+### Checked on every row of every run
+
+It's proved that no row gets into the directory without passing these checks. They look at the text
+after its listed letters are replaced.
+
 - No field is too long, or has a listed letter.
 - The house number and the postal code are there in full. So are the unit's numbers, and the numbers
   inside other names, as in 4 Rose Court or PO Box 123.
@@ -239,30 +281,36 @@ A row that would look the same as another is queued. A row that failed any other
 bug, and would stop the run before anything is written. The checks are in src/row.stet,
 src/gazetteer.stet and src/directory.stet, and their definitions are part of what's claimed.
 
-**Only tested:**
-- Reading the rules file, splitting an address without losing a word, and deciding which meaning an
-  abbreviation has. The checks above take those results as given.
-- Queuing an address whose unit may be in its recipient or building, or whose lone letters may make
-  it another street, and reading W.42nd Street as W 42nd Street.
-- Finding a town across its comma, reading Flat-2 as Flat 2, and telling County Road E from County
-  Road East.
-- That a street with an initial has one spelling, and that abbreviating a street word never moves a
-  house number into the recipient.
-- Guessing the names in an address that can't be split. NOTES.md says how.
-- That a town that has lost a word can't be read as another by an abbreviation.
-- That a street's start never looks like part of its house number after it's shortened.
-- That the stages come in order, that an address with no rivals is accepted if it can fit, and that
-  no run is stopped by a check. These are tested against brute force, on generated directories whose
-  names are typed in many ways, and with odd word lists.
-- Reading `[letters]`, that each letter gets its own replacement and the others stay, and the plain
-  forms of the word lists and towns. The checks above take those as given too.
-- Which of two accented neighbors gets their plain name, and that an abbreviation doesn't get round
-  such a clash, as MUELLER CO would for Müller Company beside Mueller Company.
-- Queuing a house number that would be written as another, as 12Ä would be as 12AE.
-- Reading and refusing the spellings file, and finding the hand spelling that covers a name.
-- That a hand spelling with no fewer words than its name can't be read as a neighbor's by an unclear
-  abbreviation, and who is queued when a hand spelling meets another spelling.
-- The worksheet, that it gives the same run when it's passed back, and the count of spellings used.
-- Reading and writing the files, including crashes and a failing disk.
+### Only tested
 
-[NOTES.md](NOTES.md) has the rules that must always hold, and the finer ones.
+The tests use chosen cases, and generated directories whose names are typed in many ways, with odd
+word lists.
+
+- **Reading the rules.** Reading the rules file is only tested, and so is deciding which meaning an
+  abbreviation has. The checks above take those results as given.
+- **Splitting an address.** The tests show that no word is lost, that a town is found across its
+  comma, and that Flat-2 is read as Flat 2 and W.42nd Street as W 42nd Street. They show that an
+  address is queued if its unit may be in its recipient or building, and that abbreviating a street
+  word never moves a house number into the recipient. They also cover the names that are guessed for
+  an address that can't be split.
+- **Lone letters in streets.** The tests show that an address is queued if its lone letters may make
+  it another street, that County Road E is told from County Road East, and that a street with an
+  initial has one spelling.
+- **Shortening.** The tests compare the program with brute force, to show that the stages come in
+  order and that an address with no rivals is accepted if it can fit. They show that no run is
+  stopped by a check, that a shortened street's start never looks like part of its house number, and
+  that a town that has lost a word can't be read as another by an abbreviation.
+- **Accented letters.** The tests show that each listed letter gets its own replacement and the
+  others stay, also in the word lists and towns. The checks above take that as given too. The tests
+  also cover which of two accented neighbors gets their plain name, that MUELLER CO doesn't get
+  Müller Company round a clash with Mueller Company, and that 12Ä is queued beside 12AE.
+- **Hand spellings.** The tests cover reading and refusing the spellings file, finding the spelling
+  that covers a name, and who is queued when two spellings meet. They show that a spelling with no
+  fewer words than its name can't be read as a neighbor's by an unclear abbreviation. They also
+  cover the worksheet, that it gives the same run when it's passed back, and the count of spellings
+  used.
+- **Files.** Reading and writing the files is tested, with crashes and a failing disk too.
+
+To run the proofs and then all the tests, use `stet prove --thorough` and
+`stet test --thorough --scripts`. [NOTES.md](NOTES.md) has the rules that must always hold, and the
+finer ones that this page leaves out.

@@ -3,7 +3,8 @@
 set -eu
 
 here=$(dirname "$0")
-"$PROGRAM" "$here/../example/addresses.csv" --rules "$here/../example/rules.txt" --out out
+printed=$("$PROGRAM" "$here/../example/addresses.csv" --rules "$here/../example/rules.txt" --out out)
+[ "$printed" = "9 fitted, 3 queued for hand editing" ]
 diff -r "$here/expected" out
 
 # The round trip in README.md.
