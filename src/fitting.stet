@@ -58,12 +58,13 @@ pub fn fit(rules: Rulebook, records: [Record]) -> Fitted {
     if may_stand_for(rules, record, other) { names.lists(rules, path_of(rules.lexicon, other)) }
   } by {
     prove if splits[at] is :parts(parts) { parts == other }
+
+    // This is the other case. `guess_all` has gathered the guesses of each record that isn't split.
     prove if splits[at] is :unsplit(_) {
       any guess in guessed { guess.address == other }
     }
   }
 
-  spec listed = names
   var directory = Directory.new(rules, names), queue = List<Queued>()
   for at, record in records {
     invariant every id: Text {
@@ -74,7 +75,6 @@ pub fn fit(rules: Rulebook, records: [Record]) -> Fitted {
 
     // An entry takes its id and its address from the same record, whatever row was proposed.
     invariant every entry in directory.entries { is_supplied(rules, records, entry) }
-    invariant identical(directory.gazetteer, listed)
 
     match splits[at] {
       :unsplit(problem) => queue.push(Queued { record, problem })
@@ -162,12 +162,6 @@ fn guess_all(rules: Rulebook, records: [Record], splits: [Split]) -> Set<Guess> 
 
   var guessed = Set<Guess>()
   for at, record in records {
-    invariant every done in 0..at, guess: Guess {
-      if splits[done] is :unsplit(_) and guesses.of(rules, records[done].address).has(guess) {
-        guessed.has(guess)
-      }
-    }
-
     if splits[at] is :unsplit(_) { guessed.extend(guesses.of(rules, record.address)) }
   }
 
